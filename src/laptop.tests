@@ -1,0 +1,90 @@
+// One hop may take 50ms, and the wait is 150ms. Bars are 2s long until the tempo changes.
+const club = Timing {
+  slowest_link: 40_000,
+  clock_error: 5_000,
+  failed_laptops: 1,
+  slowest_route: 90_000,
+}
+
+fn laptop_in_bar_one() -> Laptop {
+  var laptop = Laptop(0, club, Sound {})
+  laptop.play_bar()
+  laptop
+}
+
+fn message(time: Micros, sender: Size, action: Action, hops: Size = 1) -> Message {
+  Message { change: Change { stamp: Stamp { time, sender, serial: 0 }, action }, hops }
+}
+
+fn drums(pattern: Str) -> Action { :play("drums", pattern) }
+
+// Plays on to the end of bar four, and returns the number of each bar that has new drums.
+fn bars_with_new_drums(edit laptop: Laptop) -> List<Int> {
+  while laptop.played.size < 4 { laptop.play_bar() }
+  var numbers = List<Int>()
+  for at, bar in laptop.played {
+    if bar.changes.any(change => change.action is :play(_, _)) { numbers.push(at + 1) }
+  }
+
+  numbers
+}
+
+test "a change that might arrive on the bar line waits for the next bar" {
+  (time, bar) = each((1_849_999, 2), (1_850_000, 3))
+  var laptop = laptop_in_bar_one()
+  _ = laptop.send(drums("bd"), time)
+  expect bars_with_new_drums(edit laptop) == [bar]
+}
+
+test "a faster tempo can pull a bar line in ahead of a change" {
+  var laptop = laptop_in_bar_one()
+  _ = laptop.send(:set_tempo(240), 1_000_000)
+  laptop.play_bar()
+  _ = laptop.send(drums("bd"), 2_900_000)  // At 120, bar three would have begun at 4s.
+  expect bars_with_new_drums(edit laptop) == [4]
+  expect laptop.played.map(bar => bar.start) == [0, 2_000_000, 3_000_000, 4_000_000]
+}
+
+test "an accepted copy is relayed once, with one more hop" {
+  var laptop = laptop_in_bar_one()
+  expect laptop.receive(message(0, 1, drums("bd")), 50_000) == message(0, 1, drums("bd"), hops: 2)
+  expect laptop.receive(message(0, 1, drums("bd"), hops: 2), 60_000) fails :duplicate
+  expect bars_with_new_drums(edit laptop) == [2]
+}
+
+test "a refused copy doesn't stop one that has come further" {
+  var laptop = laptop_in_bar_one()
+  expect laptop.receive(message(20_000, 1, drums("bd")), 0) fails :early
+  expect laptop.receive(message(20_000, 1, drums("bd")), 70_001) fails :late
+  expect laptop.pending.is_empty()
+  expect laptop.receive(message(20_000, 1, drums("bd"), hops: 2), 70_001) succeeds
+}
+
+test "a bar is never reopened, even if the clock is set back" {
+  var laptop = laptop_in_bar_one()
+  laptop.play_bar()
+  expect laptop.receive(message(1_000_000, 1, drums("bd")), 1_010_000) fails :bar_played
+  expect laptop.send(drums("sn"), 1_000_000) fails :bar_played
+  expect bars_with_new_drums(edit laptop).is_empty()
+}
+
+test "changes go by stamp and then by sender, in whatever order they arrive" {
+  messages = [message(9, 3, drums("a")), message(10, 1, drums("b")), message(10, 2, drums("c"))]
+  var laptop = laptop_in_bar_one()
+  for at in each([0, 1, 2], [0, 2, 1], [1, 0, 2], [1, 2, 0], [2, 0, 1], [2, 1, 0]) {
+    _ = laptop.receive(messages[at], 20)
+  }
+
+  laptop.play_bar()
+  expect laptop.played[1].changes == messages.map(sent => sent.change)
+  expect laptop.played[1].sound.patterns.get("drums") == "c"
+  expect laptop.played[0].sound.patterns.is_empty()
+}
+
+test "a performer's newer edit wins, even if the clock was set back in between" {
+  var laptop = laptop_in_bar_one()
+  _ = laptop.send(drums("older"), 5_000)
+  _ = laptop.send(drums("newer"), 1_000)
+  laptop.play_bar()
+  expect laptop.sound.patterns.get("drums") == "newer"
+}
