@@ -1,0 +1,91 @@
+import random
+
+fn link(a: Size, b: Size, max_delay: Bound) -> Link { Link { a, b, min_delay: 0, max_delay } }
+
+fn ring() -> Network {
+  Network(4, [link(0, 1, 10), link(1, 2, 20), link(2, 3, 30), link(3, 0, 40)])
+}
+
+test "a failure sends messages the long way round a ring" {
+  expect ring().slowest_route(Tolerance {}) == 50
+  expect ring().slowest_route(Tolerance { laptops: 1 }) == 70
+  expect ring().timing(5, Tolerance { links: 1 })
+    == Timing { slowest_link: 40, clock_error: 5, failed_laptops: 0, slowest_route: 90 }
+}
+
+test "a ring can't survive two failures" {
+  expect ring().slowest_route(Tolerance { laptops: 1, links: 1 }) fails Partition {
+    from: 0,
+    to: 1,
+    laptops: [3],
+    links: [0],
+  }
+}
+
+expect Network(1, []).timing(0, Tolerance {}).wait() == 0
+
+// A plain model: the longest of the quickest routes that avoid these failures, by Floyd and
+// Warshall's method, or none if some working laptops have no route.
+fn diameter(count: Size, links: [Link], dead: [Size], broken: [Size]) -> Int? {
+  far = 1 << 50
+  var delays = List.filled_by(count, a => List.filled_by(count, b => if a == b { 0 } else { far }))
+  for at, link in links {
+    if broken.has(at) or dead.has(link.a) or dead.has(link.b) { continue }
+    delays[link.a][link.b] = link.max_delay
+    delays[link.b][link.a] = link.max_delay
+  }
+
+  for via in 0..count {
+    for a in 0..count {
+      for b in 0..count {
+        delays[a][b] = min(delays[a][b], delays[a][via] + delays[via][b])
+      }
+    }
+  }
+
+  var longest = 0
+  for a in 0..count {
+    for b in 0..count {
+      if not dead.has(a) and not dead.has(b) { longest = max(longest, delays[a][b]) }
+    }
+  }
+
+  if longest == far { none } else { longest }
+}
+
+fn choices_of_up_to(most: Size, count: Size) -> List<List<Size>> {
+  var choices: List<List<Size>> = [[]]
+  for next in 0..count {
+    longer = choices.filter(choice => choice.size < most).map(choice => choice + [Size(next)])
+    choices.append(longer)
+  }
+
+  choices
+}
+
+test "the search agrees with trying every combination of failures" (seed: u64) {
+  var rng = random.new(seed), links = List<Link>()
+  count = rng.between(2, 6)
+  for b in 0..count {
+    for a in 0..b {
+      if rng.chance(0.85) { links.push(link(a, b, rng.below(12))) }
+    }
+  }
+
+  tolerance = Tolerance { laptops: rng.below(3), links: rng.below(3) }
+  var diameters = List<Int?>()
+  for dead in choices_of_up_to(tolerance.laptops, count) {
+    for broken in choices_of_up_to(tolerance.links, links.size) {
+      diameters.push(diameter(count, links, dead, broken))
+    }
+  }
+
+  slowest = Network(count, links).slowest_route(tolerance) catch cut {
+    expect cut.laptops.size <= tolerance.laptops and cut.links.size <= tolerance.links
+    expect diameter(count, links, cut.laptops, cut.links) is none
+    return
+  }
+
+  expect not diameters.has(none)
+  expect diameters.filter_map(found => found).max() == slowest
+}
