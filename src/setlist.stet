@@ -1,0 +1,155 @@
+// Reads the file that describes a set: the laptops and links, the declared bounds, and what happens
+// when. README.md gives the format.
+import time
+import ./music { Action, Beats, Bpm, Sound, Tempo }
+import ./network { Link, Tolerance }
+import ./timing { Bound, Micros }
+
+// These limits only keep every time in a set within the range of Micros.
+pub type BarCount = Int where 1 <= it <= 1_000_000
+pub type Span = Micros where 0 <= it <= 1_000_000 * 3_600_000_000
+
+pub type Event = perform(laptop: Size, Action)
+
+// `at` is the true time, which no laptop knows.
+pub data Cue { at: Span, event: Event }
+
+// A laptop's number is its place in `names`.
+pub data Setlist {
+  names: List<Text> = [],
+  links: List<Link> = [],
+  clock_error: Bound = 0,
+  tolerance: Tolerance = Tolerance {},
+  opening: Sound = Sound {},
+  bars: BarCount = 8,
+  cues: List<Cue> = [],
+}
+
+pub data Mistake { message: Text }
+
+pub fn parse(text: Str) -> Setlist {
+  var parser = Parser {}
+  for at, line in text.trim_prefix("\u{feff}").lines() {
+    words = line.words().list()
+    if words.is_empty() or words[0].starts_with("#") { continue }
+    parser.read_line(words) catch e { fail Mistake { message: "line {at + 1}: {e.message}" } }
+  }
+
+  set = take parser.set
+  if set.names.is_empty() {
+    fail Mistake { message: "there's no line that names the laptops" }
+  }
+
+  if set.tolerance.laptops >= set.names.size {
+    fail Mistake { message: "the set has to tolerate fewer failed laptops than it has laptops" }
+  }
+
+  set
+}
+
+type Parser { set: Setlist = Setlist {}, settings_given: Set<Text> = Set() }
+
+fn Parser.read_line(edit self, words: [Str]) {
+  match words {
+    ["laptops", _, ..] => for name in words[1..] { @add_laptop(name) }
+    ["link", a, b, delay] => @add_link(a, b, delay, delay)
+    ["link", a, b, least, "to", most] => @add_link(a, b, least, most)
+    ["clock", "error", error] => {
+      @once("the clock error")
+      @set.clock_error = read_bound(error)
+    }
+    ["tolerate", count, "laptop" | "laptops"] => {
+      @once("how many laptops may fail")
+      @set.tolerance.laptops = read_failure_count(count)
+    }
+    ["tolerate", count, "link" | "links"] => {
+      @once("how many links may fail")
+      @set.tolerance.links = read_failure_count(count)
+    }
+    ["bars", count] => {
+      @once("the number of bars")
+      @set.bars = BarCount.of(read_int(count)) else fail expected("1 to 1,000,000 bars", count)
+    }
+    ["beats", count] => {
+      @once("the number of beats")
+      @set.opening.beats = Beats.of(read_int(count)) else fail expected("1 to 1,000 beats", count)
+    }
+    ["tempo", tempo] => {
+      @once("the opening tempo")
+      @set.opening.tempo = read_tempo(tempo)
+    }
+    ["opening", part, _, ..] => {
+      @once("the opening pattern for {part}")
+      @set.opening.apply(:play(part, words[2..].join(" ")))
+    }
+    ["at", at, _, ..] => @set.cues.push(Cue { at: read_span(at), event: @read_event(words[2..]) })
+    else => fail not_understood(words)
+  }
+}
+
+fn Parser.read_event(self, words: [Str]) -> Event {
+  match words {
+    [name, "plays", part, _, ..] => :perform(@laptop(name), :play(part, words[3..].join(" ")))
+    [name, "hushes", part] => :perform(@laptop(name), :hush(part))
+    [name, "sets", "tempo", tempo] => :perform(@laptop(name), :set_tempo(read_tempo(tempo)))
+    else => fail not_understood(words)
+  }
+}
+
+fn Parser.once(edit self, setting: Str) {
+  if not @settings_given.add(setting) { fail Mistake { message: "{setting} was given already" } }
+}
+
+fn Parser.add_laptop(edit self, name: Str) {
+  @once("the name {name}")
+  @set.names.push(name)
+}
+
+fn Parser.add_link(edit self, one: Str, other: Str, least: Str, most: Str) {
+  (a, b) = (@laptop(one), @laptop(other))
+  (min_delay, max_delay) = (read_bound(least), read_bound(most))
+  if a == b {
+    fail Mistake { message: "{one} can't have a link to itself" }
+  }
+
+  if min_delay > max_delay { fail Mistake { message: "{least} is longer than {most}" } }
+  @once("the link between {@set.names[min(a, b)]} and {@set.names[max(a, b)]}")
+  @set.links.push(Link { a, b, min_delay, max_delay })
+}
+
+fn Parser.laptop(self, name: Str) -> Size {
+  @set.names.find_where(known => known == name)
+    else fail expected("a laptop that's named on an earlier line", name)
+}
+
+fn read_int(word: Str) -> Int { word.to_int() else fail expected("a whole number", word) }
+
+fn read_failure_count(word: Str) -> Size {
+  Size.of(read_int(word)) else fail expected("a number of failures", word)
+}
+
+fn read_tempo(word: Str) -> Tempo {
+  bpm = Bpm.read(word) else fail expected("a tempo with up to three decimal places", word)
+  Tempo.of(bpm) else fail expected("a tempo from 1 to 1,000,000", word)
+}
+
+fn read_micros(word: Str) -> Micros {
+  duration = time.parse_duration(word) else fail expected("a time such as 40ms or 1.5s", word)
+  duration.micros()
+}
+
+fn read_bound(word: Str) -> Bound {
+  Bound.of(read_micros(word)) else fail expected("a bound from 0s to 1h", word)
+}
+
+fn read_span(word: Str) -> Span {
+  Span.of(read_micros(word)) else fail expected("a time from 0s to 1,000,000 hours", word)
+}
+
+fn expected(what: Str, found: Str) -> Mistake {
+  Mistake { message: "expected {what}, but found \"{found}\"" }
+}
+
+fn not_understood(words: [Str]) -> Mistake {
+  Mistake { message: "can't make sense of \"{words.join(" ")}\"" }
+}

@@ -1,0 +1,67 @@
+test "reads every kind of line" {
+  set = parse("""
+    # A comment, and then a blank line.
+
+    laptops ada bo
+    laptops cy
+    link ada bo 5ms to 40ms
+    link cy  bo 1.5ms
+    clock error 2ms
+    tolerate 1 laptop
+    tolerate 2 links
+    bars 12
+    beats 3
+    tempo 92.5
+    opening drums bd ~ sn
+    at 1.5s bo plays bass c2 # gain 0.8
+    at 2s ada hushes drums
+    at 1m cy sets tempo 140
+    """)
+
+  expect set == Setlist {
+    names: ["ada", "bo", "cy"],
+    links: [
+      Link { a: 0, b: 1, min_delay: 5_000, max_delay: 40_000 },
+      Link { a: 2, b: 1, min_delay: 1_500, max_delay: 1_500 },
+    ],
+    clock_error: 2_000,
+    tolerance: Tolerance { laptops: 1, links: 2 },
+    opening: Sound { tempo: 92.5, beats: 3, patterns: Map.of_pairs([("drums", "bd ~ sn")]) },
+    bars: 12,
+    cues: [
+      Cue { at: 1_500_000, event: :perform(1, :play("bass", "c2 # gain 0.8")) },
+      Cue { at: 2_000_000, event: :perform(0, :hush("drums")) },
+      Cue { at: 60_000_000, event: :perform(2, :set_tempo(140)) },
+    ],
+  }
+}
+
+expect parse("\u{feff}laptops ada\r\n") == Setlist { names: ["ada"] }
+expect parse("") fails Mistake { message: "there's no line that names the laptops" }
+expect parse("laptops ada bo\ntolerate 2 laptops") fails Mistake { .. }
+
+// The complaint about a line that follows three good ones.
+fn complaint(line: Str) -> Text {
+  _ = parse("laptops ada bo cy\nlink ada bo 1ms\nbars 4\n{line}") catch e {
+    return e.message.trim_prefix("line 4: ")
+  }
+
+  "none"
+}
+
+test complaint {
+  "dance"                  => `can't make sense of "dance"`
+  "at 1s ada plays drums"  => `can't make sense of "ada plays drums"`
+  "laptops bo"             => "the name bo was given already"
+  "bars 5"                 => "the number of bars was given already"
+  "link bo ada 2ms"        => "the link between ada and bo was given already"
+  "link cy cy 2ms"         => "cy can't have a link to itself"
+  "link bo cy 2ms to 1ms"  => "2ms is longer than 1ms"
+  "link bo dee 2ms"        => `expected a laptop that's named on an earlier line, but found "dee"`
+  "link bo cy 40"          => `expected a time such as 40ms or 1.5s, but found "40"`
+  "clock error -1ms"       => `expected a bound from 0s to 1h, but found "-1ms"`
+  "tolerate -1 links"      => `expected a number of failures, but found "-1"`
+  "beats 0"                => `expected 1 to 1,000 beats, but found "0"`
+  "tempo 0"                => `expected a tempo from 1 to 1,000,000, but found "0"`
+  "at -1s ada hushes bass" => `expected a time from 0s to 1,000,000 hours, but found "-1s"`
+}
