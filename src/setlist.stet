@@ -7,9 +7,19 @@ import ./timing { Bound, Micros }
 
 // These limits only keep every time in a set within the range of Micros.
 pub type BarCount = Int where 1 <= it <= 1_000_000
-pub type Span = Micros where 0 <= it <= 1_000_000 * 3_600_000_000
+pub type Span = Micros where 0 <= it <= million_hours
+pub type Offset = Micros where -million_hours <= it <= million_hours
+const million_hours = 1_000_000 * 3_600_000_000
 
-pub type Event = perform(laptop: Size, Action)
+pub type LaptopTrouble =
+  | dies
+  | dies_mid_send(reaching: List<Size>)  // in its next send or relay
+  | lags(Span)                           // It holds back all that it sends from then on.
+  | sets_clock(Offset)                   // from the true time
+
+pub type LinkTrouble = breaks | lags(Span)
+pub type Trouble = laptop(Size, LaptopTrouble) | link(Size, LinkTrouble)
+pub type Event = perform(laptop: Size, Action) | trouble(Trouble)
 
 // `at` is the true time, which no laptop knows.
 pub data Cue { at: Span, event: Event }
@@ -92,6 +102,21 @@ fn Parser.read_event(self, words: [Str]) -> Event {
     [name, "plays", part, _, ..] => :perform(@laptop(name), :play(part, words[3..].join(" ")))
     [name, "hushes", part] => :perform(@laptop(name), :hush(part))
     [name, "sets", "tempo", tempo] => :perform(@laptop(name), :set_tempo(read_tempo(tempo)))
+    else => :trouble(@read_trouble(words))
+  }
+}
+
+fn Parser.read_trouble(self, words: [Str]) -> Trouble {
+  match words {
+    [name, "dies"] => :laptop(@laptop(name), :dies)
+    [name, "dies", "mid-send"] => :laptop(@laptop(name), :dies_mid_send([]))
+    [name, "dies", "mid-send", "reaching", _, ..] => {
+      :laptop(@laptop(name), :dies_mid_send(words[4..].map(other => @neighbor(name, other))))
+    }
+    [name, "lags", lag] => :laptop(@laptop(name), :lags(read_span(lag)))
+    [name, "sets", "clock", offset] => :laptop(@laptop(name), :sets_clock(read_offset(offset)))
+    ["link", a, b, "breaks"] => :link(@link(a, b), :breaks)
+    ["link", a, b, "lags", lag] => :link(@link(a, b), :lags(read_span(lag)))
     else => fail not_understood(words)
   }
 }
@@ -122,6 +147,17 @@ fn Parser.laptop(self, name: Str) -> Size {
     else fail expected("a laptop that's named on an earlier line", name)
 }
 
+fn Parser.link(self, one: Str, other: Str) -> Size {
+  (a, b) = (@laptop(one), @laptop(other))
+  @set.links.find_where(link => link.joins(a, b))
+    else fail Mistake { message: "no earlier line links {one} and {other}" }
+}
+
+fn Parser.neighbor(self, name: Str, other: Str) -> Size {
+  _ = @link(name, other)
+  @laptop(other)
+}
+
 fn read_int(word: Str) -> Int { word.to_int() else fail expected("a whole number", word) }
 
 fn read_failure_count(word: Str) -> Size {
@@ -144,6 +180,10 @@ fn read_bound(word: Str) -> Bound {
 
 fn read_span(word: Str) -> Span {
   Span.of(read_micros(word)) else fail expected("a time from 0s to 1,000,000 hours", word)
+}
+
+fn read_offset(word: Str) -> Offset {
+  Offset.of(read_micros(word)) else fail expected("an offset of at most 1,000,000 hours", word)
 }
 
 fn expected(what: Str, found: Str) -> Mistake {

@@ -36,6 +36,36 @@ test "reads every kind of line" {
   }
 }
 
+test "reads every kind of trouble" {
+  set = parse("""
+    laptops ada bo cy
+    link ada bo 1ms
+    link ada cy 1ms
+    at 0s bo dies
+    at 0s bo dies mid-send
+    at 0s ada dies mid-send reaching cy bo
+    at 0s cy lags 2ms
+    at 0s cy sets clock +3ms
+    at 0s cy sets clock -3ms
+    at 0s link cy ada breaks
+    at 0s link ada bo lags 1s
+    """)
+
+  expect set.cues.map(cue => cue.event) == [
+    :trouble(:laptop(1, :dies)),
+    :trouble(:laptop(1, :dies_mid_send([]))),
+    :trouble(:laptop(0, :dies_mid_send([2, 1]))),
+    :trouble(:laptop(2, :lags(2_000))),
+    :trouble(:laptop(2, :sets_clock(3_000))),
+    :trouble(:laptop(2, :sets_clock(-3_000))),
+    :trouble(:link(1, :breaks)),
+    :trouble(:link(0, :lags(1_000_000))),
+  ]
+}
+
+expect complaint("at 0s link bo cy breaks") == "no earlier line links bo and cy"
+expect complaint("at 0s bo dies mid-send reaching cy") == "no earlier line links bo and cy"
+
 expect parse("\u{feff}laptops ada\r\n") == Setlist { names: ["ada"] }
 expect parse("") fails Mistake { message: "there's no line that names the laptops" }
 expect parse("laptops ada bo\ntolerate 2 laptops") fails Mistake { .. }

@@ -47,3 +47,73 @@ test "a change after the set's end is never sent" {
   expect outcome.attempts.map(attempt => attempt.stamp is not none) == [true, false]
   expect drums(outcome) == List.filled(3, ". . . .")
 }
+
+// One hop may take 50ms, and the wait is 100ms.
+const triangle = """
+  laptops ada bo cy
+  link ada bo 40ms
+  link bo cy 40ms
+  link cy ada 40ms
+  clock error 5ms
+  tolerate 1 laptop
+  bars 3
+
+  """
+
+test "if the sender dies mid-send, one copy is enough, and none leaves no trace" {
+  send = triangle + "at 1s ada plays drums a\nat 1s ada dies mid-send"
+  expect drums(play(send + " reaching bo")) == [".", ". a a", ". a a"]
+  expect drums(play(send)) == [".", ". . .", ". . ."]
+  expect play(send).failures == [Failure { at: 1_000_000, trouble: :laptop(0, :dies_mid_send([])) }]
+}
+
+test "a copy that's accepted at the last moment still reaches a laptop whose clock is ahead" {
+  (lag, expected) = each((15_000, ". a a"), (15_001, ". . ."))
+  outcome = play(
+    triangle + """
+      at 0s bo sets clock -5ms
+      at 0s cy sets clock +5ms
+      at 1s ada lags {lag}us
+      at 1s ada dies mid-send reaching bo
+      at 1899999us ada plays drums a
+      """
+  )
+
+  expect drums(outcome)[1..] == [expected, expected]
+}
+
+test "a change from a clock that's far out is refused everywhere" {
+  outcome = play(triangle + "at 1s ada sets clock {each("+", "-")}1s\nat 1.5s ada plays drums a")
+  expect drums(outcome)[1..] == [". . .", ". . ."]
+}
+
+test "a clock that's set back doesn't replay or revise a bar" {
+  outcome = play(triangle + "at 2.5s ada sets clock -2s\nat 2.5s ada plays drums a")
+  expect drums(outcome) == List.filled(3, ". . .")
+  expect outcome.attempts[0].stamp is none
+}
+
+test "a dead laptop sends nothing" {
+  expect drums(play(chain + "at 1s ada dies\nat 1s ada plays drums a"))
+    == [".", ". . . .", ". . . ."]
+}
+
+test "a link that breaks loses what's on its way, and one that lags makes it late" {
+  trouble = each("at 1.07s link bo cy breaks", "at 1s link bo cy lags 1us")
+  expect drums(play(chain + "at 1s ada plays drums a\n{trouble}"))
+    == [". a a a", ". a a a", ". . . ."]
+}
+
+test "trouble that stays within the bounds isn't a failure" {
+  outcome = play(
+    triangle + """
+      at 1s ada sets clock -5ms
+      at 1s ada lags 0s
+      at 1s link ada bo lags 0s
+      at 1s bo dies mid-send
+      at 1s cy sets clock +5001us
+      """
+  )
+
+  expect outcome.failures == [Failure { at: 1_000_000, trouble: :laptop(2, :sets_clock(5_001)) }]
+}
