@@ -15,6 +15,7 @@ data Options {
 
 Options is cli.Cli { set as "SET" }
 
+const laptops_split: u8 = 1
 const bad_input: u8 = 2
 const lost_output: u8 = 3
 
@@ -34,9 +35,10 @@ fn main() -> u8 {
     return complain(bad_input, report.explain_partition(set, cut))
   }
 
-  io.with_stdout(add => add(Report(set, outcome).text())) catch e {
+  summary = Report(set, outcome)
+  io.with_stdout(add => add(summary.text())) catch e {
     return complain(lost_output, "the output is incomplete: {e.text()}")
   }
 
-  0
+  if summary.verdict.first_split_bar is none { 0 } else { laptops_split }
 }

@@ -1,8 +1,13 @@
 // These tests run the real main on a simulated machine.
 import server/scenarios { CommandResult, run_command, write_file }
 
-const tempo_set: [u8] = embed "../examples/tempo.set"
-const tempo_output: [u8] = embed "../test/expected/tempo.txt"
+const examples = embed "../examples/"
+const expected_outputs = embed "../test/expected/"
+
+fn file_text(files: [(Str, [u8])], name: Str) -> Text {
+  file = files.first_where(file => file.0 == name) else panic("there's no {name}")
+  file.1.utf8_lossy()
+}
 
 fn with_tool(scene: fn()) { scenarios.run(main, autostart: false, scene) }
 
@@ -15,20 +20,64 @@ fn refused(message: Str) -> CommandResult {
   CommandResult { exit_code: 2, stderr: "onthebar: {message}\n" }
 }
 
-test "prints what each laptop played, from a file or standard input" with scenarios {
+test "each example plays as expected, from a file or standard input" with scenarios {
+  (name, exit_code) = each(("tempo", 0), ("mid-send", 0), ("nowhere", 0), ("too-many", 1))
+  set = file_text(examples, "{name}.set")
+  expected = CommandResult { exit_code, stdout: file_text(expected_outputs, "{name}.txt") }
   with_tool(() => {
-    expected = CommandResult { stdout: tempo_output.utf8_lossy() }
-    expect play(tempo_set) == expected
-    expect run_command("- --seed 7", input: tempo_set.utf8_lossy()) == expected
+    expect play(set) == expected
+    expect run_command("- --seed 7", input: set) == expected
   })
 }
 
 test "says which changes came too late for the set" with scenarios {
   with_tool(() => {
-    output = play("laptops ada\nbars 1\nat 1s ada hushes a\nat 3s ada hushes b").stdout
-    expect output.contains("1s          after the set  hush a\n")
-    expect output.contains("-           never sent     hush b\n")
+    // The first is still on its way to bo when the set ends.
+    output = play("""
+      laptops ada bo
+      link ada bo 40ms
+      bars 1
+      at 1.99s ada hushes a
+      at 3s ada hushes b
+      """).stdout
+
+    expect output.contains("  1  ada   1.99s  2.03s       no bar left  hush a\n")
+    expect output.contains("  2  ada   -      -           never sent   hush b\n")
     expect output.contains("(silence)")
+  })
+}
+
+test "describes a set in which everything fails" with scenarios {
+  with_tool(() => {
+    output = play("""
+      laptops ada bo cy
+      link ada bo 1ms
+      link bo cy 1ms
+      at 0s ada dies
+      at 1s bo sets clock -1ms
+      at 1s cy sets clock +2ms
+      at 2s link ada bo lags 3ms
+      at 3s bo dies mid-send
+      at 3s bo hushes drums
+      """).stdout
+
+    expect output.contains("""
+      Failures:
+        0s  ada died
+        1s  bo's clock went 1ms behind
+        1s  cy's clock went 2ms ahead
+        2s  the link ada-bo slowed by 3ms
+        3s  bo died mid-send, with a copy on its way to nobody
+
+      ada, which failed, played:
+        nothing
+      """)
+
+    expect output.ends_with("""
+      3 laptops and 1 link failed, which is more than the set tolerates.
+      No laptop kept working.
+
+      """)
   })
 }
 

@@ -3,13 +3,15 @@ import unicode
 import ./laptop { Bar, Stamp }
 import ./music { Action, Sound, Tempo }
 import ./network { Link, Partition }
-import ./setlist { Setlist }
+import ./setlist { Setlist, Trouble }
 import ./simulation { Outcome }
 import ./timing { Timing, show }
+import ./verdict { Verdict }
 
 pub type Report {
   set: Setlist,
   outcome: Outcome,
+  pub readonly verdict: Verdict,
   numbers: Map<Stamp, Int>,  // Changes are numbered from 1, in the order that they were made.
 }
 
@@ -19,13 +21,15 @@ pub fn Report.new(take set: Setlist, take outcome: Outcome) -> Report {
     if attempt.stamp is some(stamp) { numbers[stamp] = at + 1 }
   }
 
-  Report { set, outcome, numbers }
+  Report { set, verdict: Verdict(outcome), outcome, numbers }
 }
 
 pub fn Report.text(self) -> Text {
   var sections: List<Text> = [explain_wait(@outcome.timing)]
   if not @outcome.attempts.is_empty() { sections.push(@changes()) }
+  if not @outcome.failures.is_empty() { sections.push(@failures()) }
   for group in @groups() { sections.push(@performance(group)) }
+  sections.push("{@damage()}\n{@agreement()}\n")
   sections.join("\n")
 }
 
@@ -71,13 +75,14 @@ fn bar_of_each_change(played: [Bar]) -> Map<Stamp, Int> {
   numbers
 }
 
-// Where a change landed. It only names laptops if they differ.
+// Where a change landed on the working laptops. It only names them if they differ.
 fn Report.landing(self, stamp: Stamp, bar_numbers: [Map<Stamp, Int>]) -> Text {
+  if @verdict.working.is_empty() { return "-" }
   var laptops_by_place = Map<Text, List<Size>>()
-  for id, laptop in @outcome.laptops {
+  for id in @verdict.working {
     place: Text = match bar_numbers[id].get(stamp) {
       some(number) => "on bar {number}"
-      none => if laptop.pending.has(stamp) { "after the set" } else { "nowhere" }
+      none => if @outcome.laptops[id].is_past(stamp) { "nowhere" } else { "no bar left" }
     }
 
     laptops_by_place.get_or_insert(place, []).push(id)
@@ -87,14 +92,27 @@ fn Report.landing(self, stamp: Stamp, bar_numbers: [Map<Stamp, Int>]) -> Text {
   laptops_by_place.map((place, ids) => "{place} for {list_laptops(@set, ids)}").join("; ")
 }
 
-// Groups the laptops that played exactly the same.
+fn Report.failures(self) -> Text {
+  rows: List<List<Text>> = @outcome.failures.map(failure => {
+    [show(failure.at), describe_trouble(@set, failure.trouble)]
+  })
+
+  section("Failures", rows)
+}
+
+// Groups the working laptops that played exactly the same. Each failed one follows by itself.
 fn Report.groups(self) -> List<List<Size>> {
   var groups = List<List<Size>>()
-  for id, laptop in @outcome.laptops {
-    match groups.find_where(group => @outcome.laptops[group[0]].played == laptop.played) {
+  for id in @verdict.working {
+    played = @outcome.laptops[id].played
+    match groups.find_where(group => @outcome.laptops[group[0]].played == played) {
       some(at) => groups[at].push(id)
       none => groups.push([id])
     }
+  }
+
+  for laptop in @outcome.laptops {
+    if not @verdict.working.has(laptop.id) { groups.push([laptop.id]) }
   }
 
   groups
@@ -119,7 +137,27 @@ fn Report.performance(self, group: [Size]) -> Text {
     first = end
   }
 
-  section("{list_laptops(@set, group)} played", rows)
+  remark = if @verdict.working.has(group[0]) { "" } else { ", which failed," }
+  section(
+    "{list_laptops(@set, group)}{remark} played",
+    if played.is_empty() { [["nothing"]] } else { rows },
+  )
+}
+
+fn Report.damage(self) -> Text {
+  if @outcome.failures.is_empty() { return "Nothing failed." }
+  laptops = @verdict.failed_laptops.with_noun("laptop")
+  links = @verdict.failed_links.with_noun("link")
+  extent = if @verdict.is_within(@set.tolerance) { "within what" } else { "more than" }
+  "{laptops} and {links} failed, which is {extent} the set tolerates."
+}
+
+fn Report.agreement(self) -> Text {
+  match @verdict.first_split_bar {
+    some(number) => "The working laptops split at bar {number}."
+    none if @verdict.working.is_empty() => "No laptop kept working."
+    none => "Every working laptop played the same {@set.bars.with_noun("bar")}."
+  }
 }
 
 fn Report.number(self, stamp: Stamp) -> Int {
@@ -140,6 +178,22 @@ fn describe_action(action: Action) -> Text {
     :play(part, pattern) => "{part}: {pattern}"
     :hush(part) => "hush {part}"
     :set_tempo(tempo) => "tempo {show_tempo(tempo)}"
+  }
+}
+
+fn describe_trouble(set: Setlist, trouble: Trouble) -> Text {
+  match trouble {
+    :laptop(id, :dies) => "{set.names[id]} died"
+    :laptop(id, :dies_mid_send(reached)) => {
+      receivers: Text = if reached.is_empty() { "nobody" } else { list_laptops(set, reached) }
+      "{set.names[id]} died mid-send, with a copy on its way to {receivers}"
+    }
+    :laptop(id, :lags(lag)) => "{set.names[id]} began to send {show(lag)} late"
+    :laptop(id, :sets_clock(offset)) => {
+      "{set.names[id]}'s clock went {show(offset.abs())} {if offset > 0 { "ahead" } else { "behind" }}"
+    }
+    :link(at, :breaks) => "{describe_link(set, set.links[at])} broke"
+    :link(at, :lags(lag)) => "{describe_link(set, set.links[at])} slowed by {show(lag)}"
   }
 }
 

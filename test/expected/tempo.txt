@@ -16,3 +16,6 @@ ada, bo and cy played:
   2-3   2s     160    #1       drums: bd ~ sn ~
   4-5   5s     160    #3 #2    drums: bd ~ sn ~ | bass: c2 c2 eb2
   6     8s     160    #4       bass: c2 c2 eb2
+
+Nothing failed.
+Every working laptop played the same 6 bars.
