@@ -1,0 +1,160 @@
+// Plays whole sets that stay within their bounds, and checks the promise against a plain model.
+import random { Rng }
+import ./laptop { Change }
+import ./music { Action, Sound, Tempo }
+import ./network { Link }
+import ./setlist { Cue, LaptopTrouble, Setlist, Trouble }
+import ./simulation
+
+// Bars last from 60us to 240us, and delays are about as long, so that ties and near misses are
+// common, and tempo changes overtake other changes.
+const last_cue = 900
+
+fn random_tempo(edit rng: Rng) -> Tempo { Tempo.units(1_000_000_000 / rng.between(1, 4)) }
+
+fn random_action(edit rng: Rng) -> Action {
+  match rng.below(5) {
+    0 => :set_tempo(random_tempo(edit rng))
+    1 => :hush("part{rng.below(2)}")
+    else => :play("part{rng.below(2)}", "pattern{rng.below(100)}")
+  }
+}
+
+fn random_failure(edit rng: Rng, laptop_count: Size) -> LaptopTrouble {
+  match rng.below(8) {
+    0 => :dies
+    1 | 2 | 3 => :dies_mid_send([rng.below(laptop_count), rng.below(laptop_count)])
+    4 | 5 | 6 => :lags(rng.below(60))
+    else => :sets_clock(rng.between(-200, 200))
+  }
+}
+
+fn add_trouble(edit set: Setlist, edit rng: Rng, take trouble: Trouble) {
+  set.cues.push(Cue { at: rng.below(last_cue), event: :trouble(trouble) })
+}
+
+fn random_set(edit rng: Rng) -> Setlist {
+  count = rng.between(2, 6)
+  var set = Setlist {
+    names: List.filled_by(count, id => "laptop{id}"),
+    clock_error: rng.below(3) * 5,
+    tolerance: Tolerance { laptops: rng.below(min(count, 4)), links: rng.below(2) },
+    opening: Sound { tempo: random_tempo(edit rng), beats: 1 },
+    bars: 16,
+  }
+
+  for b in 0..count {
+    for a in 0..b {
+      max_delay = rng.below(5) * 10
+      min_delay = if rng.chance(0.7) { max_delay } else { 0 }
+      if rng.chance(0.9) { set.links.push(Link { a, b, min_delay, max_delay }) }
+    }
+  }
+
+  for _ in 0..20 {
+    at = rng.below(last_cue / 5) * 5
+    set.cues.push(Cue { at, event: :perform(rng.below(count), random_action(edit rng)) })
+    offset = rng.between(-1, 1) * set.clock_error
+    add_trouble(edit set, edit rng, :laptop(rng.below(count), :sets_clock(offset)))
+  }
+
+  for _ in 0..set.tolerance.laptops {
+    id = rng.below(count)
+    for _ in 0..3 {
+      add_trouble(edit set, edit rng, :laptop(id, random_failure(edit rng, count)))
+    }
+  }
+
+  if set.tolerance.links > 0 and not set.links.is_empty() {
+    at = rng.below(set.links.size)
+    add_trouble(edit set, edit rng, :link(at, :lags(rng.below(100))))
+    add_trouble(edit set, edit rng, :link(at, :breaks))
+  }
+
+  set
+}
+
+data ModelBar { start: Int, changes: List<Change>, patterns: Map<Text, Text> }
+
+// What one performer with no network would play, given all the changes beforehand.
+fn model(set: Setlist, wait: Int, changes: [Change]) -> List<ModelBar> {
+  var left = changes.sorted_by(it => (it.stamp.time, it.stamp.sender, it.stamp.serial))
+  var bars = List<ModelBar>(), start = 0, tempo = set.opening.tempo, patterns = Map<Text, Text>()
+  for _ in 0..set.bars {
+    var applied = List<Change>()
+    while not left.is_empty() and left[0].stamp.time + wait < start { applied.push(left.remove(0)) }
+    for change in applied {
+      match change.action {
+        :play(part, pattern) => patterns[part] = pattern
+        :hush(part) => patterns.swap_remove(part)
+        :set_tempo(new_tempo) => tempo = new_tempo
+      }
+    }
+
+    bars.push(ModelBar { start, changes: applied, patterns })
+    start += 60_000_000 * 1_000 / tempo.units
+  }
+
+  bars
+}
+
+fn check_promise(set: Setlist, outcome: Outcome) {
+  verdict = Verdict(outcome)
+  expect verdict.is_within(set.tolerance)
+  expect verdict.first_split_bar is none
+
+  // A working laptop's change has to be played. A failed one's has to be if any of them played it.
+  heard = verdict.working.flat_map(id => outcome.laptops[id].played.flat_map(bar => bar.changes))
+  var changes = List<Change>()
+  for attempt in outcome.attempts {
+    is_owed = verdict.working.has(attempt.laptop)
+    some(stamp) = attempt.stamp else {
+      expect not is_owed
+      continue
+    }
+
+    change = Change { stamp, action: attempt.action }
+    if is_owed or heard.has(change) { changes.push(change) }
+  }
+
+  expected = model(set, outcome.timing.wait(), changes)
+  for id in verdict.working {
+    expect expected == outcome.laptops[id].played.map(bar => {
+      ModelBar { start: bar.start, changes: bar.changes, patterns: bar.sound.patterns }
+    })
+  }
+}
+
+test "within the bounds, every working laptop plays what the model does" (seed: u64) {
+  var rng = random.new(seed)
+  set = random_set(edit rng)
+  outcome = simulation.play_set(set, seed) catch _ { return }  // Its network can be partitioned.
+  check_promise(set, outcome)
+}
+
+// The worst case: two failed laptops each hold the change as long as they can, the only working
+// laptop that gets it has a slow clock, and the others have fast ones.
+test "two failed laptops can't split the others, however they time a change" {
+  set = setlist.parse("""
+    laptops ada bo cy dee
+    link ada bo 10us
+    link ada cy 10us
+    link ada dee 10us
+    link bo cy 10us
+    link bo dee 10us
+    link cy dee 10us
+    clock error 2us
+    tolerate 2 laptops
+    tempo 1000000
+    beats 1
+    at 0s cy sets clock -2us
+    at 0s dee sets clock +2us
+    at 0s ada lags {each(0, 4, 5)}us
+    at 0s ada dies mid-send reaching bo
+    at 0s bo lags {each(5..13)}us
+    at 0s bo dies mid-send reaching cy
+    at {each(15..22)}us ada plays drums bd
+    """)
+
+  check_promise(set, simulation.play_set(set, 1))
+}
