@@ -92,7 +92,7 @@ fn model(set: Setlist, wait: Int, changes: [Change]) -> List<ModelBar> {
     }
 
     bars.push(ModelBar { start, changes: applied, patterns })
-    start += 60_000_000 * 1_000 / tempo.units
+    start += set.opening.beats * 60_000_000 * 1_000 / tempo.units
   }
 
   bars
@@ -154,6 +154,23 @@ test "two failed laptops can't split the others, however they time a change" {
     at 0s bo lags {each(5..13)}us
     at 0s bo dies mid-send reaching cy
     at {each(15..22)}us ada plays drums bd
+    """)
+
+  check_promise(set, simulation.play_set(set, 1))
+}
+
+test "a sender whose clock is ahead can't split the others, however far ahead it is" {
+  set = setlist.parse("""
+    laptops ada bo cy
+    link ada bo 0us
+    link bo cy 0us
+    link cy ada 0us
+    clock error 2us
+    tolerate 1 laptop
+    at 0s ada sets clock +{each(0..12)}us
+    at 0s bo sets clock +2us
+    at 0s cy sets clock -2us
+    at 1s ada plays drums bd
     """)
 
   check_promise(set, simulation.play_set(set, 1))
