@@ -50,50 +50,102 @@ fn Network.slowest_route(self, tolerance: Tolerance) -> Size {
     search: graph.Search.new(@neighbors.size),
   }
 
+  var pairs = List<Pair>()
   for to in 0..@neighbors.size {
-    for from in 0..to { saboteur.attack(self, from, to, tolerance) }
+    for from in 0..to {
+      route = saboteur.surviving_route(self, from, to)
+      pairs.push(Pair { from, to, delay: route.delay })
+    }
   }
 
+  // The pairs that are furthest apart go first, since a high record cuts the other searches short.
+  pairs.sort_by(pair => -pair.delay)
+  for pair in pairs { saboteur.attack(self, pair.from, pair.to, tolerance) }
   saboteur.slowest
 }
 
-// What the search has decided about a laptop or a link.
+type Pair { from: Size, to: Size, delay: Size }
+type Part = laptop(Size) | link(Size)
+
+// `parts` leaves out the laptops at the two ends.
+type Route { delay: Size, parts: List<Part> }
+
+// What the search has decided about a part.
 type Fate = open | failed | spared
 
 // Looks for the most harmful failures. They only slow a message down if one of them is on its
 // quickest route, so it tries just those, and not every combination.
 type Saboteur { laptops: List<Fate>, links: List<Fate>, search: graph.Search, slowest: Size = 0 }
 
-// `relays` leaves out the laptops at the two ends.
-type Route { delay: Size, relays: List<Size>, links: List<Size> }
-
 // Tries every way to spend the failures that are `left`, and leaves the fates as it found them.
 fn Saboteur.attack(edit self, network: Network, from: Size, to: Size, left: Tolerance) {
-  route = @quickest_route(network, from, to)
-    else fail Partition { from, to, laptops: failed(@laptops), links: failed(@links) }
-
+  route = @surviving_route(network, from, to)
   @slowest = max(@slowest, route.delay)
+  targets = @targets(route, left)
+  if targets.is_empty() or @is_hopeless(network, from, to, targets, left) { return }
+  for target in targets {
+    rest = match target {
+      :laptop(_) => Tolerance { ..left, laptops: left.laptops - 1 }
+      :link(_) => Tolerance { ..left, links: left.links - 1 }
+    }
 
-  // Once a failure has been tried, it's spared, so that no combination is tried in another order.
-  relays = route.relays.filter(relay => left.laptops > 0 and @laptops[relay] == :open)
-  for relay in relays {
-    @laptops[relay] = :failed
-    @attack(network, from, to, Tolerance { ..left, laptops: left.laptops - 1 })
-    @laptops[relay] = :spared
+    @decide([target], :failed)
+    @attack(network, from, to, rest)
+    @decide([target], :spared)  // This keeps a combination from being tried in another order.
   }
 
-  links = route.links.filter(link => left.links > 0 and @links[link] == :open)
-  for link in links {
-    @links[link] = :failed
-    @attack(network, from, to, Tolerance { ..left, links: left.links - 1 })
-    @links[link] = :spared
+  @decide(targets, :open)
+}
+
+// Whether the failures that are left can't beat the record. That's so if there's a quick enough
+// spare route for each of them, which shares no target with the first route or another spare.
+fn Saboteur.is_hopeless(
+  edit self,
+  network: Network,
+  from: Size,
+  to: Size,
+  first_targets: [Part],
+  left: Tolerance,
+) -> Bool {
+  var used = copy first_targets, unmatched = Int(left.laptops) + left.links
+  @decide(used, :failed)
+  while unmatched > 0
+      and @quickest_route(network, from, to) is some(spare)
+      and spare.delay <= @slowest {
+    targets = @targets(spare, left)
+    @decide(targets, :failed)
+    used.extend(targets)
+    unmatched = if targets.is_empty() { 0 } else { unmatched - 1 }
   }
 
-  for relay in relays { @laptops[relay] = :open }
-  for link in links { @links[link] = :open }
+  @decide(used, :open)
+  unmatched == 0
+}
+
+// The parts of a route that could still be made to fail.
+fn Saboteur.targets(self, route: Route, left: Tolerance) -> List<Part> {
+  route.parts.filter(part => match part {
+    :laptop(id) => left.laptops > 0 and @laptops[id] == :open
+    :link(id) => left.links > 0 and @links[id] == :open
+  })
+}
+
+fn Saboteur.decide(edit self, parts: [Part], fate: Fate) {
+  for part in parts {
+    match part {
+      :laptop(id) => @laptops[id] = fate
+      :link(id) => @links[id] = fate
+    }
+  }
+}
+
+fn Saboteur.surviving_route(edit self, network: Network, from: Size, to: Size) -> Route {
+  @quickest_route(network, from, to)
+    else fail Partition { from, to, laptops: failed(@laptops), links: failed(@links) }
 }
 
 fn Saboteur.quickest_route(edit self, network: Network, from: Size, to: Size) -> Route? {
+  // allow(slow-guard): it checks a list of one.
   @search.start([graph.Step { to: from, cost: 0 }])
   while @search.next() is some((at, _)) and at != to {
     for Neighbor { laptop, link } in network.neighbors[at] {
@@ -104,11 +156,8 @@ fn Saboteur.quickest_route(edit self, network: Network, from: Size, to: Size) ->
   }
 
   path = try @search.paths.path(to)
-  Route {
-    delay: path.cost,
-    relays: path.nodes[1..path.nodes.size - 1].map(node => Size(node)),
-    links: path.edges.map(edge => Size(edge)),
-  }
+  relays = path.nodes[1..path.nodes.size - 1].map(node => Part.laptop(node))
+  Route { delay: path.cost, parts: relays + path.edges.map(edge => Part.link(edge)) }
 }
 
 fn failed(fates: [Fate]) -> List<Size> {

@@ -15,10 +15,10 @@ test "a failure sends messages the long way round a ring" {
 
 test "a ring can't survive two failures" {
   expect ring().slowest_route(Tolerance { laptops: 1, links: 1 }) fails Partition {
-    from: 0,
-    to: 1,
-    laptops: [3],
-    links: [0],
+    from: 1,
+    to: 3,
+    laptops: [0],
+    links: [1],
   }
 }
 
