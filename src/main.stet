@@ -1,4 +1,4 @@
-// onthebar SET [--seed N]
+// onthebar SET [--seed N] [--trace]
 import cli
 import io
 import system
@@ -11,6 +11,7 @@ import ./simulation
 data Options {
   set: cli.FileOrDash,  // the set's file, or - for standard input
   seed: u64 = 1,        // chooses each message's delay
+  trace: Bool,          // also list every message, and what became of it
 }
 
 Options is cli.Cli { set as "SET" }
@@ -31,7 +32,7 @@ fn main() -> u8 {
 
   text = bytes.utf8() else return complain(bad_input, "the set isn't UTF-8 text")
   set = setlist.parse(text) catch Mistake { message } { return complain(bad_input, message) }
-  outcome = simulation.play_set(set, options.seed) catch Partition(cut) {
+  outcome = simulation.play_set(set, options.seed, is_traced: options.trace) catch Partition(cut) {
     return complain(bad_input, report.explain_partition(set, cut))
   }
 

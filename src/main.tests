@@ -81,6 +81,49 @@ test "describes a set in which everything fails" with scenarios {
   })
 }
 
+test "a trace shows what became of each copy" with scenarios {
+  with_tool(() => {
+    run = play(
+      set: """
+        laptops ada bo cy
+        link ada bo 10ms
+        link bo cy 10ms
+        link cy ada 10ms
+        at 1s ada plays drums a
+        at 2s ada lags 1ms
+        at 2s link cy ada breaks
+        at 2s ada plays drums b
+        at 3s cy dies
+        at 3s bo sets clock +1s
+        at 3s bo plays drums c
+        """,
+      options: "--trace",
+    )
+
+    expect run.stdout.contains("""
+      Messages:
+        time    change  from  to   hops  age     deadline  result
+        1.01s   #1      ada   bo   1     10ms    10ms      accepted
+        1.01s   #1      ada   cy   1     10ms    10ms      accepted
+        1.02s   #1      bo    cy   2     20ms    20ms      had it already
+        1.02s   #1      cy    bo   2     20ms    20ms      had it already
+        2.011s  #2      ada   bo   1     11ms    10ms      refused: too late
+        2.011s  #2      ada   cy   1     11ms    10ms      lost: the link is broken
+        3.01s   #3      bo    ada  1     -990ms  10ms      refused: stamped in the future
+        3.01s   #3      bo    cy   1     -990ms  10ms      lost: the receiver is dead
+
+      """)
+  })
+}
+
+test "the seed chooses the delays, and the same seed repeats a run" with scenarios {
+  set = file_text(examples, "mid-send.set")
+  with_tool(() => {
+    expect play(set, "--trace --seed 2") == play(set, "--trace --seed 2")
+    expect play(set, "--trace --seed 2") != play(set, "--trace --seed 3")
+  })
+}
+
 test "a set can't send escapes to the terminal" with scenarios {
   with_tool(() => {
     run = play("laptops a\u{1b}\nopening \u{1b} \u{1b}\nat 0s a\u{1b} plays \u{1b} \u{1b}")

@@ -4,7 +4,7 @@ import ./laptop { Bar, Stamp }
 import ./music { Action, Sound, Tempo }
 import ./network { Link, Partition }
 import ./setlist { Setlist, Trouble }
-import ./simulation { Outcome }
+import ./simulation { Outcome, Reception }
 import ./timing { Timing, show }
 import ./verdict { Verdict }
 
@@ -28,6 +28,7 @@ pub fn Report.text(self) -> Text {
   var sections: List<Text> = [explain_wait(@outcome.timing)]
   if not @outcome.attempts.is_empty() { sections.push(@changes()) }
   if not @outcome.failures.is_empty() { sections.push(@failures()) }
+  if not @outcome.deliveries.is_empty() { sections.push(@messages()) }
   for group in @groups() { sections.push(@performance(group)) }
   sections.push("{@damage()}\n{@agreement()}\n")
   sections.join("\n")
@@ -98,6 +99,26 @@ fn Report.failures(self) -> Text {
   })
 
   section("Failures", rows)
+}
+
+fn Report.messages(self) -> Text {
+  var rows: List<List<Text>> = [
+    ["time", "change", "from", "to", "hops", "age", "deadline", "result"],
+  ]
+  for delivery in @outcome.deliveries {
+    rows.push([
+      show(delivery.at),
+      "#{@number(delivery.stamp)}",
+      @set.names[delivery.from],
+      @set.names[delivery.to],
+      "{delivery.hops}",
+      show(delivery.age),
+      show(delivery.hops * @outcome.timing.hop_allowance()),
+      describe_reception(delivery.reception),
+    ])
+  }
+
+  section("Messages", rows)
 }
 
 // Groups the working laptops that played exactly the same. Each failed one follows by itself.
@@ -194,6 +215,18 @@ fn describe_trouble(set: Setlist, trouble: Trouble) -> Text {
     }
     :link(at, :breaks) => "{describe_link(set, set.links[at])} broke"
     :link(at, :lags(lag)) => "{describe_link(set, set.links[at])} slowed by {show(lag)}"
+  }
+}
+
+fn describe_reception(reception: Reception) -> Str {
+  match reception {
+    :accepted => "accepted"
+    :refused(:duplicate) => "had it already"
+    :refused(:early) => "refused: stamped in the future"
+    :refused(:late) => "refused: too late"
+    :refused(:bar_played) => "refused: its bar has begun"
+    :link_broken => "lost: the link is broken"
+    :receiver_dead => "lost: the receiver is dead"
   }
 }
 

@@ -1,7 +1,7 @@
 // Plays a set on simulated laptops and links. Only this module knows the true time. The seed
 // chooses each message's delay, so messages can overtake each other, and a run can be repeated.
 import random
-import ./laptop { Laptop, Message, Stamp }
+import ./laptop { Laptop, Message, Refusal, Stamp }
 import ./music { Action }
 import ./network { Neighbor, Network }
 import ./setlist { Cue, LaptopTrouble, LinkTrouble, Setlist, Trouble }
@@ -13,20 +13,35 @@ pub data Attempt { at: Micros, laptop: Size, action: Action, stamp: Stamp? = non
 // Trouble that took a laptop or a link outside its declared bounds, and when it took effect.
 pub data Failure { at: Micros, trouble: Trouble }
 
+pub type Reception = accepted | refused(Refusal) | link_broken | receiver_dead
+
+// What became of one copy. `age` is how far its stamp was behind the receiver's clock.
+pub data Delivery {
+  at: Micros,
+  from: Size,
+  to: Size,
+  stamp: Stamp,
+  hops: Size,
+  age: Micros,
+  reception: Reception,
+}
+
 pub data Outcome {
   timing: Timing,
   laptops: List<Laptop>,
   attempts: List<Attempt>,
   failures: List<Failure>,
+  deliveries: List<Delivery>,  // only if the run was traced
 }
 
 // Fails with a Partition, before anything is played, if the set can't be made safe.
-pub fn play_set(set: Setlist, seed: u64) -> Outcome {
+pub fn play_set(set: Setlist, seed: u64, is_traced: Bool = false) -> Outcome {
   links = Network(set.names.size, set.links)
   timing = links.timing(set.clock_error, set.tolerance)
   var stage = Stage {
     network: links,
     bars: set.bars,
+    is_traced,
     hosts: List.filled_by(set.names.size, id => Host { laptop: Laptop(id, timing, set.opening) }),
     wires: List.filled(set.links.size, Wire {}),
     rng: random.new(seed),
@@ -37,7 +52,13 @@ pub fn play_set(set: Setlist, seed: u64) -> Outcome {
   for id in 0..stage.hosts.size { stage.set_alarm(id) }
   while stage.hosts.any(host => host.state == :playing) { stage.take_step() }
   laptops = stage.hosts.map(host => host.laptop)
-  Outcome { timing, laptops, attempts: stage.attempts, failures: stage.failures }
+  Outcome {
+    timing,
+    laptops,
+    attempts: stage.attempts,
+    failures: stage.failures,
+    deliveries: stage.deliveries,
+  }
 }
 
 // A laptop that has finished its last bar still relays for the others.
@@ -69,6 +90,7 @@ fn is_sooner(a: Scheduled, b: Scheduled) -> Bool { (a.at, a.serial) < (b.at, b.s
 type Stage {
   network: Network,
   bars: Size,
+  is_traced: Bool,
   hosts: List<Host>,
   wires: List<Wire>,
   rng: random.Rng,
@@ -77,6 +99,7 @@ type Stage {
   scheduled_count: Size = 0,
   attempts: List<Attempt> = [],
   failures: List<Failure> = [],
+  deliveries: List<Delivery> = [],
 }
 
 fn Stage.clock(self, id: Size) -> Micros { @now + @hosts[id].clock_offset }
@@ -117,11 +140,32 @@ fn Stage.perform(edit self, attempt: Size) {
   @broadcast(id, message, skip: none)
 }
 
-// A link that breaks also loses the messages that are on their way.
 fn Stage.deliver(edit self, from: Size, to: Neighbor, message: Message) {
-  if @wires[to.link].is_broken or @hosts[to.laptop].state == :dead { return }
-  relay = @hosts[to.laptop].laptop.receive(message, @clock(to.laptop)) catch _ { return }
+  reception = @hand_over(from, to, message)
+  if not @is_traced { return }
+  stamp = message.change.stamp
+  age = @clock(to.laptop) - stamp.time
+  @deliveries.push(Delivery {
+    at: @now,
+    from,
+    to: to.laptop,
+    stamp,
+    hops: message.hops,
+    age,
+    reception,
+  })
+}
+
+// A link that breaks also loses the messages that are on their way.
+fn Stage.hand_over(edit self, from: Size, to: Neighbor, message: Message) -> Reception {
+  if @wires[to.link].is_broken { return :link_broken }
+  if @hosts[to.laptop].state == :dead { return :receiver_dead }
+  relay = @hosts[to.laptop].laptop.receive(message, @clock(to.laptop)) catch refusal {
+    return :refused(refusal)
+  }
+
   @broadcast(to.laptop, relay, skip: from)
+  :accepted
 }
 
 fn Stage.broadcast(edit self, from: Size, message: Message, skip: Size?) {
