@@ -33,10 +33,39 @@ pub type Laptop {
   pub readonly played: List<Bar> = [],
   pub readonly sound: Frozen<Sound>,
   pub readonly next_bar_line: Micros = 0,
-  last_sent: Stamp? = none,
+  pub readonly last_sent: Stamp? = none,
 }
   // A bar that's been played is never revised.
   claim every method { (old @played).is_prefix_of(@played) }
+
+  // Each bar begins as the one before it ends, at that one's own tempo.
+  claim every at, bar in @played {
+    bar.start + bar.sound.bar_length()
+      == if at + 1 < @played.size { @played[at + 1].start } else { @next_bar_line }
+  }
+
+  // A change is played on its first safe bar, and on no other.
+  claim every at, bar in @played {
+    every change in bar.changes {
+      change.stamp.time + @timing.exact_wait() < bar.start
+        and (at == 0 or @played[at - 1].start <= change.stamp.time + @timing.exact_wait())
+    }
+  }
+
+  // No change is left waiting after its first safe bar.
+  claim every stamp, _ in @pending { not @has_passed(stamp.time) }
+
+  // Changes that share a bar are in the order of their stamps, and none is there twice.
+  claim every bar in @played { is_in_order(bar.changes) }
+
+pub spec fn is_in_order(changes: [Change]) -> Bool {
+  every at in 1..changes.size { changes[at - 1].stamp < changes[at].stamp }
+}
+
+// Whether the first safe bar for a change with this stamp has begun.
+pub spec fn Laptop.has_passed(self, stamp_time: Int) -> Bool {
+  @played.size > 0 and stamp_time + @timing.exact_wait() < @played[@played.size - 1].start
+}
 
 pub fn Laptop.new(id: Size, timing: Timing, take opening: Sound) -> Laptop {
   Laptop { id, timing, sound: Frozen.of(opening) }
@@ -44,7 +73,7 @@ pub fn Laptop.new(id: Size, timing: Timing, take opening: Sound) -> Laptop {
 
 // Whether a change has had time to reach everyone before a bar line. One that might arrive on the
 // line itself hasn't.
-pub fn is_safe(timing: Timing, stamp: Stamp, bar_line: Micros) -> Bool {
+fn is_safe(timing: Timing, stamp: Stamp, bar_line: Micros) -> Bool {
   stamp.time + timing.wait() < bar_line
 }
 
@@ -57,6 +86,14 @@ pub fn Laptop.is_past(self, stamp: Stamp) -> Bool {
 // Stamps the performer's own change, and returns the message for every neighbor. It only fails if
 // the clock has been set back by more than the wait.
 pub fn Laptop.send(edit self, take action: Action, now: Micros) -> Message {
+  claim @played == old @played
+  claim if not @has_passed(now) { succeeds }
+  claim if succeeds { result.hops == 1 and result.change.action == old action }
+  claim if succeeds { @pending.get(result.change.stamp) == old action }
+  claim if succeeds and old @last_sent is some(last) and last.sender == @id {
+    last < result.change.stamp
+  }
+
   // Stamps never go backward, even if the clock does, or an older edit could undo a newer one.
   stamp = match @last_sent {
     some(last) => Stamp { time: max(now, last.time), sender: @id, serial: last.serial + 1 }
@@ -71,6 +108,19 @@ pub fn Laptop.send(edit self, take action: Action, now: Micros) -> Message {
 
 // Accepts a copy, and returns the message to relay to every other neighbor.
 pub fn Laptop.receive(edit self, message: Message, now: Micros) -> Message {
+  spec change = message.change
+  spec is_wanted =
+    not (old @pending).has(change.stamp) and not (old self).has_passed(change.stamp.time)
+  claim succeeds == (is_wanted and @timing.is_timely(now - change.stamp.time, message.hops))
+  claim if fails { identical(self, old self) }
+  claim if succeeds { result.change == change and result.hops == message.hops + 1 }
+  claim if succeeds { @pending.get(change.stamp) == change.action }
+  claim every other: Stamp {
+    other == change.stamp or @pending.get(other) == (old @pending).get(other)
+  }
+
+  claim @played == old @played
+
   stamp = message.change.stamp
   if @pending.has(stamp) { fail Refusal.duplicate }
   match @timing.judge(now - stamp.time, message.hops) {
@@ -86,16 +136,63 @@ pub fn Laptop.receive(edit self, message: Message, now: Micros) -> Message {
 
 // Begins the next bar. Call it when the clock reaches `next_bar_line`.
 pub fn Laptop.play_bar(edit self) {
-  start = @next_bar_line
+  spec next = (old self).next_bar()
+  claim identical(@played, old @played + [next]) and identical(@sound, next.sound)
+
+  // No change is lost: each is either in the new bar or still waiting.
+  claim every stamp, action in old @pending {
+    next.changes.has(Change { stamp, action }) or @pending.get(stamp) == action
+  }
+
+  bar = @next_bar()
   timing = @timing
-  changes = safe_changes(@pending, timing, start)
-  @pending.retain((stamp, _) => not is_safe(timing, stamp, start))
-  for change in changes { @sound.edit_value(sound => sound.apply(change.action)) }
-  @next_bar_line = start + @sound.bar_length()
-  @played.push(Bar { start, changes, sound: @sound })
+  @pending.retain((stamp, _) => not is_safe(timing, stamp, bar.start))
+  @sound = bar.sound
+  @next_bar_line = bar.start + bar.sound.bar_length()
+  @played.push(bar)
+}
+
+// The bar that would begin if nothing more arrived.
+pub fn Laptop.next_bar(self) -> Bar {
+  changes = safe_changes(@pending, @timing, @next_bar_line)
+  Bar { start: @next_bar_line, sound: sound_after(@sound, changes), changes }
+}
+
+// Two laptops that are in step, and hold the same changes that are safe, play the same next bar. It
+// doesn't matter in what order those arrived, or what else either holds.
+pub proof fn same_next_bar(one: Laptop, other: Laptop) {
+  require one.timing == other.timing
+  require one.next_bar_line == other.next_bar_line and identical(one.sound, other.sound)
+  require every stamp: Stamp {
+    if stamp.time + one.timing.exact_wait() < one.next_bar_line {
+      one.pending.get(stamp) == other.pending.get(stamp)
+    }
+  }
+
+  claim identical(one.next_bar(), other.next_bar())
+
+  spec ours = safe_changes(one.pending, one.timing, one.next_bar_line)
+  spec theirs = safe_changes(other.pending, other.timing, other.next_bar_line)
+  same_members_sorted(ours, theirs, (a, b) => a.stamp < b.stamp)
 }
 
 fn safe_changes(pending: Map<Stamp, Action>, timing: Timing, bar_line: Micros) -> List<Change> {
+  spec wait = timing.exact_wait()
+  claim is_in_order(result)
+  claim every change in result {
+    pending.get(change.stamp) == change.action and change.stamp.time + wait < bar_line
+  }
+
+  claim every stamp, action in pending {
+    if stamp.time + wait < bar_line { result.has(Change { stamp, action }) }
+  }
+
   stamps = pending.keys().filter(stamp => is_safe(timing, stamp, bar_line)).sorted()
   stamps.map(stamp => Change { stamp, action: pending.get(stamp) else panic("it's a key") })
+}
+
+// A bar with no changes shares the sound of the one before.
+fn sound_after(take sound: Frozen<Sound>, changes: [Change]) -> Frozen<Sound> {
+  for change in changes { sound.edit_value(it => it.apply(change.action)) }
+  sound
 }

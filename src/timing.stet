@@ -24,10 +24,13 @@ pub fn Timing.hop_allowance(self) -> Micros { @slowest_link + @skew() }
 // pass it among themselves for one hop each before a working one has it. That one relays it to
 // everyone, and the last to hear may have a clock that's ahead.
 pub fn Timing.wait(self) -> Micros {
-  claim result
-    == @failed_laptops * (@slowest_link + 2 * @clock_error) + @slowest_route + 2 * @clock_error
+  claim result == @exact_wait()
 
   @failed_laptops * @hop_allowance() + @slowest_route + @skew()
+}
+
+pub spec fn Timing.exact_wait(self) -> Int {
+  @failed_laptops * (@slowest_link + 2 * @clock_error) + @slowest_route + 2 * @clock_error
 }
 
 pub type Arrival = early | on_time | late
