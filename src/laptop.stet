@@ -90,6 +90,11 @@ pub fn Laptop.send(edit self, take action: Action, now: Micros) -> Message {
   claim if not @has_passed(now) { succeeds }
   claim if succeeds { result.hops == 1 and result.change.action == old action }
   claim if succeeds { @pending.get(result.change.stamp) == old action }
+  claim if fails { identical(self, old self) }
+  claim every other: Stamp {
+    (succeeds and other == result.change.stamp) or @pending.get(other) == (old @pending).get(other)
+  }
+
   claim if succeeds and old @last_sent is some(last) and last.sender == @id {
     last < result.change.stamp
   }
