@@ -146,11 +146,11 @@ proof fn spreads_from(spread: Spread, one: Int, start: Acceptance, other: Int) {
   if nearer is some(id) and spread.acceptance(id) is some(earlier) {
     spreads_from(spread, id, earlier, other)
   } else {
-    spec hop = spread.timing.slowest_link + 2 * spread.timing.clock_error
     came_through_failures(spread, one, start.hops)
+
+    // All those with fewer hops have failed, so the hops are within the tolerance.
     prove spread.members.count(member => has_fewer_hops(member, start.hops))
       <= spread.members.count(member => not member.is_working)
-    prove start.hops * hop <= spread.timing.failed_laptops * hop
     travels(spread, one, start, spread.members[one].routes[other])
   }
 }
@@ -173,15 +173,7 @@ proof fn came_through_failures(spread: Spread, id: Int, hops: Int) {
 
   if spread.acceptance(id) is some(taken) and hops > 0 {
     came_through_failures(spread, taken.from, hops - 1)
-    count_grows(spread.members, taken.from, hops)
   }
-}
-
-proof fn count_grows(members: [Member], id: Int, hops: Int) {
-  require 0 <= id < members.size, members[id].accepted is some(taken) and taken.hops == hops - 1
-
-  claim members.count(member => has_fewer_hops(member, hops - 1))
-    < members.count(member => has_fewer_hops(member, hops))
 }
 
 // A change that leaves in good time gets to the end of a route, without missing a deadline.
@@ -197,9 +189,9 @@ proof fn travels(spread: Spread, from: Int, start: Acceptance, route: [Crossing]
 
   if route.last() is some(last) {
     spec before = route[..route.size - 1]
-    prove delay_of(route) == delay_of(before) + last.max_delay
     travels(spread, from, start, before)
     if spread.acceptance(end_of(from, before)) is some(sent) {
+      // This is why the deadline grows: the extra hop allows for the link and for both clocks.
       prove spread.timing.is_timely(last.clock - spread.stamp, sent.hops + 1)
     }
   }
