@@ -12,3 +12,15 @@
 4. A bar that's been played is never revised.
 5. A laptop takes a change only if it arrives by the deadline for its hop count.
 6. We're never told that a set is safe when the failures that we tolerate could cut us off from each other.
+
+## Other rules
+- A laptop or a link that has failed once counts as failed for the whole set, even if its lag ends or its clock is put right. The promise doesn't cover what a failed laptop plays.
+- A laptop that's to die mid-send counts as working until it sends or relays something.
+- A set whose failures exceed its tolerance is still played, and the report says so.
+- Cues use the true time. At the same instant, trouble comes before changes, and otherwise cues go in the file's order.
+- Clocks are right until a cue sets them, and they don't drift in between. A clock that jumps ahead plays the skipped bars at once, and one that jumps back holds the current bar.
+- A laptop's stamps never go backward, even if its clock does. It doesn't send a change whose first safe bar it has already begun, which takes a failed clock.
+- The set ends when every living laptop has finished its last bar, and later cues don't happen. A change whose first safe bar would come after the last is reported as "no bar left".
+- Times are in whole microseconds, and a bar's length is rounded down to one.
+- So that arithmetic can't overflow, a link's delay and the clock error are at most an hour, and other times at most 1,000,000 hours. A set has 1 to 1,000,000 bars of 1 to 1,000 beats, and a tempo is from 1 to 1,000,000, with up to three decimal places.
+- A setting, a name or a link that's given twice is refused, and so is a set that tolerates the failure of all its laptops.
