@@ -52,7 +52,7 @@ Only `laptops` is required. Name a laptop or a link before you use it. A line th
 **Proved of each laptop's code** (src/laptop.stet), whatever messages and clock readings it gets:
 - It accepts a copy exactly when the copy is new, is within the window for its hop count, and its bar hasn't begun.
 - A change that it has sent or accepted stays until its first safe bar, and is played on that bar and no other, with each bar as long as its own tempo makes it.
-- Changes that share a bar are in the order above. Two laptops that are in step and hold the same safe changes play the same next bar, however those arrived.
+- Changes that share a bar are in the order of their stamps. Two laptops that are in step and hold the same safe changes play the same next bar, however those arrived.
 - Sending, receiving and playing never revise a bar that's been played.
 
 **Proved of the protocol** (src/agreement.stet), on any network within the declared bounds: if one working laptop takes a change, every working laptop has it before its first safe bar. That proof is about a model of how a change spreads, with the same deadlines and wait as the code, and it takes the slowest route as given.

@@ -38,6 +38,9 @@ pub type Laptop {
   // A bar that's been played is never revised.
   claim every method { (old @played).is_prefix_of(@played) }
 
+  claim every method { @id == old @id and @timing == old @timing }
+  claim if @last_sent is some(last) { last.sender == @id }
+
   // Each bar begins as the one before it ends, at that one's own tempo.
   claim every at, bar in @played {
     bar.start + bar.sound.bar_length()
@@ -95,8 +98,16 @@ pub fn Laptop.send(edit self, take action: Action, now: Micros) -> Message {
     (succeeds and other == result.change.stamp) or @pending.get(other) == (old @pending).get(other)
   }
 
-  claim if succeeds and old @last_sent is some(last) and last.sender == @id {
-    last < result.change.stamp
+  // The stamp is this laptop's, by its clock, and comes after the one before.
+  claim if succeeds {
+    @last_sent == result.change.stamp and result.change.stamp.sender == @id
+  }
+
+  claim if succeeds {
+    match old @last_sent {
+      some(last) => last < result.change.stamp and result.change.stamp.time == max(now, last.time)
+      none => result.change.stamp.time == now
+    }
   }
 
   // Stamps never go backward, even if the clock does, or an older edit could undo a newer one.
