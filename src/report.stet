@@ -167,8 +167,8 @@ fn Report.performance(self, group: [Size]) -> Text {
 
 fn Report.damage(self) -> Text {
   if @outcome.failures.is_empty() { return "Nothing failed." }
-  laptops = @verdict.failed_laptops.with_noun("laptop")
-  links = @verdict.failed_links.with_noun("link")
+  laptops = @verdict.failed_laptops.size.with_noun("laptop")
+  links = @verdict.failed_links.size.with_noun("link")
   extent = if @verdict.is_within(@set.tolerance) { "within what" } else { "more than" }
   "{laptops} and {links} failed, which is {extent} the set tolerates."
 }

@@ -13,6 +13,14 @@ pub data Attempt { at: Micros, laptop: Size, action: Action, stamp: Stamp? = non
 // Trouble that took a laptop or a link outside its declared bounds, and when it took effect.
 pub data Failure { at: Micros, trouble: Trouble }
 
+pub spec fn has_laptop_failed(failures: [Failure], id: Int) -> Bool {
+  any failure in failures { failure.trouble is :laptop(failed, _) and failed == id }
+}
+
+pub spec fn has_link_failed(failures: [Failure], id: Int) -> Bool {
+  any failure in failures { failure.trouble is :link(failed, _) and failed == id }
+}
+
 pub type Reception = accepted | refused(Refusal) | link_broken | receiver_dead
 
 // What became of one copy. `age` is how far its stamp was behind the receiver's clock.

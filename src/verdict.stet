@@ -1,16 +1,25 @@
 // Judges a finished run: what failed, and whether the laptops that kept working agreed.
-import ./laptop { Bar }
+import ./laptop { Bar, Laptop }
 import ./network { Tolerance }
-import ./simulation { Outcome }
+import ./simulation { Outcome, has_laptop_failed, has_link_failed }
 
 pub data Verdict {
   working: List<Size>,  // the laptops that never failed
-  failed_laptops: Size,
-  failed_links: Size,
+  failed_laptops: Set<Size>,
+  failed_links: Set<Size>,
   first_split_bar: Int?,  // the first bar that the working laptops didn't all play alike
 }
 
 pub fn Verdict.new(outcome: Outcome) -> Verdict {
+  claim every id: Size {
+    result.failed_laptops.has(id) == has_laptop_failed(outcome.failures, id)
+      and result.failed_links.has(id) == has_link_failed(outcome.failures, id)
+      and result.working.has(id)
+        == (id < outcome.laptops.size and not result.failed_laptops.has(id))
+  }
+
+  claim is_first_split(result.first_split_bar, outcome.laptops, result.working)
+
   var laptops = Set<Size>(), links = Set<Size>()
   for failure in outcome.failures {
     match failure.trouble {
@@ -19,30 +28,80 @@ pub fn Verdict.new(outcome: Outcome) -> Verdict {
     }
   }
 
-  working = outcome.laptops.map(laptop => laptop.id).filter(id => not laptops.has(id))
+  working = List.filled_by(outcome.laptops.size, id => Size(id)).filter(id => not laptops.has(id))
   splits = working.filter_map(id => {
     first_difference(outcome.laptops[working[0]].played, outcome.laptops[id].played)
   })
 
-  Verdict {
-    working,
-    failed_laptops: laptops.size,
-    failed_links: links.size,
-    first_split_bar: splits.min(),
+  first_split_bar = splits.min()
+  prove every id in working {
+    agree_before(first_split_bar, outcome.laptops[working[0]].played, outcome.laptops[id].played)
+  }
+
+  prove every one in working {
+    every other in working {
+      agree_before(first_split_bar, outcome.laptops[one].played, outcome.laptops[other].played)
+    }
+  } by {
+    agree_with_a_third(
+      first_split_bar,
+      outcome.laptops[working[0]].played,
+      outcome.laptops[one].played,
+      outcome.laptops[other].played,
+    )
+  }
+
+  Verdict { working, failed_laptops: laptops, failed_links: links, first_split_bar }
+}
+
+// Some two of the band differ on that bar, and no two differ on an earlier one. If it's none, they
+// all played just the same.
+pub spec fn is_first_split(number: Int?, laptops: [Laptop], band: [Size]) -> Bool {
+  (every one in band {
+    every other in band {
+      agree_before(number, laptops[one].played, laptops[other].played)
+    }
+  })
+    and (number is none or any one in band {
+      any other in band {
+        differ_on(number, laptops[one].played, laptops[other].played)
+      }
+    })
+}
+
+pub spec fn agree_before(number: Int?, one: [Bar], other: [Bar]) -> Bool {
+  one.size == other.size and every at in 0..one.size {
+    (number is some(split) and split <= at + 1) or one[at] == other[at]
   }
 }
 
+pub spec fn differ_on(number: Int?, one: [Bar], other: [Bar]) -> Bool {
+  number is some(split)
+    and 1 <= split <= min(one.size, other.size)
+    and one[split - 1] != other[split - 1]
+}
+
 pub fn Verdict.is_within(self, tolerance: Tolerance) -> Bool {
-  @failed_laptops <= tolerance.laptops and @failed_links <= tolerance.links
+  claim result
+    == not (@failed_laptops.size > tolerance.laptops or @failed_links.size > tolerance.links)
+
+  @failed_laptops.size <= tolerance.laptops and @failed_links.size <= tolerance.links
 }
 
 // Bars are numbered from 1.
 fn first_difference(one: [Bar], other: [Bar]) -> Int? {
   require one.size == other.size  // Every working laptop plays the whole set.
+  claim agree_before(result, one, other)
+  claim result is none or differ_on(result, one, other)
 
   for at, bar in one {
     if bar != other[at] { return at + 1 }
   }
 
   none
+}
+
+proof fn agree_with_a_third(number: Int?, third: [Bar], one: [Bar], other: [Bar]) {
+  require agree_before(number, third, one), agree_before(number, third, other)
+  claim agree_before(number, one, other)
 }
