@@ -93,6 +93,38 @@ test "a clock that's set back doesn't replay or revise a bar" {
   expect outcome.attempts[0].stamp is none
 }
 
+// Bo's clock is ahead, so it has finished the set before the others begin their last bar.
+test "a laptop that has finished its last bar still sends and relays" {
+  sender = each("ada", "bo")
+  outcome = play("""
+    laptops ada bo cy
+    link ada bo 1us
+    link bo cy 1us
+    clock error 100us
+    tempo 1000000
+    beats 1
+    bars 4
+    at 0s ada sets clock -100us
+    at 0s bo sets clock +100us
+    at 0s cy sets clock -100us
+    at 200us {sender} plays drums a
+    """)
+
+  for laptop in outcome.laptops { expect laptop.pending.values() == [:play("drums", "a")] }
+}
+
+// Ada's clock is so far behind that the set goes on long after the others have finished.
+test "a laptop that has finished its last bar can still fail, and plays no more bars" {
+  outcome = play(chain + "at 0s ada sets clock -5s\nat 9s bo dies\nat 9s cy sets clock +1s")
+  expect outcome.failures.map(failure => failure.at) == [0, 9_000_000, 9_000_000]
+  expect drums(outcome) == List.filled(3, ". . . .")
+}
+
+test "a dead laptop neither takes a change nor relays it" {
+  expect drums(play(chain + "at 1s bo dies\nat 1s ada plays drums a"))
+    == [". a a a", ".", ". . . ."]
+}
+
 test "a dead laptop sends nothing" {
   expect drums(play(chain + "at 1s ada dies\nat 1s ada plays drums a"))
     == [".", ". . . .", ". . . ."]
