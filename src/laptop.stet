@@ -31,20 +31,28 @@ pub type Laptop {
   pub readonly timing: Timing,
   pub readonly pending: Map<Stamp, Action> = Map(),
   pub readonly played: List<Bar> = [],
-  pub readonly sound: Frozen<Sound>,
+  pub readonly opening: Frozen<Sound>,
   pub readonly next_bar_line: Micros = 0,
   pub readonly last_sent: Stamp? = none,
 }
   // A bar that's been played is never revised.
   claim every method { (old @played).is_prefix_of(@played) }
 
-  claim every method { @id == old @id and @timing == old @timing }
+  claim every method {
+    @id == old @id and @timing == old @timing and identical(@opening, old @opening)
+  }
   claim if @last_sent is some(last) { last.sender == @id }
 
-  // Each bar begins as the one before it ends, at that one's own tempo.
+  // The first bar begins at 0, and each other as the one before it ends, at that one's own tempo.
+  claim 0 == if @played.first() is some(bar) { bar.start } else { @next_bar_line }
   claim every at, bar in @played {
     bar.start + bar.sound.bar_length()
       == if at + 1 < @played.size { @played[at + 1].start } else { @next_bar_line }
+  }
+
+  // A bar sounds like the one before it, but for its changes, of which the last one wins.
+  claim every at, bar in @played {
+    bar.sound.follows(@sound_before(at), actions_of(bar.changes))
   }
 
   // A change is played on its first safe bar, and on no other.
@@ -65,13 +73,27 @@ pub spec fn is_in_order(changes: [Change]) -> Bool {
   every at in 1..changes.size { changes[at - 1].stamp < changes[at].stamp }
 }
 
+pub spec fn actions_of(changes: [Change]) -> [Action] { changes.map(change => change.action) }
+
+pub spec fn Laptop.sound_before(self, at: Int) -> Frozen<Sound> {
+  if 0 < at <= @played.size { @played[at - 1].sound } else { @opening }
+}
+
 // Whether the first safe bar for a change with this stamp has begun.
 pub spec fn Laptop.has_passed(self, stamp_time: Int) -> Bool {
   @played.size > 0 and stamp_time + @timing.exact_wait() < @played[@played.size - 1].start
 }
 
 pub fn Laptop.new(id: Size, timing: Timing, take opening: Sound) -> Laptop {
-  Laptop { id, timing, sound: Frozen.of(opening) }
+  claim result.id == id and result.timing == timing and identical(result.opening.value, old opening)
+  claim result.played.is_empty() and result.pending.is_empty() and result.last_sent is none
+
+  Laptop { id, timing, opening: Frozen.of(opening) }
+}
+
+// What it's playing now.
+pub fn Laptop.sound(self) -> Frozen<Sound> {
+  if @played.last() is some(bar) { bar.sound } else { @opening }
 }
 
 // Whether a change has had time to reach everyone before a bar line. One that might arrive on the
@@ -153,7 +175,7 @@ pub fn Laptop.receive(edit self, message: Message, now: Micros) -> Message {
 // Begins the next bar. Call it when the clock reaches `next_bar_line`.
 pub fn Laptop.play_bar(edit self) {
   spec next = (old self).next_bar()
-  claim identical(@played, old @played + [next]) and identical(@sound, next.sound)
+  claim identical(@played, old @played + [next])
 
   // No change is lost: each is either in the new bar or still waiting.
   claim every stamp, action in old @pending {
@@ -163,7 +185,6 @@ pub fn Laptop.play_bar(edit self) {
   bar = @next_bar()
   timing = @timing
   @pending.retain((stamp, _) => not is_safe(timing, stamp, bar.start))
-  @sound = bar.sound
   @next_bar_line = bar.start + bar.sound.bar_length()
   @played.push(bar)
 }
@@ -171,14 +192,14 @@ pub fn Laptop.play_bar(edit self) {
 // The bar that would begin if nothing more arrived.
 pub fn Laptop.next_bar(self) -> Bar {
   changes = safe_changes(@pending, @timing, @next_bar_line)
-  Bar { start: @next_bar_line, sound: sound_after(@sound, changes), changes }
+  Bar { start: @next_bar_line, sound: sound_after(@sound(), changes), changes }
 }
 
 // Two laptops that are in step, and hold the same changes that are safe, play the same next bar. It
 // doesn't matter in what order those arrived, or what else either holds.
 pub proof fn same_next_bar(one: Laptop, other: Laptop) {
   require one.timing == other.timing
-  require one.next_bar_line == other.next_bar_line and identical(one.sound, other.sound)
+  require one.next_bar_line == other.next_bar_line and identical(one.sound(), other.sound())
   require every stamp: Stamp {
     if stamp.time + one.timing.exact_wait() < one.next_bar_line {
       one.pending.get(stamp) == other.pending.get(stamp)
@@ -209,6 +230,13 @@ fn safe_changes(pending: Map<Stamp, Action>, timing: Timing, bar_line: Micros) -
 
 // A bar with no changes shares the sound of the one before.
 fn sound_after(take sound: Frozen<Sound>, changes: [Change]) -> Frozen<Sound> {
-  for change in changes { sound.edit_value(it => it.apply(change.action)) }
+  claim result.follows(old sound, actions_of(changes))
+
+  for at, change in changes {
+    invariant sound.follows(old sound, actions_of(changes[..at]))
+
+    sound.edit_value(it => it.apply(change.action))
+  }
+
   sound
 }

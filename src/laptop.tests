@@ -86,5 +86,5 @@ test "a performer's newer edit wins, even if the clock was set back in between" 
   _ = laptop.send(drums("older"), 5_000)
   _ = laptop.send(drums("newer"), 1_000)
   laptop.play_bar()
-  expect laptop.sound.patterns.get("drums") == "newer"
+  expect laptop.sound().patterns.get("drums") == "newer"
 }

@@ -15,6 +15,8 @@ pub data Sound {
 }
 
 pub fn Sound.apply(edit self, action: Action) {
+  claim @follows(old self, [action])
+
   match action {
     :play(part, pattern) => @patterns[part] = pattern
     :hush(part) => @patterns.retain((name, _) => name != part)
@@ -22,9 +24,35 @@ pub fn Sound.apply(edit self, action: Action) {
   }
 }
 
+// The last action that sets the tempo wins. With none, it stays as it was.
+pub spec fn tempo_after(before: Tempo, actions: [Action]) -> Tempo {
+  last = actions.last() else return before
+  if last is :set_tempo(tempo) { tempo } else { tempo_after(before, actions[..actions.size - 1]) }
+}
+
+// The same for one part's pattern, which is none while the part is silent.
+pub spec fn pattern_after(before: Text?, part: Text, actions: [Action]) -> Text? {
+  last = actions.last() else return before
+  match last {
+    :play(name, pattern) if name == part => pattern
+    :hush(name) if name == part => none
+    else => pattern_after(before, part, actions[..actions.size - 1])
+  }
+}
+
+// Whether this is how `before` sounds after those actions, in that order.
+pub spec fn Sound.follows(self, before: Sound, actions: [Action]) -> Bool {
+  @beats == before.beats and @tempo == tempo_after(before.tempo, actions) and every part: Text {
+    @patterns.get(part) == pattern_after(before.patterns.get(part), part, actions)
+  }
+}
+
 // This is rounded down to a whole microsecond, so that every laptop gets the very same bar lines.
 pub fn Sound.bar_length(self) -> Micros {
   claim result > 0
+
+  // Measured in the tempo's units, the bar holds its beats, and a microsecond more wouldn't fit.
+  claim result * @tempo.units <= @beats * 60 * 1_000_000 * 1_000 < (result + 1) * @tempo.units
 
   @beats * 60_000_000_000 / @tempo.units  // A tempo's unit is a thousandth of a beat a minute.
 }
