@@ -84,6 +84,11 @@ pub spec fn Laptop.has_passed(self, stamp_time: Int) -> Bool {
   @played.size > 0 and stamp_time + @timing.exact_wait() < @played[@played.size - 1].start
 }
 
+// Whether it has sent or accepted this change, which is then either waiting or in a played bar.
+pub spec fn Laptop.holds(self, change: Change) -> Bool {
+  @pending.get(change.stamp) == change.action or any bar in @played { bar.changes.has(change) }
+}
+
 pub fn Laptop.new(id: Size, timing: Timing, take opening: Sound) -> Laptop {
   claim result.id == id and result.timing == timing and identical(result.opening.value, old opening)
   claim result.played.is_empty() and result.pending.is_empty() and result.last_sent is none
@@ -181,6 +186,8 @@ pub fn Laptop.play_bar(edit self) {
   claim every stamp, action in old @pending {
     next.changes.has(Change { stamp, action }) or @pending.get(stamp) == action
   }
+
+  claim every change: Change { @holds(change) == (old self).holds(change) }
 
   bar = @next_bar()
   timing = @timing

@@ -1,0 +1,84 @@
+// Proofs that all that a laptop has played follows from which changes it holds, and from nothing
+// else: not when they arrived, in what order, or by what route.
+import ./laptop { Change, Laptop, Stamp, actions_of }
+import ./music { Action, Sound }
+
+// Two laptops that began alike, and hold the same changes among those whose bar both have begun,
+// have played the same bars: the same bar lines, the same changes in the same order, and the same
+// sound. One of them may have got further than the other.
+pub proof fn same_bars(one: Laptop, other: Laptop, at: Int) {
+  require one.timing == other.timing and identical(one.opening, other.opening)
+  require every change: Change {
+    if one.has_passed(change.stamp.time) and other.has_passed(change.stamp.time) {
+      one.holds(change) == other.holds(change)
+    }
+  }
+
+  require 0 <= at < min(one.played.size, other.played.size)
+  decreases at
+
+  claim one.played[at] == other.played[at]
+
+  if at > 0 { same_bars(one, other, at - 1) }
+  spec ours = one.played[at]
+  spec theirs = other.played[at]
+  prove ours.start == theirs.start
+  bar_lines_rise(one, at, one.played.size - 1)
+  bar_lines_rise(other, at, other.played.size - 1)
+  prove every change: Change { ours.changes.has(change) == theirs.changes.has(change) } by {
+    played_on_first_safe_bar(one, change, at)
+    played_on_first_safe_bar(other, change, at)
+  }
+
+  same_members_sorted(ours.changes, theirs.changes, (a, b) => a.stamp < b.stamp)
+  same_sound(
+    ours.sound,
+    one.sound_before(at),
+    theirs.sound,
+    other.sound_before(at),
+    actions_of(ours.changes),
+  )
+}
+
+// A bar has exactly those of the laptop's changes for which it's the first safe bar.
+pub proof fn played_on_first_safe_bar(laptop: Laptop, change: Change, at: Int) {
+  require 0 <= at < laptop.played.size
+  claim laptop.played[at].changes.has(change)
+    == (laptop.holds(change) and is_first_safe_bar(laptop, at, change.stamp))
+
+  bar_lines_rise(laptop, at, laptop.played.size - 1)
+  if laptop.played.find_where(bar => bar.changes.has(change)) is some(found) {
+    if found < at { bar_lines_rise(laptop, found, at - 1) }
+    if at < found { bar_lines_rise(laptop, at, found - 1) }
+  }
+}
+
+pub spec fn is_first_safe_bar(laptop: Laptop, at: Int, stamp: Stamp) -> Bool {
+  safe_after = stamp.time + laptop.timing.exact_wait()
+  0 <= at < laptop.played.size
+    and safe_after < laptop.played[at].start
+    and (at == 0 or laptop.played[at - 1].start <= safe_after)
+}
+
+proof fn bar_lines_rise(laptop: Laptop, earlier: Int, later: Int) {
+  require 0 <= earlier <= later < laptop.played.size
+  decreases later
+  claim laptop.played[earlier].start <= laptop.played[later].start
+
+  if earlier < later { bar_lines_rise(laptop, earlier, later - 1) }
+}
+
+proof fn same_sound(
+  ours: Sound,
+  our_last: Sound,
+  theirs: Sound,
+  their_last: Sound,
+  actions: [Action],
+) {
+  require our_last == their_last,
+    ours.follows(our_last, actions),
+    theirs.follows(their_last, actions)
+  claim ours == theirs
+
+  prove every part: Text { ours.patterns.get(part) == theirs.patterns.get(part) }
+}
