@@ -6,6 +6,8 @@ import ./timing { Bound, Timing }
 pub data Link { a: Size, b: Size, min_delay: Bound, max_delay: Bound } where min_delay <= max_delay
 
 pub fn Link.joins(self, one: Size, other: Size) -> Bool {
+  claim result == (min(@a, @b) == min(one, other) and max(@a, @b) == max(one, other))
+
   (@a == one and @b == other) or (@a == other and @b == one)
 }
 
@@ -24,6 +26,40 @@ pub fn Network.new(laptop_count: Size, take links: List<Link>) -> Network {
   }
 
   Network { links, neighbors }
+}
+
+// `links[at]` leads from `laptops[at]` to the next laptop.
+pub data Route { laptops: List<u32>, links: List<u32> }
+
+pub spec fn Network.leads(self, route: Route, from: Int, to: Int) -> Bool {
+  route.laptops.size == route.links.size + 1
+    and route.laptops[0] == from
+    and route.laptops[route.links.size] == to
+    and every at, link in route.links {
+      link < @links.size and @links[link].joins(route.laptops[at], route.laptops[at + 1])
+    }
+}
+
+// The longest that a message can take over these links, if they work.
+pub spec fn Network.delay_of(self, links: [u32]) -> Int {
+  links.sum(link => if link < @links.size { @links[link].max_delay } else { 0 })
+}
+
+// Returns the route's delay, or none if it doesn't lead from the one laptop to the other.
+fn Network.measure(self, route: Route, from: Size, to: Size) -> Size? {
+  claim (result is not none) == @leads(route, from, to)
+  claim if result is some(delay) { delay == @delay_of(route.links) }
+
+  if route.laptops.size != route.links.size + 1 { return none }
+  if route.laptops[0] != from or route.laptops[route.links.size] != to { return none }
+  var delay = 0
+  for at, id in route.links {
+    link = try @links.get(id)
+    if not link.joins(route.laptops[at], route.laptops[at + 1]) { return none }
+    delay += link.max_delay
+  }
+
+  delay
 }
 
 // How many laptops, and how many links besides, may fail in one set.
@@ -45,16 +81,18 @@ pub fn Network.timing(self, clock_error: Bound, tolerance: Tolerance) -> Timing 
 // The longest that the quickest route between two working laptops can be made to take.
 fn Network.slowest_route(self, tolerance: Tolerance) -> Size {
   var saboteur = Saboteur {
-    laptops: List.filled(@neighbors.size, Fate.open),
-    links: List.filled(@links.size, Fate.open),
+    fates: Fates {
+      laptops: List.filled(@neighbors.size, Fate.open),
+      links: List.filled(@links.size, Fate.open),
+    },
     search: graph.Search.new(@neighbors.size),
   }
 
   var pairs = List<Pair>()
   for to in 0..@neighbors.size {
     for from in 0..to {
-      route = saboteur.surviving_route(self, from, to)
-      pairs.push(Pair { from, to, delay: route.delay })
+      found = saboteur.surviving_route(self, from, to)
+      pairs.push(Pair { from, to, delay: found.delay })
     }
   }
 
@@ -67,21 +105,21 @@ fn Network.slowest_route(self, tolerance: Tolerance) -> Size {
 type Pair { from: Size, to: Size, delay: Size }
 type Part = laptop(Size) | link(Size)
 
-// `parts` leaves out the laptops at the two ends.
-type Route { delay: Size, parts: List<Part> }
+type Found { route: Route, delay: Size }
 
 // What the search has decided about a part.
 type Fate = open | failed | spared
+type Fates { laptops: List<Fate>, links: List<Fate> }
 
 // Looks for the most harmful failures. They only slow a message down if one of them is on its
 // quickest route, so it tries just those, and not every combination.
-type Saboteur { laptops: List<Fate>, links: List<Fate>, search: graph.Search, slowest: Size = 0 }
+type Saboteur { fates: Fates, search: graph.Search, slowest: Size = 0 }
 
 // Tries every way to spend the failures that are `left`, and leaves the fates as it found them.
 fn Saboteur.attack(edit self, network: Network, from: Size, to: Size, left: Tolerance) {
-  route = @surviving_route(network, from, to)
-  @slowest = max(@slowest, route.delay)
-  targets = @targets(route, left)
+  found = @surviving_route(network, from, to)
+  @slowest = max(@slowest, found.delay)
+  targets = @fates.targets(found.route, left)
   if targets.is_empty() or @is_hopeless(network, from, to, targets, left) { return }
   for target in targets {
     rest = match target {
@@ -89,12 +127,12 @@ fn Saboteur.attack(edit self, network: Network, from: Size, to: Size, left: Tole
       :link(_) => Tolerance { ..left, links: left.links - 1 }
     }
 
-    @decide([target], :failed)
+    @fates.decide([target], :failed)
     @attack(network, from, to, rest)
-    @decide([target], :spared)  // This keeps a combination from being tried in another order.
+    @fates.decide([target], :spared)  // This keeps a combination from being tried in another order.
   }
 
-  @decide(targets, :open)
+  @fates.decide(targets, :open)
 }
 
 // Whether the failures that are left can't beat the record. That's so if there's a quick enough
@@ -108,29 +146,37 @@ fn Saboteur.is_hopeless(
   left: Tolerance,
 ) -> Bool {
   var used = copy first_targets, unmatched = Int(left.laptops) + left.links
-  @decide(used, :failed)
+  @fates.decide(used, :failed)
   while unmatched > 0
       and @quickest_route(network, from, to) is some(spare)
       and spare.delay <= @slowest {
-    targets = @targets(spare, left)
-    @decide(targets, :failed)
+    targets = @fates.targets(spare.route, left)
+    @fates.decide(targets, :failed)
     used.extend(targets)
     unmatched = if targets.is_empty() { 0 } else { unmatched - 1 }
   }
 
-  @decide(used, :open)
+  @fates.decide(used, :open)
   unmatched == 0
 }
 
-// The parts of a route that could still be made to fail.
-fn Saboteur.targets(self, route: Route, left: Tolerance) -> List<Part> {
-  route.parts.filter(part => match part {
+// The parts of a route that could still be made to fail. The laptops at its two ends can't.
+fn Fates.targets(self, route: Route, left: Tolerance) -> List<Part> {
+  relays = route.laptops[1..route.laptops.size - 1].map(id => Part.laptop(id))
+  parts = relays + route.links.map(id => Part.link(id))
+  parts.filter(part => match part {
     :laptop(id) => left.laptops > 0 and @laptops[id] == :open
     :link(id) => left.links > 0 and @links[id] == :open
   })
 }
 
-fn Saboteur.decide(edit self, parts: [Part], fate: Fate) {
+// Whether nothing has failed on the route, after the laptop that it starts from.
+fn Fates.is_clear(self, route: Route) -> Bool {
+  route.laptops[1..].all(id => @laptops[id] != :failed)
+    and route.links.all(id => @links[id] != :failed)
+}
+
+fn Fates.decide(edit self, parts: [Part], fate: Fate) {
   for part in parts {
     match part {
       :laptop(id) => @laptops[id] = fate
@@ -139,25 +185,34 @@ fn Saboteur.decide(edit self, parts: [Part], fate: Fate) {
   }
 }
 
-fn Saboteur.surviving_route(edit self, network: Network, from: Size, to: Size) -> Route {
+fn Saboteur.surviving_route(edit self, network: Network, from: Size, to: Size) -> Found {
   @quickest_route(network, from, to)
-    else fail Partition { from, to, laptops: failed(@laptops), links: failed(@links) }
+    else fail Partition { from, to, laptops: failed(@fates.laptops), links: failed(@fates.links) }
 }
 
-fn Saboteur.quickest_route(edit self, network: Network, from: Size, to: Size) -> Route? {
+// Nothing is proved of the library's search, so the route that it returns is checked.
+fn Saboteur.quickest_route(edit self, network: Network, from: Size, to: Size) -> Found? {
+  claim if result is some(found) {
+    network.leads(found.route, from, to)
+      and found.delay == network.delay_of(found.route.links)
+      and @fates.is_clear(found.route)
+  }
+
   // allow(slow-guard): it checks a list of one.
   @search.start([graph.Step { to: from, cost: 0 }])
   while @search.next() is some((at, _)) and at != to {
     for Neighbor { laptop, link } in network.neighbors[at] {
-      if @laptops[laptop] == :failed or @links[link] == :failed { continue }
+      if @fates.laptops[laptop] == :failed or @fates.links[link] == :failed { continue }
       cost = u32(network.links[link].max_delay)
       _ = @search.relax(graph.Step { to: laptop, cost, edge: u32(link) })
     }
   }
 
   path = try @search.paths.path(to)
-  relays = path.nodes[1..path.nodes.size - 1].map(node => Part.laptop(node))
-  Route { delay: path.cost, parts: relays + path.edges.map(edge => Part.link(edge)) }
+  route = Route { laptops: take path.nodes, links: take path.edges }
+  delay = network.measure(route, from, to) else panic("the search only follows links")
+  if not @fates.is_clear(route) { panic("the search avoids what has failed") }
+  Found { route, delay }
 }
 
 fn failed(fates: [Fate]) -> List<Size> {

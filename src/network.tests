@@ -22,6 +22,15 @@ test "a ring can't survive two failures" {
   }
 }
 
+test "a route has to follow links, from the one laptop to the other" {
+  expect ring().measure(Route { laptops: [2, 1, 0], links: [1, 0] }, 2, 0) == 30
+  expect ring().measure(Route { laptops: [2, 1, 0], links: [1, 0] }, 2, 1) is none
+  expect ring().measure(Route { laptops: [2, 1, 0], links: [1, 0] }, 3, 0) is none
+  expect ring().measure(Route { laptops: [2, 1, 0], links: [1, 3] }, 2, 0) is none
+  expect ring().measure(Route { laptops: [2, 1, 0], links: [1, 4] }, 2, 0) is none
+  expect ring().measure(Route { laptops: [2, 1, 0], links: [1] }, 2, 1) is none
+}
+
 expect Network(1, []).timing(0, Tolerance {}).wait() == 0
 
 // A plain model: the longest of the quickest routes that avoid these failures, by Floyd and
