@@ -1,4 +1,6 @@
 // The links between laptops, and the worst that the tolerated failures can do to them.
+part proofs/network
+
 import graph
 import ./timing { Bound, Timing }
 
@@ -65,11 +67,58 @@ fn Network.measure(self, route: Route, from: Size, to: Size) -> Size? {
 // How many laptops, and how many links besides, may fail in one set.
 pub data Tolerance { laptops: Size = 0, links: Size = 0 }
 
+// The laptops and the links that have failed.
+pub data Damage { laptops: Set<Size> = Set(), links: Set<Size> = Set() }
+
+pub fn Damage.is_within(self, tolerance: Tolerance) -> Bool {
+  claim result == not (@laptops.size > tolerance.laptops or @links.size > tolerance.links)
+
+  @laptops.size <= tolerance.laptops and @links.size <= tolerance.links
+}
+
+pub spec fn Damage.spares(self, route: Route) -> Bool {
+  (every id in route.laptops { not @laptops.has(id) })
+    and every id in route.links { not @links.has(id) }
+}
+
+// Whether a message can get from the one laptop to the other within the limit, over laptops and
+// links that haven't failed.
+pub spec fn Network.connects(self, damage: Damage, from: Int, to: Int, limit: Int) -> Bool {
+  any route: Route {
+    @leads(route, from, to) and damage.spares(route) and @delay_of(route.links) <= limit
+  }
+}
+
+// Whether that's so for every two working laptops.
+pub spec fn Network.survives(self, damage: Damage, limit: Int) -> Bool {
+  every from in 0..@neighbors.size {
+    every to in 0..@neighbors.size {
+      damage.laptops.has(from) or damage.laptops.has(to) or @connects(damage, from, to, limit)
+    }
+  }
+}
+
 // Tolerated failures that would leave two working laptops with no route between them.
 pub data Partition { from: Size, to: Size, laptops: List<Size>, links: List<Size> }
 
 // Works out the deadlines, or fails with a Partition, since then no wait would be long enough.
 pub fn Network.timing(self, clock_error: Bound, tolerance: Tolerance) -> Timing {
+  // No tolerated failures can cut two working laptops off, or slow them by more than is allowed
+  // for.
+  claim if succeeds {
+    every damage: Damage {
+      if damage.is_within(tolerance) { @survives(damage, result.slowest_route) }
+    }
+  }
+
+  claim if succeeds {
+    every link in @links { link.max_delay <= result.slowest_link }
+  }
+
+  claim if succeeds {
+    result.clock_error == clock_error and result.failed_laptops == tolerance.laptops
+  }
+
   Timing {
     slowest_link: @links.map(link => link.max_delay).max() else 0,
     clock_error,
@@ -80,6 +129,12 @@ pub fn Network.timing(self, clock_error: Bound, tolerance: Tolerance) -> Timing 
 
 // The longest that the quickest route between two working laptops can be made to take.
 fn Network.slowest_route(self, tolerance: Tolerance) -> Size {
+  claim if succeeds {
+    every damage: Damage {
+      if damage.is_within(tolerance) { @survives(damage, result) }
+    }
+  }
+
   var saboteur = Saboteur {
     fates: Fates {
       laptops: List.filled(@neighbors.size, Fate.open),
@@ -89,8 +144,14 @@ fn Network.slowest_route(self, tolerance: Tolerance) -> Size {
   }
 
   var pairs = List<Pair>()
+  spec untouched = saboteur.fates
   for to in 0..@neighbors.size {
+    invariant identical(saboteur.fates, untouched) and has_pairs_below(pairs, to)
+
     for from in 0..to {
+      invariant identical(saboteur.fates, untouched) and has_pairs_below(pairs, to)
+      invariant every other in 0..from { has_pair(pairs, other, to) }
+
       found = saboteur.surviving_route(self, from, to)
       pairs.push(Pair { from, to, delay: found.delay })
     }
@@ -98,7 +159,23 @@ fn Network.slowest_route(self, tolerance: Tolerance) -> Size {
 
   // The pairs that are furthest apart go first, since a high record cuts the other searches short.
   pairs.sort_by(pair => -pair.delay)
-  for pair in pairs { saboteur.attack(self, pair.from, pair.to, tolerance) }
+  prove has_pairs_below(pairs, @neighbors.size)
+  for at, pair in pairs {
+    invariant saboteur.fates == untouched
+    invariant every done in pairs[..at] {
+      Branch {
+        network: self,
+        fates: untouched,
+        from: done.from,
+        to: done.to,
+        left: tolerance,
+      }.withstands(saboteur.slowest)
+    }
+
+    saboteur.attack(self, pair.from, pair.to, tolerance)
+  }
+
+  proof survives_by_pairs(self, untouched, pairs, tolerance, saboteur.slowest)
   saboteur.slowest
 }
 
@@ -117,22 +194,40 @@ type Saboteur { fates: Fates, search: graph.Search, slowest: Size = 0 }
 
 // Tries every way to spend the failures that are `left`, and leaves the fates as it found them.
 fn Saboteur.attack(edit self, network: Network, from: Size, to: Size, left: Tolerance) {
+  spec branch = Branch { network, fates: old @fates, from, to, left }
+  claim if succeeds {
+    @fates == old @fates and @slowest >= old @slowest and branch.withstands(@slowest)
+  }
+
   found = @surviving_route(network, from, to)
   @slowest = max(@slowest, found.delay)
   targets = @fates.targets(found.route, left)
+  spec record = @slowest
+  proof harm_hits_a_target(branch, found.route, targets, record)
   if targets.is_empty() or @is_hopeless(network, from, to, targets, left) { return }
-  for target in targets {
+  for at, target in targets {
+    invariant @fates.is_decided(branch.fates, targets[..at], :spared)
+    invariant @slowest >= record and branch.withstands_hits(targets[..at], @slowest)
+
     rest = match target {
       :laptop(_) => Tolerance { ..left, laptops: left.laptops - 1 }
       :link(_) => Tolerance { ..left, links: left.links - 1 }
     }
 
+    spec spared = @fates
     @fates.decide([target], :failed)
+    proof covers_first_hit(branch, targets[..at], spared, target, Branch {
+      ..branch,
+      fates: @fates,
+      left: rest,
+    })
+
     @attack(network, from, to, rest)
     @fates.decide([target], :spared)  // This keeps a combination from being tried in another order.
   }
 
   @fates.decide(targets, :open)
+  proof same_fates(@fates, branch.fates)
 }
 
 // Whether the failures that are left can't beat the record. That's so if there's a quick enough
@@ -145,23 +240,40 @@ fn Saboteur.is_hopeless(
   first_targets: [Part],
   left: Tolerance,
 ) -> Bool {
+  proved require every target in first_targets { @fates.of(target) == :open }
+  spec branch = Branch { network, fates: old @fates, from, to, left }
+  claim @fates == old @fates and @slowest == old @slowest
+  claim if result { branch.withstands_hits(first_targets, @slowest) }
+
   var used = copy first_targets, unmatched = Int(left.laptops) + left.links
   @fates.decide(used, :failed)
+  proof uses_up_a_failure(branch.fates, @fates, used)
   while unmatched > 0
       and @quickest_route(network, from, to) is some(spare)
       and spare.delay <= @slowest {
+    invariant @fates.is_decided(branch.fates, used, :failed)
+    invariant every part in used { branch.fates.of(part) == :open }
+    invariant @slowest == old @slowest
+      and branch.outnumbers(first_targets, @fates, unmatched, @slowest)
+
     targets = @fates.targets(spare.route, left)
+    spec before = @fates
     @fates.decide(targets, :failed)
+    proof spare_must_be_hit(branch, used, before, spare.route, targets, @slowest)
+    proof uses_up_a_failure(before, @fates, targets)
     used.extend(targets)
     unmatched = if targets.is_empty() { 0 } else { unmatched - 1 }
   }
 
   @fates.decide(used, :open)
+  proof same_fates(@fates, branch.fates)
   unmatched == 0
 }
 
 // The parts of a route that could still be made to fail. The laptops at its two ends can't.
 fn Fates.targets(self, route: Route, left: Tolerance) -> List<Part> {
+  claim @are_targets(result, route, left)
+
   relays = route.laptops[1..route.laptops.size - 1].map(id => Part.laptop(id))
   parts = relays + route.links.map(id => Part.link(id))
   parts.filter(part => match part {
@@ -172,12 +284,18 @@ fn Fates.targets(self, route: Route, left: Tolerance) -> List<Part> {
 
 // Whether nothing has failed on the route, after the laptop that it starts from.
 fn Fates.is_clear(self, route: Route) -> Bool {
+  claim result == @avoids_failed(route)
+
   route.laptops[1..].all(id => @laptops[id] != :failed)
     and route.links.all(id => @links[id] != :failed)
 }
 
 fn Fates.decide(edit self, parts: [Part], fate: Fate) {
-  for part in parts {
+  claim @is_decided(old self, parts, fate)
+
+  for at, part in parts {
+    invariant @is_decided(old self, parts[..at], fate)
+
     match part {
       :laptop(id) => @laptops[id] = fate
       :link(id) => @links[id] = fate
@@ -195,8 +313,10 @@ fn Saboteur.quickest_route(edit self, network: Network, from: Size, to: Size) ->
   claim if result is some(found) {
     network.leads(found.route, from, to)
       and found.delay == network.delay_of(found.route.links)
-      and @fates.is_clear(found.route)
+      and @fates.avoids_failed(found.route)
   }
+
+  claim identical(@fates, old @fates) and @slowest == old @slowest
 
   // allow(slow-guard): it checks a list of one.
   @search.start([graph.Step { to: from, cost: 0 }])

@@ -167,9 +167,9 @@ fn Report.performance(self, group: [Size]) -> Text {
 
 fn Report.damage(self) -> Text {
   if @outcome.failures.is_empty() { return "Nothing failed." }
-  laptops = @verdict.failed_laptops.size.with_noun("laptop")
-  links = @verdict.failed_links.size.with_noun("link")
-  extent = if @verdict.is_within(@set.tolerance) { "within what" } else { "more than" }
+  laptops = @verdict.damage.laptops.size.with_noun("laptop")
+  links = @verdict.damage.links.size.with_noun("link")
+  extent = if @verdict.damage.is_within(@set.tolerance) { "within what" } else { "more than" }
   "{laptops} and {links} failed, which is {extent} the set tolerates."
 }
 

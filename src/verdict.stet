@@ -1,21 +1,20 @@
 // Judges a finished run: what failed, and whether the laptops that kept working agreed.
 import ./laptop { Bar, Laptop }
-import ./network { Tolerance }
+import ./network { Damage }
 import ./simulation { Outcome, has_laptop_failed, has_link_failed }
 
 pub data Verdict {
   working: List<Size>,  // the laptops that never failed
-  failed_laptops: Set<Size>,
-  failed_links: Set<Size>,
+  damage: Damage,
   first_split_bar: Int?,  // the first bar that the working laptops didn't all play alike
 }
 
 pub fn Verdict.new(outcome: Outcome) -> Verdict {
   claim every id: Size {
-    result.failed_laptops.has(id) == has_laptop_failed(outcome.failures, id)
-      and result.failed_links.has(id) == has_link_failed(outcome.failures, id)
+    result.damage.laptops.has(id) == has_laptop_failed(outcome.failures, id)
+      and result.damage.links.has(id) == has_link_failed(outcome.failures, id)
       and result.working.has(id)
-        == (id < outcome.laptops.size and not result.failed_laptops.has(id))
+        == (id < outcome.laptops.size and not result.damage.laptops.has(id))
   }
 
   claim is_first_split(result.first_split_bar, outcome.laptops, result.working)
@@ -51,7 +50,7 @@ pub fn Verdict.new(outcome: Outcome) -> Verdict {
     )
   }
 
-  Verdict { working, failed_laptops: laptops, failed_links: links, first_split_bar }
+  Verdict { working, damage: Damage { laptops, links }, first_split_bar }
 }
 
 // Some two of the band differ on that bar, and no two differ on an earlier one. If it's none, they
@@ -79,13 +78,6 @@ pub spec fn differ_on(number: Int?, one: [Bar], other: [Bar]) -> Bool {
   number is some(split)
     and 1 <= split <= min(one.size, other.size)
     and one[split - 1] != other[split - 1]
-}
-
-pub fn Verdict.is_within(self, tolerance: Tolerance) -> Bool {
-  claim result
-    == not (@failed_laptops.size > tolerance.laptops or @failed_links.size > tolerance.links)
-
-  @failed_laptops.size <= tolerance.laptops and @failed_links.size <= tolerance.links
 }
 
 // Bars are numbered from 1.

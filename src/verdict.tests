@@ -2,7 +2,7 @@
 import random { Rng }
 import ./laptop { Change }
 import ./music { Action, Sound, Tempo }
-import ./network { Link }
+import ./network { Link, Tolerance }
 import ./setlist { Cue, LaptopTrouble, Setlist, Trouble }
 import ./simulation
 
@@ -100,7 +100,7 @@ fn model(set: Setlist, wait: Int, changes: [Change]) -> List<ModelBar> {
 
 fn check_promise(set: Setlist, outcome: Outcome) {
   verdict = Verdict(outcome)
-  expect verdict.is_within(set.tolerance)
+  expect verdict.damage.is_within(set.tolerance)
   expect verdict.first_split_bar is none
 
   // A working laptop's change has to be played. A failed one's has to be if any of them played it.
@@ -222,7 +222,7 @@ test "one failure too many of either kind is beyond the tolerance, and each part
     at 2s link ada dee breaks
     """)
 
-  expect verdict.is_within(Tolerance { laptops: 1, links: 2 })
-  expect not verdict.is_within(Tolerance { laptops: 0, links: 3 })
-  expect not verdict.is_within(Tolerance { laptops: 2, links: 1 })
+  expect verdict.damage.is_within(Tolerance { laptops: 1, links: 2 })
+  expect not verdict.damage.is_within(Tolerance { laptops: 0, links: 3 })
+  expect not verdict.damage.is_within(Tolerance { laptops: 2, links: 1 })
 }
