@@ -1,198 +1,296 @@
 // A proof that the deadlines and the wait in timing.stet give all or nothing, on any network.
 //
-// It's about a record of how one change spread, and holds for every record that follows the rules
-// within the declared bounds. Those rules are restated here from the claims on `Laptop.receive`.
-// Failed laptops may have any clocks, and may drop or delay whatever they like.
+// It's about a record of how the changes spread, and holds for every record that follows the rules
+// within the declared bounds. Failed laptops may have any clocks, and may drop or delay whatever
+// they like.
+import ./laptop { Stamp }
+import ./music { Action }
+import ./network { Damage, Link, Neighbor, Network, Route }
 import ./timing { Timing }
 
-// When a laptop took the change. For its sender, `hops` is 0 and `clock` is the stamp.
-pub spec data Acceptance { true_time: Int, clock: Int, hops: Int, from: Int }
+// When a laptop took a change. For its sender, `hops` is 0 and `clock` is the stamp's time.
+pub data Acceptance { action: Action, true_time: Int, clock: Int, hops: Size, from: Size }
 
-// A working link to a working laptop, and what that laptop saw when the relayed copy crossed it.
-pub spec data Crossing { to: Int, max_delay: Int, true_time: Int, clock: Int, last_bar_line: Int }
+// What a working laptop saw when a copy reached it.
+pub spec data Crossing { true_time: Int, clock: Int, last_bar_line: Int }
 
-// `routes` has a route from this laptop to each other one. Only those between working ones count.
-pub spec data Member { is_working: Bool, accepted: Acceptance?, routes: List<List<Crossing>> }
-
-pub spec data Spread { timing: Timing, stamp: Int, members: List<Member> }
+// All that each laptop has taken by `now`, which is the true time.
+pub spec data Spread {
+  timing: Timing,
+  network: Network,
+  now: Int,
+  taken: SpecMap<(Size, Stamp), Acceptance>,
+}
 
 // If any working laptop takes a change, then every one does, before any working clock can have
 // passed the stamp plus the wait. So each has it in hand at its first safe bar.
-pub proof fn all_or_nothing(spread: Spread, one: Int, other: Int) {
-  require spread.follows_the_rules(), spread.is_within_bounds()
-  require spread.is_working(one), spread.is_working(other), spread.acceptance(one) is not none
+pub proof fn all_or_nothing(spread: Spread, damage: Damage, stamp: Stamp, one: Size, other: Size) {
+  require spread.follows_the_rules(), spread.is_within_bounds(damage), spread.is_overdue(stamp)
+  require spread.is_working(damage, one),
+    spread.is_working(damage, other),
+    spread.taken.has((one, stamp))
 
-  claim spread.acceptance(other) is some(taken)
-    and taken.true_time + spread.timing.clock_error <= spread.stamp + spread.timing.exact_wait()
+  claim spread.has_by(other, stamp, spread.last_moment(stamp))
 
-  if spread.acceptance(one) is some(start) { spreads_from(spread, one, start, other) }
+  if spread.taken.get((one, stamp)) is some(start) {
+    spreads_from(spread, damage, stamp, one, start, other)
+  }
 }
 
 // The assumptions can be met, and a shorter wait wouldn't do. Here the sender fails, laptop 1 takes
 // its copy at the last moment by a slow clock, and laptop 2 gets the relay with no time to spare.
-pub proof fn wait_can_be_used_up() {
+pub proof fn wait_can_be_used_up(action: Action) {
   spec timing = Timing { slowest_link: 40, clock_error: 5, failed_laptops: 1, slowest_route: 40 }
-  spec onward = Crossing { to: 2, max_delay: 40, true_time: 95, clock: 100, last_bar_line: 100 }
-  spec back = Crossing { to: 1, max_delay: 40, true_time: 135, clock: 130, last_bar_line: 100 }
-  spec sent = Acceptance { true_time: 0, clock: 0, hops: 0, from: 0 }
-  spec first = Acceptance { true_time: 55, clock: 50, hops: 1, from: 0 }
-  spec last = Acceptance { true_time: 95, clock: 100, hops: 2, from: 1 }
-  spec spread = Spread {
-    timing,
-    stamp: 0,
-    members: [
-      Member { is_working: false, accepted: sent, routes: [[], [], []] },
-      Member { is_working: true, accepted: first, routes: [[], [], [onward]] },
-      Member { is_working: true, accepted: last, routes: [[], [back], []] },
-    ],
+  spec links = [
+    Link { a: 0, b: 1, min_delay: 0, max_delay: 40 },
+    Link { a: 1, b: 2, min_delay: 0, max_delay: 40 },
+  ]
+  spec stamp = Stamp { time: 0, sender: 0, serial: 0 }
+  spec sent = Acceptance { action, true_time: 0, clock: 0, hops: 0, from: 0 }
+  spec first = Acceptance { action, true_time: 55, clock: 50, hops: 1, from: 0 }
+  spec last = Acceptance { action, true_time: 95, clock: 100, hops: 2, from: 1 }
+  spec taken = SpecMap<(Size, Stamp), Acceptance>()
+    .with_entry((0, stamp), sent)
+    .with_entry((1, stamp), first)
+    .with_entry((2, stamp), last)
+  spec spread = Spread { timing, network: Network(3, links), now: 200, taken }
+  spec damage = Damage { laptops: Set.of([Size(0)]) }
+
+  claim spread.follows_the_rules() and spread.is_within_bounds(damage) and spread.is_overdue(stamp)
+  claim last.clock == stamp.time + timing.exact_wait()
+
+  prove every id: Size {
+    every other: Stamp {
+      taken.get((id, other))
+        == if other != stamp or id > 2 {
+          none
+        } else if id == 0 {
+          sent
+        } else if id == 1 {
+          first
+        } else {
+          last
+        }
+    }
   }
 
-  claim spread.follows_the_rules() and spread.is_within_bounds()
-  claim last.clock == spread.stamp + timing.exact_wait()
+  prove spread.follows_the_rules()
+  prove every id: Size { damage.laptops.has(id) == (id == 0) }
+  prove damage.laptops.size == 1
+  prove spread.has_good_clocks(damage)
+  prove spread.has_good_links(damage)
+  prove spread.network.leads(Route { laptops: [1], links: [] }, 1, 1)
+  prove spread.network.leads(Route { laptops: [2], links: [] }, 2, 2)
+  prove spread.network.leads(Route { laptops: [1, 2], links: [1] }, 1, 2)
+  prove spread.network.leads(Route { laptops: [2, 1], links: [1] }, 2, 1)
+  prove spread.network.survives(damage, 40)
 }
 
-pub spec fn Spread.is_working(self, id: Int) -> Bool {
-  0 <= id < @members.size and @members[id].is_working
+pub spec fn Spread.is_working(self, damage: Damage, id: Size) -> Bool {
+  id < @network.neighbors.size and not damage.laptops.has(id)
 }
 
-pub spec fn Spread.acceptance(self, id: Int) -> Acceptance? {
-  if 0 <= id < @members.size { @members[id].accepted } else { none }
+// The last true time at which no working clock can have passed the stamp plus the wait.
+pub spec fn Spread.last_moment(self, stamp: Stamp) -> Int {
+  stamp.time + @timing.exact_wait() - @timing.clock_error
 }
 
-// A laptop takes a change once, only if it's on time, and from one that took it a hop earlier.
+pub spec fn Spread.is_overdue(self, stamp: Stamp) -> Bool { @last_moment(stamp) < @now }
+
+pub spec fn Spread.has_by(self, id: Size, stamp: Stamp, true_time: Int) -> Bool {
+  @taken.get((id, stamp)) is some(taken) and taken.true_time <= true_time
+}
+
+// A laptop takes a change once, only if it's on time, and from one that took it a hop earlier. The
+// action is the one that its sender gave it.
 pub spec fn Spread.follows_the_rules(self) -> Bool {
-  every id in 0..@members.size {
-    if @acceptance(id) is some(taken) {
-      taken.hops >= 0
-        and @timing.is_timely(taken.clock - @stamp, taken.hops)
-        and (taken.hops == 0
-          or (@acceptance(taken.from) is some(relay) and relay.hops == taken.hops - 1))
-    }
-  }
-}
-
-pub spec fn Spread.is_within_bounds(self) -> Bool {
-  @members.count(member => not member.is_working) <= @timing.failed_laptops
-    and @has_good_clocks()
-    and @has_routes()
-}
-
-pub spec fn Spread.has_good_clocks(self) -> Bool {
-  every id in 0..@members.size {
-    if @is_working(id) and @acceptance(id) is some(taken) {
-      @is_good_clock(taken.clock, taken.true_time)
-    }
-  }
-}
-
-pub spec fn Spread.is_good_clock(self, clock: Int, true_time: Int) -> Bool {
-  true_time - @timing.clock_error <= clock <= true_time + @timing.clock_error
-}
-
-// This is what the search in network.stet sets out to ensure.
-pub spec fn Spread.has_routes(self) -> Bool {
-  every from, member in @members {
-    member.routes.size == @members.size and every to, route in member.routes {
-      if @is_working(from) and @is_working(to) {
-        @is_route(from, route)
-          and end_of(from, route) == to
-          and delay_of(route) <= @timing.slowest_route
+  every id: Size {
+    every stamp: Stamp {
+      if @taken.get((id, stamp)) is some(taken) {
+        id < @network.neighbors.size
+          and @timing.is_timely(taken.clock - stamp.time, taken.hops)
+          and (taken.hops == 0
+            or (@taken.get((taken.from, stamp)) is some(relay) and relay.hops == taken.hops - 1))
+          and @taken.get((stamp.sender, stamp)) is some(sent)
+          and sent.action == taken.action
       }
     }
   }
 }
 
-pub spec fn end_of(from: Int, route: [Crossing]) -> Int {
-  if route.size == 0 { from } else { route[route.size - 1].to }
+pub spec fn Spread.is_within_bounds(self, damage: Damage) -> Bool {
+  damage.laptops.size <= @timing.failed_laptops
+    and @network.survives(damage, @timing.slowest_route)
+    and (every link in @network.links { link.max_delay <= @timing.slowest_link })
+    and @has_good_clocks(damage)
+    and @has_good_links(damage)
 }
 
-pub spec fn delay_of(route: [Crossing]) -> Int { route.sum(crossing => crossing.max_delay) }
-
-pub spec fn Spread.is_route(self, from: Int, route: [Crossing]) -> Bool {
-  last = route.last() else return true
-  before = route[..route.size - 1]
-  @is_route(from, before) and @relays(end_of(from, before), last)
-}
-
-// Once `from` has the change, its copy arrives within the link's bound. The receiver takes it if
-// it's on time and its bar hasn't begun, unless it had the change already.
-pub spec fn Spread.relays(self, from: Int, crossing: Crossing) -> Bool {
-  if not (@is_working(crossing.to) and 0 <= crossing.max_delay <= @timing.slowest_link) {
-    return false
+pub spec fn Spread.has_good_clocks(self, damage: Damage) -> Bool {
+  every id: Size {
+    every stamp: Stamp {
+      if @is_working(damage, id) and @taken.get((id, stamp)) is some(taken) {
+        @timing.is_good_clock(taken.clock, taken.true_time)
+      }
+    }
   }
+}
 
-  sent = @acceptance(from) else return true
-  is_wanted = @timing.is_timely(crossing.clock - @stamp, sent.hops + 1)
-    and crossing.last_bar_line <= @stamp + @timing.exact_wait()
+// Once a working laptop has a change, its copy crosses each working link within the link's bound.
+pub spec fn Spread.has_good_links(self, damage: Damage) -> Bool {
+  every from, neighbors in @network.neighbors {
+    every to in neighbors {
+      if @is_working(damage, from)
+          and @is_working(damage, to.laptop)
+          and not damage.links.has(to.link) {
+        every stamp: Stamp {
+          if @taken.get((from, stamp)) is some(sent) {
+            @now <= @due(sent, to) or @has_crossed(stamp, sent, to)
+          }
+        }
+      }
+    }
+  }
+}
 
-  sent.true_time <= crossing.true_time <= sent.true_time + crossing.max_delay
-    and @is_good_clock(crossing.clock, crossing.true_time)
-    and crossing.last_bar_line <= crossing.true_time + @timing.clock_error
-    and (not is_wanted
-      or (@acceptance(crossing.to) is some(taken) and taken.true_time <= crossing.true_time))
+pub spec fn Spread.due(self, sent: Acceptance, to: Neighbor) -> Int {
+  sent.true_time + if to.link < @network.links.size { @network.links[to.link].max_delay } else { 0 }
+}
+
+// The receiver had the change by the time that the copy was due, or had a reason to refuse it.
+pub spec fn Spread.has_crossed(self, stamp: Stamp, sent: Acceptance, to: Neighbor) -> Bool {
+  @has_by(to.laptop, stamp, @due(sent, to)) or may_refuse(@timing, stamp, sent, @due(sent, to))
+}
+
+// Whether a working laptop that the copy reached by `due` could refuse it, as not on time or
+// because its bar had begun.
+pub spec fn may_refuse(timing: Timing, stamp: Stamp, sent: Acceptance, due: Int) -> Bool {
+  any crossing: Crossing {
+    sent.true_time <= crossing.true_time <= due
+      and is_refused(timing, stamp, sent.hops + 1, crossing)
+  }
+}
+
+pub spec fn is_refused(timing: Timing, stamp: Stamp, hops: Int, crossing: Crossing) -> Bool {
+  is_wanted = timing.is_timely(crossing.clock - stamp.time, hops)
+    and crossing.last_bar_line <= stamp.time + timing.exact_wait()
+
+  not is_wanted
+    and timing.is_good_clock(crossing.clock, crossing.true_time)
+    and crossing.last_bar_line <= crossing.true_time + timing.clock_error
 }
 
 // Goes back to the working laptop that had the change in the fewest hops, which is early enough.
-proof fn spreads_from(spread: Spread, one: Int, start: Acceptance, other: Int) {
-  require spread.follows_the_rules(), spread.is_within_bounds()
-  require spread.is_working(one), spread.is_working(other), spread.acceptance(one) == start
+proof fn spreads_from(
+  spread: Spread,
+  damage: Damage,
+  stamp: Stamp,
+  one: Size,
+  start: Acceptance,
+  other: Size,
+) {
+  require spread.follows_the_rules(), spread.is_within_bounds(damage), spread.is_overdue(stamp)
+  require spread.is_working(damage, one),
+    spread.is_working(damage, other),
+    spread.taken.get((one, stamp)) == start
   decreases start.hops
 
-  claim spread.acceptance(other) is some(taken)
-    and taken.true_time + spread.timing.clock_error <= spread.stamp + spread.timing.exact_wait()
+  claim spread.has_by(other, stamp, spread.last_moment(stamp))
 
-  spec nearer =
-    spread.members.find_where(member => member.is_working and has_fewer_hops(member, start.hops))
-  if nearer is some(id) and spread.acceptance(id) is some(earlier) {
-    spreads_from(spread, id, earlier, other)
+  spec ids = range_list(0, spread.network.neighbors.size)
+  spec nearer = ids.find_where(
+    id => 0 <= id < ids.size
+      and spread.is_working(damage, id)
+      and spread.has_fewer_hops(id, stamp, start.hops)
+  )
+  if nearer is some(id) and spread.taken.get((id, stamp)) is some(earlier) {
+    spreads_from(spread, damage, stamp, id, earlier, other)
   } else {
-    came_through_failures(spread, one, start.hops)
-
     // All those with fewer hops have failed, so the hops are within the tolerance.
-    prove spread.members.count(member => has_fewer_hops(member, start.hops))
-      <= spread.members.count(member => not member.is_working)
-    travels(spread, one, start, spread.members[one].routes[other])
+    prove every id: Size {
+      if spread.has_fewer_hops(id, stamp, start.hops) { damage.laptops.has(id) }
+    } by {
+      prove id < ids.size and ids[id] == id
+    }
+
+    came_through_failures(spread, damage, stamp, one, start.hops)
+    prove start.true_time + spread.timing.slowest_route <= spread.last_moment(stamp)
+    prove every route: Route {
+      if spread.network.leads(route, one, other)
+          and damage.spares(route)
+          and spread.network.delay_of(route.links) <= spread.timing.slowest_route {
+        spread.has_by(other, stamp, spread.last_moment(stamp))
+      }
+    } by {
+      travels(spread, damage, stamp, one, start, other, route, route.links.size)
+    }
   }
 }
 
-spec fn has_fewer_hops(member: Member, hops: Int) -> Bool {
-  member.accepted is some(taken) and taken.hops < hops
+spec fn Spread.has_fewer_hops(self, id: Size, stamp: Stamp, hops: Int) -> Bool {
+  @taken.get((id, stamp)) is some(taken) and taken.hops < hops
 }
 
 // Every hop took another laptop. So if no working laptop had the change in fewer hops, there are at
 // least as many failed laptops as hops.
-proof fn came_through_failures(spread: Spread, id: Int, hops: Int) {
-  require spread.follows_the_rules(), spread.acceptance(id) is some(taken) and taken.hops == hops
-  require every member in spread.members {
-    not (member.is_working and has_fewer_hops(member, hops))
+proof fn came_through_failures(spread: Spread, damage: Damage, stamp: Stamp, id: Size, hops: Int) {
+  require spread.follows_the_rules(),
+    spread.taken.get((id, stamp)) is some(taken) and taken.hops == hops
+  require every other: Size {
+    if spread.has_fewer_hops(other, stamp, hops) { damage.laptops.has(other) }
   }
 
   decreases hops
 
-  claim hops <= spread.members.count(member => has_fewer_hops(member, hops))
+  claim hops <= damage.laptops.keys().count(failed => spread.has_fewer_hops(failed, stamp, hops))
 
-  if spread.acceptance(id) is some(taken) and hops > 0 {
-    came_through_failures(spread, taken.from, hops - 1)
+  if spread.taken.get((id, stamp)) is some(taken) and hops > 0 {
+    came_through_failures(spread, damage, stamp, taken.from, hops - 1)
+    prove spread.has_fewer_hops(taken.from, stamp, hops) and damage.laptops.keys().has(taken.from)
   }
 }
 
-// A change that leaves in good time gets to the end of a route, without missing a deadline.
-proof fn travels(spread: Spread, from: Int, start: Acceptance, route: [Crossing]) {
-  require spread.follows_the_rules(), spread.has_good_clocks(), spread.is_route(from, route)
-  require spread.is_working(from), spread.acceptance(from) == start
-  require start.true_time + delay_of(route) + spread.timing.clock_error
-    <= spread.stamp + spread.timing.exact_wait()
+// A change that leaves in good time gets along a route, without missing a deadline.
+proof fn travels(
+  spread: Spread,
+  damage: Damage,
+  stamp: Stamp,
+  from: Size,
+  start: Acceptance,
+  to: Size,
+  route: Route,
+  crossed: Int,
+) {
+  require spread.follows_the_rules(), spread.is_within_bounds(damage), spread.is_overdue(stamp)
+  require spread.network.leads(route, from, to),
+    damage.spares(route),
+    0 <= crossed <= route.links.size
+  require spread.taken.get((from, stamp)) == start
 
-  claim spread.is_working(end_of(from, route))
-  claim spread.acceptance(end_of(from, route)) is some(taken)
-    and taken.true_time <= start.true_time + delay_of(route)
+  spec arrival = start.true_time + spread.network.delay_of(route.links[..crossed])
 
-  if route.last() is some(last) {
-    spec before = route[..route.size - 1]
-    travels(spread, from, start, before)
-    if spread.acceptance(end_of(from, before)) is some(sent) {
-      // This is why the deadline grows: the extra hop allows for the link and for both clocks.
-      prove spread.timing.is_timely(last.clock - spread.stamp, sent.hops + 1)
+  require arrival <= spread.last_moment(stamp)
+  decreases crossed
+
+  claim spread.has_by(route.laptops[crossed], stamp, arrival)
+
+  if crossed > 0 {
+    travels(spread, damage, stamp, from, start, to, route, crossed - 1)
+    spec relay = route.laptops[crossed - 1]
+    spec next = Neighbor { laptop: route.laptops[crossed], link: route.links[crossed - 1] }
+    if spread.taken.get((relay, stamp)) is some(sent) {
+      prove spread.network.neighbors[relay].has(next) and spread.due(sent, next) <= arrival
+      is_never_refused(spread.timing, stamp, sent, spread.due(sent, next))
+      prove spread.has_crossed(stamp, sent, next)
     }
   }
+}
+
+// This is why the deadline grows: the extra hop allows for the link and for both clocks.
+proof fn is_never_refused(timing: Timing, stamp: Stamp, sent: Acceptance, due: Int) {
+  require timing.is_timely(sent.clock - stamp.time, sent.hops),
+    timing.is_good_clock(sent.clock, sent.true_time)
+  require due <= sent.true_time + timing.slowest_link,
+    due + timing.clock_error <= stamp.time + timing.exact_wait()
+  claim not may_refuse(timing, stamp, sent, due)
 }

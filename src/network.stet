@@ -17,12 +17,26 @@ pub fn Link.joins(self, one: Size, other: Size) -> Bool {
 pub data Neighbor { laptop: Size, link: Size }
 
 pub type Network { pub readonly links: List<Link>, pub readonly neighbors: List<List<Neighbor>> }
+  claim has_both_ends(@neighbors, @links)
+
+// Whether the two ends of each link are each other's neighbors.
+pub spec fn has_both_ends(neighbors: [List<Neighbor>], links: [Link]) -> Bool {
+  every at, link in links {
+    link.a < neighbors.size
+      and link.b < neighbors.size
+      and neighbors[link.a].has(Neighbor { laptop: link.b, link: at })
+      and neighbors[link.b].has(Neighbor { laptop: link.a, link: at })
+  }
+}
 
 pub fn Network.new(laptop_count: Size, take links: List<Link>) -> Network {
   require links.all(link => link.a < laptop_count and link.b < laptop_count)
+  claim result.neighbors.size == laptop_count and result.links == old links
 
   var neighbors = List.filled(laptop_count, List<Neighbor>())
   for at, link in links {
+    invariant neighbors.size == laptop_count and has_both_ends(neighbors, links[..at])
+
     neighbors[link.a].push(Neighbor { laptop: link.b, link: at })
     neighbors[link.b].push(Neighbor { laptop: link.a, link: at })
   }

@@ -52,5 +52,9 @@ pub spec fn Timing.is_timely(self, age: Int, hops: Int) -> Bool {
   -hops * 2 * @clock_error <= age <= hops * (@slowest_link + 2 * @clock_error)
 }
 
+pub spec fn Timing.is_good_clock(self, clock: Int, true_time: Int) -> Bool {
+  true_time - @clock_error <= clock <= true_time + @clock_error
+}
+
 // Writes a time as people do, such as 40ms or 1.5s.
 pub fn show(time: Micros) -> Text { "{time * 1us}" }
