@@ -45,6 +45,7 @@ pub proof fn played_on_first_safe_bar(laptop: Laptop, change: Change, at: Int) {
   require 0 <= at < laptop.played.size
   claim laptop.played[at].changes.has(change)
     == (laptop.holds(change) and is_first_safe_bar(laptop, at, change.stamp))
+  claim if is_first_safe_bar(laptop, at, change.stamp) { laptop.has_passed(change.stamp.time) }
 
   bar_lines_rise(laptop, at, laptop.played.size - 1)
   if laptop.played.find_where(bar => bar.changes.has(change)) is some(found) {

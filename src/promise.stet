@@ -1,0 +1,119 @@
+// Joins agreement.stet to history.stet, to prove rule 1 of every bar, for real laptops on any
+// network. If each change reaches all the working laptops or none, then they hold the same changes,
+// and so they play the same bars.
+import ./agreement { Spread, all_or_nothing }
+import ./history { is_first_safe_bar, played_on_first_safe_bar, same_bars }
+import ./laptop { Change, Laptop }
+import ./network { Damage }
+
+// Whether these laptops began alike, and hold just what the record says that they took.
+pub spec fn is_record_of(spread: Spread, laptops: [Laptop]) -> Bool {
+  laptops.size == spread.network.neighbors.size and every id, laptop in laptops {
+    laptop.timing == spread.timing
+      and identical(laptop.opening, laptops[0].opening)
+      and has_taken(spread, id, laptop)
+  }
+}
+
+pub spec fn has_taken(spread: Spread, id: Size, laptop: Laptop) -> Bool {
+  every change: Change {
+    laptop.holds(change)
+      == (spread.taken.get((id, change.stamp)) is some(taken) and taken.action == change.action)
+  }
+}
+
+// A working laptop begins no bar before its clock can have reached it.
+pub spec fn keeps_time(laptop: Laptop, now: Int) -> Bool {
+  every bar in laptop.played { bar.start <= now + laptop.timing.clock_error }
+}
+
+pub spec fn is_fair_run(spread: Spread, damage: Damage, laptops: [Laptop]) -> Bool {
+  spread.follows_the_rules()
+    and spread.is_within_bounds(damage)
+    and is_record_of(spread, laptops)
+    and every id, laptop in laptops { damage.laptops.has(id) or keeps_time(laptop, spread.now) }
+}
+
+// At any moment, two working laptops have played alike every bar that both have begun.
+pub proof fn every_bar_is_the_same(
+  spread: Spread,
+  damage: Damage,
+  laptops: [Laptop],
+  one: Size,
+  other: Size,
+) {
+  require is_fair_run(spread, damage, laptops),
+    spread.is_working(damage, one),
+    spread.is_working(damage, other)
+  claim every at in 0..min(laptops[one].played.size, laptops[other].played.size) {
+    laptops[one].played[at] == laptops[other].played[at]
+  }
+
+  prove every change: Change {
+    if laptops[one].has_passed(change.stamp.time) and laptops[other].has_passed(change.stamp.time) {
+      laptops[one].holds(change) == laptops[other].holds(change)
+    }
+  } by {
+    reaches(spread, damage, laptops, change, one, other)
+    reaches(spread, damage, laptops, change, other, one)
+  }
+
+  prove every at in 0..min(laptops[one].played.size, laptops[other].played.size) {
+    laptops[one].played[at] == laptops[other].played[at]
+  } by {
+    same_bars(laptops[one], laptops[other], at)
+  }
+}
+
+// A change that one working laptop has sent or accepted is in each working laptop's first safe bar,
+// and in no other bar.
+pub proof fn is_played_by_all(
+  spread: Spread,
+  damage: Damage,
+  laptops: [Laptop],
+  change: Change,
+  one: Size,
+  other: Size,
+) {
+  require is_fair_run(spread, damage, laptops),
+    spread.is_working(damage, one),
+    spread.is_working(damage, other)
+  require laptops[one].holds(change)
+  claim plays_when_safe(laptops[other], change)
+
+  reaches(spread, damage, laptops, change, one, other)
+  prove every at in 0..laptops[other].played.size {
+    laptops[other].played[at].changes.has(change)
+      == is_first_safe_bar(laptops[other], at, change.stamp)
+  } by {
+    played_on_first_safe_bar(laptops[other], change, at)
+  }
+}
+
+pub spec fn plays_when_safe(laptop: Laptop, change: Change) -> Bool {
+  every at, bar in laptop.played {
+    bar.changes.has(change) == is_first_safe_bar(laptop, at, change.stamp)
+  }
+}
+
+proof fn reaches(
+  spread: Spread,
+  damage: Damage,
+  laptops: [Laptop],
+  change: Change,
+  one: Size,
+  other: Size,
+) {
+  require is_fair_run(spread, damage, laptops),
+    spread.is_working(damage, one),
+    spread.is_working(damage, other)
+  claim if laptops[one].holds(change) and laptops[other].has_passed(change.stamp.time) {
+    laptops[other].holds(change)
+  }
+
+  prove has_taken(spread, one, laptops[one]) and has_taken(spread, other, laptops[other])
+
+  if laptops[one].holds(change) and laptops[other].has_passed(change.stamp.time) {
+    all_or_nothing(spread, damage, change.stamp, one, other)
+  }
+}
