@@ -63,7 +63,10 @@ pub type Laptop {
     }
   }
 
-  // No change is left waiting after its first safe bar.
+  // No change is left waiting after its first safe bar, and none is played before it.
+  claim every bar in @played {
+    every change in bar.changes { @has_passed(change.stamp.time) }
+  }
   claim every stamp, _ in @pending { not @has_passed(stamp.time) }
 
   // Changes that share a bar are in the order of their stamps, and none is there twice.
@@ -87,6 +90,17 @@ pub spec fn Laptop.has_passed(self, stamp_time: Int) -> Bool {
 // Whether it has sent or accepted this change, which is then either waiting or in a played bar.
 pub spec fn Laptop.holds(self, change: Change) -> Bool {
   @pending.get(change.stamp) == change.action or any bar in @played { bar.changes.has(change) }
+}
+
+// Whether it holds what it did before and this one more, whose stamp is new to it.
+pub spec fn Laptop.has_gained(self, before: Laptop, change: Change) -> Bool {
+  every other: Change {
+    if other.stamp == change.stamp {
+      not before.holds(other) and @holds(other) == (other == change)
+    } else {
+      @holds(other) == before.holds(other)
+    }
+  }
 }
 
 pub fn Laptop.new(id: Size, timing: Timing, take opening: Sound) -> Laptop {
@@ -123,6 +137,10 @@ pub fn Laptop.send(edit self, take action: Action, now: Micros) -> Message {
   claim if fails { identical(self, old self) }
   claim every other: Stamp {
     (succeeds and other == result.change.stamp) or @pending.get(other) == (old @pending).get(other)
+  }
+
+  claim if succeeds and not (old @pending).has(result.change.stamp) {
+    @has_gained(old self, result.change)
   }
 
   // The stamp is this laptop's, by its clock, and comes after the one before.
@@ -162,7 +180,10 @@ pub fn Laptop.receive(edit self, message: Message, now: Micros) -> Message {
     other == change.stamp or @pending.get(other) == (old @pending).get(other)
   }
 
+  claim if succeeds { @has_gained(old self, change) }
   claim @played == old @played
+    and @next_bar_line == old @next_bar_line
+    and @last_sent == old @last_sent
 
   stamp = message.change.stamp
   if @pending.has(stamp) { fail Refusal.duplicate }

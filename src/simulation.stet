@@ -1,10 +1,14 @@
 // Plays a set on simulated laptops and links. Only this module knows the true time. The seed
 // chooses each message's delay, so messages can overtake each other, and a run can be repeated.
+part proofs/simulation
+
 import random
-import ./laptop { Laptop, Message, Refusal, Stamp }
+import ./agreement { Acceptance, Crossing, Spread, is_refused, may_refuse }
+import ./laptop { Change, Laptop, Message, Refusal, Stamp }
 import ./music { Action }
-import ./network { Neighbor, Network }
-import ./setlist { Cue, LaptopTrouble, LinkTrouble, Setlist, Trouble }
+import ./network { Damage, Neighbor, Network }
+import ./promise { every_bar_is_the_same, has_taken, is_fair_run, keeps_time }
+import ./setlist { Cue, LaptopTrouble, LinkTrouble, Setlist, Span, Trouble }
 import ./timing { Micros, Timing }
 
 // A change that a performer meant to make. It has no stamp if it was never sent.
@@ -42,12 +46,38 @@ pub data Outcome {
   deliveries: List<Delivery>,  // only if the run was traced
 }
 
+pub spec fn is_damage_of(damage: Damage, failures: [Failure]) -> Bool {
+  every id: Size {
+    damage.laptops.has(id) == has_laptop_failed(failures, id)
+      and damage.links.has(id) == has_link_failed(failures, id)
+  }
+}
+
+pub spec fn played_alike(laptops: [Laptop], damage: Damage, bars: Int) -> Bool {
+  every one, ours in laptops {
+    every other, theirs in laptops {
+      damage.laptops.has(one)
+        or damage.laptops.has(other)
+        or (ours.played.size == bars and ours.played == theirs.played)
+    }
+  }
+}
+
 // Fails with a Partition, before anything is played, if the set can't be made safe.
 pub fn play_set(set: Setlist, seed: u64, is_traced: Bool = false) -> Outcome {
+  claim if succeeds {
+    every damage: Damage {
+      if is_damage_of(damage, result.failures) and damage.is_within(set.tolerance) {
+        played_alike(result.laptops, damage, set.bars)
+      }
+    }
+  }
+
   links = Network(set.names.size, set.links)
   timing = links.timing(set.clock_error, set.tolerance)
   var stage = Stage {
     network: links,
+    timing,
     bars: set.bars,
     is_traced,
     hosts: List.filled_by(set.names.size, id => Host { laptop: Laptop(id, timing, set.opening) }),
@@ -56,10 +86,28 @@ pub fn play_set(set: Setlist, seed: u64, is_traced: Bool = false) -> Outcome {
   }
 
   // Trouble comes first, so that a laptop can die in a send that's cued for the same time.
-  for cue in set.cues.sorted_by(cue => (cue.at, cue.event is :perform(_, _))) { stage.cue(cue) }
-  for id in 0..stage.hosts.size { stage.set_alarm(id) }
-  while stage.hosts.any(host => host.state == :playing) { stage.take_step() }
+  spec empty = stage
+  prove stage.is_sound() and stage.has_relayed_all()
+  for cue in set.cues.sorted_by(cue => (cue.at, cue.event is :perform(_, _))) {
+    invariant stage.follows(empty)
+
+    stage.cue(cue)
+  }
+
+  for id in 0..stage.hosts.size {
+    invariant stage.follows(empty)
+
+    stage.set_alarm(id)
+  }
+
+  while stage.hosts.any(host => host.state == :playing) {
+    invariant stage.is_sound() and stage.has_relayed_all() and stage.is_same_show(empty)
+
+    stage.take_step()
+  }
+
   laptops = stage.hosts.map(host => host.laptop)
+  proof ends_agreed(stage, laptops)
   Outcome {
     timing,
     laptops,
@@ -78,11 +126,11 @@ type Host {
   state: State = :playing,
   clock_offset: Micros = 0,
   alarm: Micros = 0,  // Setting the clock moves this, and leaves a stale step on the agenda.
-  lag: Micros = 0,
+  lag: Span = 0,
   dying_reach: List<Size>? = none,  // If it's to die mid-send, the neighbors that get their copy.
 }
 
-type Wire { is_broken: Bool = false, lag: Micros = 0 }
+type Wire { is_broken: Bool = false, lag: Span = 0 }
 
 type Step =
   | perform(attempt: Size)
@@ -97,6 +145,7 @@ fn is_sooner(a: Scheduled, b: Scheduled) -> Bool { (a.at, a.serial) < (b.at, b.s
 
 type Stage {
   network: Network,
+  timing: Timing,
   bars: Size,
   is_traced: Bool,
   hosts: List<Host>,
@@ -108,11 +157,15 @@ type Stage {
   attempts: List<Attempt> = [],
   failures: List<Failure> = [],
   deliveries: List<Delivery> = [],
+  taken: ProofOnly<SpecMap<(Size, Stamp), Acceptance>> = proof_only(SpecMap()),
 }
 
 fn Stage.clock(self, id: Size) -> Micros { @now + @hosts[id].clock_offset }
 
 fn Stage.cue(edit self, cue: Cue) {
+  proved require @is_sound() and @now == 0
+  claim @follows(old self)
+
   match cue.event {
     :trouble(trouble) => @schedule(cue.at, :trouble(trouble))
     :perform(laptop, action) => {
@@ -123,13 +176,28 @@ fn Stage.cue(edit self, cue: Cue) {
 }
 
 fn Stage.schedule(edit self, at: Micros, take step: Step) {
+  proved require is_heap(@agenda.items(), is_sooner)
+  claim is_heap(@agenda.items(), is_sooner)
+  claim every item: Scheduled {
+    @agenda.items().has(item)
+      == ((old @agenda).items().has(item)
+        or item == Scheduled { at, serial: old @scheduled_count, step: old step })
+  }
+
+  claim identical(self, Stage { ..old self, agenda: @agenda, scheduled_count: @scheduled_count })
+
   @agenda.push(Scheduled { at, serial: @scheduled_count, step }, is_sooner)
   @scheduled_count += 1
 }
 
 fn Stage.take_step(edit self) {
+  proved require @is_sound() and @has_relayed_all()
+  claim @is_sound() and @has_relayed_all() and @is_same_show(old self)
+
   next = @agenda.pop(is_sooner) else panic("a laptop that's playing has an alarm set")
   @now = next.at
+  prove @is_sound()
+  prove @is_genuine(next.step)
   match next.step {
     :perform(attempt) => @perform(attempt)
     :trouble(:laptop(id, trouble)) => @trouble_laptop(id, trouble)
@@ -140,15 +208,31 @@ fn Stage.take_step(edit self) {
 }
 
 fn Stage.perform(edit self, attempt: Size) {
+  proved require @is_sound()
+  claim @follows(old self)
+
   id = @attempts[attempt].laptop
   if @hosts[id].state == :dead { return }
   action = @attempts[attempt].action
   message = @hosts[id].laptop.send(action, @clock(id)) catch :bar_played { return }
   @attempts[attempt].stamp = message.change.stamp
+  spec sent = Acceptance {
+    action,
+    true_time: @now,
+    clock: message.change.stamp.time,
+    hops: 0,
+    from: id,
+  }
+
+  prove not @taken.has((id, message.change.stamp))
+  @taken = proof_only(@taken.with_entry((id, message.change.stamp), sent))
   @broadcast(id, message, skip: none)
 }
 
 fn Stage.deliver(edit self, from: Size, to: Neighbor, message: Message) {
+  proved require @is_sound() and @is_genuine(:deliver(from, to, message))
+  claim @follows(old self) and @has_handed_over(from, to, message.change.stamp)
+
   reception = @hand_over(from, to, message)
   if not @is_traced { return }
   stamp = message.change.stamp
@@ -166,17 +250,39 @@ fn Stage.deliver(edit self, from: Size, to: Neighbor, message: Message) {
 
 // A link that breaks also loses the messages that are on their way.
 fn Stage.hand_over(edit self, from: Size, to: Neighbor, message: Message) -> Reception {
+  proved require @is_sound() and @is_genuine(:deliver(from, to, message))
+  claim @follows(old self) and @has_handed_over(from, to, message.change.stamp)
+
   if @wires[to.link].is_broken { return :link_broken }
   if @hosts[to.laptop].state == :dead { return :receiver_dead }
   relay = @hosts[to.laptop].laptop.receive(message, @clock(to.laptop)) catch refusal {
+    proof explain_refusal(self, from, to, message)
     return :refused(refusal)
   }
 
+  spec change = message.change
+  spec taken = Acceptance {
+    action: change.action,
+    true_time: @now,
+    clock: @clock(to.laptop),
+    hops: message.hops,
+    from,
+  }
+
+  prove not @taken.has((to.laptop, change.stamp))
+  @taken = proof_only(@taken.with_entry((to.laptop, change.stamp), taken))
   @broadcast(to.laptop, relay, skip: from)
   :accepted
 }
 
 fn Stage.broadcast(edit self, from: Size, message: Message, skip: Size?) {
+  proved require @is_sound()
+    and @is_copy_from(from, message)
+    and @taken.get((from, message.change.stamp))?.true_time == @now
+  proved require if skip is some(id) { @taken.has((id, message.change.stamp)) }
+  claim @follows(old self) and identical(@taken, old @taken)
+  claim every to in @network.neighbors[from] { @has_relayed(from, to, message.change.stamp) }
+
   var receivers = @network.neighbors[from].filter(neighbor => skip != neighbor.laptop)
   if @hosts[from].dying_reach is some(reach) {
     receivers.retain(neighbor => reach.has(neighbor.laptop))
@@ -184,7 +290,10 @@ fn Stage.broadcast(edit self, from: Size, message: Message, skip: Size?) {
     @record_failure(:laptop(from, :dies_mid_send(receivers.map(neighbor => neighbor.laptop))))
   }
 
-  for to in receivers {
+  for at, to in receivers {
+    invariant @follows(old self) and identical(@taken, old @taken)
+    invariant every done in receivers[..at] { @has_relayed(from, done, message.change.stamp) }
+
     link = @network.links[to.link]
     delay = @rng.between(link.min_delay, link.max_delay) + @hosts[from].lag + @wires[to.link].lag
     @schedule(@now + delay, :deliver(from, to, message))
@@ -193,12 +302,17 @@ fn Stage.broadcast(edit self, from: Size, message: Message, skip: Size?) {
 
 // Wakes the laptop when its own clock reaches its next bar line, or at once if it's past that.
 fn Stage.set_alarm(edit self, id: Size) {
+  proved require is_heap(@agenda.items(), is_sooner)
+
   alarm = max(@now, @hosts[id].laptop.next_bar_line - @hosts[id].clock_offset)
   @hosts[id].alarm = alarm
   @schedule(alarm, :ring_alarm(id))
 }
 
 fn Stage.ring_alarm(edit self, id: Size) {
+  proved require @is_sound()
+  claim @follows(old self)
+
   if @hosts[id].state != :playing or @hosts[id].alarm != @now { return }
   if @hosts[id].laptop.played.size == @bars {
     @hosts[id].state = :finished
@@ -207,9 +321,21 @@ fn Stage.ring_alarm(edit self, id: Size) {
 
   @hosts[id].laptop.play_bar()
   @set_alarm(id)
+  prove has_taken((old self).spread(), id, (old @hosts)[id].laptop)
+  prove has_taken(@spread(), id, @hosts[id].laptop)
+  prove has_laptop_failed(@failures, id) or @is_working(@hosts[id])
+  prove @has_sound_hosts()
+  prove @spread().follows_the_rules()
+  prove @has_sound_wires()
+  prove @has_sound_record()
+  prove @has_sound_agenda()
+  prove every item in (old @agenda).items() { @agenda.items().has(item) }
 }
 
 fn Stage.trouble_laptop(edit self, id: Size, trouble: LaptopTrouble) {
+  proved require @is_sound()
+  claim @follows(old self)
+
   if @hosts[id].state == :dead { return }
   match trouble {
     :dies => {
@@ -224,14 +350,15 @@ fn Stage.trouble_laptop(edit self, id: Size, trouble: LaptopTrouble) {
     :sets_clock(offset) => {
       @hosts[id].clock_offset = offset
       @set_alarm(id)
-      if offset.abs() > @hosts[id].laptop.timing.clock_error {
-        @record_failure(:laptop(id, trouble))
-      }
+      if offset.abs() > @timing.clock_error { @record_failure(:laptop(id, trouble)) }
     }
   }
 }
 
 fn Stage.trouble_link(edit self, id: Size, trouble: LinkTrouble) {
+  proved require @is_sound()
+  claim @follows(old self)
+
   match trouble {
     :breaks => @wires[id].is_broken = true
     :lags(lag) => @wires[id].lag = lag

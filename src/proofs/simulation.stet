@@ -1,0 +1,187 @@
+// Why every simulated run follows the rules that promise.stet assumes, and stays within the bounds
+// but for the failures that it records.
+part of simulation
+
+spec fn Stage.spread(self) -> Spread {
+  Spread { timing: @timing, network: @network, now: @now, taken: @taken }
+}
+
+// What's true between steps, and of each part of a step.
+spec fn Stage.is_sound(self) -> Bool {
+  @spread().follows_the_rules()
+    and @has_sound_hosts()
+    and @has_sound_wires()
+    and @has_sound_record()
+    and @has_sound_agenda()
+}
+
+spec fn Stage.has_sound_hosts(self) -> Bool {
+  @hosts.size == @network.neighbors.size and every id, host in @hosts {
+    host.laptop.id == id
+      and host.laptop.timing == @timing
+      and identical(host.laptop.opening, @hosts[0].laptop.opening)
+      and has_taken(@spread(), id, host.laptop)
+      and (has_laptop_failed(@failures, id) or @is_working(host))
+  }
+}
+
+spec fn Stage.is_working(self, host: Host) -> Bool {
+  host.state != :dead
+    and host.lag == 0
+    and @timing.is_good_clock(@now + host.clock_offset, @now)
+    and host.laptop.next_bar_line <= host.alarm + host.clock_offset
+    and keeps_time(host.laptop, @now)
+    and (host.state == :playing or host.laptop.played.size == @bars)
+    and if host.laptop.last_sent is some(last) { last.time <= @now + @timing.clock_error }
+}
+
+spec fn Stage.has_sound_wires(self) -> Bool {
+  every id, wire in @wires {
+    has_link_failed(@failures, id) or (not wire.is_broken and wire.lag == 0)
+  }
+}
+
+spec fn Stage.has_sound_record(self) -> Bool {
+  every id: Size {
+    every stamp: Stamp {
+      if @taken.get((id, stamp)) is some(taken) {
+        taken.true_time <= @now
+          and (has_laptop_failed(@failures, id)
+            or @timing.is_good_clock(taken.clock, taken.true_time))
+          and (id != stamp.sender
+            or (@hosts.get(id)?.laptop.last_sent is some(last) and stamp <= last))
+      }
+    }
+  }
+}
+
+spec fn Stage.has_sound_agenda(self) -> Bool {
+  is_heap(@agenda.items(), is_sooner)
+    and every item in @agenda.items() { @now <= item.at and @is_genuine(item.step) }
+}
+
+// No laptop lies: a copy has the action that its sender took, and one more hop.
+spec fn Stage.is_genuine(self, step: Step) -> Bool {
+  if step is :deliver(from, _, message) { @is_copy_from(from, message) } else { true }
+}
+
+spec fn Stage.is_copy_from(self, from: Size, message: Message) -> Bool {
+  @taken.get((from, message.change.stamp)) is some(sent)
+    and sent.action == message.change.action
+    and sent.hops + 1 == message.hops
+}
+
+spec fn Stage.is_excused(self, from: Size, to: Neighbor) -> Bool {
+  has_laptop_failed(@failures, from)
+    or has_laptop_failed(@failures, to.laptop)
+    or has_link_failed(@failures, to.link)
+}
+
+// If `from` has the change, then its copy has crossed the link, or will by the time that it's due.
+spec fn Stage.has_relayed(self, from: Size, to: Neighbor, stamp: Stamp) -> Bool {
+  sent = @taken.get((from, stamp)) else return true
+  @is_excused(from, to) or @spread().has_crossed(stamp, sent, to) or any item in @agenda.items() {
+    item.at <= @spread().due(sent, to) and carries(item.step, from, to, stamp)
+  }
+}
+
+spec fn carries(step: Step, from: Size, to: Neighbor, stamp: Stamp) -> Bool {
+  step is :deliver(sender, receiver, message)
+    and sender == from
+    and receiver == to
+    and message.change.stamp == stamp
+}
+
+spec fn Stage.has_handed_over(self, from: Size, to: Neighbor, stamp: Stamp) -> Bool {
+  sent = @taken.get((from, stamp)) else return true
+  @is_excused(from, to) or @spread().due(sent, to) < @now or @spread().has_crossed(stamp, sent, to)
+}
+
+spec fn Stage.has_relayed_all(self) -> Bool {
+  every from, neighbors in @network.neighbors {
+    every to in neighbors {
+      every stamp: Stamp { @has_relayed(from, to, stamp) }
+    }
+  }
+}
+
+spec fn Stage.is_same_show(self, before: Stage) -> Bool {
+  identical(@network, before.network) and @timing == before.timing and @bars == before.bars
+}
+
+// What each part of a step claims.
+spec fn Stage.follows(self, before: Stage) -> Bool {
+  @is_sound()
+    and @is_same_show(before)
+    and @now == before.now
+    and @keeps_record(before)
+    and every from, neighbors in @network.neighbors {
+      every to in neighbors {
+        every stamp: Stamp {
+          if before.has_relayed(from, to, stamp) { @has_relayed(from, to, stamp) }
+        }
+      }
+    }
+}
+
+spec fn Stage.keeps_record(self, before: Stage) -> Bool {
+  every id: Size {
+    every stamp: Stamp {
+      if before.taken.get((id, stamp)) is some(taken) { @taken.get((id, stamp)) == taken }
+    }
+  }
+}
+
+proof fn explain_refusal(stage: Stage, from: Size, to: Neighbor, message: Message) {
+  require stage.is_sound(), stage.is_copy_from(from, message), to.laptop < stage.hosts.size
+
+  spec host = stage.hosts[to.laptop]
+  spec stamp = message.change.stamp
+  spec clock = stage.now + host.clock_offset
+
+  require host.laptop.pending.has(stamp)
+    or host.laptop.has_passed(stamp.time)
+    or not stage.timing.is_timely(clock - stamp.time, message.hops)
+
+  claim stage.has_handed_over(from, to, stamp)
+
+  if host.laptop.pending.get(stamp) is some(action) {
+    prove host.laptop.holds(Change { stamp, action })
+  } else if not stage.is_excused(from, to) {
+    spec crossing = Crossing {
+      true_time: stage.now,
+      clock,
+      last_bar_line: stage.now + stage.timing.clock_error,
+    }
+
+    prove is_refused(stage.timing, stamp, message.hops, crossing)
+  }
+}
+
+proof fn ends_agreed(stage: Stage, laptops: [Laptop]) {
+  require stage.is_sound(),
+    stage.has_relayed_all(),
+    every host in stage.hosts { host.state != :playing }
+  require identical(laptops, stage.hosts.map(host => host.laptop))
+  require every link in stage.network.links { link.max_delay <= stage.timing.slowest_link }
+  claim every damage: Damage {
+    if is_damage_of(damage, stage.failures)
+        and damage.laptops.size <= stage.timing.failed_laptops
+        and stage.network.survives(damage, stage.timing.slowest_route) {
+      played_alike(laptops, damage, stage.bars)
+    }
+  } by {
+    prove stage.spread().has_good_clocks(damage)
+    prove stage.spread().has_good_links(damage)
+    prove is_fair_run(stage.spread(), damage, laptops)
+    prove every one, ours in laptops {
+      every other, theirs in laptops {
+        if not damage.laptops.has(one) and not damage.laptops.has(other) {
+          ours.played.size == stage.bars and ours.played == theirs.played
+        }
+      }
+    } by {
+      every_bar_is_the_same(stage.spread(), damage, laptops, one, other)
+    }
+  }
+}
