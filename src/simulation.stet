@@ -7,7 +7,9 @@ import ./agreement { Acceptance, Crossing, Spread, is_refused, may_refuse }
 import ./laptop { Change, Laptop, Message, Refusal, Stamp }
 import ./music { Action }
 import ./network { Damage, Neighbor, Network }
-import ./promise { every_bar_is_the_same, has_taken, is_fair_run, keeps_time }
+import ./promise {
+  every_bar_is_the_same, has_taken, is_fair_run, is_played_by_all, keeps_time, plays_when_safe,
+}
 import ./setlist { Cue, LaptopTrouble, LinkTrouble, Setlist, Span, Trouble }
 import ./timing { Micros, Timing }
 
@@ -63,12 +65,51 @@ pub spec fn played_alike(laptops: [Laptop], damage: Damage, bars: Int) -> Bool {
   }
 }
 
+// If the cue is a working laptop's change, and comes before the end of the set, then it's stamped
+// at about that time, and every working laptop plays it on its first safe bar and on no other.
+pub spec fn is_played(cue: Cue, laptops: [Laptop], damage: Damage) -> Bool {
+  :perform(id, action) = cue.event else return true
+  sender = laptops.get(id) else return true
+  if damage.laptops.has(id) or cue.at + sender.timing.clock_error >= sender.next_bar_line {
+    return true
+  }
+
+  any stamp: Stamp {
+    stamp.sender == id
+      and sender.timing.is_good_clock(stamp.time, cue.at)
+      and all_play(Change { stamp, action }, laptops, damage)
+  }
+}
+
+pub spec fn all_play(change: Change, laptops: [Laptop], damage: Damage) -> Bool {
+  every id, laptop in laptops { damage.laptops.has(id) or plays_when_safe(laptop, change) }
+}
+
 // Fails with a Partition, before anything is played, if the set can't be made safe.
 pub fn play_set(set: Setlist, seed: u64, is_traced: Bool = false) -> Outcome {
+  claim if succeeds {
+    result.laptops.size == set.names.size
+      and result.timing.clock_error == set.clock_error
+      and every laptop in result.laptops {
+        laptop.timing == result.timing and laptop.opening.value == set.opening
+      }
+  }
+
+  // Rule 6: a set is only played if no tolerated failures could cut it.
+  claim if succeeds {
+    every damage: Damage {
+      if damage.is_within(set.tolerance) {
+        Network(set.names.size, set.links).survives(damage, result.timing.slowest_route)
+      }
+    }
+  }
+
+  // Rules 1 and 2, of every run whose failures stay within the tolerance.
   claim if succeeds {
     every damage: Damage {
       if is_damage_of(damage, result.failures) and damage.is_within(set.tolerance) {
         played_alike(result.laptops, damage, set.bars)
+          and every cue in set.cues { is_played(cue, result.laptops, damage) }
       }
     }
   }
@@ -88,26 +129,33 @@ pub fn play_set(set: Setlist, seed: u64, is_traced: Bool = false) -> Outcome {
   // Trouble comes first, so that a laptop can die in a send that's cued for the same time.
   spec empty = stage
   prove stage.is_sound() and stage.has_relayed_all()
-  for cue in set.cues.sorted_by(cue => (cue.at, cue.event is :perform(_, _))) {
-    invariant stage.follows(empty)
+  cues = set.cues.sorted_by(cue => (cue.at, cue.event is :perform(_, _)))
+  for at, cue in cues {
+    invariant stage.follows(empty) and every done in cues[..at] { stage.has_cue(done) }
 
     stage.cue(cue)
   }
 
+  spec cued = stage
+  prove every cue in set.cues { cued.has_cue(cue) }
   for id in 0..stage.hosts.size {
-    invariant stage.follows(empty)
+    invariant stage.follows(cued)
 
     stage.set_alarm(id)
   }
 
   while stage.hosts.any(host => host.state == :playing) {
-    invariant stage.is_sound() and stage.has_relayed_all() and stage.is_same_show(empty)
+    invariant stage.is_sound()
+      and stage.has_relayed_all()
+      and stage.has_sent_all()
+      and stage.is_same_show(cued)
 
     stage.take_step()
   }
 
   laptops = stage.hosts.map(host => host.laptop)
-  proof ends_agreed(stage, laptops)
+  prove every cue in set.cues { stage.has_cue(cue) }
+  proof ends_agreed(stage, laptops, set.cues)
   Outcome {
     timing,
     laptops,
@@ -164,7 +212,7 @@ fn Stage.clock(self, id: Size) -> Micros { @now + @hosts[id].clock_offset }
 
 fn Stage.cue(edit self, cue: Cue) {
   proved require @is_sound() and @now == 0
-  claim @follows(old self)
+  claim @follows(old self) and @has_cue(cue)
 
   match cue.event {
     :trouble(trouble) => @schedule(cue.at, :trouble(trouble))
@@ -191,13 +239,13 @@ fn Stage.schedule(edit self, at: Micros, take step: Step) {
 }
 
 fn Stage.take_step(edit self) {
-  proved require @is_sound() and @has_relayed_all()
-  claim @is_sound() and @has_relayed_all() and @is_same_show(old self)
+  proved require @is_sound() and @has_relayed_all() and @has_sent_all()
+  claim @is_sound() and @has_relayed_all() and @has_sent_all() and @is_same_show(old self)
 
   next = @agenda.pop(is_sooner) else panic("a laptop that's playing has an alarm set")
   @now = next.at
   prove @is_sound()
-  prove @is_genuine(next.step)
+  prove @is_genuine(next)
   match next.step {
     :perform(attempt) => @perform(attempt)
     :trouble(:laptop(id, trouble)) => @trouble_laptop(id, trouble)
@@ -208,8 +256,8 @@ fn Stage.take_step(edit self) {
 }
 
 fn Stage.perform(edit self, attempt: Size) {
-  proved require @is_sound()
-  claim @follows(old self)
+  proved require @is_sound() and @attempts.get(attempt)?.at == @now
+  claim @follows(old self) and @is_sent_or_due(attempt)
 
   id = @attempts[attempt].laptop
   if @hosts[id].state == :dead { return }
@@ -230,7 +278,7 @@ fn Stage.perform(edit self, attempt: Size) {
 }
 
 fn Stage.deliver(edit self, from: Size, to: Neighbor, message: Message) {
-  proved require @is_sound() and @is_genuine(:deliver(from, to, message))
+  proved require @is_sound() and @is_copy_from(from, message)
   claim @follows(old self) and @has_handed_over(from, to, message.change.stamp)
 
   reception = @hand_over(from, to, message)
@@ -250,7 +298,7 @@ fn Stage.deliver(edit self, from: Size, to: Neighbor, message: Message) {
 
 // A link that breaks also loses the messages that are on their way.
 fn Stage.hand_over(edit self, from: Size, to: Neighbor, message: Message) -> Reception {
-  proved require @is_sound() and @is_genuine(:deliver(from, to, message))
+  proved require @is_sound() and @is_copy_from(from, message)
   claim @follows(old self) and @has_handed_over(from, to, message.change.stamp)
 
   if @wires[to.link].is_broken { return :link_broken }
@@ -290,19 +338,24 @@ fn Stage.broadcast(edit self, from: Size, message: Message, skip: Size?) {
     @record_failure(:laptop(from, :dies_mid_send(receivers.map(neighbor => neighbor.laptop))))
   }
 
+  prove @is_sound()
+  prove @follows(old self)
   for at, to in receivers {
     invariant @follows(old self) and identical(@taken, old @taken)
     invariant every done in receivers[..at] { @has_relayed(from, done, message.change.stamp) }
 
     link = @network.links[to.link]
     delay = @rng.between(link.min_delay, link.max_delay) + @hosts[from].lag + @wires[to.link].lag
+    spec before = self
     @schedule(@now + delay, :deliver(from, to, message))
+    proof schedules_a_copy(before, self, from, to, message, @now + delay)
   }
 }
 
 // Wakes the laptop when its own clock reaches its next bar line, or at once if it's past that.
 fn Stage.set_alarm(edit self, id: Size) {
   proved require is_heap(@agenda.items(), is_sooner)
+  claim if (old self).is_sound() { @follows(old self) }
 
   alarm = max(@now, @hosts[id].laptop.next_bar_line - @hosts[id].clock_offset)
   @hosts[id].alarm = alarm

@@ -1,6 +1,7 @@
 // Judges a finished run: what failed, and whether the laptops that kept working agreed.
 import ./laptop { Bar, Laptop }
 import ./network { Damage }
+import ./setlist { Setlist }
 import ./simulation { Outcome, has_laptop_failed, has_link_failed }
 
 pub data Verdict {
@@ -51,6 +52,15 @@ pub fn Verdict.new(outcome: Outcome) -> Verdict {
   }
 
   Verdict { working, damage: Damage { laptops, links }, first_split_bar }
+}
+
+// A set whose failures are reported to be within its tolerance is never reported to have split.
+pub proof fn no_split_within_tolerance(set: Setlist, seed: u64, is_traced: Bool) {
+  claim if simulation.play_set(set, seed, is_traced) returns outcome {
+    if Verdict(outcome) returns verdict {
+      if verdict.damage.is_within(set.tolerance) { verdict.first_split_bar is none }
+    }
+  }
 }
 
 // Some two of the band differ on that bar, and no two differ on an earlier one. If it's none, they

@@ -12,6 +12,7 @@ spec fn Stage.is_sound(self) -> Bool {
     and @has_sound_hosts()
     and @has_sound_wires()
     and @has_sound_record()
+    and @has_sound_attempts()
     and @has_sound_agenda()
 }
 
@@ -31,7 +32,9 @@ spec fn Stage.is_working(self, host: Host) -> Bool {
     and @timing.is_good_clock(@now + host.clock_offset, @now)
     and host.laptop.next_bar_line <= host.alarm + host.clock_offset
     and keeps_time(host.laptop, @now)
-    and (host.state == :playing or host.laptop.played.size == @bars)
+    and (host.state == :playing
+      or (host.laptop.played.size == @bars
+        and host.laptop.next_bar_line <= @now + @timing.clock_error))
     and if host.laptop.last_sent is some(last) { last.time <= @now + @timing.clock_error }
 }
 
@@ -57,14 +60,30 @@ spec fn Stage.has_sound_record(self) -> Bool {
 
 spec fn Stage.has_sound_agenda(self) -> Bool {
   is_heap(@agenda.items(), is_sooner)
-    and every item in @agenda.items() { @now <= item.at and @is_genuine(item.step) }
+    and every item in @agenda.items() { @now <= item.at and @is_genuine(item) }
+}
+
+spec fn Stage.has_sound_attempts(self) -> Bool {
+  every attempt in @attempts {
+    if attempt.stamp is some(stamp) {
+      stamp.sender == attempt.laptop
+        and (has_laptop_failed(@failures, attempt.laptop)
+          or @timing.is_good_clock(stamp.time, attempt.at))
+        and @taken.get((attempt.laptop, stamp)) is some(sent)
+        and sent.action == attempt.action
+    }
+  }
+}
+
+spec fn Stage.is_genuine(self, item: Scheduled) -> Bool {
+  match item.step {
+    :perform(attempt) => @attempts.get(attempt)?.at == item.at
+    :deliver(from, _, message) => @is_copy_from(from, message)
+    :trouble(_) | :ring_alarm(_) => true
+  }
 }
 
 // No laptop lies: a copy has the action that its sender took, and one more hop.
-spec fn Stage.is_genuine(self, step: Step) -> Bool {
-  if step is :deliver(from, _, message) { @is_copy_from(from, message) } else { true }
-}
-
 spec fn Stage.is_copy_from(self, from: Size, message: Message) -> Bool {
   @taken.get((from, message.change.stamp)) is some(sent)
     and sent.action == message.change.action
@@ -105,8 +124,36 @@ spec fn Stage.has_relayed_all(self) -> Bool {
   }
 }
 
+spec fn Stage.is_sent_or_due(self, number: Size) -> Bool {
+  attempt = @attempts.get(number) else return true
+  attempt.stamp is not none
+    or has_laptop_failed(@failures, attempt.laptop)
+    or any item in @agenda.items() { item.step == :perform(number) }
+}
+
+spec fn Stage.has_sent_all(self) -> Bool {
+  every number: Size { @is_sent_or_due(number) }
+}
+
+spec fn Stage.has_cue(self, cue: Cue) -> Bool {
+  :perform(laptop, action) = cue.event else return true
+  any attempt in @attempts {
+    attempt.at == cue.at and attempt.laptop == laptop and attempt.action == action
+  }
+}
+
 spec fn Stage.is_same_show(self, before: Stage) -> Bool {
-  identical(@network, before.network) and @timing == before.timing and @bars == before.bars
+  identical(@network, before.network)
+    and @timing == before.timing
+    and @bars == before.bars
+    and @hosts.size == before.hosts.size
+    and (@hosts.size == 0 or identical(@hosts[0].laptop.opening, before.hosts[0].laptop.opening))
+    and every number, attempt in before.attempts {
+      @attempts.get(number) is some(kept)
+        and kept.at == attempt.at
+        and kept.laptop == attempt.laptop
+        and kept.action == attempt.action
+    }
 }
 
 // What each part of a step claims.
@@ -115,6 +162,9 @@ spec fn Stage.follows(self, before: Stage) -> Bool {
     and @is_same_show(before)
     and @now == before.now
     and @keeps_record(before)
+    and (every number: Size {
+      if before.is_sent_or_due(number) { @is_sent_or_due(number) }
+    })
     and every from, neighbors in @network.neighbors {
       every to in neighbors {
         every stamp: Stamp {
@@ -130,6 +180,32 @@ spec fn Stage.keeps_record(self, before: Stage) -> Bool {
       if before.taken.get((id, stamp)) is some(taken) { @taken.get((id, stamp)) == taken }
     }
   }
+}
+
+proof fn schedules_a_copy(
+  before: Stage,
+  after: Stage,
+  from: Size,
+  to: Neighbor,
+  message: Message,
+  at: Int,
+) {
+  require before.is_sound(), before.is_copy_from(from, message), before.now <= at
+  require identical(after, Stage {
+    ..before,
+    agenda: after.agenda,
+    scheduled_count: after.scheduled_count,
+  })
+
+  require is_heap(after.agenda.items(), is_sooner)
+  require every item: Scheduled {
+    after.agenda.items().has(item)
+      == (before.agenda.items().has(item)
+        or item
+          == Scheduled { at, serial: before.scheduled_count, step: :deliver(from, to, message) })
+  }
+
+  claim after.follows(before)
 }
 
 proof fn explain_refusal(stage: Stage, from: Size, to: Neighbor, message: Message) {
@@ -158,7 +234,8 @@ proof fn explain_refusal(stage: Stage, from: Size, to: Neighbor, message: Messag
   }
 }
 
-proof fn ends_agreed(stage: Stage, laptops: [Laptop]) {
+proof fn ends_agreed(stage: Stage, laptops: [Laptop], cues: [Cue]) {
+  require stage.has_sent_all(), every cue in cues { stage.has_cue(cue) }
   require stage.is_sound(),
     stage.has_relayed_all(),
     every host in stage.hosts { host.state != :playing }
@@ -169,11 +246,16 @@ proof fn ends_agreed(stage: Stage, laptops: [Laptop]) {
         and damage.laptops.size <= stage.timing.failed_laptops
         and stage.network.survives(damage, stage.timing.slowest_route) {
       played_alike(laptops, damage, stage.bars)
+        and every cue in cues { is_played(cue, laptops, damage) }
     }
   } by {
     prove stage.spread().has_good_clocks(damage)
     prove stage.spread().has_good_links(damage)
     prove is_fair_run(stage.spread(), damage, laptops)
+    prove every cue in cues { is_played(cue, laptops, damage) } by {
+      plays_cue(stage, laptops, damage, cue)
+    }
+
     prove every one, ours in laptops {
       every other, theirs in laptops {
         if not damage.laptops.has(one) and not damage.laptops.has(other) {
@@ -182,6 +264,35 @@ proof fn ends_agreed(stage: Stage, laptops: [Laptop]) {
       }
     } by {
       every_bar_is_the_same(stage.spread(), damage, laptops, one, other)
+    }
+  }
+}
+
+proof fn plays_cue(stage: Stage, laptops: [Laptop], damage: Damage, cue: Cue) {
+  require stage.is_sound(),
+    stage.has_sent_all(),
+    stage.has_cue(cue),
+    every host in stage.hosts { host.state != :playing }
+  require identical(laptops, stage.hosts.map(host => host.laptop))
+  require is_damage_of(damage, stage.failures), is_fair_run(stage.spread(), damage, laptops)
+  claim is_played(cue, laptops, damage)
+
+  if cue.event is :perform(id, action)
+      and stage.spread().is_working(damage, id)
+      and stage.attempts.find_where(
+        it => it.at == cue.at and it.laptop == id and it.action == action
+      ) is some(number) {
+    prove stage.is_sent_or_due(number) and stage.is_working(stage.hosts[id])
+    if stage.attempts[number].stamp is some(stamp) {
+      spec change = Change { stamp, action }
+      prove laptops[id].holds(change)
+      prove every other, laptop in laptops {
+        if not damage.laptops.has(other) { plays_when_safe(laptop, change) }
+      } by {
+        is_played_by_all(stage.spread(), damage, laptops, change, id, other)
+      }
+
+      prove all_play(change, laptops, damage)
     }
   }
 }
