@@ -61,6 +61,7 @@ test "describes a set in which everything fails" with scenarios {
       at 3s bo hushes drums
       """).stdout
 
+    expect output.contains("  1  bo    2.999s  3.001s      -       hush drums\n")
     expect output.contains("""
       Failures:
         0s  ada died
@@ -113,6 +114,25 @@ test "a trace shows what became of each copy" with scenarios {
         3.01s   #3      bo    cy   1     -990ms  10ms      lost: the receiver is dead
 
       """)
+  })
+}
+
+test "a trace shows a copy that came after its bar had begun" with scenarios {
+  with_tool(() => {
+    run = play(
+      set: """
+        laptops ada bo
+        link ada bo 10ms
+        at 1s bo sets clock +2s
+        at 1.1s bo sets clock +0s
+        at 1.5s ada plays drums a
+        """,
+      options: "--trace",
+    )
+
+    expect run.stdout.contains(
+      "  1.51s  #1      ada   bo  1     10ms  10ms      refused: its bar has begun\n"
+    )
   })
 }
 

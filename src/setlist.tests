@@ -91,7 +91,44 @@ test complaint {
   "link bo cy 40"          => `expected a time such as 40ms or 1.5s, but found "40"`
   "clock error -1ms"       => `expected a bound from 0s to 1h, but found "-1ms"`
   "tolerate -1 links"      => `expected a number of failures, but found "-1"`
+  "beats four"             => `expected a whole number, but found "four"`
   "beats 0"                => `expected 1 to 1,000 beats, but found "0"`
   "tempo 0"                => `expected a tempo from 1 to 1,000,000, but found "0"`
   "at -1s ada hushes bass" => `expected a time from 0s to 1,000,000 hours, but found "-1s"`
+}
+
+test "a setting can only be given once" {
+  (line, setting) = each(
+    ("clock error 1ms", "the clock error"),
+    ("tolerate 1 laptop", "how many laptops may fail"),
+    ("tolerate 1 link", "how many links may fail"),
+    ("beats 3", "the number of beats"),
+    ("tempo 90", "the opening tempo"),
+    ("opening drums bd", "the opening pattern for drums"),
+  )
+
+  expect parse("laptops ada bo\n{line}\n{line}") fails Mistake {
+    message: "line 3: {setting} was given already",
+  }
+}
+
+test "each limit is accepted, and the next value past it is refused" {
+  (line, limit, past) = each(
+    ("bars", "1", "0"),
+    ("bars", "1000000", "1000001"),
+    ("beats", "1", "0"),
+    ("beats", "1000", "1001"),
+    ("tempo", "1", "0.999"),
+    ("tempo", "1000000", "1000000.001"),
+    ("tempo", "1.001", "1.0001"),
+    ("clock error", "1h", "3600000001us"),
+    ("link ada bo", "1h", "3600000001us"),
+    ("at 0s ada lags", "1000000h", "3600000000000001us"),
+    ("at 0s ada sets clock", "+1000000h", "+3600000000000001us"),
+    ("at 0s ada sets clock", "-1000000h", "-3600000000000001us"),
+    ("tolerate", "1 laptop", "2 laptops"),
+  )
+
+  expect parse("laptops ada bo\n{line} {limit}") succeeds
+  expect parse("laptops ada bo\n{line} {past}") fails Mistake { .. }
 }

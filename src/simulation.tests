@@ -125,6 +125,21 @@ test "a dead laptop neither takes a change nor relays it" {
     == [". a a a", ".", ". . . ."]
 }
 
+test "a laptop can't fail again once it's dead" {
+  outcome = play(chain + "at 1s ada dies\nat 2s ada dies\nat 2s ada lags 1s")
+  expect outcome.failures == [Failure { at: 1_000_000, trouble: :laptop(0, :dies) }]
+}
+
+test "a clock that jumps ahead plays the skipped bars at once, and one that jumps back holds" {
+  (offset, expected) = each(("+3.5s", ". . ."), ("+0s", ". ."), ("-1.5s", "."))
+  expect drums(play(chain + "at 1s ada sets clock {offset}\nat 2.1s ada dies"))[0] == expected
+}
+
+test "changes that one laptop makes at the same instant go in the file's order" {
+  outcome = play(chain + "at 1s bo plays drums z\nat 1s bo plays drums a\nat 0.5s bo hushes drums")
+  expect drums(outcome) == List.filled(3, ". a a a")
+}
+
 test "a dead laptop sends nothing" {
   expect drums(play(chain + "at 1s ada dies\nat 1s ada plays drums a"))
     == [".", ". . . .", ". . . ."]

@@ -32,3 +32,27 @@ expect_text err 'no such file or folder'
 
 expect_exit 0 "$PROGRAM" --help
 expect_text out usage
+
+expect_exit 2 "$PROGRAM" pair.set --seed many
+expect_text err seed
+
+if [ -w /dev/full ]; then
+  expect_exit 3 sh -c '"$PROGRAM" pair.set > /dev/full'
+  expect_text err 'the output is incomplete'
+fi
+
+# The longest set, with every time at its limit, doesn't overflow.
+cat > longest.set <<'END'
+laptops ada bo
+link ada bo 1h
+clock error 1h
+bars 1000000
+beats 1000
+tempo 1
+at 0s link ada bo lags 1000000h
+at 0s ada lags 1000000h
+at 1000000h ada plays drums bd
+at 1000000h bo sets clock -1000000h
+END
+expect_exit 0 "$PROGRAM" longest.set --trace
+expect_text out '60002-1000000  3600060000s  1      #1       drums: bd'
