@@ -17,6 +17,10 @@ pub data Stamp {
 
 Stamp is Ordered
 
+pub proof fn stamps_go_by_time_then_sender(a: Stamp, b: Stamp) {
+  claim (a < b) == ((a.time, a.sender, a.serial) < (b.time, b.sender, b.serial))
+}
+
 pub data Change { stamp: Stamp, action: Action }
 
 // `hops` is how many links the copy will have crossed when it arrives.
@@ -124,6 +128,8 @@ fn is_safe(timing: Timing, stamp: Stamp, bar_line: Micros) -> Bool {
 // Whether a change's first safe bar has begun. That also rules out every change that this laptop
 // has applied, so it needn't remember them to know a duplicate.
 pub fn Laptop.is_past(self, stamp: Stamp) -> Bool {
+  claim result == @has_passed(stamp.time)
+
   @played.last() is some(bar) and is_safe(@timing, stamp, bar.start)
 }
 
