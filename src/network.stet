@@ -288,12 +288,18 @@ fn Saboteur.is_hopeless(
 fn Fates.targets(self, route: Route, left: Tolerance) -> List<Part> {
   claim @are_targets(result, route, left)
 
-  relays = route.laptops[1..route.laptops.size - 1].map(id => Part.laptop(id))
-  parts = relays + route.links.map(id => Part.link(id))
-  parts.filter(part => match part {
-    :laptop(id) => left.laptops > 0 and @laptops[id] == :open
-    :link(id) => left.links > 0 and @links[id] == :open
-  })
+  var parts = List<Part>()
+  parts.reserve(route.laptops.size + route.links.size)
+  relays = route.laptops[1..route.laptops.size - 1]
+  for id in relays {
+    if left.laptops > 0 and @laptops[id] == :open { parts.push(:laptop(id)) }
+  }
+
+  for id in route.links {
+    if left.links > 0 and @links[id] == :open { parts.push(:link(id)) }
+  }
+
+  parts
 }
 
 // Whether nothing has failed on the route, after the laptop that it starts from.
