@@ -2,7 +2,7 @@
 //
 // It's about a record of how the changes spread, and holds for every record that follows the rules
 // within the declared bounds. Failed laptops may have any clocks, and may drop or delay whatever
-// they like.
+// they like. proofs/simulation.stet shows that the real laptops' simulated runs are such records.
 import ./laptop { Stamp }
 import ./music { Action }
 import ./network { Damage, Link, Neighbor, Network, Route }
@@ -209,8 +209,6 @@ proof fn spreads_from(
     // All those with fewer hops have failed, so the hops are within the tolerance.
     prove every id: Size {
       if spread.has_fewer_hops(id, stamp, start.hops) { damage.laptops.has(id) }
-    } by {
-      prove id < ids.size and ids[id] == id
     }
 
     came_through_failures(spread, damage, stamp, one, start.hops)
@@ -246,7 +244,6 @@ proof fn came_through_failures(spread: Spread, damage: Damage, stamp: Stamp, id:
 
   if spread.taken.get((id, stamp)) is some(taken) and hops > 0 {
     came_through_failures(spread, damage, stamp, taken.from, hops - 1)
-    prove spread.has_fewer_hops(taken.from, stamp, hops) and damage.laptops.keys().has(taken.from)
   }
 }
 

@@ -22,9 +22,6 @@ pub proof fn same_bars(one: Laptop, other: Laptop, at: Int) {
   if at > 0 { same_bars(one, other, at - 1) }
   spec ours = one.played[at]
   spec theirs = other.played[at]
-  prove ours.start == theirs.start
-  bar_lines_rise(one, at, one.played.size - 1)
-  bar_lines_rise(other, at, other.played.size - 1)
   prove every change: Change { ours.changes.has(change) == theirs.changes.has(change) } by {
     played_on_first_safe_bar(one, change, at)
     played_on_first_safe_bar(other, change, at)
@@ -80,6 +77,4 @@ proof fn same_sound(
     ours.follows(our_last, actions),
     theirs.follows(their_last, actions)
   claim ours == theirs
-
-  prove every part: Text { ours.patterns.get(part) == theirs.patterns.get(part) }
 }

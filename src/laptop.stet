@@ -266,11 +266,7 @@ fn safe_changes(pending: Map<Stamp, Action>, timing: Timing, bar_line: Micros) -
 fn sound_after(take sound: Frozen<Sound>, changes: [Change]) -> Frozen<Sound> {
   claim result.follows(old sound, actions_of(changes))
 
-  for at, change in changes {
-    invariant sound.follows(old sound, actions_of(changes[..at]))
-
-    sound.edit_value(it => it.apply(change.action))
-  }
+  for change in changes { sound.edit_value(it => it.apply(change.action)) }
 
   sound
 }

@@ -35,8 +35,6 @@ pub fn Network.new(laptop_count: Size, take links: List<Link>) -> Network {
 
   var neighbors = List.filled(laptop_count, List<Neighbor>())
   for at, link in links {
-    invariant neighbors.size == laptop_count and has_both_ends(neighbors, links[..at])
-
     neighbors[link.a].push(Neighbor { laptop: link.b, link: at })
     neighbors[link.b].push(Neighbor { laptop: link.a, link: at })
   }
@@ -160,8 +158,6 @@ fn Network.slowest_route(self, tolerance: Tolerance) -> Size {
   var pairs = List<Pair>()
   spec untouched = saboteur.fates
   for to in 0..@neighbors.size {
-    invariant identical(saboteur.fates, untouched) and has_pairs_below(pairs, to)
-
     for from in 0..to {
       invariant identical(saboteur.fates, untouched) and has_pairs_below(pairs, to)
       invariant every other in 0..from { has_pair(pairs, other, to) }
@@ -173,7 +169,6 @@ fn Network.slowest_route(self, tolerance: Tolerance) -> Size {
 
   // The pairs that are furthest apart go first, since a high record cuts the other searches short.
   pairs.sort_by(pair => -pair.delay)
-  prove has_pairs_below(pairs, @neighbors.size)
   for at, pair in pairs {
     invariant saboteur.fates == untouched
     invariant every done in pairs[..at] {
@@ -220,7 +215,6 @@ fn Saboteur.attack(edit self, network: Network, from: Size, to: Size, left: Tole
   proof harm_hits_a_target(branch, found.route, targets, record)
   if targets.is_empty() or @is_hopeless(network, from, to, targets, left) { return }
   for at, target in targets {
-    invariant @fates.is_decided(branch.fates, targets[..at], :spared)
     invariant @slowest >= record and branch.withstands_hits(targets[..at], @slowest)
 
     rest = match target {
@@ -313,9 +307,7 @@ fn Fates.is_clear(self, route: Route) -> Bool {
 fn Fates.decide(edit self, parts: [Part], fate: Fate) {
   claim @is_decided(old self, parts, fate)
 
-  for at, part in parts {
-    invariant @is_decided(old self, parts[..at], fate)
-
+  for part in parts {
     match part {
       :laptop(id) => @laptops[id] = fate
       :link(id) => @links[id] = fate

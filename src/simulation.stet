@@ -127,9 +127,8 @@ pub fn play_set(set: Setlist, seed: u64, is_traced: Bool = false) -> Outcome {
   }
 
   // Trouble comes first, so that a laptop can die in a send that's cued for the same time.
-  spec empty = stage
-  prove stage.is_sound() and stage.has_relayed_all()
   cues = set.cues.sorted_by(cue => (cue.at, cue.event is :perform(_, _)))
+  spec empty = stage
   for at, cue in cues {
     invariant stage.follows(empty) and every done in cues[..at] { stage.has_cue(done) }
 
@@ -137,7 +136,6 @@ pub fn play_set(set: Setlist, seed: u64, is_traced: Bool = false) -> Outcome {
   }
 
   spec cued = stage
-  prove every cue in set.cues { cued.has_cue(cue) }
   for id in 0..stage.hosts.size {
     invariant stage.follows(cued)
 
@@ -145,16 +143,13 @@ pub fn play_set(set: Setlist, seed: u64, is_traced: Bool = false) -> Outcome {
   }
 
   while stage.hosts.any(host => host.state == :playing) {
-    invariant stage.is_sound()
-      and stage.has_relayed_all()
-      and stage.has_sent_all()
-      and stage.is_same_show(cued)
+    // The rules have been followed so far, and each copy or change that's owed is on the agenda.
+    invariant stage.is_sound() and stage.has_relayed_all() and stage.has_sent_all()
 
     stage.take_step()
   }
 
   laptops = stage.hosts.map(host => host.laptop)
-  prove every cue in set.cues { stage.has_cue(cue) }
   proof ends_agreed(stage, laptops, set.cues)
   Outcome {
     timing,
@@ -205,6 +200,8 @@ type Stage {
   attempts: List<Attempt> = [],
   failures: List<Failure> = [],
   deliveries: List<Delivery> = [],
+
+  // When each laptop sent or accepted each change. Only proofs/simulation.stet reads it.
   taken: ProofOnly<SpecMap<(Size, Stamp), Acceptance>> = proof_only(SpecMap()),
 }
 
@@ -338,8 +335,6 @@ fn Stage.broadcast(edit self, from: Size, message: Message, skip: Size?) {
     @record_failure(:laptop(from, :dies_mid_send(receivers.map(neighbor => neighbor.laptop))))
   }
 
-  prove @is_sound()
-  prove @follows(old self)
   for at, to in receivers {
     invariant @follows(old self) and identical(@taken, old @taken)
     invariant every done in receivers[..at] { @has_relayed(from, done, message.change.stamp) }
@@ -374,14 +369,9 @@ fn Stage.ring_alarm(edit self, id: Size) {
 
   @hosts[id].laptop.play_bar()
   @set_alarm(id)
-  prove has_taken((old self).spread(), id, (old @hosts)[id].laptop)
   prove has_taken(@spread(), id, @hosts[id].laptop)
-  prove has_laptop_failed(@failures, id) or @is_working(@hosts[id])
   prove @has_sound_hosts()
-  prove @spread().follows_the_rules()
-  prove @has_sound_wires()
-  prove @has_sound_record()
-  prove @has_sound_agenda()
+  prove @is_sound()
   prove every item in (old @agenda).items() { @agenda.items().has(item) }
 }
 

@@ -34,9 +34,6 @@ pub fn Verdict.new(outcome: Outcome) -> Verdict {
   })
 
   first_split_bar = splits.min()
-  prove every id in working {
-    agree_before(first_split_bar, outcome.laptops[working[0]].played, outcome.laptops[id].played)
-  }
 
   prove every one in working {
     every other in working {

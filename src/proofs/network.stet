@@ -136,8 +136,6 @@ proof fn harm_hits_a_target(branch: Branch, route: Route, targets: [Part], limit
     if branch.covers(damage) and not damage.hits(targets) { branch.is_harmless(damage, limit) }
   } by {
     prove every id in route.laptops { not damage.has(:laptop(id)) }
-    prove every id in route.links { not damage.has(:link(id)) }
-    prove damage.spares(route)
   }
 }
 
@@ -172,8 +170,6 @@ proof fn uses_up_a_failure(before: Fates, after: Fates, targets: [Part]) {
     every target in targets { before.of(target) == :open }
   claim every damage: Damage {
     if damage.hits(targets) { after.open_parts(damage) < before.open_parts(damage) }
-  } by {
-    fewer_open(before, after, targets, :failed, damage)
   }
 }
 
@@ -194,8 +190,6 @@ proof fn spare_must_be_hit(
   harm_hits_a_target(narrower, spare, targets, limit)
   prove every damage: Damage {
     if branch.covers(damage) { narrower.covers(damage) }
-  } by {
-    fewer_open(branch.fates, now, used, :failed, damage)
   }
 }
 
@@ -246,6 +240,5 @@ proof fn both_ways(network: Network, damage: Damage, from: Int, to: Int, limit: 
   } by {
     spec back = Route { laptops: route.laptops.reversed(), links: route.links.reversed() }
     prove network.leads(back, to, from) and damage.spares(back)
-    prove network.delay_of(back.links) == network.delay_of(route.links)
   }
 }

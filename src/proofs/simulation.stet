@@ -26,6 +26,7 @@ spec fn Stage.has_sound_hosts(self) -> Bool {
   }
 }
 
+// What's true of a laptop that has no failure on record.
 spec fn Stage.is_working(self, host: Host) -> Bool {
   host.state != :dead
     and host.lag == 0
@@ -111,6 +112,7 @@ spec fn carries(step: Step, from: Size, to: Neighbor, stamp: Stamp) -> Bool {
     and message.change.stamp == stamp
 }
 
+// Once a copy has been delivered, it has crossed the link, unless it came later than it was due.
 spec fn Stage.has_handed_over(self, from: Size, to: Neighbor, stamp: Stamp) -> Bool {
   sent = @taken.get((from, stamp)) else return true
   @is_excused(from, to) or @spread().due(sent, to) < @now or @spread().has_crossed(stamp, sent, to)
@@ -124,6 +126,7 @@ spec fn Stage.has_relayed_all(self) -> Bool {
   }
 }
 
+// A working laptop has sent this attempt's change, or it's still on the agenda.
 spec fn Stage.is_sent_or_due(self, number: Size) -> Bool {
   attempt = @attempts.get(number) else return true
   attempt.stamp is not none
@@ -156,7 +159,7 @@ spec fn Stage.is_same_show(self, before: Stage) -> Bool {
     }
 }
 
-// What each part of a step claims.
+// What each part of a step claims: the stage is still sound, and nothing that was owed is dropped.
 spec fn Stage.follows(self, before: Stage) -> Bool {
   @is_sound()
     and @is_same_show(before)
@@ -234,6 +237,7 @@ proof fn explain_refusal(stage: Stage, from: Size, to: Neighbor, message: Messag
   }
 }
 
+// When the set ends, the run is one that promise.stet covers.
 proof fn ends_agreed(stage: Stage, laptops: [Laptop], cues: [Cue]) {
   require stage.has_sent_all(), every cue in cues { stage.has_cue(cue) }
   require stage.is_sound(),
@@ -285,7 +289,6 @@ proof fn plays_cue(stage: Stage, laptops: [Laptop], damage: Damage, cue: Cue) {
     prove stage.is_sent_or_due(number) and stage.is_working(stage.hosts[id])
     if stage.attempts[number].stamp is some(stamp) {
       spec change = Change { stamp, action }
-      prove laptops[id].holds(change)
       prove every other, laptop in laptops {
         if not damage.laptops.has(other) { plays_when_safe(laptop, change) }
       } by {
