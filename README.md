@@ -49,17 +49,29 @@ Only `laptops` is required. Name a laptop or a link before you use it. A line th
 | `at 3s link ada bo lags 1s` | The link takes that much longer |
 
 ## What's proved, and what's tested
+A *working* laptop is one with no failure in the report. The proofs are about runs that finish. That none crashes or hangs is only tested.
+
+**Proved of every simulated set,** with any seed, if its failures stay within its tolerance (`play_set` in src/simulation.stet):
+- Every working laptop plays the whole set, and they all play the same bars: the same bar lines, the same changes in the same order, and the same sound. So even a failed laptop's change is played on the same bar by all of them, or by none.
+- A working laptop's change is stamped within the clock error of its cue, and every working laptop plays it on its first safe bar, if the set has one, and on no other. That leaves out a cue that's after the set's end, or within the clock error of it.
+
+These rest on a proof for any network, simulated or not (src/agreement.stet and src/promise.stet). It assumes that no laptop lies, and that working clocks and links keep to their bounds. The simulation is proved to meet those assumptions.
+
 **Proved of each laptop's code** (src/laptop.stet), whatever messages and clock readings it gets:
 - It accepts a copy exactly when the copy is new, is within the window for its hop count, and its bar hasn't begun.
-- A change that it has sent or accepted stays until its first safe bar, and is played on that bar and no other, with each bar as long as its own tempo makes it.
-- Changes that share a bar are in the order of their stamps. Two laptops that are in step and hold the same safe changes play the same next bar, however those arrived.
+- A change that it has sent or accepted stays until its first safe bar, and is played on that bar and no other. Each bar is as long as its beats take at its own tempo, rounded down to a microsecond.
+- Changes that share a bar go by stamp, by sender, and then in the order that they were made. A bar sounds like the one before it, except that the last change to each part, and to the tempo, wins.
+- Two laptops that began alike, and hold the same changes, have played the same bars, however those changes arrived.
 - Sending, receiving and playing never revise a bar that's been played.
 
-**Proved of the protocol** (src/agreement.stet), on any network within the declared bounds: if one working laptop takes a change, every working laptop has it before its first safe bar. That proof is about a model of how a change spreads, with the same deadlines and wait as the code, and it takes the slowest route as given.
+**Proved of the route search** (src/network.stet): if a set is played, then after any failures that it tolerates, every two working laptops still have a route that takes no longer than the slowest route in the wait. The library's search that proposes each route isn't proved, so its routes are checked on every call, and a wrong one would stop the program.
+
+**Proved of the verdict** (src/verdict.stet): it counts just the laptops and links that have a failure on record. It finds a split exactly when two working laptops played differently, and names the first such bar. It never finds one in a set whose failures are within its tolerance.
 
 **Only tested:**
-- Finding the slowest route, or a partition, against trying every combination of failures on small networks.
-- That whole simulated sets keep the promise, against a plain model, on random sets and at the worst-case timings.
-- How long a bar is at each tempo, what a change does to the sound, reading a set, and the report.
+- That a set is refused only if it really can be cut, and that the slowest route is no longer than it need be. That's tested against every combination of failures on up to 13 laptops, and against known answers on up to 40.
+- That trouble does what its cue says, and that nothing but trouble beyond the bounds is recorded as a failure. The proofs only show that a laptop or a link with no failure on record kept to its bounds.
+- That nothing is played but the changes that were cued, once each. Whole sets are compared with a plain model, on random sets and at the worst-case timings.
+- Reading a set, the report's text and the exit codes.
 
 The route search is exact, so its time can grow exponentially with the tolerated failures. 32 fully linked laptops that tolerate 8 laptops and 4 links take about a second. 100 in a ring, each linked to its four nearest, that tolerate 2 laptops and 1 link take about half a minute.
