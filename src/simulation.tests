@@ -145,6 +145,12 @@ test "a dead laptop sends nothing" {
     == [".", ". . . .", ". . . ."]
 }
 
+test "a change that a lagging laptop is still holding back dies with it" {
+  (death, expected) = each((1_005_000, ". . ."), (1_005_001, ". a a"))
+  outcome = play(triangle + "at 0s ada lags 5ms\nat 1s ada plays drums a\nat {death}us ada dies")
+  expect drums(outcome)[1..] == [expected, expected]
+}
+
 test "a link that breaks loses what's on its way, and one that lags makes it late" {
   trouble = each("at 1.07s link bo cy breaks", "at 1s link bo cy lags 1us")
   expect drums(play(chain + "at 1s ada plays drums a\n{trouble}"))
