@@ -3,8 +3,8 @@ import random { Rng }
 import ./laptop { Change }
 import ./music { Action, Sound, Tempo }
 import ./network { Link, Tolerance }
-import ./setlist { Cue, LaptopTrouble, Setlist, Trouble }
-import ./simulation
+import ./setlist { Cue, LaptopTrouble, Setlist, Span, Trouble }
+import ./simulation { Delivery }
 
 // Bars last from 60us to 240us, and delays are about as long, so that ties and near misses are
 // common, and tempo changes overtake other changes.
@@ -130,6 +130,51 @@ test "within the bounds, every working laptop plays what the model does" (seed: 
   set = random_set(edit rng)
   outcome = simulation.play_set(set, seed) catch _ { return }  // Its network can be partitioned.
   check_promise(set, outcome)
+}
+
+// What the latest cue by then has set a lag to. `lag_in` picks out the cues for one laptop or link.
+fn lag_at(set: Setlist, time: Int, lag_in: fn(Trouble) -> Span?) -> Int {
+  var lag = 0
+  for cue in set.cues.sorted_by(cue => cue.at) {
+    if cue.at <= time and cue.event is :trouble(trouble) { lag = lag_in(trouble) else lag }
+  }
+
+  lag
+}
+
+// When a copy's sender made the change, or accepted it.
+fn time_taken(outcome: Outcome, sent: Delivery) -> Int {
+  made = outcome.attempts.first_where(it => it.stamp == sent.stamp and it.laptop == sent.from)
+  accepted = outcome.deliveries.first_where(it => {
+    it.stamp == sent.stamp and it.to == sent.from and it.reception == :accepted
+  })
+
+  made?.at else accepted?.at else panic("a laptop only sends what it has")
+}
+
+test "a copy leaves a living laptop after its lag, and takes as long as its link does" (seed: u64) {
+  var rng = random.new(seed)
+  set = random_set(edit rng)
+  outcome = simulation.play_set(set, seed, is_traced: true) catch _ { return }
+  for sent in outcome.deliveries {
+    taken = time_taken(outcome, sent)
+    left = taken + lag_at(set, taken, trouble => {
+      if trouble is :laptop(id, :lags(lag)) and id == sent.from { lag } else { none }
+    })
+
+    for failure in outcome.failures {
+      if failure.trouble is :laptop(id, :dies | :dies_mid_send(_)) and id == sent.from {
+        expect left <= failure.at
+      }
+    }
+
+    at = set.links.find_where(link => link.joins(sent.from, sent.to)) else panic("it's a neighbor")
+    link_lag = lag_at(set, left, trouble => {
+      if trouble is :link(id, :lags(lag)) and id == at { lag } else { none }
+    })
+
+    expect set.links[at].min_delay <= sent.at - left - link_lag <= set.links[at].max_delay
+  }
 }
 
 // The worst case: two failed laptops each hold the change as long as they can, the only working
