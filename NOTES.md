@@ -15,7 +15,7 @@
 
 ## Other rules
 - A laptop or a link that has failed once counts as failed for the whole set, even if its lag ends or its clock is put right. The promise doesn't cover what a failed laptop plays.
-- A laptop that's to die mid-send counts as working until it sends or relays something.
+- A laptop that's to die mid-send counts as working until it sends or relays something. If it lags, it dies when the copies leave.
 - A set whose failures exceed its tolerance is still played, and the report says so.
 - Cues use the true time. At the same instant, trouble comes before changes, and otherwise cues go in the file's order.
 - Clocks are right until a cue sets them, and they don't drift in between. A clock that jumps ahead plays the skipped bars at once, and one that jumps back holds the current bar.

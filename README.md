@@ -44,7 +44,7 @@ Only `laptops` is required. Name a laptop or a link before you use it. A line th
 | `at 3s ada sets clock -4ms` | Puts its clock that far from the true time. Beyond the clock error, that's a failure |
 | `at 3s ada dies` | It stops for good |
 | `at 3s ada dies mid-send reaching bo` | It dies in its next send or relay, and only the neighbors named after `reaching`, if any, get a copy |
-| `at 3s ada lags 200ms` | All that it sends from then on is that late |
+| `at 3s ada lags 200ms` | It holds back all that it sends from then on for that long, and loses what it's holding if it dies |
 | `at 3s link ada bo breaks` | The link loses everything, even what's on its way |
 | `at 3s link ada bo lags 1s` | The link takes that much longer |
 

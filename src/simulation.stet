@@ -178,6 +178,7 @@ type Wire { is_broken: Bool = false, lag: Span = 0 }
 type Step =
   | perform(attempt: Size)
   | trouble(Trouble)
+  | release(from: Size, Message, skip: Size?)  // what a lagging laptop has held back
   | deliver(from: Size, to: Neighbor, Message)
   | ring_alarm(laptop: Size)
 
@@ -247,6 +248,7 @@ fn Stage.take_step(edit self) {
     :perform(attempt) => @perform(attempt)
     :trouble(:laptop(id, trouble)) => @trouble_laptop(id, trouble)
     :trouble(:link(id, trouble)) => @trouble_link(id, trouble)
+    :release(from, message, skip) => @release(from, message, skip)
     :deliver(from, to, message) => @deliver(from, to, message)
     :ring_alarm(id) => @ring_alarm(id)
   }
@@ -271,7 +273,7 @@ fn Stage.perform(edit self, attempt: Size) {
 
   prove not @taken.has((id, message.change.stamp))
   @taken = proof_only(@taken.with_entry((id, message.change.stamp), sent))
-  @broadcast(id, message, skip: none)
+  @pass_on(id, message, skip: none)
 }
 
 fn Stage.deliver(edit self, from: Size, to: Neighbor, message: Message) {
@@ -316,15 +318,34 @@ fn Stage.hand_over(edit self, from: Size, to: Neighbor, message: Message) -> Rec
 
   prove not @taken.has((to.laptop, change.stamp))
   @taken = proof_only(@taken.with_entry((to.laptop, change.stamp), taken))
-  @broadcast(to.laptop, relay, skip: from)
+  @pass_on(to.laptop, relay, skip: from)
   :accepted
 }
 
+// Sends a change that the laptop has just made or accepted, or holds it back if the laptop lags.
+fn Stage.pass_on(edit self, from: Size, message: Message, skip: Size?) {
+  proved require @is_sound() and @is_copy_from(from, message) and @is_prompt(from, message, skip)
+  claim @follows(old self) and identical(@taken, old @taken)
+  claim every to in @network.neighbors[from] { @has_relayed(from, to, message.change.stamp) }
+
+  lag = @hosts[from].lag
+  if lag == 0 {
+    @broadcast(from, message, skip)
+  } else {
+    @schedule(@now + lag, :release(from, message, skip))
+  }
+}
+
+fn Stage.release(edit self, from: Size, message: Message, skip: Size?) {
+  proved require @is_sound() and @is_copy_from(from, message) and has_laptop_failed(@failures, from)
+  claim @follows(old self)
+
+  if @hosts[from].state != :dead { @broadcast(from, message, skip) }
+}
+
 fn Stage.broadcast(edit self, from: Size, message: Message, skip: Size?) {
-  proved require @is_sound()
-    and @is_copy_from(from, message)
-    and @taken.get((from, message.change.stamp))?.true_time == @now
-  proved require if skip is some(id) { @taken.has((id, message.change.stamp)) }
+  proved require @is_sound() and @is_copy_from(from, message)
+  proved require has_laptop_failed(@failures, from) or @is_prompt(from, message, skip)
   claim @follows(old self) and identical(@taken, old @taken)
   claim every to in @network.neighbors[from] { @has_relayed(from, to, message.change.stamp) }
 
@@ -340,7 +361,7 @@ fn Stage.broadcast(edit self, from: Size, message: Message, skip: Size?) {
     invariant every done in receivers[..at] { @has_relayed(from, done, message.change.stamp) }
 
     link = @network.links[to.link]
-    delay = @rng.between(link.min_delay, link.max_delay) + @hosts[from].lag + @wires[to.link].lag
+    delay = @rng.between(link.min_delay, link.max_delay) + @wires[to.link].lag
     spec before = self
     @schedule(@now + delay, :deliver(from, to, message))
     proof schedules_a_copy(before, self, from, to, message, @now + delay)

@@ -79,6 +79,8 @@ spec fn Stage.has_sound_attempts(self) -> Bool {
 spec fn Stage.is_genuine(self, item: Scheduled) -> Bool {
   match item.step {
     :perform(attempt) => @attempts.get(attempt)?.at == item.at
+    :release(from, message, _) =>
+      @is_copy_from(from, message) and has_laptop_failed(@failures, from)
     :deliver(from, _, message) => @is_copy_from(from, message)
     :trouble(_) | :ring_alarm(_) => true
   }
@@ -89,6 +91,12 @@ spec fn Stage.is_copy_from(self, from: Size, message: Message) -> Bool {
   @taken.get((from, message.change.stamp)) is some(sent)
     and sent.action == message.change.action
     and sent.hops + 1 == message.hops
+}
+
+// Whether `from` took the change just now, and skips only a laptop that has it.
+spec fn Stage.is_prompt(self, from: Size, message: Message, skip: Size?) -> Bool {
+  @taken.get((from, message.change.stamp))?.true_time == @now
+    and if skip is some(id) { @taken.has((id, message.change.stamp)) }
 }
 
 spec fn Stage.is_excused(self, from: Size, to: Neighbor) -> Bool {
