@@ -136,6 +136,39 @@ test "a trace shows a copy that came after its bar had begun" with scenarios {
   })
 }
 
+test "a trace shows the copies that never arrived" with scenarios {
+  with_tool(() => {
+    run = play(
+      set: """
+        laptops ada bo cy
+        link ada bo 10ms
+        link ada cy 10ms
+        bars 2
+        at 0s link ada bo lags 1m
+        at 0s link ada cy lags 1m
+        at 1s ada plays drums a
+        at 2s link ada cy breaks
+        at 2s bo lags 1s
+        at 2s bo plays drums b
+        at 2.5s bo dies
+        at 3s cy lags 1m
+        at 3s cy plays drums c
+        """,
+      options: "--trace",
+    )
+
+    expect run.stdout.contains("""
+      Messages:
+        time  change  from  to   hops  age  deadline  result
+        3s    #2      bo    ada  1     1s   10ms      lost: the sender died before it left
+        4s    #1      ada   bo   1     3s   10ms      still on its way when the set ended
+        4s    #1      ada   cy   1     3s   10ms      lost: the link is broken
+        4s    #3      cy    ada  1     1s   10ms      still held back when the set ended
+
+      """)
+  })
+}
+
 test "the seed chooses the delays, and the same seed repeats a run" with scenarios {
   set = file_text(examples, "mid-send.set")
   with_tool(() => {
