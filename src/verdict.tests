@@ -1,8 +1,8 @@
 // Plays whole sets that stay within their bounds, and checks the promise against a plain model.
 import random { Rng }
-import ./laptop { Change }
+import ./laptop { Change, Stamp }
 import ./music { Action, Sound, Tempo }
-import ./network { Link, Tolerance }
+import ./network { Link, Network, Tolerance }
 import ./setlist { Cue, LaptopTrouble, Setlist, Span, Trouble }
 import ./simulation { Delivery }
 
@@ -174,6 +174,34 @@ test "a copy leaves a living laptop after its lag, and takes as long as its link
     })
 
     expect set.links[at].min_delay <= sent.at - left - link_lag <= set.links[at].max_delay
+  }
+}
+
+// The neighbors that a laptop owes a copy of a change, which came from `source` if it's not its
+// own.
+fn check_copies(set: Setlist, outcome: Outcome, stamp: Stamp, id: Size, source: Size?) {
+  var owed = Network(set.names.size, set.links).neighbors[id].map(neighbor => neighbor.laptop)
+  owed.retain(to => source != to)
+  traced = outcome.deliveries.filter(it => it.stamp == stamp and it.from == id).map(it => it.to)
+  is_dying_send = outcome.failures.any(failure => {
+    failure.trouble is :laptop(dead, :dies_mid_send(reached))
+      and dead == id
+      and reached.sorted() == traced.sorted()
+  })
+
+  expect is_dying_send or traced.sorted() == owed.sorted()
+}
+
+test "a trace has each copy once, however soon the set ends" (seed: u64) {
+  var rng = random.new(seed), set = random_set(edit rng)
+  set.bars = rng.between(1, 8)
+  outcome = simulation.play_set(set, seed, is_traced: true) catch _ { return }
+  for attempt in outcome.attempts {
+    if attempt.stamp is some(stamp) { check_copies(set, outcome, stamp, attempt.laptop, none) }
+  }
+
+  for sent in outcome.deliveries {
+    if sent.reception == :accepted { check_copies(set, outcome, sent.stamp, sent.to, sent.from) }
   }
 }
 
