@@ -227,6 +227,9 @@ fn describe_reception(reception: Reception) -> Str {
     :refused(:bar_played) => "refused: its bar has begun"
     :link_broken => "lost: the link is broken"
     :receiver_dead => "lost: the receiver is dead"
+    :sender_dead => "lost: the sender died before it left"
+    :held_back => "still held back when the set ended"
+    :on_its_way => "still on its way when the set ended"
   }
 }
 

@@ -27,9 +27,17 @@ pub spec fn has_link_failed(failures: [Failure], id: Int) -> Bool {
   any failure in failures { failure.trouble is :link(failed, _) and failed == id }
 }
 
-pub type Reception = accepted | refused(Refusal) | link_broken | receiver_dead
+pub type Reception =
+  | accepted
+  | refused(Refusal)
+  | link_broken
+  | receiver_dead
+  | sender_dead  // It died while it was holding the copy back.
+  | held_back    // when the set ended
+  | on_its_way   // when the set ended
 
-// What became of one copy. `age` is how far its stamp was behind the receiver's clock.
+// What became of one copy. `at` is when it was due, or the set's end if that came first, and `age`
+// is how far its stamp was then behind the receiver's clock.
 pub data Delivery {
   at: Micros,
   from: Size,
@@ -151,6 +159,7 @@ pub fn play_set(set: Setlist, seed: u64, is_traced: Bool = false) -> Outcome {
 
   laptops = stage.hosts.map(host => host.laptop)
   proof ends_agreed(stage, laptops, set.cues)
+  stage.trace_unfinished()
   Outcome {
     timing,
     laptops,
@@ -281,6 +290,10 @@ fn Stage.deliver(edit self, from: Size, to: Neighbor, message: Message) {
   claim @follows(old self) and @has_handed_over(from, to, message.change.stamp)
 
   reception = @hand_over(from, to, message)
+  @trace_copy(from, to, message, reception)
+}
+
+fn Stage.trace_copy(edit self, from: Size, to: Neighbor, message: Message, reception: Reception) {
   if not @is_traced { return }
   stamp = message.change.stamp
   age = @clock(to.laptop) - stamp.time
@@ -293,6 +306,26 @@ fn Stage.deliver(edit self, from: Size, to: Neighbor, message: Message) {
     age,
     reception,
   })
+}
+
+// Accounts for a message that its laptop held back, and never sent.
+fn Stage.trace_unsent(edit self, from: Size, message: Message, skip: Size?) {
+  reception: Reception = if @hosts[from].state == :dead { :sender_dead } else { :held_back }
+  for to in @receivers(from, skip) { @trace_copy(from, to, message, reception) }
+}
+
+// Accounts for the copies that are left on the agenda when the set ends.
+fn Stage.trace_unfinished(edit self) {
+  while @agenda.pop(is_sooner) is some(next) {
+    match next.step {
+      :release(from, message, skip) => @trace_unsent(from, message, skip)
+      :deliver(from, to, message) => {
+        reception: Reception = if @wires[to.link].is_broken { :link_broken } else { :on_its_way }
+        @trace_copy(from, to, message, reception)
+      }
+      :perform(_) | :trouble(_) | :ring_alarm(_) => {}
+    }
+  }
 }
 
 // A link that breaks also loses the messages that are on their way.
@@ -340,7 +373,15 @@ fn Stage.release(edit self, from: Size, message: Message, skip: Size?) {
   proved require @is_sound() and @is_copy_from(from, message) and has_laptop_failed(@failures, from)
   claim @follows(old self)
 
-  if @hosts[from].state != :dead { @broadcast(from, message, skip) }
+  if @hosts[from].state == :dead {
+    @trace_unsent(from, message, skip)
+  } else {
+    @broadcast(from, message, skip)
+  }
+}
+
+fn Stage.receivers(self, from: Size, skip: Size?) -> List<Neighbor> {
+  @network.neighbors[from].filter(neighbor => skip != neighbor.laptop)
 }
 
 fn Stage.broadcast(edit self, from: Size, message: Message, skip: Size?) {
@@ -349,7 +390,7 @@ fn Stage.broadcast(edit self, from: Size, message: Message, skip: Size?) {
   claim @follows(old self) and identical(@taken, old @taken)
   claim every to in @network.neighbors[from] { @has_relayed(from, to, message.change.stamp) }
 
-  var receivers = @network.neighbors[from].filter(neighbor => skip != neighbor.laptop)
+  var receivers = @receivers(from, skip)
   if @hosts[from].dying_reach is some(reach) {
     receivers.retain(neighbor => reach.has(neighbor.laptop))
     @hosts[from].state = :dead

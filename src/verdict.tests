@@ -157,6 +157,7 @@ test "a copy leaves a living laptop after its lag, and takes as long as its link
   set = random_set(edit rng)
   outcome = simulation.play_set(set, seed, is_traced: true) catch _ { return }
   for sent in outcome.deliveries {
+    if sent.reception is :sender_dead | :held_back { continue }  // It never left.
     taken = time_taken(outcome, sent)
     left = taken + lag_at(set, taken, trouble => {
       if trouble is :laptop(id, :lags(lag)) and id == sent.from { lag } else { none }
@@ -173,7 +174,11 @@ test "a copy leaves a living laptop after its lag, and takes as long as its link
       if trouble is :link(id, :lags(lag)) and id == at { lag } else { none }
     })
 
-    expect set.links[at].min_delay <= sent.at - left - link_lag <= set.links[at].max_delay
+    // A copy that hasn't arrived is traced last, at the set's end.
+    is_cut_short =
+      sent.reception is :on_its_way | :link_broken and sent.at == outcome.deliveries.last()?.at
+    expect sent.at - left - link_lag <= set.links[at].max_delay
+    expect sent.at - left - link_lag >= set.links[at].min_delay or is_cut_short
   }
 }
 
