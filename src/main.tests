@@ -177,6 +177,14 @@ test "the seed chooses the delays, and the same seed repeats a run" with scenari
   })
 }
 
+test "a pattern keeps its spaces, and a tab in it is shown as one" with scenarios {
+  with_tool(() => {
+    output = play("laptops ada\nopening d1 x  o\tx\nat 1s ada plays d2   play('x   o ') ").stdout
+    expect output.contains("  on bar 2  d2: play('x   o ')\n")
+    expect output.contains("  d1: x  o x | d2: play('x   o ')\n")
+  })
+}
+
 test "a set can't send escapes to the terminal" with scenarios {
   with_tool(() => {
     run = play("laptops a\u{1b}\nopening \u{1b} \u{1b}\nat 0s a\u{1b} plays \u{1b} \u{1b}")
