@@ -63,6 +63,25 @@ test "reads every kind of trouble" {
   ]
 }
 
+// What a pattern can be made of: any text, blanks, and the words that come before it on its line.
+type Piece = text(Text) | space | tab | word
+
+test "a pattern is the rest of its line, as it was written" (pieces: List<Piece>) {
+  written = pieces
+    .map(piece => match piece {
+      :text(text) => text.replace("\n", "")
+      :space => " "
+      :tab => "\t"
+      :word => "plays"
+    })
+    .join("")
+
+  if written.trim().is_empty() { return }
+  set = parse("laptops plays\n opening\tplays  {written}\nat  1s plays plays\tplays {written}\r\n")
+  expect set.opening.patterns.get("plays") == written.trim()
+  expect set.cues == [Cue { at: 1_000_000, event: :perform(0, :play("plays", written.trim())) }]
+}
+
 expect complaint("at 0s link bo cy breaks") == "no earlier line links bo and cy"
 expect complaint("at 0s bo dies mid-send reaching cy") == "no earlier line links bo and cy"
 
