@@ -22,6 +22,7 @@
 - A laptop's stamps never go backward, even if its clock does. It doesn't send a change whose first safe bar it has already begun, which takes a failed clock.
 - The set ends when every living laptop has finished its last bar, and later cues don't happen. A change whose first safe bar would come after the last is reported as "no bar left".
 - In a trace, a copy that hadn't arrived when the set ended has the time of that end. One whose sender died holding it has the time when it would have left, if that's sooner.
+- A pattern is the rest of its line, without the blanks around it, so a `#` in it isn't a comment. The report shows a tab in it as a space.
 - Times are in whole microseconds. A bar's length is rounded down to one, and so is a time in a set, which takes -0.5us to -1us.
 - So that arithmetic can't overflow, a link's delay and the clock error are at most an hour, and other times at most 1,000,000 hours. A set has 1 to 1,000,000 bars of 1 to 1,000 beats, and a tempo is from 1 to 1,000,000, with up to three decimal places.
 - A setting, a name or a link that's given twice is refused, and so is a set that tolerates the failure of all its laptops.

@@ -196,7 +196,7 @@ pub fn explain_partition(set: Setlist, cut: Partition) -> Text {
 
 fn describe_action(action: Action) -> Text {
   match action {
-    :play(part, pattern) => "{part}: {pattern}"
+    :play(part, pattern) => describe_pattern(part, pattern)
     :hush(part) => "hush {part}"
     :set_tempo(tempo) => "tempo {show_tempo(tempo)}"
   }
@@ -235,8 +235,11 @@ fn describe_reception(reception: Reception) -> Str {
 
 fn describe_patterns(sound: Sound) -> Text {
   if sound.patterns.is_empty() { return "(silence)" }
-  sound.patterns.map((part, pattern) => "{part}: {pattern}").join(" | ")
+  sound.patterns.map((part, pattern) => describe_pattern(part, pattern)).join(" | ")
 }
+
+// A table can't show a tab.
+fn describe_pattern(part: Str, pattern: Str) -> Text { "{part}: {pattern.replace("\t", " ")}" }
 
 fn describe_link(set: Setlist, link: Link) -> Text {
   "the link {set.names[link.a]}-{set.names[link.b]}"

@@ -42,7 +42,7 @@ pub fn parse(text: Str) -> Setlist {
   for at, line in text.trim_prefix("\u{feff}").lines() {
     words = line.words().list()
     if words.is_empty() or words[0].starts_with("#") { continue }
-    parser.read_line(words) catch e { fail Mistake { message: "line {at + 1}: {e.message}" } }
+    parser.read_line(line, words) catch e { fail Mistake { message: "line {at + 1}: {e.message}" } }
   }
 
   set = take parser.set
@@ -59,7 +59,7 @@ pub fn parse(text: Str) -> Setlist {
 
 type Parser { set: Setlist = Setlist {}, settings_given: Set<Text> = Set() }
 
-fn Parser.read_line(edit self, words: [Str]) {
+fn Parser.read_line(edit self, line: Str, words: [Str]) {
   match words {
     ["laptops", _, ..] => for name in words[1..] { @add_laptop(name) }
     ["link", a, b, delay] => @add_link(a, b, delay, delay)
@@ -90,16 +90,20 @@ fn Parser.read_line(edit self, words: [Str]) {
     }
     ["opening", part, _, ..] => {
       @once("the opening pattern for {part}")
-      @set.opening.apply(:play(part, words[2..].join(" ")))
+      @set.opening.apply(:play(part, text_after(line, words[..2])))
     }
-    ["at", at, _, ..] => @set.cues.push(Cue { at: read_span(at), event: @read_event(words[2..]) })
+    ["at", at, _, ..] => {
+      event = text_after(line, words[..2])
+      @set.cues.push(Cue { at: read_span(at), event: @read_event(event, words[2..]) })
+    }
     else => fail not_understood(words)
   }
 }
 
-fn Parser.read_event(self, words: [Str]) -> Event {
+fn Parser.read_event(self, text: Str, words: [Str]) -> Event {
   match words {
-    [name, "plays", part, _, ..] => :perform(@laptop(name), :play(part, words[3..].join(" ")))
+    [name, "plays", part, _, ..] =>
+      :perform(@laptop(name), :play(part, text_after(text, words[..3])))
     [name, "hushes", part] => :perform(@laptop(name), :hush(part))
     [name, "sets", "tempo", tempo] => :perform(@laptop(name), :set_tempo(read_tempo(tempo)))
     else => :trouble(@read_trouble(words))
@@ -156,6 +160,15 @@ fn Parser.link(self, one: Str, other: Str) -> Size {
 fn Parser.neighbor(self, name: Str, other: Str) -> Size {
   _ = @link(name, other)
   @laptop(other)
+}
+
+// What follows a text's first words, with the spaces inside it as they were written.
+fn text_after(text: Str, first_words: [Str]) -> Str {
+  from text
+
+  var rest = text
+  for word in first_words { rest = rest.trim_start().trim_prefix(word) }
+  rest.trim()
 }
 
 fn read_int(word: Str) -> Int { word.to_int() else fail expected("a whole number", word) }
