@@ -55,7 +55,7 @@ A *working* laptop is one with no failure in the report. The proofs are about ru
 - Every working laptop plays the whole set, and they all play the same bars: the same bar lines, the same changes in the same order, and the same sound. So even a failed laptop's change is played on the same bar by all of them, or by none.
 - A working laptop's change is stamped within the clock error of its cue, and every working laptop plays it on its first safe bar, if the set has one, and on no other. That leaves out a cue that's after the set's end, or within the clock error of it.
 
-These rest on a proof for any network, simulated or not (src/agreement.stet and src/promise.stet). It assumes that no laptop lies, and that working clocks and links keep to their bounds. The simulation is proved to meet those assumptions.
+These rest on a proof for any network, simulated or not (src/agreement.stet and src/promise.stet). It assumes that no laptop lies, and that working clocks and links keep to their bounds. It allows no time for relaying, so on real laptops a link's bound has to include that. The simulation is proved to meet those assumptions.
 
 **Proved of each laptop's code** (src/laptop.stet), whatever messages and clock readings it gets:
 - It accepts a copy exactly when the copy is new, is within the window for its hop count, and its bar hasn't begun.
@@ -69,9 +69,9 @@ These rest on a proof for any network, simulated or not (src/agreement.stet and 
 **Proved of the verdict** (src/verdict.stet): it counts just the laptops and links that have a failure on record. It finds a split exactly when two working laptops played differently, and names the first such bar. It never finds one in a set whose failures are within its tolerance.
 
 **Only tested:**
-- That a set is refused only if it really can be cut, and that the slowest route is no longer than it need be. That's tested against every combination of failures on up to 13 laptops, and against known answers on up to 40.
-- That trouble does what its cue says, and that nothing but trouble beyond the bounds is recorded as a failure. The proofs only show that a laptop or a link with no failure on record kept to its bounds.
+- That a set is refused only if it really can be cut, and that the wait is no longer than its formula gives, so that no change is put off for nothing. The slowest route is tested against every combination of failures on up to 13 laptops, and against known answers on up to 40.
+- That trouble does what its cue says, and that nothing but trouble beyond the bounds is recorded as a failure. That includes when each copy leaves and arrives. The proofs only show that a laptop or a link with no failure on record kept to its bounds.
 - That nothing is played but the changes that were cued, once each. Whole sets are compared with a plain model, on random sets and at the worst-case timings.
-- Reading a set, the report's text and the exit codes.
+- Reading a set, the report's text, that a trace has each copy once, and the exit codes.
 
-The route search is exact, so its time can grow exponentially with the tolerated failures. 32 fully linked laptops that tolerate 8 laptops and 4 links take about a second. 100 in a ring, each linked to its four nearest, that tolerate 2 laptops and 1 link take about half a minute.
+The route search is exact, so its time can grow exponentially with the tolerated failures. 32 fully linked laptops that tolerate 8 laptops and 4 links take a second or two. But if their links' delays all differ, tolerating 8 and 8 can take 45 seconds, and 20 such laptops that tolerate 9 and 9 can take over three minutes. 100 in a ring, each linked to its four nearest, that tolerate 2 laptops and 1 link take about half a minute.
