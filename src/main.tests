@@ -209,3 +209,74 @@ test "refuses a set that can't be read, or can't be made safe" with scenarios {
       == refused("no bar is safe, since without cy and the link ada-bo, ada has no route to bo")
   })
 }
+
+test "a late death that hides a split doesn't make the set a success" with scenarios {
+  set = """
+    laptops ada bo
+    link ada bo 10ms
+    at 0.5s link ada bo breaks
+    at 1s ada plays drums bd sn
+    at 15.9s bo dies
+    """
+
+  stdout = """
+    A change is safe 10ms after its stamp:
+      0s    for 0 failed laptops to pass it on
+      10ms  for the slowest route after any tolerated failures
+      0s    for the difference between two clocks
+
+    Changes:
+      #  from  stamp  safe after  played    change
+      1  ada   1s     1.01s       on bar 2  drums: bd sn
+
+    Failures:
+      500ms  the link ada-bo broke
+      15.9s  bo died
+
+    ada played:
+      bars  start  tempo  changes  patterns
+      1     0s     120    -        (silence)
+      2-8   2s     120    #1       drums: bd sn
+
+    bo, which failed, played:
+      bars  start  tempo  changes  patterns
+      1-8   0s     120    -        (silence)
+
+    1 laptop and 1 link failed, which is more than the set tolerates.
+    Every working laptop played the same 8 bars.
+
+    """
+
+  with_tool(() => {
+    expect run_command("-", input: set) == CommandResult { exit_code: 4, stdout }
+  })
+}
+
+test "a set in which every laptop dies isn't a success" with scenarios {
+  set = """
+    laptops ada
+    at 1s ada dies
+    """
+
+  stdout = """
+    A change is safe 0s after its stamp:
+      0s  for 0 failed laptops to pass it on
+      0s  for the slowest route after any tolerated failures
+      0s  for the difference between two clocks
+
+    Failures:
+      1s  ada died
+
+    ada, which failed, played:
+      bars  start  tempo  changes  patterns
+      1     0s     120    -        (silence)
+
+    1 laptop and 0 links failed, which is more than the set tolerates.
+    No laptop kept working.
+
+    """
+
+  with_tool(() => {
+    expect run_command("-", input: set) == CommandResult { exit_code: 4, stdout }
+  })
+}
