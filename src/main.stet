@@ -2,10 +2,10 @@
 import cli
 import io
 import system
-import ./network { Partition }
+import ./network { Damage, Partition }
 import ./report { Report }
 import ./setlist { Mistake }
-import ./simulation
+import ./simulation { is_damage_of, played_alike }
 
 // Simulates a live-coded set, and prints what each laptop played.
 data Options {
@@ -25,6 +25,17 @@ fn complain(exit_code: u8, message: Str) -> u8 {
 }
 
 fn main() -> u8 {
+  // Rule 7: a set only passes if the promise covers it, and was kept.
+  claim if succeeds and result == 0 {
+    every simulation.play_set(played, _, _) returned ending {
+      any damage: Damage {
+        is_damage_of(damage, ending.failures)
+          and damage.is_within(played.tolerance)
+          and played_alike(ending.laptops, damage, played.bars)
+      }
+    }
+  }
+
   options = cli.read<Options>("onthebar") catch e { return cli.report(e) }
   bytes = io.reader_or_stdin(options.set.path()).read_all() catch e {
     return complain(bad_input, "{e}")

@@ -280,3 +280,29 @@ test "a set in which every laptop dies isn't a success" with scenarios {
     expect run_command("-", input: set) == CommandResult { exit_code: 4, stdout }
   })
 }
+
+test "one failure too many, of any kind, exits with 4" with scenarios {
+  (trouble, kind) = each(
+    ("ada dies", "laptop"),
+    ("ada dies mid-send", "laptop"),
+    ("ada lags 1us", "laptop"),
+    ("ada sets clock -1us", "laptop"),
+    ("link bo cy breaks", "link"),
+    ("link bo cy lags 1us", "link"),
+  )
+
+  tolerated = each("laptop", "link")
+  with_tool(() => {
+    run = play("""
+      laptops ada bo cy
+      link ada bo 1ms
+      link bo cy 1ms
+      link cy ada 1ms
+      tolerate 1 {tolerated}
+      at 1s {trouble}
+      at 1s ada plays drums bd
+      """)
+
+    expect run.exit_code == if kind == tolerated { 0 } else { 4 }
+  })
+}
