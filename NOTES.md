@@ -4,7 +4,6 @@
 - **Are tempo changes live, or known beforehand?** The spec doesn't say. Here they're live: one is broadcast like any other change, so it can move a bar line while another change is on its way.
 - **Which failures count?** Here a laptop may die (even mid-send), send late or have a wrong clock, and a link may break or be slow. No laptop lies about a stamp or a hop count.
 - **What does "clock error" measure?** Here it's how far a working clock may be from the true time, so two clocks may differ by twice that.
-- **Should a set that the promise doesn't cover exit with 0?** It does, unless working laptops split: even if failures exceed the tolerance, or no laptop keeps working. A laptop that fails later, even as the set ends, is left out of the comparison, so its failure can hide an earlier split. The alternative is an exit code for "beyond the tolerance".
 - **Is an exact wait worth minutes of search?** A large band that tolerates many laptops and links at once gets no output until the search ends (README.md has times). The alternative is a quick, longer wait for such sets, which would be safe but could put a change off by a bar.
 - **Should a time finer than a microsecond be refused?** It's rounded down, so `sets clock -0.9us` is a failure under `clock error 0.9us`. Bar lengths are rounded too, so at a tempo of 140 bar 8 begins at 11.999995s.
 - **Should `plays` be refused as a laptop's name?** It's allowed, but `at 1s link plays bo breaks` is read as a change by a laptop named `link`. That's refused if there's no such laptop, and played if there is.
@@ -16,6 +15,7 @@
 4. A bar that's been played is never revised.
 5. A laptop takes a change only if it arrives by the deadline for its hop count.
 6. We're never told that a set is safe when the failures that we tolerate could cut us off from each other.
+7. A set exits with 0 only if its failures stayed within its tolerance, and every working laptop played the same bars.
 
 ## Other rules
 - A laptop or a link that has failed once counts as failed for the whole set, even if its lag ends or its clock is put right. The promise doesn't cover what a failed laptop plays.

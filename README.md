@@ -6,7 +6,15 @@ Live-coding laptops switch patterns on the same bar, or not at all, with no ackn
     out/onthebar examples/mid-send.set
     out/onthebar examples/nowhere.set --trace --seed 7
 
-`--trace` lists every message and what became of it, and `--seed` chooses other delays. A set of `-` is read from standard input. The exit code is 0 if the working laptops agreed, 1 if they split, 2 if the set is invalid or can't be made safe, and 3 if output was lost.
+`--trace` lists every message and what became of it, and `--seed` chooses other delays. A set of `-` is read from standard input. The exit code is the first of these that applies:
+
+| Code | Meaning |
+|-|-|
+| 2 | The set is invalid, or can't be made safe |
+| 3 | Output was lost |
+| 1 | The working laptops split |
+| 4 | More failed than the set tolerates, so the promise doesn't cover it |
+| 0 | The failures stayed within the tolerance, and every working laptop played the same bars |
 
 | Example | What happens |
 |-|-|

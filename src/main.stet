@@ -19,6 +19,7 @@ Options is cli.Cli { set as "SET" }
 const laptops_split: u8 = 1
 const bad_input: u8 = 2
 const lost_output: u8 = 3
+const beyond_tolerance: u8 = 4
 
 fn complain(exit_code: u8, message: Str) -> u8 {
   io.report(exit_code, "onthebar: {system.unquoted_line(message)}")
@@ -52,5 +53,6 @@ fn main() -> u8 {
     return complain(lost_output, "the output is incomplete: {e.text()}")
   }
 
-  if summary.verdict.first_split_bar is none { 0 } else { laptops_split }
+  if summary.verdict.first_split_bar is not none { return laptops_split }
+  if summary.is_within_tolerance() { 0 } else { beyond_tolerance }
 }

@@ -24,6 +24,8 @@ pub fn Report.new(take set: Setlist, take outcome: Outcome) -> Report {
   Report { set, verdict: Verdict(outcome), outcome, numbers }
 }
 
+pub fn Report.is_within_tolerance(self) -> Bool { @verdict.damage.is_within(@set.tolerance) }
+
 pub fn Report.text(self) -> Text {
   var sections: List<Text> = [explain_wait(@outcome.timing)]
   if not @outcome.attempts.is_empty() { sections.push(@changes()) }
@@ -169,7 +171,7 @@ fn Report.damage(self) -> Text {
   if @outcome.failures.is_empty() { return "Nothing failed." }
   laptops = @verdict.damage.laptops.size.with_noun("laptop")
   links = @verdict.damage.links.size.with_noun("link")
-  extent = if @verdict.damage.is_within(@set.tolerance) { "within what" } else { "more than" }
+  extent = if @is_within_tolerance() { "within what" } else { "more than" }
   "{laptops} and {links} failed, which is {extent} the set tolerates."
 }
 

@@ -27,6 +27,10 @@ expect_exit 0 "$PROGRAM" pair.set
 expect_text out 'on bar 3'
 expect_text out 'ada and bo played'
 
+printf 'laptops ada\nat 1s ada dies\n' > ruined.set
+expect_exit 4 "$PROGRAM" ruined.set
+expect_text out 'No laptop kept working'
+
 expect_exit 2 "$PROGRAM" missing
 expect_text err 'no such file or folder'
 
@@ -39,6 +43,7 @@ expect_text err seed
 if [ -w /dev/full ]; then
   expect_exit 3 sh -c '"$PROGRAM" pair.set > /dev/full'
   expect_text err 'the output is incomplete'
+  expect_exit 3 sh -c '"$PROGRAM" ruined.set > /dev/full'
 fi
 
 # The longest set, with every time at its limit, doesn't overflow.
@@ -54,5 +59,5 @@ at 0s ada lags 1000000h
 at 1000000h ada plays drums bd
 at 1000000h bo sets clock -1000000h
 END
-expect_exit 0 "$PROGRAM" longest.set --trace
+expect_exit 4 "$PROGRAM" longest.set --trace
 expect_text out '60002-1000000  3600060000s  1      #1       drums: bd'
