@@ -306,3 +306,10 @@ test "one failure too many, of any kind, exits with 4" with scenarios {
     expect run.exit_code == if kind == tolerated { 0 } else { 4 }
   })
 }
+
+test "refuses a time that's finer than a microsecond" with scenarios {
+  with_tool(() => {
+    expect run_command("-", input: "laptops ada\nclock error 0.9us\nat 1s ada sets clock -0.9us\n")
+      == refused(`line 2: expected a whole number of microseconds, but found "0.9us"`)
+  })
+}
