@@ -1,3 +1,6 @@
+import big { Integer }
+import random
+
 test "reads every kind of line" {
   set = parse("""
     # A comment, and then a blank line.
@@ -151,4 +154,89 @@ test "each limit is accepted, and the next value past it is refused" {
 
   expect parse("laptops ada bo\n{line} {limit}") succeeds
   expect parse("laptops ada bo\n{line} {past}") fails Mistake { .. }
+}
+
+fn too_fine(word: Str) -> Text {
+  "expected a whole number of microseconds, but found \"{word}\""
+}
+
+// `micros` is none if the word isn't a whole number of them.
+fn check_time(word: Str, micros: Int?) {
+  text = "laptops ada\nat 0s ada sets clock {word}"
+  if micros is some(offset) {
+    expect parse(text).cues == [Cue { at: 0, event: :trouble(:laptop(0, :sets_clock(offset))) }]
+  } else {
+    expect parse(text) fails Mistake { message: "line 2: {too_fine(word)}" }
+  }
+}
+
+const second = 1_000_000_000  // in nanoseconds
+const hour = 3_600 * second
+
+// Each way to write a time: what comes first, and its units with their lengths.
+const spellings: List<(Text, List<(Text, Int)>)> = [
+  ("", [("y", 365 * 24 * hour), ("w", 7 * 24 * hour), ("d", 24 * hour)]),
+  ("", [("h", hour), ("m", 60 * second), ("s", second)]),
+  ("", [("ms", 1_000_000), ("us", 1_000), ("ns", 1)]),
+  ("", [("hours", hour), ("min", 60 * second), ("µs", 1_000)]),
+  ("PT", [("H", hour), ("M", 60 * second), ("S", second)]),
+]
+
+test "a time is read exactly, or else it isn't a whole number of microseconds" (seed: u64) {
+  var rng = random.new(seed)
+  (prefix, units) = spellings[each(0..spellings.size)]
+  sign = each("", "+", "-")
+
+  // The model adds the terms up in nanoseconds, to 40 decimal places.
+  var word = "{sign}{prefix}", total = Integer.from_int(0)
+  first = rng.below(units.size)
+  for (unit, length) in units[first..rng.between(first + 1, units.size)] {
+    whole = rng.below(100) * if unit == "ns" { 250 } else { 1 }
+    filler = if rng.chance(0.8) { "0" } else { "9" }
+    ending = ["", "000", "1", "5", "25", "6250"][rng.below(6)]
+    fraction = filler.repeat(rng.below(rng.between(1, 25))) + ending
+    word.add("{whole}.{fraction}{unit}")
+    digits = Integer.parse_decimal("{whole}{fraction.pad_end(40, '0')}") else panic("it's digits")
+    total = total.add(digits.mul_int(if sign == "-" { -length } else { length }))
+  }
+
+  micros = total.div_rem_floor(Integer.from_int(10).pow(43)) else panic("that isn't 0")
+  check_time(word, if micros.remainder.is_zero() { micros.quotient.to_int() } else { none })
+}
+
+test "a time is judged by its exact total, however it's written" {
+  check_time("1000ns", 1)
+  check_time("1.9000000s", 1_900_000)
+  check_time("-0", 0)
+  check_time(".5s", 500_000)
+  check_time("P1DT1M", 86_460_000_000)
+  check_time("P1W", 604_800_000_000)
+  check_time("999999.9999999975h", 3_599_999_999_999_991)
+  check_time("0.5us500ns", 1)
+  check_time("0.0005us999.5ns", 1)
+  check_time("-0.0005us999.5ns", -1)
+  check_time("{"0".repeat(100)}1.{"0".repeat(100)}s", 1_000_000)
+
+  for word in ["0.9us", "1.9us", "-0.5us", "999ns", "1000.5ns", "1.0000000001s", "1s1ns"] {
+    check_time(word, none)
+  }
+
+  check_time("1.{"0".repeat(100)}1s", none)
+}
+
+test "every time in a set has to be whole" {
+  line = each(
+    "link bo cy _",
+    "link bo cy _ to 2s",
+    "link bo cy 0s to _",
+    "clock error _",
+    "at _ ada dies",
+    "at 0s ada lags _",
+    "at 0s ada sets clock _",
+    "at 0s link ada bo lags _",
+  )
+
+  word = each("0.9us", "1.0000000001s", "-0.0000000001s")
+  expect complaint(line.replace("_", word)) == too_fine(word)
+  expect complaint(line.replace("_", "1000ns")) == "none"
 }
