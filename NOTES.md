@@ -5,7 +5,6 @@
 - **Which failures count?** Here a laptop may die (even mid-send), send late or have a wrong clock, and a link may break or be slow. No laptop lies about a stamp or a hop count.
 - **What does "clock error" measure?** Here it's how far a working clock may be from the true time, so two clocks may differ by twice that.
 - **Is an exact wait worth minutes of search?** A large band that tolerates many laptops and links at once gets no output until the search ends (README.md has times). The alternative is a quick, longer wait for such sets, which would be safe but could put a change off by a bar.
-- **Should a time finer than a microsecond be refused?** It's rounded down, so `sets clock -0.9us` is a failure under `clock error 0.9us`. Bar lengths are rounded too, so at a tempo of 140 bar 8 begins at 11.999995s.
 - **Should `plays` be refused as a laptop's name?** It's allowed, but `at 1s link plays bo breaks` is read as a change by a laptop named `link`. That's refused if there's no such laptop, and played if there is.
 
 ## Rules that must always hold
@@ -16,6 +15,7 @@
 5. A laptop takes a change only if it arrives by the deadline for its hop count.
 6. We're never told that a set is safe when the failures that we tolerate could cut us off from each other.
 7. A set exits with 0 only if its failures stayed within its tolerance, and every working laptop played the same bars.
+8. A time or a cue in my set means just what I wrote, or the set is refused.
 
 ## Other rules
 - A laptop or a link that has failed once counts as failed for the whole set, even if its lag ends or its clock is put right. The promise doesn't cover what a failed laptop plays.
@@ -27,6 +27,6 @@
 - The set ends when every living laptop has finished its last bar, and later cues don't happen. A change whose first safe bar would come after the last is reported as "no bar left".
 - In a trace, a copy that hadn't arrived when the set ended has the time of that end. One whose sender died holding it has the time when it would have left, if that's sooner.
 - A pattern is the rest of its line, without the blanks around it, so a `#` in it isn't a comment. The report shows a tab in it as a space.
-- Times are in whole microseconds. A bar's length is rounded down to one, and so is a time in a set, which takes -0.5us to -1us.
+- A time is judged by its exact total, so `0.5us500ns` is whole. A bar's length is rounded down to a microsecond, so at a tempo of 140 bar 8 begins at 11.999995s.
 - So that arithmetic can't overflow, a link's delay and the clock error are at most an hour, and other times at most 1,000,000 hours. A set has 1 to 1,000,000 bars of 1 to 1,000 beats, and a tempo is from 1 to 1,000,000, with up to three decimal places.
 - A setting, a name or a link that's given twice is refused, and so is a set that tolerates the failure of all its laptops.

@@ -37,6 +37,8 @@ A change's first safe bar is the first that begins after its stamp plus the wait
 ## Writing a set
 Only `laptops` is required. Name a laptop or a link before you use it. A line that begins with `#` is a comment.
 
+A time has to be a whole number of microseconds, so `1000ns` and `1.9000000s` are accepted, and `0.9us` is refused.
+
 | Line | Meaning |
 |-|-|
 | `laptops ada bo cy` | Who plays |

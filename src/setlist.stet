@@ -1,6 +1,6 @@
 // Reads the file that describes a set: the laptops and links, the declared bounds, and what happens
 // when. README.md gives the format.
-import time
+import ./durations
 import ./music { Action, Beats, Bpm, Sound, Tempo }
 import ./network { Link, Tolerance }
 import ./timing { Bound, Micros }
@@ -183,8 +183,12 @@ fn read_tempo(word: Str) -> Tempo {
 }
 
 fn read_micros(word: Str) -> Micros {
-  duration = time.parse_duration(word) else fail expected("a time such as 40ms or 1.5s", word)
-  duration.micros()
+  durations.parse(word) catch flaw {
+    match flaw {
+      :malformed => fail expected("a time such as 40ms or 1.5s", word)
+      :too_fine => fail expected("a whole number of microseconds", word)
+    }
+  }
 }
 
 fn read_bound(word: Str) -> Bound {

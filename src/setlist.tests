@@ -89,7 +89,6 @@ expect complaint("at 0s link bo cy breaks") == "no earlier line links bo and cy"
 expect complaint("at 0s bo dies mid-send reaching cy") == "no earlier line links bo and cy"
 
 expect parse("\u{feff}laptops ada\r\n") == Setlist { names: ["ada"] }
-expect read_micros("1.9us") == 1 and read_micros("-0.5us") == -1
 expect parse("") fails Mistake { message: "there's no line that names the laptops" }
 expect parse("laptops ada bo\ntolerate 2 laptops") fails Mistake { .. }
 
