@@ -313,3 +313,18 @@ test "refuses a time that's finer than a microsecond" with scenarios {
       == refused(`line 2: expected a whole number of microseconds, but found "0.9us"`)
   })
 }
+
+test "refuses a laptop's name that could be misread" with scenarios {
+  (name, set) = each(
+    (
+      "plays",
+      "laptops link plays bo\nlink plays bo 10ms\nlink link bo 10ms\nat 1s link plays bo breaks\n",
+    ),
+    ("sets", "laptops link sets clock\nlink sets clock 10ms\nat 1s link sets clock breaks\n"),
+    ("#", "laptops ada # solo\n"),
+  )
+
+  with_tool(() => {
+    expect run_command("-", input: set) == refused("line 1: a laptop can't be named \"{name}\"")
+  })
+}
