@@ -239,3 +239,51 @@ test "every time in a set has to be whole" {
   expect complaint(line.replace("_", word)) == too_fine(word)
   expect complaint(line.replace("_", "1000ns")) == "none"
 }
+
+// Every kind of line, for three laptops of any names.
+fn every_line(a: Str, b: Str, c: Str) -> Text {
+  """
+    laptops {a} {b} {c}
+    # comment
+    link {a} {b} 1ms
+    link {b} {c} 1ms to 1ms
+    clock error 1ms
+    tolerate 1 laptop
+    tolerate 1 links
+    bars 1
+    beats 1
+    tempo 1
+    opening plays sets #
+    at 1ms {a} plays sets breaks
+    at 1ms {a} plays # lags 1ms
+    at 1ms {a} hushes plays
+    at 1ms {a} sets tempo 1
+    at 1ms {a} sets clock 1ms
+    at 1ms {a} dies
+    at 1ms {a} dies mid-send
+    at 1ms {a} dies mid-send reaching {b}
+    at 1ms {a} lags 1ms
+    at 1ms link {a} {b} breaks
+    at 1ms link {a} {b} lags 1ms
+    """
+}
+
+test "a set means the same whatever its laptops are named, unless a name is refused" {
+  plain = every_line("ada", "bo", "cy")
+  expected = parse(plain)
+
+  // The names are all the words of the format, and some that are nearly refused.
+  words = Set.of("{plain} #1 c# Plays play setsu".words().map(word => "{word}")).keys()
+  a = words[each(0..words.size)]
+  for b in words {
+    if b == a { continue }
+    c: Text = if a == "link" or b == "link" { "dee" } else { "link" }
+    names: List<Text> = [a, b, c]
+    match names.first_where(name => name is "plays" | "sets" | "#" | "#1") {
+      some(name) => expect parse(every_line(a, b, c)) fails Mistake {
+        message: "line 1: a laptop can't be named \"{name}\"",
+      }
+      none => expect parse(every_line(a, b, c)) == Setlist { ..expected, names }
+    }
+  }
+}
