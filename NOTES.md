@@ -5,7 +5,6 @@
 - **Which failures count?** Here a laptop may die (even mid-send), send late or have a wrong clock, and a link may break or be slow. No laptop lies about a stamp or a hop count.
 - **What does "clock error" measure?** Here it's how far a working clock may be from the true time, so two clocks may differ by twice that.
 - **Is an exact wait worth minutes of search?** A large band that tolerates many laptops and links at once gets no output until the search ends (README.md has times). The alternative is a quick, longer wait for such sets, which would be safe but could put a change off by a bar.
-- **Should `plays` be refused as a laptop's name?** It's allowed, but `at 1s link plays bo breaks` is read as a change by a laptop named `link`. That's refused if there's no such laptop, and played if there is.
 
 ## Rules that must always hold
 1. While delays, clocks and failures stay within the declared bounds, every working laptop plays my change on the same bar, or none does, even if my laptop dies mid-send.

@@ -41,7 +41,7 @@ A time has to be a whole number of microseconds, so `1000ns` and `1.9000000s` ar
 
 | Line | Meaning |
 |-|-|
-| `laptops ada bo cy` | Who plays |
+| `laptops ada bo cy` | Who plays. A name can't be `plays` or `sets`, or begin with `#` |
 | `link ada bo 5ms to 40ms` | A two-way link, and its delay. With one time, the delay is exact |
 | `clock error 5ms` | How far a working clock may be from the true time (0s by default) |
 | `tolerate 1 laptop` | How many laptops may fail in the whole set (0) |

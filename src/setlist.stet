@@ -130,6 +130,12 @@ fn Parser.once(edit self, setting: Str) {
 }
 
 fn Parser.add_laptop(edit self, name: Str) {
+  // A cue that begins "link plays" or "link sets" is for a laptop named link, and a word that
+  // begins with # was probably meant as a comment.
+  if name is "plays" | "sets" or name.starts_with("#") {
+    fail Mistake { message: "a laptop can't be named \"{name}\"" }
+  }
+
   @once("the name {name}")
   @set.names.push(name)
 }

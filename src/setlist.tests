@@ -67,7 +67,7 @@ test "reads every kind of trouble" {
 }
 
 // What a pattern can be made of: any text, blanks, and the words that come before it on its line.
-type Piece = text(Text) | space | tab | word
+type Piece = text(Text) | space | tab | word | name
 
 test "a pattern is the rest of its line, as it was written" (pieces: List<Piece>) {
   written = pieces
@@ -76,11 +76,12 @@ test "a pattern is the rest of its line, as it was written" (pieces: List<Piece>
       :space => " "
       :tab => "\t"
       :word => "plays"
+      :name => "play"
     })
     .join("")
 
   if written.trim().is_empty() { return }
-  set = parse("laptops plays\n opening\tplays  {written}\nat  1s plays plays\tplays {written}\r\n")
+  set = parse("laptops play\n opening\tplays  {written}\nat  1s play plays\tplays {written}\r\n")
   expect set.opening.patterns.get("plays") == written.trim()
   expect set.cues == [Cue { at: 1_000_000, event: :perform(0, :play("plays", written.trim())) }]
 }
