@@ -1,4 +1,5 @@
 import random
+import ./plain_wait { diameter, worst_diameter }
 
 fn link(a: Size, b: Size, max_delay: Bound) -> Link { Link { a, b, min_delay: 0, max_delay } }
 
@@ -33,61 +34,14 @@ test "a route has to follow links, from the one laptop to the other" {
 
 expect Network(1, []).timing(0, Tolerance {}).wait() == 0
 
-// A plain model: the longest of the quickest routes that avoid these failures, by Floyd and
-// Warshall's method, or none if some working laptops have no route.
-fn diameter(count: Size, links: [Link], dead: [Size], broken: [Size]) -> Int? {
-  far = 1 << 50
-  var delays = List.filled_by(count, a => List.filled_by(count, b => if a == b { 0 } else { far }))
-  for at, link in links {
-    if broken.has(at) or dead.has(link.a) or dead.has(link.b) { continue }
-    delays[link.a][link.b] = link.max_delay
-    delays[link.b][link.a] = link.max_delay
-  }
-
-  for via in 0..count {
-    for a in 0..count {
-      for b in 0..count {
-        delays[a][b] = min(delays[a][b], delays[a][via] + delays[via][b])
-      }
-    }
-  }
-
-  var longest = 0
-  for a in 0..count {
-    for b in 0..count {
-      if not dead.has(a) and not dead.has(b) { longest = max(longest, delays[a][b]) }
-    }
-  }
-
-  if longest == far { none } else { longest }
-}
-
-fn choices_of_up_to(most: Size, count: Size) -> List<List<Size>> {
-  var choices: List<List<Size>> = [[]]
-  for next in 0..count {
-    longer = choices.filter(choice => choice.size < most).map(choice => choice + [Size(next)])
-    choices.append(longer)
-  }
-
-  choices
-}
-
 fn check_against_every_combination(count: Size, links: [Link], tolerance: Tolerance) {
-  var diameters = List<Int?>()
-  for dead in choices_of_up_to(tolerance.laptops, count) {
-    for broken in choices_of_up_to(tolerance.links, links.size) {
-      diameters.push(diameter(count, links, dead, broken))
-    }
-  }
-
   slowest = Network(count, links).slowest_route(tolerance) catch cut {
     expect cut.laptops.size <= tolerance.laptops and cut.links.size <= tolerance.links
     expect diameter(count, links, cut.laptops, cut.links) is none
     return
   }
 
-  expect not diameters.has(none)
-  expect diameters.filter_map(found => found).max() == slowest
+  expect worst_diameter(count, links, tolerance) == slowest
 }
 
 test "the search agrees with trying every combination of failures" (seed: u64) {

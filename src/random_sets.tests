@@ -1,0 +1,73 @@
+// Draws small, busy sets whose failures stay within their tolerance.
+import random { Rng }
+import ./music { Action, Sound, Tempo }
+import ./network { Link, Tolerance }
+import ./setlist { Cue, LaptopTrouble, Setlist, Trouble }
+
+// Bars last from 60us to 240us, and delays are about as long, so that ties and near misses are
+// common, and tempo changes overtake other changes.
+const last_cue = 900
+
+fn random_tempo(edit rng: Rng) -> Tempo { Tempo.units(1_000_000_000 / rng.between(1, 4)) }
+
+fn random_action(edit rng: Rng) -> Action {
+  match rng.below(5) {
+    0 => :set_tempo(random_tempo(edit rng))
+    1 => :hush("part{rng.below(2)}")
+    else => :play("part{rng.below(2)}", "pattern{rng.below(100)}")
+  }
+}
+
+fn random_failure(edit rng: Rng, laptop_count: Size) -> LaptopTrouble {
+  match rng.below(8) {
+    0 => :dies
+    1 | 2 | 3 => :dies_mid_send([rng.below(laptop_count), rng.below(laptop_count)])
+    4 | 5 | 6 => :lags(rng.below(60))
+    else => :sets_clock(rng.between(-200, 200))
+  }
+}
+
+fn add_trouble(edit set: Setlist, edit rng: Rng, take trouble: Trouble) {
+  set.cues.push(Cue { at: rng.below(last_cue), event: :trouble(trouble) })
+}
+
+pub fn random_set(edit rng: Rng) -> Setlist {
+  count = rng.between(2, 6)
+  var set = Setlist {
+    names: List.filled_by(count, id => "laptop{id}"),
+    clock_error: rng.below(3) * 5,
+    tolerance: Tolerance { laptops: rng.below(min(count, 4)), links: rng.below(2) },
+    opening: Sound { tempo: random_tempo(edit rng), beats: 1 },
+    bars: 16,
+  }
+
+  for b in 0..count {
+    for a in 0..b {
+      max_delay = rng.below(5) * 10
+      min_delay = if rng.chance(0.7) { max_delay } else { 0 }
+      if rng.chance(0.9) { set.links.push(Link { a, b, min_delay, max_delay }) }
+    }
+  }
+
+  for _ in 0..20 {
+    at = rng.below(last_cue / 5) * 5
+    set.cues.push(Cue { at, event: :perform(rng.below(count), random_action(edit rng)) })
+    offset = rng.between(-1, 1) * set.clock_error
+    add_trouble(edit set, edit rng, :laptop(rng.below(count), :sets_clock(offset)))
+  }
+
+  for _ in 0..set.tolerance.laptops {
+    id = rng.below(count)
+    for _ in 0..3 {
+      add_trouble(edit set, edit rng, :laptop(id, random_failure(edit rng, count)))
+    }
+  }
+
+  if set.tolerance.links > 0 and not set.links.is_empty() {
+    at = rng.below(set.links.size)
+    add_trouble(edit set, edit rng, :link(at, :lags(rng.below(100))))
+    add_trouble(edit set, edit rng, :link(at, :breaks))
+  }
+
+  set
+}
