@@ -15,6 +15,7 @@
 6. We're never told that a set is safe when the failures that we tolerate could cut us off from each other.
 7. A set exits with 0 only if its failures stayed within its tolerance, and every working laptop played the same bars.
 8. A time or a cue in my set means just what I wrote, or the set is refused.
+9. My change is never put off by a wait that's longer than the formula gives.
 
 ## Other rules
 - A laptop or a link that has failed once counts as failed for the whole set, even if its lag ends or its clock is put right. The promise doesn't cover what a failed laptop plays.

@@ -328,3 +328,37 @@ test "refuses a laptop's name that could be misread" with scenarios {
     expect run_command("-", input: set) == refused("line 1: a laptop can't be named \"{name}\"")
   })
 }
+
+test "a slow link that no route needs doesn't put a change off" with scenarios {
+  set = """
+    laptops ada bo cy
+    link ada bo 10ms
+    link bo cy 10ms
+    link ada cy 1000ns to 500ms
+    at 1.9000000s ada plays drums bd sn
+    """
+
+  stdout = """
+    A change is safe 20ms after its stamp:
+      0s    for 0 failed laptops to pass it on
+      20ms  for the slowest route after any tolerated failures
+      0s    for the difference between two clocks
+
+    Changes:
+      #  from  stamp  safe after  played    change
+      1  ada   1.9s   1.92s       on bar 2  drums: bd sn
+
+    ada, bo and cy played:
+      bars  start  tempo  changes  patterns
+      1     0s     120    -        (silence)
+      2-8   2s     120    #1       drums: bd sn
+
+    Nothing failed.
+    Every working laptop played the same 8 bars.
+
+    """
+
+  with_tool(() => {
+    expect run_command("-", input: set) == CommandResult { exit_code: 0, stdout }
+  })
+}

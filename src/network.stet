@@ -110,6 +110,12 @@ pub spec fn Network.survives(self, damage: Damage, limit: Int) -> Bool {
   }
 }
 
+// Whether that's the longest that any of the links can take, or 0 if there are none.
+pub spec fn is_slowest_link(delay: Int, links: [Link]) -> Bool {
+  (every link in links { link.max_delay <= delay })
+    and (delay == 0 or any link in links { link.max_delay == delay })
+}
+
 // Tolerated failures that would leave two working laptops with no route between them.
 pub data Partition { from: Size, to: Size, laptops: List<Size>, links: List<Size> }
 
@@ -123,10 +129,7 @@ pub fn Network.timing(self, clock_error: Bound, tolerance: Tolerance) -> Timing 
     }
   }
 
-  claim if succeeds {
-    every link in @links { link.max_delay <= result.slowest_link }
-  }
-
+  claim if succeeds { is_slowest_link(result.slowest_link, @links) }
   claim if succeeds {
     result.clock_error == clock_error and result.failed_laptops == tolerance.laptops
   }

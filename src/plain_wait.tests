@@ -1,5 +1,6 @@
 // Works the wait out the slow and obvious way, with none of the program's code.
 import ./network { Link, Tolerance }
+import ./setlist { Setlist }
 
 // The longest of the quickest routes that avoid these failures, by Floyd and
 // Warshall's method, or none if some working laptops have no route.
@@ -50,4 +51,16 @@ pub fn worst_diameter(count: Size, links: [Link], tolerance: Tolerance) -> Int? 
   }
 
   worst
+}
+
+// `parts` are for the failed laptops, the slowest route and the clocks, and `hop` is for one link.
+pub data PlainWait { hop: Int, parts: List<Int> }
+
+// README.md's formula, for a set that can't be cut.
+pub fn wait_for(set: Setlist) -> PlainWait {
+  skew = 2 * set.clock_error
+  var hop = skew
+  for link in set.links { hop = max(hop, link.max_delay + skew) }
+  route = worst_diameter(set.names.size, set.links, set.tolerance) else panic("it can't be cut")
+  PlainWait { hop, parts: [set.tolerance.laptops * hop, route, skew] }
 }

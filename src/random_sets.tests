@@ -71,3 +71,10 @@ pub fn random_set(edit rng: Rng) -> Setlist {
 
   set
 }
+
+// Gives a set bounds of any size, from a microsecond to many minutes, so that its slowest link is
+// often on no quickest route. Its clocks stay within their error.
+pub fn vary_bounds(edit set: Setlist, edit rng: Rng) {
+  set.clock_error += rng.below(1 << rng.below(31))
+  for edit link in set.links { link.max_delay += rng.below(1 << rng.below(31)) }
+}

@@ -6,7 +6,7 @@ import random
 import ./agreement { Acceptance, Crossing, Spread, is_refused, may_refuse }
 import ./laptop { Change, Laptop, Message, Refusal, Stamp }
 import ./music { Action }
-import ./network { Damage, Neighbor, Network }
+import ./network { Damage, Neighbor, Network, is_slowest_link }
 import ./promise {
   every_bar_is_the_same, has_taken, is_fair_run, is_played_by_all, keeps_time, plays_when_safe,
 }
@@ -101,6 +101,12 @@ pub fn play_set(set: Setlist, seed: u64, is_traced: Bool = false) -> Outcome {
       and every laptop in result.laptops {
         laptop.timing == result.timing and laptop.opening.value == set.opening
       }
+  }
+
+  // Rule 9: the wait allows for no more failed laptops, and no slower link, than the set declares.
+  claim if succeeds {
+    result.timing.failed_laptops == set.tolerance.laptops
+      and is_slowest_link(result.timing.slowest_link, set.links)
   }
 
   // Rule 6: a set is only played if no tolerated failures could cut it.

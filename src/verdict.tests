@@ -2,7 +2,8 @@
 import random
 import ./laptop { Change, Stamp }
 import ./network { Network, Tolerance }
-import ./random_sets { random_set }
+import ./plain_wait { wait_for }
+import ./random_sets { random_set, vary_bounds }
 import ./setlist { Setlist, Span, Trouble }
 import ./simulation { Delivery }
 
@@ -49,7 +50,7 @@ fn check_promise(set: Setlist, outcome: Outcome) {
     if is_owed or heard.has(change) { changes.push(change) }
   }
 
-  expected = model(set, outcome.timing.wait(), changes)
+  expected = model(set, wait_for(set).parts.sum(), changes)
   for id in verdict.working {
     expect expected == outcome.laptops[id].played.map(bar => {
       ModelBar { start: bar.start, changes: bar.changes, patterns: bar.sound.patterns }
@@ -62,6 +63,19 @@ test "within the bounds, every working laptop plays what the model does" (seed: 
   set = random_set(edit rng)
   outcome = simulation.play_set(set, seed) catch _ { return }  // Its network can be partitioned.
   check_promise(set, outcome)
+}
+
+test "every laptop waits just as long as the formula gives, in each of its parts" (seed: u64) {
+  var rng = random.new(seed), set = random_set(edit rng)
+  vary_bounds(edit set, edit rng)
+  outcome = simulation.play_set(set, seed) catch _ { return }
+  expected = wait_for(set)
+  for laptop in outcome.laptops {
+    timing = laptop.timing
+    expect timing.wait() == expected.parts.sum() and timing.hop_allowance() == expected.hop
+    expect expected.parts
+      == [timing.failed_laptops * timing.hop_allowance(), timing.slowest_route, timing.skew()]
+  }
 }
 
 // What the latest cue by then has set a lag to. `lag_in` picks out the cues for one laptop or link.
