@@ -362,3 +362,48 @@ test "a slow link that no route needs doesn't put a change off" with scenarios {
     expect run_command("-", input: set) == CommandResult { exit_code: 0, stdout }
   })
 }
+
+test "a laptop whose clock jumps past its last bar still sends what it holds" with scenarios {
+  set = """
+    laptops ada bo
+    link ada bo 10ms
+    clock error 10ms
+    tolerate 1 laptop
+    at 0s ada lags 15ms
+    at 1s ada plays drums bd sn
+    at 1.01s ada sets clock +20s
+    """
+
+  stdout = """
+    A change is safe 60ms after its stamp:
+      30ms  for 1 failed laptop to pass it on
+      10ms  for the slowest route after any tolerated failures
+      20ms  for the difference between two clocks
+
+    Changes:
+      #  from  stamp  safe after  played    change
+      1  ada   1s     1.06s       on bar 2  drums: bd sn
+
+    Failures:
+      0s     ada began to send 15ms late
+      1.01s  ada's clock went 20s ahead
+
+    bo played:
+      bars  start  tempo  changes  patterns
+      1     0s     120    -        (silence)
+      2-8   2s     120    #1       drums: bd sn
+
+    ada, which failed, played:
+      bars  start  tempo  changes  patterns
+      1     0s     120    -        (silence)
+      2-8   2s     120    #1       drums: bd sn
+
+    1 laptop and 0 links failed, which is within what the set tolerates.
+    Every working laptop played the same 8 bars.
+
+    """
+
+  with_tool(() => {
+    expect run_command("-", input: set) == CommandResult { exit_code: 0, stdout }
+  })
+}

@@ -1,4 +1,4 @@
-// Draws small, busy sets whose failures stay within their tolerance.
+// Draws small, busy sets.
 import random { Rng }
 import ./music { Action, Sound, Tempo }
 import ./network { Link, Tolerance }
@@ -31,6 +31,7 @@ fn add_trouble(edit set: Setlist, edit rng: Rng, take trouble: Trouble) {
   set.cues.push(Cue { at: rng.below(last_cue), event: :trouble(trouble) })
 }
 
+// Its failures stay within its tolerance.
 pub fn random_set(edit rng: Rng) -> Setlist {
   count = rng.between(2, 6)
   var set = Setlist {
@@ -77,4 +78,21 @@ pub fn random_set(edit rng: Rng) -> Setlist {
 pub fn vary_bounds(edit set: Setlist, edit rng: Rng) {
   set.clock_error += rng.below(1 << rng.below(31))
   for edit link in set.links { link.max_delay += rng.below(1 << rng.below(31)) }
+}
+
+// Whatever the set tolerates, each laptop lags, makes a change, and meets more trouble while it's
+// holding that. Often its clock jumps past its last bar.
+pub fn trouble_every_laptop(edit set: Setlist, edit rng: Rng) {
+  for id in 0..set.names.size {
+    (at, lag) = (rng.below(last_cue / 3), rng.between(1, 60))
+    trouble: LaptopTrouble = match rng.below(4) {
+      0 => :sets_clock(rng.below(4_000))
+      1 => :lags(0)
+      else => random_failure(edit rng, set.names.size)
+    }
+
+    set.cues.push(Cue { at, event: :trouble(:laptop(id, :lags(lag))) })
+    set.cues.push(Cue { at, event: :perform(id, random_action(edit rng)) })
+    set.cues.push(Cue { at: at + rng.between(1, lag), event: :trouble(:laptop(id, trouble)) })
+  }
 }

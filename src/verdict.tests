@@ -1,9 +1,9 @@
-// Plays whole sets that stay within their bounds, and checks the promise against a plain model.
+// Plays whole sets, and checks the promise against a plain model, and what became of each copy.
 import random
 import ./laptop { Change, Stamp }
 import ./network { Network, Tolerance }
 import ./plain_wait { wait_for }
-import ./random_sets { random_set, vary_bounds }
+import ./random_sets { random_set, trouble_every_laptop, vary_bounds }
 import ./setlist { Setlist, Span, Trouble }
 import ./simulation { Delivery }
 
@@ -98,17 +98,18 @@ fn time_taken(outcome: Outcome, sent: Delivery) -> Int {
   made?.at else accepted?.at else panic("a laptop only sends what it has")
 }
 
-test "a copy leaves a living laptop after its lag, and takes as long as its link does" (seed: u64) {
-  var rng = random.new(seed)
-  set = random_set(edit rng)
-  outcome = simulation.play_set(set, seed, is_traced: true) catch _ { return }
+// When a copy is due to leave its sender.
+fn time_due(set: Setlist, outcome: Outcome, sent: Delivery) -> Int {
+  taken = time_taken(outcome, sent)
+  taken + lag_at(set, taken, trouble => {
+    if trouble is :laptop(id, :lags(lag)) and id == sent.from { lag } else { none }
+  })
+}
+
+fn check_journeys(set: Setlist, outcome: Outcome) {
   for sent in outcome.deliveries {
     if sent.reception is :sender_dead | :held_back { continue }  // It never left.
-    taken = time_taken(outcome, sent)
-    left = taken + lag_at(set, taken, trouble => {
-      if trouble is :laptop(id, :lags(lag)) and id == sent.from { lag } else { none }
-    })
-
+    left = time_due(set, outcome, sent)
     for failure in outcome.failures {
       if failure.trouble is :laptop(id, :dies | :dies_mid_send(_)) and id == sent.from {
         expect left <= failure.at
@@ -128,6 +129,13 @@ test "a copy leaves a living laptop after its lag, and takes as long as its link
   }
 }
 
+test "a copy leaves a living laptop after its lag, and takes as long as its link does" (seed: u64) {
+  var rng = random.new(seed)
+  set = random_set(edit rng)
+  outcome = simulation.play_set(set, seed, is_traced: true) catch _ { return }
+  check_journeys(set, outcome)
+}
+
 // The neighbors that a laptop owes a copy of a change, which came from `source` if it's not its
 // own.
 fn check_copies(set: Setlist, outcome: Outcome, stamp: Stamp, id: Size, source: Size?) {
@@ -143,10 +151,7 @@ fn check_copies(set: Setlist, outcome: Outcome, stamp: Stamp, id: Size, source: 
   expect is_dying_send or traced.sorted() == owed.sorted()
 }
 
-test "a trace has each copy once, however soon the set ends" (seed: u64) {
-  var rng = random.new(seed), set = random_set(edit rng)
-  set.bars = rng.between(1, 8)
-  outcome = simulation.play_set(set, seed, is_traced: true) catch _ { return }
+fn check_each_copy_is_traced(set: Setlist, outcome: Outcome) {
   for attempt in outcome.attempts {
     if attempt.stamp is some(stamp) { check_copies(set, outcome, stamp, attempt.laptop, none) }
   }
@@ -154,6 +159,73 @@ test "a trace has each copy once, however soon the set ends" (seed: u64) {
   for sent in outcome.deliveries {
     if sent.reception == :accepted { check_copies(set, outcome, sent.stamp, sent.to, sent.from) }
   }
+}
+
+test "a trace has each copy once, however soon the set ends" (seed: u64) {
+  var rng = random.new(seed), set = random_set(edit rng)
+  set.bars = rng.between(1, 8)
+  outcome = simulation.play_set(set, seed, is_traced: true) catch _ { return }
+  check_each_copy_is_traced(set, outcome)
+}
+
+fn time_of_death(outcome: Outcome, id: Size) -> Int? {
+  outcome.failures.first_where(failure => {
+    failure.trouble is :laptop(dead, :dies | :dies_mid_send(_)) and dead == id
+  })?.at
+}
+
+// When every laptop has died, or seen its clock reach the end of its last bar.
+fn time_of_end(set: Setlist, outcome: Outcome) -> Int {
+  var end = 0
+  for laptop in outcome.laptops {
+    var finish = laptop.next_bar_line
+    for cue in set.cues.sorted_by(cue => cue.at) {
+      :trouble(:laptop(id, :sets_clock(offset))) = cue.event else continue
+      if id == laptop.id and cue.at <= finish {
+        finish = max(cue.at, laptop.next_bar_line - offset)
+      }
+    }
+
+    end = max(end, min(finish, time_of_death(outcome, laptop.id) else finish))
+  }
+
+  end
+}
+
+// Whatever kept a copy from its receiver has to have really happened, and in time to do so.
+fn check_losses(set: Setlist, outcome: Outcome) {
+  end = time_of_end(set, outcome)
+  for sent in outcome.deliveries {
+    match sent.reception {
+      :sender_dead => {
+        expect time_of_death(outcome, sent.from) is some(at) and at <= time_due(set, outcome, sent)
+      }
+      :held_back => {
+        expect time_of_death(outcome, sent.from) is none and end <= time_due(set, outcome, sent)
+      }
+      :receiver_dead => expect time_of_death(outcome, sent.to) is some(at) and at <= sent.at
+      :link_broken => expect outcome.failures.any(failure => {
+        failure.trouble is :link(at, :breaks)
+          and set.links[at].joins(sent.from, sent.to)
+          and failure.at <= sent.at
+      })
+      :on_its_way => expect sent.at == end
+      :accepted | :refused(_) => {}
+    }
+  }
+}
+
+test "whatever befalls a lagging laptop, it only loses what it holds if it dies" (seed: u64) {
+  var rng = random.new(seed), set = random_set(edit rng)
+  set.bars = rng.between(1, 8)
+  trouble_every_laptop(edit set, edit rng)
+  outcome = simulation.play_set(set, seed, is_traced: true) catch _ { return }
+  check_each_copy_is_traced(set, outcome)
+  check_journeys(set, outcome)
+  check_losses(set, outcome)
+
+  untraced = simulation.play_set(set, seed)
+  expect untraced.laptops == outcome.laptops
 }
 
 // The worst case: two failed laptops each hold the change as long as they can, the only working
