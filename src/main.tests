@@ -407,3 +407,39 @@ test "a laptop whose clock jumps past its last bar still sends what it holds" wi
     expect run_command("-", input: set) == CommandResult { exit_code: 0, stdout }
   })
 }
+
+test "the report counts a hop for each laptop that may fail" with scenarios {
+  set = """
+    laptops ada bo link
+    link ada bo 40ms
+    link bo link 40ms
+    link ada link 40ms
+    clock error 5ms
+    tolerate 2 laptops
+    at 1.85s link plays drums bd sn
+    """
+
+  stdout = """
+    A change is safe 150ms after its stamp:
+      100ms  for 2 failed laptops to pass it on
+      40ms   for the slowest route after any tolerated failures
+      10ms   for the difference between two clocks
+
+    Changes:
+      #  from  stamp  safe after  played    change
+      1  link  1.85s  2s          on bar 3  drums: bd sn
+
+    ada, bo and link played:
+      bars  start  tempo  changes  patterns
+      1-2   0s     120    -        (silence)
+      3-8   4s     120    #1       drums: bd sn
+
+    Nothing failed.
+    Every working laptop played the same 8 bars.
+
+    """
+
+  with_tool(() => {
+    expect run_command("-", input: set) == CommandResult { exit_code: 0, stdout }
+  })
+}

@@ -1,0 +1,55 @@
+import random
+import time
+import ./plain_wait { wait_for }
+import ./random_sets { random_set, vary_bounds }
+
+// The words on each line of the section that has this title, or nothing if there's no such section.
+fn words_of(report: Str, title: Str) -> List<List<Text>> {
+  found = report.split_text("\n\n").first_where(text => text.starts_with(title)) else return []
+  found.lines().map(line => line.words().map(word => "{word}"))
+}
+
+fn micros(word: Str) -> Int {
+  time.parse_duration(word)?.micros() else panic("it's a time")
+}
+
+test "the wait's three parts are the formula's, and add up to it wherever it's shown" (seed: u64) {
+  var rng = random.new(seed), set = random_set(edit rng)
+  if each(false, true) { vary_bounds(edit set, edit rng) }
+  outcome = simulation.play_set(set, seed, is_traced: true) catch _ { return }
+  report = Report(set, outcome).text()
+  expected = wait_for(set)
+
+  lines = words_of(report, "A change is safe")
+  wait = micros(lines[0][4])
+  parts = lines[1..].map(words => micros(words[0]))
+  expect parts == expected.parts and parts.sum() == wait
+  expect lines[1][2] == "{set.tolerance.laptops}"
+
+  // A table's rows come after its title and its headings.
+  for at, row in words_of(report, "Changes:") {
+    if at >= 2 and row is [_, _, stamp, safe_after, ..] and stamp != "-" {
+      expect micros(safe_after) == micros(stamp) + wait
+    }
+  }
+
+  for at, row in words_of(report, "Messages:") {
+    if at >= 2 and row is [_, _, _, _, hops, _, deadline, ..] {
+      expect hops.to_int() is some(count) and micros(deadline) == count * expected.hop
+    }
+  }
+}
+
+test "the parts are right for any number of failed laptops" (
+  failed_laptops: u16,
+  slowest_link: timing.Bound,
+  clock_error: timing.Bound,
+  slowest_route: u32,
+) {
+  text = explain_wait(Timing { slowest_link, clock_error, failed_laptops, slowest_route })
+  lines = words_of(text, "A change is safe")
+  parts = lines[1..].map(words => micros(words[0]))
+  expect parts
+    == [Int(failed_laptops) * (slowest_link + 2 * clock_error), slowest_route, 2 * clock_error]
+  expect parts.sum() == micros(lines[0][4])
+}
