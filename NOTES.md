@@ -1,10 +1,7 @@
 # Notes
 
 ## Open questions about the spec
-- **Are tempo changes live, or known beforehand?** The spec doesn't say. Here they're live: one is broadcast like any other change, so it can move a bar line while another change is on its way.
-- **Which failures count?** Here a laptop may die (even mid-send), send late or have a wrong clock, and a link may break or be slow. No laptop lies about a stamp or a hop count.
-- **What does "clock error" measure?** Here it's how far a working clock may be from the true time, so two clocks may differ by twice that.
-- **Is an exact wait worth minutes of search?** A large band that tolerates many laptops and links at once gets no output until the search ends (README.md has times). The alternative is a quick, longer wait for such sets, which would be safe but could put a change off by a bar.
+None.
 
 ## Rules that must always hold
 1. While delays, clocks and failures stay within the declared bounds, every working laptop plays my change on the same bar, or none does, even if my laptop dies mid-send.
@@ -18,7 +15,11 @@
 9. My change is never put off by a wait that's longer than the formula gives.
 
 ## Other rules
-- A laptop or a link that has failed once counts as failed for the whole set, even if its lag ends or its clock is put right. The promise doesn't cover what a failed laptop plays.
+- Tempo changes are live, so one can move a bar line while another change is on its way.
+- A laptop may die (even mid-send), send late or have a wrong clock, and a link may break or be slow. No laptop lies about a stamp or a hop count.
+- Clock error is measured from the true time, so two working clocks may differ by twice that.
+- The wait is exact, even where the search for it is slow. There's no output until that search ends.
+- A laptop or a link that has failed once counts as failed for the whole set, even if its lag ends or its clock is put right. The promise doesn't cover what it plays, and it's left out of the comparison, however late it failed.
 - A laptop that's to die mid-send counts as working until it sends or relays something. If it lags, it dies when the copies leave.
 - A set whose failures exceed its tolerance is still played, and the report says so.
 - Cues use the true time. At the same instant, trouble comes before changes, and otherwise cues go in the file's order.

@@ -78,10 +78,16 @@ These rest on a proof for any network, simulated or not (src/agreement.stet and 
 
 **Proved of the verdict** (src/verdict.stet): it counts just the laptops and links that have a failure on record. It finds a split exactly when two working laptops played differently, and names the first such bar. It never finds one in a set whose failures are within its tolerance.
 
+**Proved of the wait** (src/timing.stet and `play_set`): every laptop waits just what the formula gives, from the set's own tolerated laptops, slowest link and clock error, and from the slowest route that was worked out. That this route isn't too long is only tested.
+
+**Proved of the exit code** (src/main.stet): a set that's played exits with 0 only if the failures on record are within its tolerance, and every working laptop played the same bars.
+
 **Only tested:**
-- That a set is refused only if it really can be cut, and that the wait is no longer than its formula gives, so that no change is put off for nothing. The slowest route is tested against every combination of failures on up to 13 laptops, and against known answers on up to 40.
-- That trouble does what its cue says, and that nothing but trouble beyond the bounds is recorded as a failure. That includes when each copy leaves and arrives. The proofs only show that a laptop or a link with no failure on record kept to its bounds.
+- That a set is refused as unsafe only if it really can be cut, and that the slowest route is no longer than it has to be, so that no change is put off for nothing. It's tested against every combination of failures on up to 13 laptops, and against known answers on up to 40.
+- That trouble does what its cue says, and that nothing but trouble beyond the bounds is recorded as a failure. That includes when each copy leaves and arrives, and that a lagging laptop loses what it's holding only if it dies. The proofs only show that a laptop or a link with no failure on record kept to its bounds.
 - That nothing is played but the changes that were cued, once each. Whole sets are compared with a plain model, on random sets and at the worst-case timings.
-- Reading a set, the report's text, that a trace has each copy once, and the exit codes.
+- Reading a set. Times are compared with exact arithmetic, and every kind of line is read with laptops that are named after the format's own words.
+- The report's text, including that the wait's three parts are right and add up to it, and that a trace has each copy once.
+- That a good set does exit with 0, and which code each other set gets.
 
 The route search is exact, so its time can grow exponentially with the tolerated failures. 32 fully linked laptops that tolerate 8 laptops and 4 links take a second or two. But if their links' delays all differ, tolerating 8 and 8 can take 45 seconds, and 20 such laptops that tolerate 9 and 9 can take over three minutes. 100 in a ring, each linked to its four nearest, that tolerate 2 laptops and 1 link take about half a minute.
