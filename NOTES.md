@@ -5,7 +5,7 @@ None.
 
 ## Rules that must always hold
 1. While delays, clocks and failures stay within the declared bounds, every working laptop plays my change on the same bar, or none does, even if my laptop dies mid-send.
-2. If my laptop keeps working, my change is played, once, on the first safe bar, whatever happens to the tempo meanwhile.
+2. If my laptop keeps working, my unaimed change is played, once, on the first safe bar, whatever happens to the tempo meanwhile.
 3. Changes that share a bar go in the same order on every laptop, however they arrived.
 4. A bar that's been played is never revised.
 5. A laptop takes a change only if it arrives by the deadline for its hop count.
@@ -13,6 +13,9 @@ None.
 7. A set exits with 0 only if its failures stayed within its tolerance, and every working laptop played the same bars.
 8. A time or a cue in my set means just what I wrote, or the set is refused.
 9. My change is never put off by a wait that's longer than the formula gives.
+10. A scene is played whole, on one bar, or not at all, whatever fails.
+11. Within the declared bounds, every working laptop plays my aimed change once, on the bar that it's aimed at, or none plays it anywhere. If my laptop keeps working, and that bar is safe and in the set, they all do.
+12. A copy of an aimed change is accepted exactly when it would be with no aim.
 
 ## Other rules
 - Tempo changes are live, so one can move a bar line while another change is on its way.
@@ -24,9 +27,12 @@ None.
 - A set whose failures exceed its tolerance is still played, and the report says so.
 - Cues use the true time. At the same instant, trouble comes before changes, and otherwise cues go in the file's order.
 - Clocks are right until a cue sets them, and they don't drift in between. A clock that jumps ahead plays the skipped bars at once, and one that jumps back holds the current bar.
-- A laptop's stamps never go backward, even if its clock does. It doesn't send a change whose first safe bar it has already begun, which takes a failed clock.
-- The set ends when every living laptop has finished its last bar, and later cues don't happen. A change whose first safe bar would come after the last is reported as "no bar left".
+- A laptop's stamps never go backward, even if its clock does. It doesn't send a change whose first safe bar it has already begun, even one that's aimed at a later bar. That takes a failed clock.
+- The set ends when every living laptop has finished its last bar, and later cues don't happen. An unaimed change whose first safe bar would come after the last is reported as "no bar left".
 - In a trace, a copy that hadn't arrived when the set ended has the time of that end. One whose sender died holding it has the time when it would have left, if that's sooner.
+- A trace gives the same reason for refusing a copy as it would with no aim. So "its bar has begun" means the first safe bar, and "had it already" is only said until that bar begins.
+- A change that's aimed at a phrase never misses. If no phrase begins from its first safe bar to the set's last, it has "no bar left".
+- A scene may share its name with a laptop or a part, and needn't be launched. A step can't launch a scene, or have an aim.
 - A pattern is the rest of its line, without the blanks around it, so a `#` in it isn't a comment. The report shows a tab in it as a space.
 - A time is judged by its exact total, so `0.5us500ns` is whole. A bar's length is rounded down to a microsecond, so at a tempo of 140 bar 8 begins at 11.999995s.
 - So that arithmetic can't overflow, a link's delay and the clock error are at most an hour, and other times at most 1,000,000 hours. A set has 1 to 1,000,000 bars of 1 to 1,000 beats, and a tempo is from 1 to 1,000,000, with up to three decimal places.
