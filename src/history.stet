@@ -1,7 +1,7 @@
 // Proofs that all that a laptop has played follows from which changes it holds, and from nothing
 // else: not when they arrived, in what order, or by what route.
-import ./laptop { Change, Laptop, Stamp, actions_of }
-import ./music { Action, Sound }
+import ./laptop { Change, Laptop, Stamp, steps_of }
+import ./music { Sound, Step }
 
 // Two laptops that began alike, and hold the same changes among those whose bar both have begun,
 // have played the same bars: the same bar lines, the same changes in the same order, and the same
@@ -33,7 +33,7 @@ pub proof fn same_bars(one: Laptop, other: Laptop, at: Int) {
     one.sound_before(at),
     theirs.sound,
     other.sound_before(at),
-    actions_of(ours.changes),
+    steps_of(ours.changes),
   )
 }
 
@@ -66,15 +66,7 @@ proof fn bar_lines_rise(laptop: Laptop, earlier: Int, later: Int) {
   if earlier < later { bar_lines_rise(laptop, earlier, later - 1) }
 }
 
-proof fn same_sound(
-  ours: Sound,
-  our_last: Sound,
-  theirs: Sound,
-  their_last: Sound,
-  actions: [Action],
-) {
-  require our_last == their_last,
-    ours.follows(our_last, actions),
-    theirs.follows(their_last, actions)
+proof fn same_sound(ours: Sound, our_last: Sound, theirs: Sound, their_last: Sound, steps: [Step]) {
+  require our_last == their_last, ours.follows(our_last, steps), theirs.follows(their_last, steps)
   claim ours == theirs
 }

@@ -5,7 +5,7 @@
 // It's safe once its stamp is more than the wait behind the clock, and at each bar line a laptop
 // applies whatever has become safe. Tempo changes go the same way, so laptops that have agreed so
 // far also agree on where the next bar line is.
-import ./music { Action, Sound }
+import ./music { Action, Sound, Step }
 import ./timing { Micros, Timing }
 
 // Names a change, and gives its place among those that share a bar.
@@ -54,10 +54,8 @@ pub type Laptop {
       == if at + 1 < @played.size { @played[at + 1].start } else { @next_bar_line }
   }
 
-  // A bar sounds like the one before it, but for its changes, of which the last one wins.
-  claim every at, bar in @played {
-    bar.sound.follows(@sound_before(at), actions_of(bar.changes))
-  }
+  // A bar sounds like the one before it, but for all its changes' steps, of which the last wins.
+  claim every at, bar in @played { bar.sound.follows(@sound_before(at), steps_of(bar.changes)) }
 
   // A change is played on its first safe bar, and on no other.
   claim every at, bar in @played {
@@ -80,7 +78,9 @@ pub spec fn is_in_order(changes: [Change]) -> Bool {
   every at in 1..changes.size { changes[at - 1].stamp < changes[at].stamp }
 }
 
-pub spec fn actions_of(changes: [Change]) -> [Action] { changes.map(change => change.action) }
+pub spec fn steps_of(changes: [Change]) -> [Step] {
+  changes.flat_map(change => change.action.steps())
+}
 
 pub spec fn Laptop.sound_before(self, at: Int) -> Frozen<Sound> {
   if 0 < at <= @played.size { @played[at - 1].sound } else { @opening }
@@ -264,7 +264,7 @@ fn safe_changes(pending: Map<Stamp, Action>, timing: Timing, bar_line: Micros) -
 
 // A bar with no changes shares the sound of the one before.
 fn sound_after(take sound: Frozen<Sound>, changes: [Change]) -> Frozen<Sound> {
-  claim result.follows(old sound, actions_of(changes))
+  claim result.follows(old sound, steps_of(changes))
 
   for change in changes { sound.edit_value(it => it.apply(change.action)) }
 

@@ -16,14 +16,14 @@ fn message(time: Micros, sender: Size, action: Action, hops: Size = 1) -> Messag
   Message { change: Change { stamp: Stamp { time, sender, serial: 0 }, action }, hops }
 }
 
-fn drums(pattern: Str) -> Action { :play("drums", pattern) }
+fn drums(pattern: Str) -> Action { :step(:play("drums", pattern)) }
 
 // Plays on to the end of bar four, and returns the number of each bar that has new drums.
 fn bars_with_new_drums(edit laptop: Laptop) -> List<Int> {
   while laptop.played.size < 4 { laptop.play_bar() }
   var numbers = List<Int>()
   for at, bar in laptop.played {
-    if bar.changes.any(change => change.action is :play(_, _)) { numbers.push(at + 1) }
+    if bar.changes.any(change => change.action is :step(:play(_, _))) { numbers.push(at + 1) }
   }
 
   numbers
@@ -38,7 +38,7 @@ test "a change that might arrive on the bar line waits for the next bar" {
 
 test "a faster tempo can pull a bar line in ahead of a change" {
   var laptop = laptop_in_bar_one()
-  _ = laptop.send(:set_tempo(240), 1_000_000)
+  _ = laptop.send(:step(:set_tempo(240)), 1_000_000)
   laptop.play_bar()
   _ = laptop.send(drums("bd"), 2_900_000)  // At 120, bar three would have begun at 4s.
   expect bars_with_new_drums(edit laptop) == [4]

@@ -443,3 +443,71 @@ test "the report counts a hop for each laptop that may fail" with scenarios {
     expect run_command("-", input: set) == CommandResult { exit_code: 0, stdout }
   })
 }
+
+test "a scene is played whole, though its sender dies mid-send" with scenarios {
+  set = """
+    laptops ada bo cy
+    link ada bo 40ms
+    link ada cy 40ms
+    link bo cy 40ms
+    tolerate 1 laptop
+    bars 4
+    opening pads c e g
+    scene drop hushes pads
+    scene drop plays bass c2
+    scene drop plays drums bd
+    at 3s ada dies mid-send reaching bo
+    at 3s ada launches drop
+    """
+
+  stdout = """
+    A change is safe 80ms after its stamp:
+      40ms  for 1 failed laptop to pass it on
+      40ms  for the slowest route after any tolerated failures
+      0s    for the difference between two clocks
+
+    Changes:
+      #  from  stamp  safe after  played    change
+      1  ada   3s     3.08s       on bar 3  scene drop
+
+    Failures:
+      3s  ada died mid-send, with a copy on its way to bo
+
+    Messages:
+      time   change  from  to   hops  age    deadline  result
+      3.04s  #1      ada   bo   1     40ms   40ms      accepted
+      3.08s  #1      bo    cy   2     80ms   80ms      accepted
+      3.12s  #1      cy    ada  3     120ms  120ms     lost: the receiver is dead
+
+    bo and cy played:
+      bars  start  tempo  changes  patterns
+      1-2   0s     120    -        pads: c e g
+      3-4   4s     120    #1       bass: c2 | drums: bd
+
+    ada, which failed, played:
+      bars  start  tempo  changes  patterns
+      1-2   0s     120    -        pads: c e g
+
+    1 laptop and 0 links failed, which is within what the set tolerates.
+    Every working laptop played the same 4 bars.
+
+    """
+
+  with_tool(() => {
+    expect run_command("- --trace", input: set) == CommandResult { exit_code: 0, stdout }
+  })
+}
+
+test "refuses a step for a scene that's been launched" with scenarios {
+  set = """
+    laptops ada
+    scene drop plays bass c2
+    at 3s ada launches drop
+    scene drop plays drums bd
+    """
+
+  with_tool(() => {
+    expect run_command("-", input: set)
+      == refused("line 4: the scene drop can't gain a step, since an earlier line launches it")
+  })
+}

@@ -6,7 +6,18 @@ pub type Bpm = Decimal(3)
 pub type Tempo = Bpm where 1 <= it <= 1_000_000
 pub type Beats = Int where 1 <= it <= 1_000
 
-pub type Action = play(part: Text, pattern: Text) | hush(part: Text) | set_tempo(Tempo)
+pub type Step = play(part: Text, pattern: Text) | hush(part: Text) | set_tempo(Tempo)
+pub data Scene { name: Text, steps: List<Step> = [] }
+
+// What one change does. However long a scene is, all its launches and their copies share it.
+pub type Action = step(Step) | launch(Frozen<Scene>)
+
+pub spec fn Action.steps(self) -> [Step] {
+  match self {
+    :step(step) => [step]
+    :launch(scene) => scene.steps
+  }
+}
 
 pub data Sound {
   tempo: Tempo = 120,
@@ -15,35 +26,44 @@ pub data Sound {
 }
 
 pub fn Sound.apply(edit self, action: Action) {
-  claim @follows(old self, [action])
+  claim @follows(old self, action.steps())
 
   match action {
+    :step(step) => @apply_step(step)
+    :launch(scene) => for step in scene.steps { @apply_step(step) }
+  }
+}
+
+pub fn Sound.apply_step(edit self, step: Step) {
+  claim @follows(old self, [step])
+
+  match step {
     :play(part, pattern) => @patterns[part] = pattern
     :hush(part) => @patterns.retain((name, _) => name != part)
     :set_tempo(tempo) => @tempo = tempo
   }
 }
 
-// The last action that sets the tempo wins. With none, it stays as it was.
-pub spec fn tempo_after(before: Tempo, actions: [Action]) -> Tempo {
-  last = actions.last() else return before
-  if last is :set_tempo(tempo) { tempo } else { tempo_after(before, actions[..actions.size - 1]) }
+// The last step that sets the tempo wins. With none, it stays as it was.
+pub spec fn tempo_after(before: Tempo, steps: [Step]) -> Tempo {
+  last = steps.last() else return before
+  if last is :set_tempo(tempo) { tempo } else { tempo_after(before, steps[..steps.size - 1]) }
 }
 
 // The same for one part's pattern, which is none while the part is silent.
-pub spec fn pattern_after(before: Text?, part: Text, actions: [Action]) -> Text? {
-  last = actions.last() else return before
+pub spec fn pattern_after(before: Text?, part: Text, steps: [Step]) -> Text? {
+  last = steps.last() else return before
   match last {
     :play(name, pattern) if name == part => pattern
     :hush(name) if name == part => none
-    else => pattern_after(before, part, actions[..actions.size - 1])
+    else => pattern_after(before, part, steps[..steps.size - 1])
   }
 }
 
-// Whether this is how `before` sounds after those actions, in that order.
-pub spec fn Sound.follows(self, before: Sound, actions: [Action]) -> Bool {
-  @beats == before.beats and @tempo == tempo_after(before.tempo, actions) and every part: Text {
-    @patterns.get(part) == pattern_after(before.patterns.get(part), part, actions)
+// Whether this is how `before` sounds after those steps, in that order.
+pub spec fn Sound.follows(self, before: Sound, steps: [Step]) -> Bool {
+  @beats == before.beats and @tempo == tempo_after(before.tempo, steps) and every part: Text {
+    @patterns.get(part) == pattern_after(before.patterns.get(part), part, steps)
   }
 }
 

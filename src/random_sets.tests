@@ -1,6 +1,6 @@
 // Draws small, busy sets.
 import random { Rng }
-import ./music { Action, Sound, Tempo }
+import ./music { Action, Scene, Sound, Step, Tempo }
 import ./network { Link, Tolerance }
 import ./setlist { Cue, LaptopTrouble, Setlist, Trouble }
 
@@ -10,12 +10,18 @@ const last_cue = 900
 
 fn random_tempo(edit rng: Rng) -> Tempo { Tempo.units(1_000_000_000 / rng.between(1, 4)) }
 
-fn random_action(edit rng: Rng) -> Action {
+fn random_step(edit rng: Rng) -> Step {
   match rng.below(5) {
     0 => :set_tempo(random_tempo(edit rng))
     1 => :hush("part{rng.below(2)}")
     else => :play("part{rng.below(2)}", "pattern{rng.below(100)}")
   }
+}
+
+fn random_action(edit rng: Rng) -> Action {
+  if rng.chance(0.7) { return :step(random_step(edit rng)) }
+  steps = List.filled_by(rng.between(1, 4), _ => random_step(edit rng))
+  :launch(Frozen.of(Scene { name: "scene{rng.below(100)}", steps }))
 }
 
 fn random_failure(edit rng: Rng, laptop_count: Size) -> LaptopTrouble {

@@ -1,7 +1,7 @@
 // Describes a simulated set for people to read.
 import unicode
 import ./laptop { Bar, Stamp }
-import ./music { Action, Sound, Tempo }
+import ./music { Action, Sound, Step, Tempo }
 import ./network { Link, Partition }
 import ./setlist { Setlist, Trouble }
 import ./simulation { Outcome, Reception }
@@ -198,6 +198,13 @@ pub fn explain_partition(set: Setlist, cut: Partition) -> Text {
 
 fn describe_action(action: Action) -> Text {
   match action {
+    :step(step) => describe_step(step)
+    :launch(scene) => "scene {scene.name}"
+  }
+}
+
+fn describe_step(step: Step) -> Text {
+  match step {
     :play(part, pattern) => describe_pattern(part, pattern)
     :hush(part) => "hush {part}"
     :set_tempo(tempo) => "tempo {show_tempo(tempo)}"

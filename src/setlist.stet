@@ -1,7 +1,7 @@
 // Reads the file that describes a set: the laptops and links, the declared bounds, and what happens
 // when. README.md gives the format.
 import ./durations
-import ./music { Action, Beats, Bpm, Sound, Tempo }
+import ./music { Action, Beats, Bpm, Scene, Sound, Step, Tempo }
 import ./network { Link, Tolerance }
 import ./timing { Bound, Micros }
 
@@ -57,7 +57,12 @@ pub fn parse(text: Str) -> Setlist {
   set
 }
 
-type Parser { set: Setlist = Setlist {}, settings_given: Set<Text> = Set() }
+type Parser {
+  set: Setlist = Setlist {},
+  settings_given: Set<Text> = Set(),
+  scenes: Map<Text, Frozen<Scene>> = Map(),
+  scenes_launched: Set<Text> = Set(),
+}
 
 fn Parser.read_line(edit self, line: Str, words: [Str]) {
   match words {
@@ -90,8 +95,9 @@ fn Parser.read_line(edit self, line: Str, words: [Str]) {
     }
     ["opening", part, _, ..] => {
       @once("the opening pattern for {part}")
-      @set.opening.apply(:play(part, text_after(line, words[..2])))
+      @set.opening.apply_step(:play(part, text_after(line, words[..2])))
     }
+    ["scene", name, _, ..] => @add_step(name, text_after(line, words[..2]), words[2..])
     ["at", at, _, ..] => {
       event = text_after(line, words[..2])
       @set.cues.push(Cue { at: read_span(at), event: @read_event(event, words[2..]) })
@@ -100,14 +106,40 @@ fn Parser.read_line(edit self, line: Str, words: [Str]) {
   }
 }
 
-fn Parser.read_event(self, text: Str, words: [Str]) -> Event {
+fn Parser.read_event(edit self, text: Str, words: [Str]) -> Event {
   match words {
-    [name, "plays", part, _, ..] =>
-      :perform(@laptop(name), :play(part, text_after(text, words[..3])))
-    [name, "hushes", part] => :perform(@laptop(name), :hush(part))
-    [name, "sets", "tempo", tempo] => :perform(@laptop(name), :set_tempo(read_tempo(tempo)))
+    [name, "launches", scene] => :perform(@laptop(name), @launch(scene))
+    [name, "plays", _, _, ..] | [name, "hushes", _] | [name, "sets", "tempo", _] =>
+      :perform(@laptop(name), :step(read_step(text_after(text, words[..1]), words[1..])))
     else => :trouble(@read_trouble(words))
   }
+}
+
+fn read_step(text: Str, words: [Str]) -> Step {
+  match words {
+    ["plays", part, _, ..] => :play(part, text_after(text, words[..2]))
+    ["hushes", part] => :hush(part)
+    ["sets", "tempo", tempo] => :set_tempo(read_tempo(tempo))
+    else => fail expected("a step that plays, hushes or sets the tempo", words.join(" "))
+  }
+}
+
+fn Parser.add_step(edit self, name: Str, text: Str, words: [Str]) {
+  if @scenes_launched.has(name) {
+    fail Mistake {
+      message: "the scene {name} can't gain a step, since an earlier line launches it",
+    }
+  }
+
+  step = read_step(text, words)
+  edit scene = @scenes.get_or_insert_by(name, () => Frozen.of(Scene { name }))
+  scene.edit_value(it => it.steps.push(step))
+}
+
+fn Parser.launch(edit self, name: Str) -> Action {
+  scene = @scenes.get(name) else fail expected("a scene that's named on an earlier line", name)
+  @scenes_launched.add(name)
+  :launch(scene)
 }
 
 fn Parser.read_trouble(self, words: [Str]) -> Trouble {

@@ -32,9 +32,9 @@ test "reads every kind of line" {
     opening: Sound { tempo: 92.5, beats: 3, patterns: Map.of_pairs([("drums", "bd ~ sn")]) },
     bars: 12,
     cues: [
-      Cue { at: 1_500_000, event: :perform(1, :play("bass", "c2 # gain 0.8")) },
-      Cue { at: 2_000_000, event: :perform(0, :hush("drums")) },
-      Cue { at: 60_000_000, event: :perform(2, :set_tempo(140)) },
+      Cue { at: 1_500_000, event: :perform(1, :step(:play("bass", "c2 # gain 0.8"))) },
+      Cue { at: 2_000_000, event: :perform(0, :step(:hush("drums"))) },
+      Cue { at: 60_000_000, event: :perform(2, :step(:set_tempo(140))) },
     ],
   }
 }
@@ -66,6 +66,53 @@ test "reads every kind of trouble" {
   ]
 }
 
+fn launch(laptop: Size, name: Str, take steps: List<Step>) -> Event {
+  :perform(laptop, :launch(Frozen.of(Scene { name, steps })))
+}
+
+test "a scene of any name gathers its steps in order, and any laptop can launch it again" {
+  name = each("drop", "ada", "plays", "sets", "scene", "launches", "#1")
+  set = parse("""
+    scene {name} hushes pads
+    laptops ada bo
+    scene verse plays bass g1
+    scene {name} plays bass c2  c2
+    scene {name} sets tempo 140
+    at 1s ada launches {name}
+    scene verse hushes drums
+    at 2s bo launches {name}
+    at 3s bo launches verse
+    """)
+
+  steps: List<Step> = [:hush("pads"), :play("bass", "c2  c2"), :set_tempo(140)]
+  expect set.cues.map(cue => cue.event) == [
+    launch(0, name, steps),
+    launch(1, name, steps),
+    launch(1, "verse", [:play("bass", "g1"), :hush("drums")]),
+  ]
+}
+
+test "a scene has to be named before the line that launches it" {
+  expect complaint("at 9s ada launches drop\nscene drop hushes pads")
+    == `expected a scene that's named on an earlier line, but found "drop"`
+}
+
+test "a step can only play, hush or set the tempo" {
+  step = each(
+    "dies",
+    "dies mid-send",
+    "lags 1ms",
+    "sets clock 0s",
+    "link ada bo breaks",
+    "launches drop",
+    "ada hushes pads",
+    "plays bass",
+  )
+
+  expect complaint("scene drop {step}")
+    == "expected a step that plays, hushes or sets the tempo, but found \"{step}\""
+}
+
 // What a pattern can be made of: any text, blanks, and the words that come before it on its line.
 type Piece = text(Text) | space | tab | word | name
 
@@ -83,7 +130,11 @@ test "a pattern is the rest of its line, as it was written" (pieces: List<Piece>
   if written.trim().is_empty() { return }
   set = parse("laptops play\n opening\tplays  {written}\nat  1s play plays\tplays {written}\r\n")
   expect set.opening.patterns.get("plays") == written.trim()
-  expect set.cues == [Cue { at: 1_000_000, event: :perform(0, :play("plays", written.trim())) }]
+  expect set.cues
+    == [Cue { at: 1_000_000, event: :perform(0, :step(:play("plays", written.trim()))) }]
+
+  launched = parse("laptops play\nscene  plays plays\tplays {written}\nat 1s play launches plays")
+  expect launched.cues[0].event == launch(0, "plays", [:play("plays", written.trim())])
 }
 
 expect complaint("at 0s link bo cy breaks") == "no earlier line links bo and cy"
@@ -255,6 +306,10 @@ fn every_line(a: Str, b: Str, c: Str) -> Text {
     beats 1
     tempo 1
     opening plays sets #
+    scene breaks plays sets #
+    scene breaks hushes plays
+    scene breaks sets tempo 1
+    at 1ms {a} launches breaks
     at 1ms {a} plays sets breaks
     at 1ms {a} plays # lags 1ms
     at 1ms {a} hushes plays

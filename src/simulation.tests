@@ -110,7 +110,9 @@ test "a laptop that has finished its last bar still sends and relays" {
     at 200us {sender} plays drums a
     """)
 
-  for laptop in outcome.laptops { expect laptop.pending.values() == [:play("drums", "a")] }
+  for laptop in outcome.laptops {
+    expect laptop.pending.values() == [:step(:play("drums", "a"))]
+  }
 }
 
 // Ada's clock is so far behind that the set goes on long after the others have finished.

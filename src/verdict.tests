@@ -1,6 +1,7 @@
 // Plays whole sets, and checks the promise against a plain model, and what became of each copy.
 import random
 import ./laptop { Change, Stamp }
+import ./music { Action, Step }
 import ./network { Network, Tolerance }
 import ./plain_wait { wait_for }
 import ./random_sets { random_set, trouble_every_laptop, vary_bounds }
@@ -9,6 +10,13 @@ import ./simulation { Delivery }
 
 data ModelBar { start: Int, changes: List<Change>, patterns: Map<Text, Text> }
 
+fn steps_in(action: Action) -> List<Step> {
+  match action {
+    :step(step) => [step]
+    :launch(scene) => scene.steps
+  }
+}
+
 // What one performer with no network would play, given all the changes beforehand.
 fn model(set: Setlist, wait: Int, changes: [Change]) -> List<ModelBar> {
   var left = changes.sorted_by(it => (it.stamp.time, it.stamp.sender, it.stamp.serial))
@@ -16,8 +24,8 @@ fn model(set: Setlist, wait: Int, changes: [Change]) -> List<ModelBar> {
   for _ in 0..set.bars {
     var applied = List<Change>()
     while not left.is_empty() and left[0].stamp.time + wait < start { applied.push(left.remove(0)) }
-    for change in applied {
-      match change.action {
+    for step in applied.flat_map(change => steps_in(change.action)) {
+      match step {
         :play(part, pattern) => patterns[part] = pattern
         :hush(part) => patterns.swap_remove(part)
         :set_tempo(new_tempo) => tempo = new_tempo
