@@ -1,10 +1,12 @@
 // The rules that each laptop follows. A laptop only ever sees its own clock and the messages that
 // reach it, and it never acknowledges one.
 //
-// A change carries no bar number, since a tempo change that's still on its way could move that bar.
-// It's safe once its stamp is more than the wait behind the clock, and at each bar line a laptop
-// applies whatever has become safe. Tempo changes go the same way, so laptops that have agreed so
+// A change doesn't say which bar is its first safe one, since a tempo change that's still on its
+// way could move that bar. It's safe once its stamp is more than the wait behind the clock. At each
+// bar line, a laptop books whatever has become safe for the bar that its aim gives, and then
+// applies what's booked for this bar. Tempo changes go the same way, so laptops that have agreed so
 // far also agree on where the next bar line is.
+import ./aims { Aim, BarCount }
 import ./music { Action, Sound, Step }
 import ./timing { Micros, Timing }
 
@@ -21,7 +23,7 @@ pub proof fn stamps_go_by_time_then_sender(a: Stamp, b: Stamp) {
   claim (a < b) == ((a.time, a.sender, a.serial) < (b.time, b.sender, b.serial))
 }
 
-pub data Change { stamp: Stamp, action: Action }
+pub data Change { stamp: Stamp, action: Action, aim: Aim = :unaimed }
 
 // `hops` is how many links the copy will have crossed when it arrives.
 pub data Message { change: Change, hops: Size }
@@ -33,7 +35,8 @@ pub type Refusal = early | late | duplicate | bar_played
 pub type Laptop {
   pub readonly id: Size,
   pub readonly timing: Timing,
-  pub readonly pending: Map<Stamp, Action> = Map(),
+  pub readonly pending: Map<Stamp, Change> = Map(),  // until its first safe bar, whatever its aim
+  pub readonly booked: Map<Int, List<Change>> = Map(),  // from then on, by its bar's number
   pub readonly played: List<Bar> = [],
   pub readonly opening: Frozen<Sound>,
   pub readonly next_bar_line: Micros = 0,
@@ -93,7 +96,7 @@ pub spec fn Laptop.has_passed(self, stamp_time: Int) -> Bool {
 
 // Whether it has sent or accepted this change, which is then either waiting or in a played bar.
 pub spec fn Laptop.holds(self, change: Change) -> Bool {
-  @pending.get(change.stamp) == change.action or any bar in @played { bar.changes.has(change) }
+  @pending.get(change.stamp) == change or any bar in @played { bar.changes.has(change) }
 }
 
 // Whether it holds what it did before and this one more, whose stamp is new to it.
@@ -126,7 +129,7 @@ fn is_safe(timing: Timing, stamp: Stamp, bar_line: Micros) -> Bool {
 }
 
 // Whether a change's first safe bar has begun. That also rules out every change that this laptop
-// has applied, so it needn't remember them to know a duplicate.
+// has applied, booked or missed, so it needn't remember them to know a duplicate.
 pub fn Laptop.is_past(self, stamp: Stamp) -> Bool {
   claim result == @has_passed(stamp.time)
 
@@ -135,11 +138,14 @@ pub fn Laptop.is_past(self, stamp: Stamp) -> Bool {
 
 // Stamps the performer's own change, and returns the message for every neighbor. It only fails if
 // the clock has been set back by more than the wait.
-pub fn Laptop.send(edit self, take action: Action, now: Micros) -> Message {
+pub fn Laptop.send(edit self, take action: Action, now: Micros, aim: Aim = :unaimed) -> Message {
   claim @played == old @played
   claim if not @has_passed(now) { succeeds }
-  claim if succeeds { result.hops == 1 and result.change.action == old action }
-  claim if succeeds { @pending.get(result.change.stamp) == old action }
+  claim if succeeds {
+    result.hops == 1 and result.change.action == old action and result.change.aim == aim
+  }
+
+  claim if succeeds { @pending.get(result.change.stamp) == result.change }
   claim if fails { identical(self, old self) }
   claim every other: Stamp {
     (succeeds and other == result.change.stamp) or @pending.get(other) == (old @pending).get(other)
@@ -169,8 +175,9 @@ pub fn Laptop.send(edit self, take action: Action, now: Micros) -> Message {
 
   if @is_past(stamp) { fail Refusal.bar_played }
   @last_sent = stamp
-  @pending[stamp] = action
-  Message { change: Change { stamp, action }, hops: 1 }
+  change = Change { stamp, action, aim }
+  @pending[stamp] = change
+  Message { change, hops: 1 }
 }
 
 // Accepts a copy, and returns the message to relay to every other neighbor.
@@ -181,7 +188,7 @@ pub fn Laptop.receive(edit self, message: Message, now: Micros) -> Message {
   claim succeeds == (is_wanted and @timing.is_timely(now - change.stamp.time, message.hops))
   claim if fails { identical(self, old self) }
   claim if succeeds { result.change == change and result.hops == message.hops + 1 }
-  claim if succeeds { @pending.get(change.stamp) == change.action }
+  claim if succeeds { @pending.get(change.stamp) == change }
   claim every other: Stamp {
     other == change.stamp or @pending.get(other) == (old @pending).get(other)
   }
@@ -200,33 +207,33 @@ pub fn Laptop.receive(edit self, message: Message, now: Micros) -> Message {
   }
 
   if @is_past(stamp) { fail Refusal.bar_played }
-  @pending[stamp] = message.change.action
+  @pending[stamp] = message.change
   Message { change: message.change, hops: message.hops + 1 }
 }
 
 // Begins the next bar. Call it when the clock reaches `next_bar_line`.
 pub fn Laptop.play_bar(edit self) {
-  spec next = (old self).next_bar()
-  claim identical(@played, old @played + [next])
+  claim @played.size == (old @played).size + 1
 
-  // No change is lost: each is either in the new bar or still waiting.
-  claim every stamp, action in old @pending {
-    next.changes.has(Change { stamp, action }) or @pending.get(stamp) == action
-  }
-
+  // No change is lost: each is still held, and so is played on its bar.
   claim every change: Change { @holds(change) == (old self).holds(change) }
 
-  bar = @next_bar()
-  timing = @timing
-  @pending.retain((stamp, _) => not is_safe(timing, stamp, bar.start))
-  @next_bar_line = bar.start + bar.sound.bar_length()
+  (timing, start, number) = (@timing, @next_bar_line, @played.size + 1)
+  last_sound = @sound()
+  book(edit @booked, safe_changes(@pending, timing, start), number, @opening.phrase_length)
+  @pending.retain((stamp, _) => not is_safe(timing, stamp, start))
+
+  changes = @booked.swap_remove(number) else []
+  bar = Bar { start, sound: sound_after(last_sound, changes), changes }
+  @next_bar_line = start + bar.sound.bar_length()
   @played.push(bar)
 }
 
 // The bar that would begin if nothing more arrived.
-pub fn Laptop.next_bar(self) -> Bar {
-  changes = safe_changes(@pending, @timing, @next_bar_line)
-  Bar { start: @next_bar_line, sound: sound_after(@sound(), changes), changes }
+pub spec fn Laptop.next_bar(self) -> Bar {
+  var later = self
+  later.play_bar()
+  later.played[@played.size]
 }
 
 // Two laptops that are in step, and hold the same changes that are safe, play the same next bar. It
@@ -247,19 +254,32 @@ pub proof fn same_next_bar(one: Laptop, other: Laptop) {
   same_members_sorted(ours, theirs, (a, b) => a.stamp < b.stamp)
 }
 
-fn safe_changes(pending: Map<Stamp, Action>, timing: Timing, bar_line: Micros) -> List<Change> {
+fn safe_changes(pending: Map<Stamp, Change>, timing: Timing, bar_line: Micros) -> List<Change> {
   spec wait = timing.exact_wait()
   claim is_in_order(result)
   claim every change in result {
-    pending.get(change.stamp) == change.action and change.stamp.time + wait < bar_line
+    pending.get(change.stamp) == change and change.stamp.time + wait < bar_line
   }
 
-  claim every stamp, action in pending {
-    if stamp.time + wait < bar_line { result.has(Change { stamp, action }) }
+  claim every stamp, change in pending {
+    if stamp.time + wait < bar_line { result.has(change) }
   }
 
   stamps = pending.keys().filter(stamp => is_safe(timing, stamp, bar_line)).sorted()
-  stamps.map(stamp => Change { stamp, action: pending.get(stamp) else panic("it's a key") })
+  stamps.map(stamp => copy (pending.get(stamp) else panic("it's a key")))
+}
+
+// Changes become safe in the order of their stamps, so each bar's bookings stay in that order.
+fn book(
+  edit booked: Map<Int, List<Change>>,
+  take changes: List<Change>,
+  first_safe_bar: Int,
+  phrase_length: BarCount,
+) {
+  for change in take changes {
+    number = change.aim.bar_from(first_safe_bar, phrase_length) else continue
+    booked.get_or_insert(number, []).push(change)
+  }
 }
 
 // A bar with no changes shares the sound of the one before.

@@ -12,8 +12,14 @@ fn laptop_in_bar_one() -> Laptop {
   laptop
 }
 
-fn message(time: Micros, sender: Size, action: Action, hops: Size = 1) -> Message {
-  Message { change: Change { stamp: Stamp { time, sender, serial: 0 }, action }, hops }
+fn message(
+  time: Micros,
+  sender: Size,
+  action: Action,
+  hops: Size = 1,
+  aim: Aim = :unaimed,
+) -> Message {
+  Message { change: Change { stamp: Stamp { time, sender, serial: 0 }, action, aim }, hops }
 }
 
 fn drums(pattern: Str) -> Action { :step(:play("drums", pattern)) }
@@ -87,4 +93,52 @@ test "a performer's newer edit wins, even if the clock was set back in between" 
   _ = laptop.send(drums("newer"), 1_000)
   laptop.play_bar()
   expect laptop.sound().patterns.get("drums") == "newer"
+}
+
+test "an aimed change is played on its bar, unless that begins too soon" {
+  (time, bar, is_played) =
+    each((1_849_999, 2, true), (1_850_000, 2, false), (0, 4, true), (0, 1, false))
+  var laptop = laptop_in_bar_one()
+  _ = laptop.send(drums("bd"), time, :bar(bar))
+  expected: List<Int> = if is_played { [bar] } else { [] }
+  expect bars_with_new_drums(edit laptop) == expected
+}
+
+test "a tempo change that arrives later can make an aimed change miss, or save it" {
+  // Bar three would have begun at 200ms. Now it's at 150ms or at 300ms.
+  (tempo, time, is_played): (music.Tempo, Int, Bool) =
+    each((4_800, 10_000, false), (1_200, 50_000, true))
+  var laptop = Laptop(0, club, Sound { tempo: 2_400 })
+  laptop.play_bar()
+  _ = laptop.send(drums("bd"), time, :bar(3))
+  _ = laptop.receive(message(-60_000, 1, :step(:set_tempo(tempo)), hops: 3), 60_000)
+  expected: List<Int> = if is_played { [3] } else { [] }
+  expect bars_with_new_drums(edit laptop) == expected
+}
+
+test "a change that waits holds up no other, and keeps its place on its bar" {
+  messages = [
+    message(1, 1, drums("a"), aim: :phrase),
+    message(2, 1, drums("b"), aim: :bar(5)),
+    message(3, 1, drums("c")),
+    message(6_000_000, 1, drums("d")),
+    message(6_000_000, 2, drums("e"), aim: :phrase),
+  ]
+
+  var laptop = laptop_in_bar_one()
+  for at in [2, 1, 0] { _ = laptop.receive(messages[at], 10) }
+  while laptop.played.size < 4 { laptop.play_bar() }
+  for at in [4, 3] { _ = laptop.receive(messages[at], 6_000_010) }
+  laptop.play_bar()
+  expect laptop.played[1].changes == [messages[2].change]
+  expect laptop.played[4].changes == [0, 1, 3, 4].map(at => messages[at].change)
+}
+
+test "a change that's waiting for its bar can't be taken twice" {
+  sent = message(1_000_000, 1, drums("bd"), hops: 99, aim: :bar(4))
+  var laptop = laptop_in_bar_one()
+  _ = laptop.receive(sent, 1_000_000)
+  laptop.play_bar()
+  expect laptop.receive(sent, 2_000_000) fails :bar_played
+  expect bars_with_new_drums(edit laptop) == [4] and laptop.played[3].changes == [sent.change]
 }

@@ -1,4 +1,5 @@
 // What a laptop sounds like for one bar, and the actions that change it.
+import ./aims { BarCount }
 import ./timing { Micros }
 
 // The limits here only keep a set's length within the range of Micros.
@@ -22,6 +23,7 @@ pub spec fn Action.steps(self) -> [Step] {
 pub data Sound {
   tempo: Tempo = 120,
   beats: Beats = 4,                   // in a bar
+  phrase_length: BarCount = 4,        // in bars
   patterns: Map<Text, Text> = Map(),  // by part
 }
 
@@ -62,9 +64,12 @@ pub spec fn pattern_after(before: Text?, part: Text, steps: [Step]) -> Text? {
 
 // Whether this is how `before` sounds after those steps, in that order.
 pub spec fn Sound.follows(self, before: Sound, steps: [Step]) -> Bool {
-  @beats == before.beats and @tempo == tempo_after(before.tempo, steps) and every part: Text {
-    @patterns.get(part) == pattern_after(before.patterns.get(part), part, steps)
-  }
+  @beats == before.beats
+    and @phrase_length == before.phrase_length
+    and @tempo == tempo_after(before.tempo, steps)
+    and every part: Text {
+      @patterns.get(part) == pattern_after(before.patterns.get(part), part, steps)
+    }
 }
 
 // This is rounded down to a whole microsecond, so that every laptop gets the very same bar lines.

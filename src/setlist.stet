@@ -1,12 +1,12 @@
 // Reads the file that describes a set: the laptops and links, the declared bounds, and what happens
 // when. README.md gives the format.
+import ./aims { BarCount }
 import ./durations
 import ./music { Action, Beats, Bpm, Scene, Sound, Step, Tempo }
 import ./network { Link, Tolerance }
 import ./timing { Bound, Micros }
 
 // These limits only keep every time in a set within the range of Micros.
-pub type BarCount = Int where 1 <= it <= 1_000_000
 pub type Span = Micros where 0 <= it <= million_hours
 pub type Offset = Micros where -million_hours <= it <= million_hours
 const million_hours = 1_000_000 * 3_600_000_000

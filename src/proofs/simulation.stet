@@ -232,8 +232,8 @@ proof fn explain_refusal(stage: Stage, from: Size, to: Neighbor, message: Messag
 
   claim stage.has_handed_over(from, to, stamp)
 
-  if host.laptop.pending.get(stamp) is some(action) {
-    prove host.laptop.holds(Change { stamp, action })
+  if host.laptop.pending.get(stamp) is some(change) {
+    prove host.laptop.holds(change)
   } else if not stage.is_excused(from, to) {
     spec crossing = Crossing {
       true_time: stage.now,
