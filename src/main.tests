@@ -511,3 +511,10 @@ test "refuses a step for a scene that's been launched" with scenarios {
       == refused("line 4: the scene drop can't gain a step, since an earlier line launches it")
   })
 }
+
+test "refuses trouble that has an aim" with scenarios {
+  set = "laptops ada\nat 1s on bar 3 ada sets tempo 140\nat 1s on bar 3 ada sets clock 0s\n"
+  with_tool(() => {
+    expect run_command("-", input: set) == refused("line 3: trouble can't have an aim")
+  })
+}

@@ -1,8 +1,9 @@
 // Draws small, busy sets.
 import random { Rng }
+import ./aims { Aim }
 import ./music { Action, Scene, Sound, Step, Tempo }
 import ./network { Link, Tolerance }
-import ./setlist { Cue, LaptopTrouble, Setlist, Trouble }
+import ./setlist { Cue, Event, LaptopTrouble, Setlist, Trouble }
 
 // Bars last from 60us to 240us, and delays are about as long, so that ties and near misses are
 // common, and tempo changes overtake other changes.
@@ -22,6 +23,17 @@ fn random_action(edit rng: Rng) -> Action {
   if rng.chance(0.7) { return :step(random_step(edit rng)) }
   steps = List.filled_by(rng.between(1, 4), _ => random_step(edit rng))
   :launch(Frozen.of(Scene { name: "scene{rng.below(100)}", steps }))
+}
+
+// A bar that's aimed at may be past, near, far off or after the set's last.
+fn random_change(edit rng: Rng, laptop: Size) -> Event {
+  aim: Aim = match rng.below(5) {
+    0 => :phrase
+    1 | 2 => :bar(rng.between(1, 18))
+    else => :unaimed
+  }
+
+  :perform(laptop, random_action(edit rng), aim)
 }
 
 fn random_failure(edit rng: Rng, laptop_count: Size) -> LaptopTrouble {
@@ -44,7 +56,7 @@ pub fn random_set(edit rng: Rng) -> Setlist {
     names: List.filled_by(count, id => "laptop{id}"),
     clock_error: rng.below(3) * 5,
     tolerance: Tolerance { laptops: rng.below(min(count, 4)), links: rng.below(2) },
-    opening: Sound { tempo: random_tempo(edit rng), beats: 1 },
+    opening: Sound { tempo: random_tempo(edit rng), beats: 1, phrase_length: rng.between(1, 6) },
     bars: 16,
   }
 
@@ -58,7 +70,8 @@ pub fn random_set(edit rng: Rng) -> Setlist {
 
   for _ in 0..20 {
     at = rng.below(last_cue / 5) * 5
-    set.cues.push(Cue { at, event: :perform(rng.below(count), random_action(edit rng)) })
+    sender = rng.below(count)
+    set.cues.push(Cue { at, event: random_change(edit rng, sender) })
     offset = rng.between(-1, 1) * set.clock_error
     add_trouble(edit set, edit rng, :laptop(rng.below(count), :sets_clock(offset)))
   }
@@ -98,7 +111,7 @@ pub fn trouble_every_laptop(edit set: Setlist, edit rng: Rng) {
     }
 
     set.cues.push(Cue { at, event: :trouble(:laptop(id, :lags(lag))) })
-    set.cues.push(Cue { at, event: :perform(id, random_action(edit rng)) })
+    set.cues.push(Cue { at, event: random_change(edit rng, id) })
     set.cues.push(Cue { at: at + rng.between(1, lag), event: :trouble(:laptop(id, trouble)) })
   }
 }

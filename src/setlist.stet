@@ -1,6 +1,6 @@
 // Reads the file that describes a set: the laptops and links, the declared bounds, and what happens
 // when. README.md gives the format.
-import ./aims { BarCount }
+import ./aims { Aim, BarCount }
 import ./durations
 import ./music { Action, Beats, Bpm, Scene, Sound, Step, Tempo }
 import ./network { Link, Tolerance }
@@ -19,7 +19,7 @@ pub type LaptopTrouble =
 
 pub type LinkTrouble = breaks | lags(Span)
 pub type Trouble = laptop(Size, LaptopTrouble) | link(Size, LinkTrouble)
-pub type Event = perform(laptop: Size, Action) | trouble(Trouble)
+pub type Event = perform(laptop: Size, Action, Aim) | trouble(Trouble)
 
 // `at` is the true time, which no laptop knows.
 pub data Cue { at: Span, event: Event }
@@ -83,7 +83,11 @@ fn Parser.read_line(edit self, line: Str, words: [Str]) {
     }
     ["bars", count] => {
       @once("the number of bars")
-      @set.bars = BarCount.of(read_int(count)) else fail expected("1 to 1,000,000 bars", count)
+      @set.bars = read_bar_count(count)
+    }
+    ["phrase", count] => {
+      @once("the length of a phrase")
+      @set.opening.phrase_length = read_bar_count(count)
     }
     ["beats", count] => {
       @once("the number of beats")
@@ -98,20 +102,39 @@ fn Parser.read_line(edit self, line: Str, words: [Str]) {
       @set.opening.apply_step(:play(part, text_after(line, words[..2])))
     }
     ["scene", name, _, ..] => @add_step(name, text_after(line, words[..2]), words[2..])
-    ["at", at, _, ..] => {
-      event = text_after(line, words[..2])
-      @set.cues.push(Cue { at: read_span(at), event: @read_event(event, words[2..]) })
-    }
+    ["at", at, _, ..] => @add_cue(read_span(at), text_after(line, words[..2]), words[2..])
     else => fail not_understood(words)
   }
 }
 
-fn Parser.read_event(edit self, text: Str, words: [Str]) -> Event {
+fn Parser.add_cue(edit self, at: Span, text: Str, words: [Str]) {
+  (aim, used) = read_aim(words)
+  @set.cues.push(Cue {
+    at,
+    event: @read_event(text_after(text, words[..used]), words[used..], aim),
+  })
+}
+
+// Also returns how many words the aim takes up. It can't be mistaken for a laptop named on, since
+// "bar" and "phrase" aren't things that a laptop does.
+fn read_aim(words: [Str]) -> (Aim, Size) {
   match words {
-    [name, "launches", scene] => :perform(@laptop(name), @launch(scene))
+    ["on", "bar", number, _, ..] => (:bar(read_bar_number(number)), 3)
+    ["on", "phrase", _, ..] => (:phrase, 2)
+    else => (:unaimed, 0)
+  }
+}
+
+fn Parser.read_event(edit self, text: Str, words: [Str], aim: Aim) -> Event {
+  match words {
+    [name, "launches", scene] => :perform(@laptop(name), @launch(scene), aim)
     [name, "plays", _, _, ..] | [name, "hushes", _] | [name, "sets", "tempo", _] =>
-      :perform(@laptop(name), :step(read_step(text_after(text, words[..1]), words[1..])))
-    else => :trouble(@read_trouble(words))
+      :perform(@laptop(name), :step(read_step(text_after(text, words[..1]), words[1..])), aim)
+    else => {
+      trouble = @read_trouble(words)
+      if aim != :unaimed { fail Mistake { message: "trouble can't have an aim" } }
+      :trouble(trouble)
+    }
   }
 }
 
@@ -210,6 +233,14 @@ fn text_after(text: Str, first_words: [Str]) -> Str {
 }
 
 fn read_int(word: Str) -> Int { word.to_int() else fail expected("a whole number", word) }
+
+fn read_bar_count(word: Str) -> BarCount {
+  BarCount.of(read_int(word)) else fail expected("1 to 1,000,000 bars", word)
+}
+
+fn read_bar_number(word: Str) -> BarCount {
+  BarCount.of(read_int(word)) else fail expected("a bar from 1 to 1,000,000", word)
+}
 
 fn read_failure_count(word: Str) -> Size {
   Size.of(read_int(word)) else fail expected("a number of failures", word)

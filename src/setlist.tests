@@ -32,9 +32,9 @@ test "reads every kind of line" {
     opening: Sound { tempo: 92.5, beats: 3, patterns: Map.of_pairs([("drums", "bd ~ sn")]) },
     bars: 12,
     cues: [
-      Cue { at: 1_500_000, event: :perform(1, :step(:play("bass", "c2 # gain 0.8"))) },
-      Cue { at: 2_000_000, event: :perform(0, :step(:hush("drums"))) },
-      Cue { at: 60_000_000, event: :perform(2, :step(:set_tempo(140))) },
+      Cue { at: 1_500_000, event: :perform(1, :step(:play("bass", "c2 # gain 0.8")), :unaimed) },
+      Cue { at: 2_000_000, event: :perform(0, :step(:hush("drums")), :unaimed) },
+      Cue { at: 60_000_000, event: :perform(2, :step(:set_tempo(140)), :unaimed) },
     ],
   }
 }
@@ -66,8 +66,8 @@ test "reads every kind of trouble" {
   ]
 }
 
-fn launch(laptop: Size, name: Str, take steps: List<Step>) -> Event {
-  :perform(laptop, :launch(Frozen.of(Scene { name, steps })))
+fn launch(laptop: Size, name: Str, take steps: List<Step>, aim: Aim = :unaimed) -> Event {
+  :perform(laptop, :launch(Frozen.of(Scene { name, steps })), aim)
 }
 
 test "a scene of any name gathers its steps in order, and any laptop can launch it again" {
@@ -106,11 +106,62 @@ test "a step can only play, hush or set the tempo" {
     "link ada bo breaks",
     "launches drop",
     "ada hushes pads",
+    "on phrase hushes pads",
     "plays bass",
   )
 
   expect complaint("scene drop {step}")
     == "expected a step that plays, hushes or sets the tempo, but found \"{step}\""
+}
+
+test "any change may have an aim" {
+  (written, aim): (Str, Aim) =
+    each(("", :unaimed), ("on  bar\t17", :bar(17)), ("on phrase", :phrase))
+  set = parse("""
+    laptops ada on
+    scene drop hushes pads
+    at 1s {written} ada launches drop
+    at 1s {written} on plays bass on  bar 3
+    at 1s {written} on hushes phrase
+    at 1s {written} ada sets tempo 140
+    phrase 3
+    """)
+
+  expect set.opening.phrase_length == 3
+  expect set.cues.map(cue => cue.event) == [
+    launch(0, "drop", [:hush("pads")], aim),
+    :perform(1, :step(:play("bass", "on  bar 3")), aim),
+    :perform(1, :step(:hush("phrase")), aim),
+    :perform(0, :step(:set_tempo(140)), aim),
+  ]
+}
+
+test "an aim comes once, between a change's time and its laptop" {
+  cue = each(
+    "on phrase",
+    "on bar 3",
+    "on bar ada hushes pads",
+    "on bar 3 on phrase ada hushes pads",
+    "on phrase on bar 3 ada hushes pads",
+    "ada on phrase hushes pads",
+    "ada hushes pads on phrase",
+  )
+
+  expect parse("laptops ada on bar phrase\nat 1s {cue}") fails Mistake { .. }
+}
+
+test "no trouble can have an aim" {
+  trouble = each(
+    "ada dies",
+    "ada dies mid-send",
+    "ada dies mid-send reaching bo",
+    "ada lags 0s",
+    "ada sets clock 0s",
+    "link ada bo breaks",
+    "link ada bo lags 0s",
+  )
+
+  expect complaint("at 1s on {each("bar 3", "phrase")} {trouble}") == "trouble can't have an aim"
 }
 
 // What a pattern can be made of: any text, blanks, and the words that come before it on its line.
@@ -131,7 +182,7 @@ test "a pattern is the rest of its line, as it was written" (pieces: List<Piece>
   set = parse("laptops play\n opening\tplays  {written}\nat  1s play plays\tplays {written}\r\n")
   expect set.opening.patterns.get("plays") == written.trim()
   expect set.cues
-    == [Cue { at: 1_000_000, event: :perform(0, :step(:play("plays", written.trim()))) }]
+    == [Cue { at: 1_000_000, event: :perform(0, :step(:play("plays", written.trim())), :unaimed) }]
 
   launched = parse("laptops play\nscene  plays plays\tplays {written}\nat 1s play launches plays")
   expect launched.cues[0].event == launch(0, "plays", [:play("plays", written.trim())])
@@ -177,6 +228,7 @@ test "a setting can only be given once" {
     ("tolerate 1 laptop", "how many laptops may fail"),
     ("tolerate 1 link", "how many links may fail"),
     ("beats 3", "the number of beats"),
+    ("phrase 4", "the length of a phrase"),
     ("tempo 90", "the opening tempo"),
     ("opening drums bd", "the opening pattern for drums"),
   )
@@ -190,6 +242,10 @@ test "each limit is accepted, and the next value past it is refused" {
   (line, limit, past) = each(
     ("bars", "1", "0"),
     ("bars", "1000000", "1000001"),
+    ("phrase", "1", "0"),
+    ("phrase", "1000000", "1000001"),
+    ("at 0s on bar", "1 ada hushes a", "0 ada hushes a"),
+    ("at 0s on bar", "1000000 ada hushes a", "1000001 ada hushes a"),
     ("beats", "1", "0"),
     ("beats", "1000", "1001"),
     ("tempo", "1", "0.999"),
@@ -304,12 +360,18 @@ fn every_line(a: Str, b: Str, c: Str) -> Text {
     tolerate 1 links
     bars 1
     beats 1
+    phrase 1
     tempo 1
     opening plays sets #
     scene breaks plays sets #
     scene breaks hushes plays
     scene breaks sets tempo 1
     at 1ms {a} launches breaks
+    at 1ms on bar 1 {a} launches breaks
+    at 1ms on bar 1 {a} plays on phrase
+    at 1ms on phrase {a} plays bar 1
+    at 1ms on phrase {a} hushes on
+    at 1ms on phrase {a} sets tempo 1
     at 1ms {a} plays sets breaks
     at 1ms {a} plays # lags 1ms
     at 1ms {a} hushes plays

@@ -4,6 +4,7 @@ part proofs/simulation
 
 import random
 import ./agreement { Acceptance, Crossing, Spread, is_refused, may_refuse }
+import ./aims { Aim }
 import ./laptop { Change, Laptop, Message, Refusal, Stamp }
 import ./music { Action }
 import ./network { Damage, Neighbor, Network, is_slowest_link }
@@ -14,7 +15,7 @@ import ./setlist { Cue, LaptopTrouble, LinkTrouble, Setlist, Span, Trouble }
 import ./timing { Micros, Timing }
 
 // A change that a performer meant to make. It has no stamp if it was never sent.
-pub data Attempt { at: Micros, laptop: Size, action: Action, stamp: Stamp? = none }
+pub data Attempt { at: Micros, laptop: Size, action: Action, aim: Aim, stamp: Stamp? = none }
 
 // Trouble that took a laptop or a link outside its declared bounds, and when it took effect.
 pub data Failure { at: Micros, trouble: Trouble }
@@ -76,7 +77,7 @@ pub spec fn played_alike(laptops: [Laptop], damage: Damage, bars: Int) -> Bool {
 // If the cue is a working laptop's change, and comes before the end of the set, then it's stamped
 // at about that time, and every working laptop plays it on its first safe bar and on no other.
 pub spec fn is_played(cue: Cue, laptops: [Laptop], damage: Damage) -> Bool {
-  :perform(id, action) = cue.event else return true
+  :perform(id, action, aim) = cue.event else return true
   sender = laptops.get(id) else return true
   if damage.laptops.has(id) or cue.at + sender.timing.clock_error >= sender.next_bar_line {
     return true
@@ -85,7 +86,7 @@ pub spec fn is_played(cue: Cue, laptops: [Laptop], damage: Damage) -> Bool {
   any stamp: Stamp {
     stamp.sender == id
       and sender.timing.is_good_clock(stamp.time, cue.at)
-      and all_play(Change { stamp, action }, laptops, damage)
+      and all_play(Change { stamp, action, aim }, laptops, damage)
   }
 }
 
@@ -141,7 +142,7 @@ pub fn play_set(set: Setlist, seed: u64, is_traced: Bool = false) -> Outcome {
   }
 
   // Trouble comes first, so that a laptop can die in a send that's cued for the same time.
-  cues = set.cues.sorted_by(cue => (cue.at, cue.event is :perform(_, _)))
+  cues = set.cues.sorted_by(cue => (cue.at, cue.event is :perform(_, _, _)))
   spec empty = stage
   for at, cue in cues {
     invariant stage.follows(empty) and every done in cues[..at] { stage.has_cue(done) }
@@ -229,9 +230,9 @@ fn Stage.cue(edit self, cue: Cue) {
 
   match cue.event {
     :trouble(trouble) => @schedule(cue.at, :trouble(trouble))
-    :perform(laptop, action) => {
+    :perform(laptop, action, aim) => {
       @schedule(cue.at, :perform(@attempts.size))
-      @attempts.push(Attempt { at: cue.at, laptop, action })
+      @attempts.push(Attempt { at: cue.at, laptop, action, aim })
     }
   }
 }
@@ -276,7 +277,8 @@ fn Stage.perform(edit self, attempt: Size) {
   id = @attempts[attempt].laptop
   if @hosts[id].state == :dead { return }
   action = @attempts[attempt].action
-  message = @hosts[id].laptop.send(action, @clock(id)) catch :bar_played { return }
+  aim = @attempts[attempt].aim
+  message = @hosts[id].laptop.send(action, @clock(id), aim) catch :bar_played { return }
   @attempts[attempt].stamp = message.change.stamp
   spec sent = Acceptance {
     action,

@@ -21,9 +21,16 @@ fn steps_in(action: Action) -> List<Step> {
 fn model(set: Setlist, wait: Int, changes: [Change]) -> List<ModelBar> {
   var left = changes.sorted_by(it => (it.stamp.time, it.stamp.sender, it.stamp.serial))
   var bars = List<ModelBar>(), start = 0, tempo = set.opening.tempo, patterns = Map<Text, Text>()
-  for _ in 0..set.bars {
-    var applied = List<Change>()
-    while not left.is_empty() and left[0].stamp.time + wait < start { applied.push(left.remove(0)) }
+  for at in 0..set.bars {
+    applied = left.filter(
+      change => change.stamp.time + wait < start and match change.aim {
+        :unaimed => true
+        :bar(number) => number == at + 1
+        :phrase => at % set.opening.phrase_length == 0
+      }
+    )
+
+    left.retain(change => not applied.has(change))
     for step in applied.flat_map(change => steps_in(change.action)) {
       match step {
         :play(part, pattern) => patterns[part] = pattern
@@ -54,7 +61,7 @@ fn check_promise(set: Setlist, outcome: Outcome) {
       continue
     }
 
-    change = Change { stamp, action: attempt.action }
+    change = Change { stamp, action: attempt.action, aim: attempt.aim }
     if is_owed or heard.has(change) { changes.push(change) }
   }
 
@@ -236,6 +243,22 @@ test "whatever befalls a lagging laptop, it only loses what it holds if it dies"
   expect untraced.laptops == outcome.laptops
 }
 
+test "whatever fails, each copy fares just as it would with no aim" (seed: u64) {
+  var rng = random.new(seed), set = random_set(edit rng)
+  if each(false, true) { trouble_every_laptop(edit set, edit rng) }
+
+  // With no tempo changes, the aims can't move a bar line.
+  var unaimed = copy set
+  for at, edit cue in set.cues {
+    :perform(id, _, aim) = copy cue.event else continue
+    cue.event = :perform(id, :step(:hush("part0")), aim)
+    unaimed.cues[at].event = :perform(id, :step(:hush("part0")), :unaimed)
+  }
+
+  outcome = simulation.play_set(set, seed, is_traced: true) catch _ { return }
+  expect outcome.deliveries == simulation.play_set(unaimed, seed, is_traced: true).deliveries
+}
+
 // The worst case: two failed laptops each hold the change as long as they can, the only working
 // laptop that gets it has a slow clock, and the others have fast ones.
 test "two failed laptops can't split the others, however they time a change" {
@@ -257,7 +280,7 @@ test "two failed laptops can't split the others, however they time a change" {
     at 0s ada dies mid-send reaching bo
     at 0s bo lags {each(5..13)}us
     at 0s bo dies mid-send reaching cy
-    at {each(15..22)}us ada plays drums bd
+    at {each(15..22)}us {each("", "on bar 2", "on phrase")} ada plays drums bd
     """)
 
   check_promise(set, simulation.play_set(set, 1))

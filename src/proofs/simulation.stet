@@ -147,9 +147,12 @@ spec fn Stage.has_sent_all(self) -> Bool {
 }
 
 spec fn Stage.has_cue(self, cue: Cue) -> Bool {
-  :perform(laptop, action) = cue.event else return true
+  :perform(laptop, action, aim) = cue.event else return true
   any attempt in @attempts {
-    attempt.at == cue.at and attempt.laptop == laptop and attempt.action == action
+    attempt.at == cue.at
+      and attempt.laptop == laptop
+      and attempt.action == action
+      and attempt.aim == aim
   }
 }
 
@@ -289,14 +292,14 @@ proof fn plays_cue(stage: Stage, laptops: [Laptop], damage: Damage, cue: Cue) {
   require is_damage_of(damage, stage.failures), is_fair_run(stage.spread(), damage, laptops)
   claim is_played(cue, laptops, damage)
 
-  if cue.event is :perform(id, action)
+  if cue.event is :perform(id, action, aim)
       and stage.spread().is_working(damage, id)
       and stage.attempts.find_where(
-        it => it.at == cue.at and it.laptop == id and it.action == action
+        it => it.at == cue.at and it.laptop == id and it.action == action and it.aim == aim
       ) is some(number) {
     prove stage.is_sent_or_due(number) and stage.is_working(stage.hosts[id])
     if stage.attempts[number].stamp is some(stamp) {
-      spec change = Change { stamp, action }
+      spec change = Change { stamp, action, aim }
       prove every other, laptop in laptops {
         if not damage.laptops.has(other) { plays_when_safe(laptop, change) }
       } by {
