@@ -130,10 +130,15 @@ fn is_safe(timing: Timing, stamp: Stamp, bar_line: Micros) -> Bool {
 
 // Whether a change's first safe bar has begun. That also rules out every change that this laptop
 // has applied, booked or missed, so it needn't remember them to know a duplicate.
-pub fn Laptop.is_past(self, stamp: Stamp) -> Bool {
+fn Laptop.is_past(self, stamp: Stamp) -> Bool {
   claim result == @has_passed(stamp.time)
 
   @played.last() is some(bar) and is_safe(@timing, stamp, bar.start)
+}
+
+// The number of a change's first safe bar, or of the next bar if that one hasn't begun.
+pub fn Laptop.first_safe_bar(self, stamp: Stamp) -> Int {
+  @played.partition_point(bar => not is_safe(@timing, stamp, bar.start)) + 1
 }
 
 // Stamps the performer's own change, and returns the message for every neighbor. It only fails if

@@ -1,6 +1,7 @@
 // Describes a simulated set for people to read.
 import unicode
-import ./laptop { Bar, Stamp }
+import ./aims { Aim }
+import ./laptop { Bar, Laptop, Stamp }
 import ./music { Action, Sound, Step, Tempo }
 import ./network { Link, Partition }
 import ./setlist { Setlist, Trouble }
@@ -55,7 +56,7 @@ fn Report.changes(self) -> Text {
       some(stamp) => [
         show(stamp.time),
         show(stamp.time + @outcome.timing.wait()),
-        @landing(stamp, bar_numbers),
+        @landing(stamp, attempt.aim, bar_numbers),
       ]
       none => ["-", "-", "never sent"]
     }
@@ -64,6 +65,12 @@ fn Report.changes(self) -> Text {
     row.append(cells)
     row.push(describe_action(attempt.action))
     rows.push(row)
+  }
+
+  if @outcome.attempts.any(attempt => attempt.aim != :unaimed) {
+    column = 4  // before "played"
+    rows[0].insert(column, "aim")
+    for at, attempt in @outcome.attempts { rows[at + 1].insert(column, describe_aim(attempt.aim)) }
   }
 
   section("Changes", rows)
@@ -79,13 +86,13 @@ fn bar_of_each_change(played: [Bar]) -> Map<Stamp, Int> {
 }
 
 // Where a change landed on the working laptops. It only names them if they differ.
-fn Report.landing(self, stamp: Stamp, bar_numbers: [Map<Stamp, Int>]) -> Text {
+fn Report.landing(self, stamp: Stamp, aim: Aim, bar_numbers: [Map<Stamp, Int>]) -> Text {
   if @verdict.working.is_empty() { return "-" }
   var laptops_by_place = Map<Text, List<Size>>()
   for id in @verdict.working {
     place: Text = match bar_numbers[id].get(stamp) {
       some(number) => "on bar {number}"
-      none => if @outcome.laptops[id].is_past(stamp) { "nowhere" } else { "no bar left" }
+      none => explain_unplayed(@outcome.laptops[id], stamp, aim)
     }
 
     laptops_by_place.get_or_insert(place, []).push(id)
@@ -93,6 +100,13 @@ fn Report.landing(self, stamp: Stamp, bar_numbers: [Map<Stamp, Int>]) -> Text {
 
   if laptops_by_place.size == 1 { return laptops_by_place.keys()[0] }
   laptops_by_place.map((place, ids) => "{place} for {list_laptops(@set, ids)}").join("; ")
+}
+
+// This goes by the bar lines of a laptop that played the whole set, whether or not it got a copy.
+fn explain_unplayed(laptop: Laptop, stamp: Stamp, aim: Aim) -> Text {
+  number =
+    aim.bar_from(laptop.first_safe_bar(stamp), laptop.opening.phrase_length) else return "missed"
+  if number > laptop.played.size { "no bar left" } else { "nowhere" }
 }
 
 fn Report.failures(self) -> Text {
@@ -208,6 +222,14 @@ fn describe_step(step: Step) -> Text {
     :play(part, pattern) => describe_pattern(part, pattern)
     :hush(part) => "hush {part}"
     :set_tempo(tempo) => "tempo {show_tempo(tempo)}"
+  }
+}
+
+fn describe_aim(aim: Aim) -> Text {
+  match aim {
+    :unaimed => "-"
+    :bar(number) => "bar {number}"
+    :phrase => "phrase"
   }
 }
 

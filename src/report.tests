@@ -53,3 +53,53 @@ test "the parts are right for any number of failed laptops" (
     == [Int(failed_laptops) * (slowest_link + 2 * clock_error), slowest_route, 2 * clock_error]
   expect parts.sum() == micros(lines[0][4])
 }
+
+// What the column "played" should say of one working laptop.
+fn plain_landing(set: Setlist, played: [Bar], stamp: Stamp, aim: Aim, wait: Int) -> Text {
+  if played.find_where(bar => bar.changes.any(change => change.stamp == stamp)) is some(at) {
+    return "on bar {at + 1}"
+  }
+
+  var target = 0
+  while target < set.bars and played[target].start <= stamp.time + wait { target += 1 }
+  while aim == :phrase and target % set.opening.phrase_length != 0 { target += 1 }
+  if aim is :bar(number) { target = number - 1 }
+
+  if target >= set.bars { return "no bar left" }
+  if played[target].start <= stamp.time + wait { "missed" } else { "nowhere" }
+}
+
+test "a change's row has its aim, and what became of it on each working laptop" (seed: u64) {
+  var rng = random.new(seed), set = random_set(edit rng)
+  set.bars = rng.between(1, 16)
+
+  // Broken links leave the working laptops with different bar lines.
+  if each(false, true) {
+    for at in 0..set.links.size {
+      set.cues.push(setlist.Cue { at: rng.below(900), event: :trouble(:link(at, :breaks)) })
+    }
+  }
+
+  outcome = simulation.play_set(set, seed) catch _ { return }
+  report = Report(set, outcome)
+  rows = words_of(report.text(), "Changes:")[2..]
+  wait = wait_for(set).parts.sum()
+  for at, attempt in outcome.attempts {
+    stamp = attempt.stamp else continue
+    landings = report.verdict.working.group_by(id => {
+      plain_landing(set, outcome.laptops[id].played, stamp, attempt.aim, wait)
+    })
+
+    played = landings.map((place, ids) => {
+      if landings.size == 1 { "{place}" } else { "{place} for {list_laptops(set, ids)}" }
+    })
+
+    aim: Text = match attempt.aim {
+      :bar(number) => "bar {number} "
+      :phrase => "phrase "
+      :unaimed => if outcome.attempts.all(it => it.aim == :unaimed) { "" } else { "- " }
+    }
+
+    expect rows[at][4..].join(" ") == "{aim}{played.join("; ")} {describe_action(attempt.action)}"
+  }
+}
