@@ -22,7 +22,7 @@ fn message(
   Message { change: Change { stamp: Stamp { time, sender, serial: 0 }, action, aim }, hops }
 }
 
-fn drums(pattern: Str) -> Action { :step(:play("drums", pattern)) }
+fn drums(pattern: Str) -> Action { Action.single(:play("drums", pattern)) }
 
 // Plays on to the end of bar four, and returns the number of each bar that has new drums.
 fn bars_with_new_drums(edit laptop: Laptop) -> List<Int> {
@@ -44,7 +44,7 @@ test "a change that might arrive on the bar line waits for the next bar" {
 
 test "a faster tempo can pull a bar line in ahead of a change" {
   var laptop = laptop_in_bar_one()
-  _ = laptop.send(:step(:set_tempo(240)), 1_000_000)
+  _ = laptop.send(Action.single(:set_tempo(240)), 1_000_000)
   laptop.play_bar()
   _ = laptop.send(drums("bd"), 2_900_000)  // At 120, bar three would have begun at 4s.
   expect bars_with_new_drums(edit laptop) == [4]
@@ -111,7 +111,7 @@ test "a tempo change that arrives later can make an aimed change miss, or save i
   var laptop = Laptop(0, club, Sound { tempo: 2_400 })
   laptop.play_bar()
   _ = laptop.send(drums("bd"), time, :bar(3))
-  _ = laptop.receive(message(-60_000, 1, :step(:set_tempo(tempo)), hops: 3), 60_000)
+  _ = laptop.receive(message(-60_000, 1, Action.single(:set_tempo(tempo)), hops: 3), 60_000)
   expected: List<Int> = if is_played { [3] } else { [] }
   expect bars_with_new_drums(edit laptop) == expected
 }

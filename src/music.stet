@@ -10,12 +10,14 @@ pub type Beats = Int where 1 <= it <= 1_000
 pub type Step = play(part: Text, pattern: Text) | hush(part: Text) | set_tempo(Tempo)
 pub data Scene { name: Text, steps: List<Step> = [] }
 
-// What one change does. However long a scene is, all its launches and their copies share it.
-pub type Action = step(Step) | launch(Frozen<Scene>)
+// What one change does. All its copies share the step or the scene, which keeps messages small.
+pub type Action = step(Frozen<Step>) | launch(Frozen<Scene>)
+
+pub fn Action.single(take step: Step) -> Action { :step(Frozen.of(step)) }
 
 pub spec fn Action.steps(self) -> [Step] {
   match self {
-    :step(step) => [step]
+    :step(step) => [step.value]
     :launch(scene) => scene.steps
   }
 }

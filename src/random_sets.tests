@@ -20,7 +20,7 @@ fn random_step(edit rng: Rng) -> Step {
 }
 
 fn random_action(edit rng: Rng) -> Action {
-  if rng.chance(0.7) { return :step(random_step(edit rng)) }
+  if rng.chance(0.7) { return Action.single(random_step(edit rng)) }
   steps = List.filled_by(rng.between(1, 4), _ => random_step(edit rng))
   :launch(Frozen.of(Scene { name: "scene{rng.below(100)}", steps }))
 }

@@ -128,8 +128,11 @@ fn read_aim(words: [Str]) -> (Aim, Size) {
 fn Parser.read_event(edit self, text: Str, words: [Str], aim: Aim) -> Event {
   match words {
     [name, "launches", scene] => :perform(@laptop(name), @launch(scene), aim)
-    [name, "plays", _, _, ..] | [name, "hushes", _] | [name, "sets", "tempo", _] =>
-      :perform(@laptop(name), :step(read_step(text_after(text, words[..1]), words[1..])), aim)
+    [name, "plays", _, _, ..] | [name, "hushes", _] | [name, "sets", "tempo", _] => :perform(
+      @laptop(name),
+      Action.single(read_step(text_after(text, words[..1]), words[1..])),
+      aim,
+    )
     else => {
       trouble = @read_trouble(words)
       if aim != :unaimed { fail Mistake { message: "trouble can't have an aim" } }

@@ -32,9 +32,12 @@ test "reads every kind of line" {
     opening: Sound { tempo: 92.5, beats: 3, patterns: Map.of_pairs([("drums", "bd ~ sn")]) },
     bars: 12,
     cues: [
-      Cue { at: 1_500_000, event: :perform(1, :step(:play("bass", "c2 # gain 0.8")), :unaimed) },
-      Cue { at: 2_000_000, event: :perform(0, :step(:hush("drums")), :unaimed) },
-      Cue { at: 60_000_000, event: :perform(2, :step(:set_tempo(140)), :unaimed) },
+      Cue {
+        at: 1_500_000,
+        event: :perform(1, Action.single(:play("bass", "c2 # gain 0.8")), :unaimed),
+      },
+      Cue { at: 2_000_000, event: :perform(0, Action.single(:hush("drums")), :unaimed) },
+      Cue { at: 60_000_000, event: :perform(2, Action.single(:set_tempo(140)), :unaimed) },
     ],
   }
 }
@@ -130,9 +133,9 @@ test "any change may have an aim" {
   expect set.opening.phrase_length == 3
   expect set.cues.map(cue => cue.event) == [
     launch(0, "drop", [:hush("pads")], aim),
-    :perform(1, :step(:play("bass", "on  bar 3")), aim),
-    :perform(1, :step(:hush("phrase")), aim),
-    :perform(0, :step(:set_tempo(140)), aim),
+    :perform(1, Action.single(:play("bass", "on  bar 3")), aim),
+    :perform(1, Action.single(:hush("phrase")), aim),
+    :perform(0, Action.single(:set_tempo(140)), aim),
   ]
 }
 
@@ -181,8 +184,12 @@ test "a pattern is the rest of its line, as it was written" (pieces: List<Piece>
   if written.trim().is_empty() { return }
   set = parse("laptops play\n opening\tplays  {written}\nat  1s play plays\tplays {written}\r\n")
   expect set.opening.patterns.get("plays") == written.trim()
-  expect set.cues
-    == [Cue { at: 1_000_000, event: :perform(0, :step(:play("plays", written.trim())), :unaimed) }]
+  expect set.cues == [
+    Cue {
+      at: 1_000_000,
+      event: :perform(0, Action.single(:play("plays", written.trim())), :unaimed),
+    },
+  ]
 
   launched = parse("laptops play\nscene  plays plays\tplays {written}\nat 1s play launches plays")
   expect launched.cues[0].event == launch(0, "plays", [:play("plays", written.trim())])

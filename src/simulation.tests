@@ -111,7 +111,8 @@ test "a laptop that has finished its last bar still sends and relays" {
     """)
 
   for laptop in outcome.laptops {
-    expect laptop.pending.values().map(change => change.action) == [:step(:play("drums", "a"))]
+    expect laptop.pending.values().map(change => change.action)
+      == [Action.single(:play("drums", "a"))]
   }
 }
 

@@ -12,7 +12,7 @@ data ModelBar { start: Int, changes: List<Change>, patterns: Map<Text, Text> }
 
 fn steps_in(action: Action) -> List<Step> {
   match action {
-    :step(step) => [step]
+    :step(step) => [step.value]
     :launch(scene) => scene.steps
   }
 }
@@ -251,8 +251,8 @@ test "whatever fails, each copy fares just as it would with no aim" (seed: u64) 
   var unaimed = copy set
   for at, edit cue in set.cues {
     :perform(id, _, aim) = copy cue.event else continue
-    cue.event = :perform(id, :step(:hush("part0")), aim)
-    unaimed.cues[at].event = :perform(id, :step(:hush("part0")), :unaimed)
+    cue.event = :perform(id, Action.single(:hush("part0")), aim)
+    unaimed.cues[at].event = :perform(id, Action.single(:hush("part0")), :unaimed)
   }
 
   outcome = simulation.play_set(set, seed, is_traced: true) catch _ { return }
