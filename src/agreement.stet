@@ -3,13 +3,14 @@
 // It's about a record of how the changes spread, and holds for every record that follows the rules
 // within the declared bounds. Failed laptops may have any clocks, and may drop or delay whatever
 // they like. proofs/simulation.stet shows that the real laptops' simulated runs are such records.
+import ./aims { Aim }
 import ./laptop { Stamp }
 import ./music { Action }
 import ./network { Damage, Link, Neighbor, Network, Route }
 import ./timing { Timing }
 
 // When a laptop took a change. For its sender, `hops` is 0 and `clock` is the stamp's time.
-pub data Acceptance { action: Action, true_time: Int, clock: Int, hops: Size, from: Size }
+pub data Acceptance { action: Action, aim: Aim, true_time: Int, clock: Int, hops: Size, from: Size }
 
 // What a working laptop saw when a copy reached it.
 pub spec data Crossing { true_time: Int, clock: Int, last_bar_line: Int }
@@ -39,16 +40,16 @@ pub proof fn all_or_nothing(spread: Spread, damage: Damage, stamp: Stamp, one: S
 
 // The assumptions can be met, and a shorter wait wouldn't do. Here the sender fails, laptop 1 takes
 // its copy at the last moment by a slow clock, and laptop 2 gets the relay with no time to spare.
-pub proof fn wait_can_be_used_up(action: Action) {
+pub proof fn wait_can_be_used_up(action: Action, aim: Aim) {
   spec timing = Timing { slowest_link: 40, clock_error: 5, failed_laptops: 1, slowest_route: 40 }
   spec links = [
     Link { a: 0, b: 1, min_delay: 0, max_delay: 40 },
     Link { a: 1, b: 2, min_delay: 0, max_delay: 40 },
   ]
   spec stamp = Stamp { time: 0, sender: 0, serial: 0 }
-  spec sent = Acceptance { action, true_time: 0, clock: 0, hops: 0, from: 0 }
-  spec first = Acceptance { action, true_time: 55, clock: 50, hops: 1, from: 0 }
-  spec last = Acceptance { action, true_time: 95, clock: 100, hops: 2, from: 1 }
+  spec sent = Acceptance { action, aim, true_time: 0, clock: 0, hops: 0, from: 0 }
+  spec first = Acceptance { action, aim, true_time: 55, clock: 50, hops: 1, from: 0 }
+  spec last = Acceptance { action, aim, true_time: 95, clock: 100, hops: 2, from: 1 }
   spec taken = SpecMap<(Size, Stamp), Acceptance>()
     .with_entry((0, stamp), sent)
     .with_entry((1, stamp), first)
@@ -102,7 +103,7 @@ pub spec fn Spread.has_by(self, id: Size, stamp: Stamp, true_time: Int) -> Bool 
 }
 
 // A laptop takes a change once, only if it's on time, and from one that took it a hop earlier. The
-// action is the one that its sender gave it.
+// action and the aim are those that its sender gave it.
 pub spec fn Spread.follows_the_rules(self) -> Bool {
   every id: Size {
     every stamp: Stamp {
@@ -113,6 +114,7 @@ pub spec fn Spread.follows_the_rules(self) -> Bool {
             or (@taken.get((taken.from, stamp)) is some(relay) and relay.hops == taken.hops - 1))
           and @taken.get((stamp.sender, stamp)) is some(sent)
           and sent.action == taken.action
+          and sent.aim == taken.aim
       }
     }
   }

@@ -16,6 +16,14 @@ pub spec fn Aim.allows(self, number: Int, phrase_length: BarCount) -> Bool {
 pub fn Aim.bar_from(self, first_safe_bar: Int, phrase_length: BarCount) -> Int? {
   require first_safe_bar >= 1
 
+  // It's the first that the aim allows, from the first safe bar onward.
+  claim if result is some(number) { number >= first_safe_bar and @allows(number, phrase_length) }
+  claim every other: Int {
+    if other >= first_safe_bar and @allows(other, phrase_length) {
+      result is some(number) and number <= other
+    }
+  }
+
   match self {
     :unaimed => first_safe_bar
     :bar(chosen) => if chosen >= first_safe_bar { chosen } else { none }

@@ -19,12 +19,21 @@ pub proof fn same_bars(one: Laptop, other: Laptop, at: Int) {
 
   claim one.played[at] == other.played[at]
 
-  if at > 0 { same_bars(one, other, at - 1) }
+  prove every earlier in 0..at { one.played[earlier] == other.played[earlier] } by {
+    same_bars(one, other, earlier)
+  }
+
   spec ours = one.played[at]
   spec theirs = other.played[at]
+  prove ours.start == theirs.start
   prove every change: Change { ours.changes.has(change) == theirs.changes.has(change) } by {
-    played_on_first_safe_bar(one, change, at)
-    played_on_first_safe_bar(other, change, at)
+    passed_by_its_bar(one, change, at)
+    passed_by_its_bar(other, change, at)
+    prove every earlier in 0..=at {
+      one.may_play(change, earlier) == other.may_play(change, earlier)
+    }
+
+    prove one.is_bar_for(change, at) == other.is_bar_for(change, at)
   }
 
   same_members_sorted(ours.changes, theirs.changes, (a, b) => a.stamp < b.stamp)
@@ -37,18 +46,40 @@ pub proof fn same_bars(one: Laptop, other: Laptop, at: Int) {
   )
 }
 
-// A bar has exactly those of the laptop's changes for which it's the first safe bar.
+// A bar has exactly those of the laptop's unaimed changes for which it's the first safe bar.
 pub proof fn played_on_first_safe_bar(laptop: Laptop, change: Change, at: Int) {
-  require 0 <= at < laptop.played.size
+  require 0 <= at < laptop.played.size, change.aim == :unaimed
+  claim laptop.is_bar_for(change, at) == is_first_safe_bar(laptop, at, change.stamp)
   claim laptop.played[at].changes.has(change)
     == (laptop.holds(change) and is_first_safe_bar(laptop, at, change.stamp))
-  claim if is_first_safe_bar(laptop, at, change.stamp) { laptop.has_passed(change.stamp.time) }
+
+  prove every earlier in 0..at { laptop.played[earlier].start <= laptop.played[at - 1].start } by {
+    bar_lines_rise(laptop, earlier, at - 1)
+  }
+}
+
+// A change that's aimed at a bar is for that very bar, if it's safe, and never slips to another.
+pub proof fn chosen_bar_or_none(laptop: Laptop, change: Change, at: Int) {
+  require 0 <= at < laptop.played.size
+  claim if change.aim is :bar(number) {
+    laptop.is_bar_for(change, at)
+      == (number == at + 1
+        and change.stamp.time + laptop.timing.exact_wait() < laptop.played[at].start)
+  }
+}
+
+// Whatever a laptop is sent, all that it plays under one stamp is one change, on one bar.
+pub proof fn played_once(laptop: Laptop, one: Change, at: Int, other: Change, other_at: Int) {
+  require 0 <= at < laptop.played.size, 0 <= other_at < laptop.played.size
+  require laptop.played[at].changes.has(one), laptop.played[other_at].changes.has(other)
+  claim if one.stamp == other.stamp { one == other and at == other_at }
+}
+
+pub proof fn passed_by_its_bar(laptop: Laptop, change: Change, at: Int) {
+  require 0 <= at < laptop.played.size
+  claim if laptop.is_bar_for(change, at) { laptop.has_passed(change.stamp.time) }
 
   bar_lines_rise(laptop, at, laptop.played.size - 1)
-  if laptop.played.find_where(bar => bar.changes.has(change)) is some(found) {
-    if found < at { bar_lines_rise(laptop, found, at - 1) }
-    if at < found { bar_lines_rise(laptop, at, found - 1) }
-  }
 }
 
 pub spec fn is_first_safe_bar(laptop: Laptop, at: Int, stamp: Stamp) -> Bool {

@@ -41,6 +41,9 @@ pub type Laptop {
   pub readonly opening: Frozen<Sound>,
   pub readonly next_bar_line: Micros = 0,
   pub readonly last_sent: Stamp? = none,
+
+  // All that it has sent or accepted, including what has missed.
+  pub readonly held: ProofOnly<SpecMap<Stamp, Change>> = proof_only(SpecMap()),
 }
   // A bar that's been played is never revised.
   claim every method { (old @played).is_prefix_of(@played) }
@@ -57,28 +60,47 @@ pub type Laptop {
       == if at + 1 < @played.size { @played[at + 1].start } else { @next_bar_line }
   }
 
+  claim every bar in @played { bar.start <= @played[@played.size - 1].start }
+
   // A bar sounds like the one before it, but for all its changes' steps, of which the last wins.
   claim every at, bar in @played { bar.sound.follows(@sound_before(at), steps_of(bar.changes)) }
 
-  // A change is played on its first safe bar, and on no other.
+  // A change that it holds is played on its own bar, and on no other. Nothing else is played.
   claim every at, bar in @played {
-    every change in bar.changes {
-      change.stamp.time + @timing.exact_wait() < bar.start
-        and (at == 0 or @played[at - 1].start <= change.stamp.time + @timing.exact_wait())
+    every change: Change {
+      bar.changes.has(change) == (@holds(change) and @is_bar_for(change, at))
     }
   }
 
-  // No change is left waiting after its first safe bar, and none is played before it.
-  claim every bar in @played {
-    every change in bar.changes { @has_passed(change.stamp.time) }
+  // A change is pending until its first safe bar, and is then booked until its own.
+  claim every stamp, change in @pending { change.stamp == stamp }
+  claim every change: Change {
+    (@pending.get(change.stamp) == change)
+      == (@holds(change) and not @has_passed(change.stamp.time))
   }
-  claim every stamp, _ in @pending { not @has_passed(stamp.time) }
+  claim every number: Int {
+    if number > @played.size {
+      every change: Change {
+        bookings(@booked, number).has(change)
+          == (@holds(change) and @is_bar_for(change, number - 1))
+      }
+    }
+  }
 
   // Changes that share a bar are in the order of their stamps, and none is there twice.
   claim every bar in @played { is_in_order(bar.changes) }
+  claim every number: Int {
+    number <= @played.size or is_in_order(bookings(@booked, number))
+  }
 
 pub spec fn is_in_order(changes: [Change]) -> Bool {
   every at in 1..changes.size { changes[at - 1].stamp < changes[at].stamp }
+}
+
+spec fn all_precede(earlier: [Change], later: [Change]) -> Bool {
+  every one in earlier {
+    every other in later { one.stamp < other.stamp }
+  }
 }
 
 pub spec fn steps_of(changes: [Change]) -> [Step] {
@@ -94,10 +116,28 @@ pub spec fn Laptop.has_passed(self, stamp_time: Int) -> Bool {
   @played.size > 0 and stamp_time + @timing.exact_wait() < @played[@played.size - 1].start
 }
 
-// Whether it has sent or accepted this change, which is then either waiting or in a played bar.
-pub spec fn Laptop.holds(self, change: Change) -> Bool {
-  @pending.get(change.stamp) == change or any bar in @played { bar.changes.has(change) }
+// Whether a change's first safe bar has begun, and is the one at that index or an earlier one.
+pub spec fn Laptop.is_safe_by(self, stamp: Stamp, at: Int) -> Bool {
+  bar = @played.get(at) else return at >= 0 and @has_passed(stamp.time)
+  stamp.time + @timing.exact_wait() < bar.start
 }
+
+pub spec fn Laptop.may_play(self, change: Change, at: Int) -> Bool {
+  @is_safe_by(change.stamp, at) and change.aim.allows(at + 1, @opening.phrase_length)
+}
+
+// A change's own bar is the first that's safe, and that its aim allows. One that has missed has
+// none.
+pub spec fn Laptop.is_bar_for(self, change: Change, at: Int) -> Bool {
+  @may_play(change, at) and every earlier in 0..at { not @may_play(change, earlier) }
+}
+
+pub spec fn bookings(booked: Map<Int, List<Change>>, number: Int) -> [Change] {
+  booked.get(number) else []
+}
+
+// Whether it has sent or accepted this change.
+pub spec fn Laptop.holds(self, change: Change) -> Bool { @held.get(change.stamp) == change }
 
 // Whether it holds what it did before and this one more, whose stamp is new to it.
 pub spec fn Laptop.has_gained(self, before: Laptop, change: Change) -> Bool {
@@ -182,6 +222,7 @@ pub fn Laptop.send(edit self, take action: Action, now: Micros, aim: Aim = :unai
   @last_sent = stamp
   change = Change { stamp, action, aim }
   @pending[stamp] = change
+  @held = proof_only(@held.with_entry(stamp, change))
   Message { change, hops: 1 }
 }
 
@@ -213,6 +254,7 @@ pub fn Laptop.receive(edit self, message: Message, now: Micros) -> Message {
 
   if @is_past(stamp) { fail Refusal.bar_played }
   @pending[stamp] = message.change
+  @held = proof_only(@held.with_entry(stamp, change))
   Message { change: message.change, hops: message.hops + 1 }
 }
 
@@ -225,18 +267,53 @@ pub fn Laptop.play_bar(edit self) {
 
   (timing, start, number) = (@timing, @next_bar_line, @played.size + 1)
   last_sound = @sound()
-  book(edit @booked, safe_changes(@pending, timing, start), number, @opening.phrase_length)
+  newly_safe = safe_changes(@pending, timing, start)
+  prove every later: Int {
+    later < number or all_precede(bookings(@booked, later), newly_safe)
+  }
+
+  book(edit @booked, newly_safe, number, @opening.phrase_length)
   @pending.retain((stamp, _) => not is_safe(timing, stamp, start))
 
   changes = @booked.swap_remove(number) else []
   bar = Bar { start, sound: sound_after(last_sound, changes), changes }
   @next_bar_line = start + bar.sound.bar_length()
   @played.push(bar)
+
+  spec before = old self
+  prove every change: Change {
+    newly_safe.has(change)
+      == (@holds(change)
+        and @has_passed(change.stamp.time)
+        and not before.has_passed(change.stamp.time))
+  }
+
+  prove every change: Change {
+    every at in 0..number - 1 { @is_bar_for(change, at) == before.is_bar_for(change, at) }
+  }
+
+  prove every change: Change {
+    every at: Int {
+      if before.has_passed(change.stamp.time) {
+        @is_bar_for(change, at) == before.is_bar_for(change, at)
+      }
+    }
+  }
+
+  prove every change: Change {
+    every at: Int {
+      if not before.has_passed(change.stamp.time) {
+        @is_bar_for(change, at)
+          == (@has_passed(change.stamp.time)
+            and change.aim.bar_from(number, @opening.phrase_length) == at + 1)
+      }
+    }
+  }
 }
 
-// The bar that would begin if nothing more arrived.
-pub spec fn Laptop.next_bar(self) -> Bar {
-  var later = self
+// The bar that would begin if nothing more arrived. It copies the laptop, and is meant for proofs.
+pub fn Laptop.next_bar(self) -> Bar {
+  var later = copy self
   later.play_bar()
   later.played[@played.size]
 }
@@ -244,7 +321,11 @@ pub spec fn Laptop.next_bar(self) -> Bar {
 // Two laptops that are in step, and hold the same changes that are safe, play the same next bar. It
 // doesn't matter in what order those arrived, or what else either holds.
 pub proof fn same_next_bar(one: Laptop, other: Laptop) {
-  require one.timing == other.timing
+  spec number = one.played.size + 1
+
+  require one.timing == other.timing and one.opening.phrase_length == other.opening.phrase_length
+  require one.played.size == other.played.size
+    and bookings(one.booked, number) == bookings(other.booked, number)
   require one.next_bar_line == other.next_bar_line and identical(one.sound(), other.sound())
   require every stamp: Stamp {
     if stamp.time + one.timing.exact_wait() < one.next_bar_line {
@@ -256,11 +337,14 @@ pub proof fn same_next_bar(one: Laptop, other: Laptop) {
 
   spec ours = safe_changes(one.pending, one.timing, one.next_bar_line)
   spec theirs = safe_changes(other.pending, other.timing, other.next_bar_line)
+  prove every change in ours { theirs.has(change) }
+  prove every change in theirs { ours.has(change) }
   same_members_sorted(ours, theirs, (a, b) => a.stamp < b.stamp)
 }
 
 fn safe_changes(pending: Map<Stamp, Change>, timing: Timing, bar_line: Micros) -> List<Change> {
   spec wait = timing.exact_wait()
+  proved require every stamp, change in pending { change.stamp == stamp }
   claim is_in_order(result)
   claim every change in result {
     pending.get(change.stamp) == change and change.stamp.time + wait < bar_line
@@ -277,11 +361,34 @@ fn safe_changes(pending: Map<Stamp, Change>, timing: Timing, bar_line: Micros) -
 // Changes become safe in the order of their stamps, so each bar's bookings stay in that order.
 fn book(
   edit booked: Map<Int, List<Change>>,
-  take changes: List<Change>,
+  changes: [Change],
   first_safe_bar: Int,
   phrase_length: BarCount,
 ) {
-  for change in take changes {
+  require first_safe_bar >= 1
+  claim every number: Int {
+    bookings(booked, number)
+      == bookings(old booked, number)
+        + changes.filter(change => change.aim.bar_from(first_safe_bar, phrase_length) == number)
+  }
+
+  claim every number: Int {
+    every change: Change {
+      bookings(booked, number).has(change)
+        == (bookings(old booked, number).has(change)
+          or (changes.has(change) and change.aim.bar_from(first_safe_bar, phrase_length) == number))
+    }
+  }
+
+  claim every number: Int {
+    if is_in_order(bookings(old booked, number))
+        and is_in_order(changes)
+        and all_precede(bookings(old booked, number), changes) {
+      is_in_order(bookings(booked, number))
+    }
+  }
+
+  for change in changes {
     number = change.aim.bar_from(first_safe_bar, phrase_length) else continue
     booked.get_or_insert(number, []).push(change)
   }
@@ -291,7 +398,19 @@ fn book(
 fn sound_after(take sound: Frozen<Sound>, changes: [Change]) -> Frozen<Sound> {
   claim result.follows(old sound, steps_of(changes))
 
-  for change in changes { sound.edit_value(it => it.apply(change.action)) }
+  for at, change in changes {
+    invariant sound.follows(old sound, steps_of(changes[..at]))
+
+    spec before = sound
+    sound.edit_value(it => it.apply(change.action))
+    proof music.follows_both(
+      old sound,
+      steps_of(changes[..at]),
+      before,
+      change.action.steps(),
+      sound,
+    )
+  }
 
   sound
 }

@@ -74,6 +74,32 @@ pub spec fn Sound.follows(self, before: Sound, steps: [Step]) -> Bool {
     }
 }
 
+// Two runs of steps, one after the other, sound like one long run.
+pub proof fn follows_both(
+  first: Sound,
+  earlier: [Step],
+  middle: Sound,
+  later: [Step],
+  last: Sound,
+) {
+  require middle.follows(first, earlier), last.follows(middle, later)
+  claim last.follows(first, earlier + later)
+
+  steps_join(first, earlier, later)
+}
+
+proof fn steps_join(first: Sound, earlier: [Step], later: [Step]) {
+  decreases later.size
+  claim tempo_after(first.tempo, earlier + later)
+    == tempo_after(tempo_after(first.tempo, earlier), later)
+  claim every part: Text {
+    pattern_after(first.patterns.get(part), part, earlier + later)
+      == pattern_after(pattern_after(first.patterns.get(part), part, earlier), part, later)
+  }
+
+  if later.size > 0 { steps_join(first, earlier, later[..later.size - 1]) }
+}
+
 // This is rounded down to a whole microsecond, so that every laptop gets the very same bar lines.
 pub fn Sound.bar_length(self) -> Micros {
   claim result > 0

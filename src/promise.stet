@@ -2,7 +2,7 @@
 // network. If each change reaches all the working laptops or none, then they hold the same changes,
 // and so they play the same bars.
 import ./agreement { Spread, all_or_nothing }
-import ./history { is_first_safe_bar, played_on_first_safe_bar, same_bars }
+import ./history { passed_by_its_bar, same_bars }
 import ./laptop { Change, Laptop }
 import ./network { Damage }
 
@@ -18,7 +18,9 @@ pub spec fn is_record_of(spread: Spread, laptops: [Laptop]) -> Bool {
 pub spec fn has_taken(spread: Spread, id: Size, laptop: Laptop) -> Bool {
   every change: Change {
     laptop.holds(change)
-      == (spread.taken.get((id, change.stamp)) is some(taken) and taken.action == change.action)
+      == (spread.taken.get((id, change.stamp)) is some(taken)
+        and taken.action == change.action
+        and taken.aim == change.aim)
   }
 }
 
@@ -65,7 +67,7 @@ pub proof fn every_bar_is_the_same(
   }
 }
 
-// A change that one working laptop has sent or accepted is in each working laptop's first safe bar,
+// A change that one working laptop has sent or accepted is in its own bar on each working laptop,
 // and in no other bar.
 pub proof fn is_played_by_all(
   spread: Spread,
@@ -79,21 +81,18 @@ pub proof fn is_played_by_all(
     spread.is_working(damage, one),
     spread.is_working(damage, other)
   require laptops[one].holds(change)
-  claim plays_when_safe(laptops[other], change)
+  claim plays_on_its_bar(laptops[other], change)
 
   reaches(spread, damage, laptops, change, one, other)
   prove every at in 0..laptops[other].played.size {
-    laptops[other].played[at].changes.has(change)
-      == is_first_safe_bar(laptops[other], at, change.stamp)
+    laptops[other].played[at].changes.has(change) == laptops[other].is_bar_for(change, at)
   } by {
-    played_on_first_safe_bar(laptops[other], change, at)
+    passed_by_its_bar(laptops[other], change, at)
   }
 }
 
-pub spec fn plays_when_safe(laptop: Laptop, change: Change) -> Bool {
-  every at, bar in laptop.played {
-    bar.changes.has(change) == is_first_safe_bar(laptop, at, change.stamp)
-  }
+pub spec fn plays_on_its_bar(laptop: Laptop, change: Change) -> Bool {
+  every at, bar in laptop.played { bar.changes.has(change) == laptop.is_bar_for(change, at) }
 }
 
 proof fn reaches(

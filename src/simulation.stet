@@ -9,7 +9,7 @@ import ./laptop { Change, Laptop, Message, Refusal, Stamp }
 import ./music { Action }
 import ./network { Damage, Neighbor, Network, is_slowest_link }
 import ./promise {
-  every_bar_is_the_same, has_taken, is_fair_run, is_played_by_all, keeps_time, plays_when_safe,
+  every_bar_is_the_same, has_taken, is_fair_run, is_played_by_all, keeps_time, plays_on_its_bar,
 }
 import ./setlist { Cue, LaptopTrouble, LinkTrouble, Setlist, Span, Trouble }
 import ./timing { Micros, Timing }
@@ -75,7 +75,8 @@ pub spec fn played_alike(laptops: [Laptop], damage: Damage, bars: Int) -> Bool {
 }
 
 // If the cue is a working laptop's change, and comes before the end of the set, then it's stamped
-// at about that time, and every working laptop plays it on its first safe bar and on no other.
+// at about that time, and every working laptop plays it on its own bar, if it has one, and on no
+// other.
 pub spec fn is_played(cue: Cue, laptops: [Laptop], damage: Damage) -> Bool {
   :perform(id, action, aim) = cue.event else return true
   sender = laptops.get(id) else return true
@@ -91,7 +92,7 @@ pub spec fn is_played(cue: Cue, laptops: [Laptop], damage: Damage) -> Bool {
 }
 
 pub spec fn all_play(change: Change, laptops: [Laptop], damage: Damage) -> Bool {
-  every id, laptop in laptops { damage.laptops.has(id) or plays_when_safe(laptop, change) }
+  every id, laptop in laptops { damage.laptops.has(id) or plays_on_its_bar(laptop, change) }
 }
 
 // Fails with a Partition, before anything is played, if the set can't be made safe.
@@ -119,7 +120,7 @@ pub fn play_set(set: Setlist, seed: u64, is_traced: Bool = false) -> Outcome {
     }
   }
 
-  // Rules 1 and 2, of every run whose failures stay within the tolerance.
+  // Rules 1, 2 and 11, of every run whose failures stay within the tolerance.
   claim if succeeds {
     every damage: Damage {
       if is_damage_of(damage, result.failures) and damage.is_within(set.tolerance) {
@@ -282,6 +283,7 @@ fn Stage.perform(edit self, attempt: Size) {
   @attempts[attempt].stamp = message.change.stamp
   spec sent = Acceptance {
     action,
+    aim,
     true_time: @now,
     clock: message.change.stamp.time,
     hops: 0,
@@ -351,6 +353,7 @@ fn Stage.hand_over(edit self, from: Size, to: Neighbor, message: Message) -> Rec
   spec change = message.change
   spec taken = Acceptance {
     action: change.action,
+    aim: change.aim,
     true_time: @now,
     clock: @clock(to.laptop),
     hops: message.hops,

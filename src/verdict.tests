@@ -239,8 +239,13 @@ test "whatever befalls a lagging laptop, it only loses what it holds if it dies"
   check_journeys(set, outcome)
   check_losses(set, outcome)
 
+  // Laptops have no `==`, because of their proof-only field.
   untraced = simulation.play_set(set, seed)
-  expect untraced.laptops == outcome.laptops
+  states = [untraced, outcome].map(run => run.laptops.map(it => {
+    (it.id, it.timing, it.pending, it.booked, it.played, it.opening, it.next_bar_line, it.last_sent)
+  }))
+
+  expect states[0] == states[1]
 }
 
 test "whatever fails, each copy fares just as it would with no aim" (seed: u64) {

@@ -72,6 +72,7 @@ spec fn Stage.has_sound_attempts(self) -> Bool {
           or @timing.is_good_clock(stamp.time, attempt.at))
         and @taken.get((attempt.laptop, stamp)) is some(sent)
         and sent.action == attempt.action
+        and sent.aim == attempt.aim
     }
   }
 }
@@ -86,10 +87,11 @@ spec fn Stage.is_genuine(self, item: Scheduled) -> Bool {
   }
 }
 
-// No laptop lies: a copy has the action that its sender took, and one more hop.
+// No laptop lies: a copy has the action and the aim that its sender took, and one more hop.
 spec fn Stage.is_copy_from(self, from: Size, message: Message) -> Bool {
   @taken.get((from, message.change.stamp)) is some(sent)
     and sent.action == message.change.action
+    and sent.aim == message.change.aim
     and sent.hops + 1 == message.hops
 }
 
@@ -167,6 +169,7 @@ spec fn Stage.is_same_show(self, before: Stage) -> Bool {
         and kept.at == attempt.at
         and kept.laptop == attempt.laptop
         and kept.action == attempt.action
+        and kept.aim == attempt.aim
     }
 }
 
@@ -301,7 +304,7 @@ proof fn plays_cue(stage: Stage, laptops: [Laptop], damage: Damage, cue: Cue) {
     if stage.attempts[number].stamp is some(stamp) {
       spec change = Change { stamp, action, aim }
       prove every other, laptop in laptops {
-        if not damage.laptops.has(other) { plays_when_safe(laptop, change) }
+        if not damage.laptops.has(other) { plays_on_its_bar(laptop, change) }
       } by {
         is_played_by_all(stage.spread(), damage, laptops, change, id, other)
       }
