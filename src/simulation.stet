@@ -95,6 +95,18 @@ pub spec fn all_play(change: Change, laptops: [Laptop], damage: Damage) -> Bool 
   every id, laptop in laptops { damage.laptops.has(id) or plays_on_its_bar(laptop, change) }
 }
 
+pub spec fn is_cued(cues: [Cue], laptop: Size, action: Action, aim: Aim) -> Bool {
+  any cue in cues { cue.event == :perform(laptop, action, aim) }
+}
+
+pub spec fn plays_only(laptop: Laptop, cues: [Cue]) -> Bool {
+  every bar in laptop.played {
+    every change in bar.changes {
+      is_cued(cues, change.stamp.sender, change.action, change.aim)
+    }
+  }
+}
+
 // Fails with a Partition, before anything is played, if the set can't be made safe.
 pub fn play_set(set: Setlist, seed: u64, is_traced: Bool = false) -> Outcome {
   claim if succeeds {
@@ -130,6 +142,11 @@ pub fn play_set(set: Setlist, seed: u64, is_traced: Bool = false) -> Outcome {
     }
   }
 
+  // Rule 10: whatever fails, a laptop only plays what was cued, with all its steps and its aim.
+  claim if succeeds {
+    every laptop in result.laptops { plays_only(laptop, set.cues) }
+  }
+
   links = Network(set.names.size, set.links)
   timing = links.timing(set.clock_error, set.tolerance)
   var stage = Stage {
@@ -147,13 +164,14 @@ pub fn play_set(set: Setlist, seed: u64, is_traced: Bool = false) -> Outcome {
   spec empty = stage
   for at, cue in cues {
     invariant stage.follows(empty) and every done in cues[..at] { stage.has_cue(done) }
+    invariant stage.attempts_only(set.cues)
 
     stage.cue(cue)
   }
 
   spec cued = stage
   for id in 0..stage.hosts.size {
-    invariant stage.follows(cued)
+    invariant stage.follows(cued) and stage.attempts_only(set.cues)
 
     stage.set_alarm(id)
   }
@@ -161,12 +179,14 @@ pub fn play_set(set: Setlist, seed: u64, is_traced: Bool = false) -> Outcome {
   while stage.hosts.any(host => host.state == :playing) {
     // The rules have been followed so far, and each copy or change that's owed is on the agenda.
     invariant stage.is_sound() and stage.has_relayed_all() and stage.has_sent_all()
+    invariant stage.attempts_only(set.cues)
 
     stage.take_step()
   }
 
   laptops = stage.hosts.map(host => host.laptop)
   proof ends_agreed(stage, laptops, set.cues)
+  proof plays_only_cues(stage, laptops, set.cues)
   stage.trace_unfinished()
   Outcome {
     timing,

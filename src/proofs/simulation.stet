@@ -13,6 +13,7 @@ spec fn Stage.is_sound(self) -> Bool {
     and @has_sound_wires()
     and @has_sound_record()
     and @has_sound_attempts()
+    and @takes_only_attempts()
     and @has_sound_agenda()
 }
 
@@ -75,6 +76,20 @@ spec fn Stage.has_sound_attempts(self) -> Bool {
         and sent.aim == attempt.aim
     }
   }
+}
+
+spec fn Stage.takes_only_attempts(self) -> Bool {
+  every stamp: Stamp {
+    if @taken.get((stamp.sender, stamp)) is some(sent) {
+      any attempt in @attempts {
+        attempt.laptop == stamp.sender and sent.action == attempt.action and sent.aim == attempt.aim
+      }
+    }
+  }
+}
+
+spec fn Stage.attempts_only(self, cues: [Cue]) -> Bool {
+  every attempt in @attempts { is_cued(cues, attempt.laptop, attempt.action, attempt.aim) }
 }
 
 spec fn Stage.is_genuine(self, item: Scheduled) -> Bool {
@@ -312,4 +327,12 @@ proof fn plays_cue(stage: Stage, laptops: [Laptop], damage: Damage, cue: Cue) {
       prove all_play(change, laptops, damage)
     }
   }
+}
+
+proof fn plays_only_cues(stage: Stage, laptops: [Laptop], cues: [Cue]) {
+  require stage.is_sound(), stage.attempts_only(cues)
+  require identical(laptops, stage.hosts.map(host => host.laptop))
+  claim every laptop in laptops { plays_only(laptop, cues) }
+
+  prove every id, laptop in laptops { has_taken(stage.spread(), id, laptop) }
 }
