@@ -25,15 +25,14 @@ pub proof fn same_bars(one: Laptop, other: Laptop, at: Int) {
 
   spec ours = one.played[at]
   spec theirs = other.played[at]
+
+  // The bar lines agree up to this one, so the two also agree on which changes are for this bar.
   prove ours.start == theirs.start
   prove every change: Change { ours.changes.has(change) == theirs.changes.has(change) } by {
     passed_by_its_bar(one, change, at)
-    passed_by_its_bar(other, change, at)
     prove every earlier in 0..=at {
       one.may_play(change, earlier) == other.may_play(change, earlier)
     }
-
-    prove one.is_bar_for(change, at) == other.is_bar_for(change, at)
   }
 
   same_members_sorted(ours.changes, theirs.changes, (a, b) => a.stamp < b.stamp)
@@ -53,9 +52,7 @@ pub proof fn played_on_first_safe_bar(laptop: Laptop, change: Change, at: Int) {
   claim laptop.played[at].changes.has(change)
     == (laptop.holds(change) and is_first_safe_bar(laptop, at, change.stamp))
 
-  prove every earlier in 0..at { laptop.played[earlier].start <= laptop.played[at - 1].start } by {
-    bar_lines_rise(laptop, earlier, at - 1)
-  }
+  prove every earlier in 0..at { laptop.played[earlier].start <= laptop.played[at - 1].start }
 }
 
 // A change that's aimed at a bar is for that very bar, if it's safe, and never slips to another.
@@ -75,11 +72,9 @@ pub proof fn played_once(laptop: Laptop, one: Change, at: Int, other: Change, ot
   claim if one.stamp == other.stamp { one == other and at == other_at }
 }
 
-pub proof fn passed_by_its_bar(laptop: Laptop, change: Change, at: Int) {
+proof fn passed_by_its_bar(laptop: Laptop, change: Change, at: Int) {
   require 0 <= at < laptop.played.size
   claim if laptop.is_bar_for(change, at) { laptop.has_passed(change.stamp.time) }
-
-  bar_lines_rise(laptop, at, laptop.played.size - 1)
 }
 
 pub spec fn is_first_safe_bar(laptop: Laptop, at: Int, stamp: Stamp) -> Bool {
@@ -87,14 +82,6 @@ pub spec fn is_first_safe_bar(laptop: Laptop, at: Int, stamp: Stamp) -> Bool {
   0 <= at < laptop.played.size
     and safe_after < laptop.played[at].start
     and (at == 0 or laptop.played[at - 1].start <= safe_after)
-}
-
-proof fn bar_lines_rise(laptop: Laptop, earlier: Int, later: Int) {
-  require 0 <= earlier <= later < laptop.played.size
-  decreases later
-  claim laptop.played[earlier].start <= laptop.played[later].start
-
-  if earlier < later { bar_lines_rise(laptop, earlier, later - 1) }
 }
 
 proof fn same_sound(ours: Sound, our_last: Sound, theirs: Sound, their_last: Sound, steps: [Step]) {

@@ -60,6 +60,7 @@ pub type Laptop {
       == if at + 1 < @played.size { @played[at + 1].start } else { @next_bar_line }
   }
 
+  // No bar begins after the latest, so a change that has become safe stays so.
   claim every bar in @played { bar.start <= @played[@played.size - 1].start }
 
   // A bar sounds like the one before it, but for all its changes' steps, of which the last wins.

@@ -2,7 +2,7 @@
 // network. If each change reaches all the working laptops or none, then they hold the same changes,
 // and so they play the same bars.
 import ./agreement { Spread, all_or_nothing }
-import ./history { passed_by_its_bar, same_bars }
+import ./history { same_bars }
 import ./laptop { Change, Laptop }
 import ./network { Damage }
 
@@ -84,11 +84,6 @@ pub proof fn is_played_by_all(
   claim plays_on_its_bar(laptops[other], change)
 
   reaches(spread, damage, laptops, change, one, other)
-  prove every at in 0..laptops[other].played.size {
-    laptops[other].played[at].changes.has(change) == laptops[other].is_bar_for(change, at)
-  } by {
-    passed_by_its_bar(laptops[other], change, at)
-  }
 }
 
 pub spec fn plays_on_its_bar(laptop: Laptop, change: Change) -> Bool {
