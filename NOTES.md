@@ -5,7 +5,7 @@ None.
 
 ## Rules that must always hold
 1. While delays, clocks and failures stay within the declared bounds, every working laptop plays my change on the same bar, or none does, even if my laptop dies mid-send.
-2. If my laptop keeps working, my unaimed change is played, once, on the first safe bar, whatever happens to the tempo meanwhile.
+2. If my laptop keeps working, my unaimed change is played, once, on the first safe bar, whatever happens to the tempo meanwhile. The one exception is a launch that's called off. A cancel has nothing to play.
 3. Changes that share a bar go in the same order on every laptop, however they arrived.
 4. A bar that's been played is never revised.
 5. A laptop takes a change only if it arrives by the deadline for its hop count.
@@ -14,8 +14,10 @@ None.
 8. A time or a cue in my set means just what I wrote, or the set is refused.
 9. My change is never put off by a wait that's longer than the formula gives.
 10. A scene is played whole, on one bar, or not at all, whatever fails.
-11. Within the declared bounds, every working laptop plays my aimed change once, on the bar that it's aimed at, or none plays it anywhere. If my laptop keeps working, and that bar is safe and in the set, they all do.
+11. Within the declared bounds, every working laptop plays my aimed change once, on the bar that it's aimed at, or none plays it anywhere. If my laptop keeps working, and that bar is safe and in the set, they all do, unless it's a launch that's called off.
 12. A copy of an aimed change is accepted exactly when it would be with no aim.
+13. A launch that's called off leaves no mark on the music: the patterns, tempo and bar lines are as if it had never been made.
+14. A cancel calls off nothing but earlier launches of its own scene.
 
 ## Other rules
 - Tempo changes are live, so one can move a bar line while another change is on its way.
@@ -33,6 +35,10 @@ None.
 - A trace gives the same reason for refusing a copy as it would with no aim. So "its bar has begun" means the first safe bar, and "had it already" is only said until that bar begins.
 - A change that's aimed at a phrase never misses. If no phrase begins from its first safe bar to the set's last, it has "no bar left".
 - A scene may share its name with a laptop or a part, and needn't be launched. A step can't launch a scene, or have an aim.
+- A cancel takes effect as its first safe bar begins, so a launch is "still waiting" if it's for that bar or a later one. A launch for an earlier bar is played, even by a laptop that has the cancel by then, since another may not have it (rule 1).
+- The "earliest" cancel goes by the usual order too, and not by its number in the report.
+- A scene can gain steps after a line that cancels it, so long as no earlier line launches it.
+- Calling a launch off doesn't undo its sending. A laptop can die mid-send in that launch, or in a cancel that calls nothing off, and that's a failure like any other. And the sender's later stamps don't go back before either's, even if its clock does.
 - A pattern is the rest of its line, without the blanks around it, so a `#` in it isn't a comment. The report shows a tab in it as a space.
 - A time is judged by its exact total, so `0.5us500ns` is whole. A bar's length is rounded down to a microsecond, so at a tempo of 140 bar 8 begins at 11.999995s.
 - So that arithmetic can't overflow, a link's delay and the clock error are at most an hour, and other times at most 1,000,000 hours. A set has 1 to 1,000,000 bars of 1 to 1,000 beats, and a tempo is from 1 to 1,000,000, with up to three decimal places.
