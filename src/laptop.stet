@@ -6,7 +6,10 @@
 // bar line, a laptop books whatever has become safe for the bar that its aim gives, and then
 // applies what's booked for this bar. Tempo changes go the same way, so laptops that have agreed so
 // far also agree on where the next bar line is.
+//
+// A cancel only counts once it's safe too, since until then another laptop may not have it.
 import ./aims { Aim, BarCount }
+import ./cancels { Cancels }
 import ./music { Action, Sound, Step }
 import ./timing { Micros, Timing }
 
@@ -37,6 +40,8 @@ pub type Laptop {
   pub readonly timing: Timing,
   pub readonly pending: Map<Stamp, Change> = Map(),  // until its first safe bar, whatever its aim
   pub readonly booked: Map<Int, List<Change>> = Map(),  // from then on, by its bar's number
+  pub readonly cancels: Cancels = Cancels(),
+  pub readonly cancelled_by: Map<Stamp, Stamp> = Map(),  // for each launch left out of its bar
   pub readonly played: List<Bar> = [],
   pub readonly opening: Frozen<Sound>,
   pub readonly next_bar_line: Micros = 0,
@@ -274,9 +279,11 @@ pub fn Laptop.play_bar(edit self) {
   }
 
   book(edit @booked, newly_safe, number, @opening.phrase_length)
+  @cancels.gather(newly_safe)
   @pending.retain((stamp, _) => not is_safe(timing, stamp, start))
 
-  changes = @booked.swap_remove(number) else []
+  var changes = @booked.swap_remove(number) else []
+  call_off(edit changes, @cancels, edit @cancelled_by)
   bar = Bar { start, sound: sound_after(last_sound, changes), changes }
   @next_bar_line = start + bar.sound.bar_length()
   @played.push(bar)
@@ -393,6 +400,17 @@ fn book(
     number = change.aim.bar_from(first_safe_bar, phrase_length) else continue
     booked.get_or_insert(number, []).push(change)
   }
+}
+
+// Takes the cancels out of a bar's changes, along with the launches that are called off.
+fn call_off(edit changes: List<Change>, cancels: Cancels, edit cancelled_by: Map<Stamp, Stamp>) {
+  for change in changes {
+    if cancels.first_against(change) is some(cancel) { cancelled_by[change.stamp] = cancel }
+  }
+
+  changes.retain(
+    change => change.action is not :cancel(_) and cancels.first_against(change) is none
+  )
 }
 
 // A bar with no changes shares the sound of the one before.

@@ -142,3 +142,61 @@ test "a change that's waiting for its bar can't be taken twice" {
   expect laptop.receive(sent, 2_000_000) fails :bar_played
   expect bars_with_new_drums(edit laptop) == [4] and laptop.played[3].changes == [sent.change]
 }
+
+fn launch(name: Str) -> Action {
+  :launch(Frozen.of(music.Scene { name, steps: [:play("bass", name), :set_tempo(240)] }))
+}
+
+fn cancel(take name: Text) -> Action { :cancel(Frozen.of(name)) }
+
+// Plays on to the end of bar four, and returns the stamps of all that it has played.
+fn stamps_played(edit laptop: Laptop) -> List<Stamp> {
+  while laptop.played.size < 4 { laptop.play_bar() }
+  laptop.played.flat_map(bar => bar.changes.map(change => change.stamp))
+}
+
+test "a cancel calls a launch off only if it's safe by the launch's bar" {
+  (aim, bar_line): (Aim, Int) = each((:unaimed, 2_000_000), (:bar(3), 4_000_000))
+  (lead, is_in_time) = each((150_001, true), (150_000, false))
+  var laptop = laptop_in_bar_one()
+  launched = laptop.send(launch("drop"), 0, aim).change.stamp
+  cancelled = laptop.send(cancel("drop"), bar_line - lead).change.stamp
+  played = stamps_played(edit laptop)
+  if is_in_time {
+    expect played.is_empty() and laptop.cancelled_by.get(launched) == cancelled
+    expect laptop.sound() == laptop.opening and laptop.next_bar_line == 8_000_000
+  } else {
+    expect played == [launched] and laptop.cancelled_by.is_empty()
+  }
+}
+
+test "a cancel spares later launches, other scenes and a part of the same name" {
+  var laptop = laptop_in_bar_one()
+  actions = [
+    launch("drop"),
+    launch("fill"),
+    Action.single(:play("drop", "bd")),
+    cancel("drop"),
+    launch("drop"),
+  ]
+
+  stamps = actions.map(action => laptop.send(action, 0).change.stamp)
+  expect stamps_played(edit laptop) == [stamps[1], stamps[2], stamps[4]]
+}
+
+test "a launch is called off by the first cancel after it, in whatever order they arrive" {
+  messages = [
+    message(10, 1, cancel("drop")),
+    message(10, 2, launch("drop"), aim: :bar(4)),
+    message(10, 3, cancel("drop")),
+    message(11, 1, cancel("drop")),
+  ]
+
+  var laptop = laptop_in_bar_one()
+  for at in each([0, 1, 2, 3], [3, 2, 1, 0], [1, 0, 3, 2], [2, 3, 0, 1]) {
+    _ = laptop.receive(messages[at], 20)
+  }
+
+  expect stamps_played(edit laptop).is_empty()
+  expect laptop.cancelled_by == Map.of_pairs([(messages[1].change.stamp, messages[2].change.stamp)])
+}

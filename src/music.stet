@@ -10,8 +10,8 @@ pub type Beats = Int where 1 <= it <= 1_000
 pub type Step = play(part: Text, pattern: Text) | hush(part: Text) | set_tempo(Tempo)
 pub data Scene { name: Text, steps: List<Step> = [] }
 
-// What one change does. All its copies share the step or the scene, which keeps messages small.
-pub type Action = step(Frozen<Step>) | launch(Frozen<Scene>)
+// What one change does. All its copies share what it holds, which keeps messages small.
+pub type Action = step(Frozen<Step>) | launch(Frozen<Scene>) | cancel(scene_name: Frozen<Text>)
 
 pub fn Action.single(take step: Step) -> Action { :step(Frozen.of(step)) }
 
@@ -19,6 +19,7 @@ pub spec fn Action.steps(self) -> [Step] {
   match self {
     :step(step) => [step.value]
     :launch(scene) => scene.steps
+    :cancel(_) => []
   }
 }
 
@@ -35,6 +36,7 @@ pub fn Sound.apply(edit self, action: Action) {
   match action {
     :step(step) => @apply_step(step)
     :launch(scene) => for step in scene.steps { @apply_step(step) }
+    :cancel(_) => {}
   }
 }
 

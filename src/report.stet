@@ -214,6 +214,7 @@ fn describe_action(action: Action) -> Text {
   match action {
     :step(step) => describe_step(step)
     :launch(scene) => "scene {scene.name}"
+    :cancel(name) => "cancel {name.value}"
   }
 }
 

@@ -14,6 +14,7 @@ fn steps_in(action: Action) -> List<Step> {
   match action {
     :step(step) => [step.value]
     :launch(scene) => scene.steps
+    :cancel(_) => []
   }
 }
 
