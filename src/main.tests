@@ -765,3 +765,38 @@ test "aimed scenes that share a bar keep the old order" with scenarios {
     expect run_command("-", input: set) == CommandResult { exit_code: 0, stdout }
   })
 }
+
+test "refuses a cancel of a scene that hasn't been named" with scenarios {
+  set = """
+    laptops ada bo
+    link ada bo 40ms
+    opening pads c e g
+    scene drop hushes pads
+    scene drop plays bass c2 c2
+    scene drop sets tempo 150
+    at 1s ada cancels dorp
+    """
+
+  with_tool(() => {
+    expect run_command("-", input: set)
+      == refused(`line 7: expected a scene that's named on an earlier line, but found "dorp"`)
+  })
+}
+
+test "refuses a cancel that has an aim" with scenarios {
+  set = """
+    laptops ada bo
+    link ada bo 40ms
+    opening pads c e g
+    scene drop hushes pads
+    scene drop plays bass c2 c2
+    scene drop sets tempo 150
+    at 1s on bar 5 ada launches drop
+    at 3s bo cancels drop
+    at 5s on bar 5 bo cancels drop
+    """
+
+  with_tool(() => {
+    expect run_command("-", input: set) == refused("line 9: a cancel can't have an aim")
+  })
+}

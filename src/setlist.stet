@@ -128,6 +128,10 @@ fn read_aim(words: [Str]) -> (Aim, Size) {
 fn Parser.read_event(edit self, text: Str, words: [Str], aim: Aim) -> Event {
   match words {
     [name, "launches", scene] => :perform(@laptop(name), @launch(scene), aim)
+    [name, "cancels", scene] => {
+      if aim != :unaimed { fail Mistake { message: "a cancel can't have an aim" } }
+      :perform(@laptop(name), :cancel(Frozen.of(@scene(scene).name)), aim)
+    }
     [name, "plays", _, _, ..] | [name, "hushes", _] | [name, "sets", "tempo", _] => :perform(
       @laptop(name),
       Action.single(read_step(text_after(text, words[..1]), words[1..])),
@@ -163,7 +167,7 @@ fn Parser.add_step(edit self, name: Str, text: Str, words: [Str]) {
 }
 
 fn Parser.launch(edit self, name: Str) -> Action {
-  scene = @scenes.get(name) else fail expected("a scene that's named on an earlier line", name)
+  scene = @scene(name)
   @scenes_launched.add(name)
   :launch(scene)
 }
@@ -213,6 +217,10 @@ fn Parser.add_link(edit self, one: Str, other: Str, least: Str, most: Str) {
 fn Parser.laptop(self, name: Str) -> Size {
   @set.names.find_where(known => known == name)
     else fail expected("a laptop that's named on an earlier line", name)
+}
+
+fn Parser.scene(self, name: Str) -> Frozen<Scene> {
+  @scenes.get(name) else fail expected("a scene that's named on an earlier line", name)
 }
 
 fn Parser.link(self, one: Str, other: Str) -> Size {

@@ -100,6 +100,31 @@ test "a scene has to be named before the line that launches it" {
     == `expected a scene that's named on an earlier line, but found "drop"`
 }
 
+test "a cancel needs a scene that's been named, which can still gain steps" {
+  expect complaint("at 9s ada cancels drop\nscene drop hushes pads")
+    == `expected a scene that's named on an earlier line, but found "drop"`
+
+  set = parse("""
+    laptops ada bo
+    scene drop hushes pads
+    at 2s bo cancels drop
+    scene drop hushes bass
+    at 1s ada launches drop
+    """)
+
+  expect set.cues.map(cue => cue.event) == [
+    :perform(1, :cancel(Frozen.of("drop")), :unaimed),
+    launch(0, "drop", [:hush("pads"), :hush("bass")]),
+  ]
+}
+
+test "a cancel can't have an aim" {
+  aim = each("bar 3", "phrase")
+  expect parse(
+    "laptops ada\nscene drop hushes pads\nat 1s on {aim} ada cancels drop"
+  ) fails Mistake { message: "line 3: a cancel can't have an aim" }
+}
+
 test "a step can only play, hush or set the tempo" {
   step = each(
     "dies",
@@ -108,6 +133,7 @@ test "a step can only play, hush or set the tempo" {
     "sets clock 0s",
     "link ada bo breaks",
     "launches drop",
+    "cancels drop",
     "ada hushes pads",
     "on phrase hushes pads",
     "plays bass",
@@ -374,6 +400,7 @@ fn every_line(a: Str, b: Str, c: Str) -> Text {
     scene breaks hushes plays
     scene breaks sets tempo 1
     at 1ms {a} launches breaks
+    at 1ms {a} cancels breaks
     at 1ms on bar 1 {a} launches breaks
     at 1ms on bar 1 {a} plays on phrase
     at 1ms on phrase {a} plays bar 1
