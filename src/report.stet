@@ -56,7 +56,7 @@ fn Report.changes(self) -> Text {
       some(stamp) => [
         show(stamp.time),
         show(stamp.time + @outcome.timing.wait()),
-        @landing(stamp, attempt.aim, bar_numbers),
+        if attempt.action is :cancel(_) { "-" } else { @landing(stamp, attempt.aim, bar_numbers) },
       ]
       none => ["-", "-", "never sent"]
     }
@@ -92,7 +92,7 @@ fn Report.landing(self, stamp: Stamp, aim: Aim, bar_numbers: [Map<Stamp, Int>]) 
   for id in @verdict.working {
     place: Text = match bar_numbers[id].get(stamp) {
       some(number) => "on bar {number}"
-      none => explain_unplayed(@outcome.laptops[id], stamp, aim)
+      none => @explain_unplayed(@outcome.laptops[id], stamp, aim)
     }
 
     laptops_by_place.get_or_insert(place, []).push(id)
@@ -103,7 +103,8 @@ fn Report.landing(self, stamp: Stamp, aim: Aim, bar_numbers: [Map<Stamp, Int>]) 
 }
 
 // This goes by the bar lines of a laptop that played the whole set, whether or not it got a copy.
-fn explain_unplayed(laptop: Laptop, stamp: Stamp, aim: Aim) -> Text {
+fn Report.explain_unplayed(self, laptop: Laptop, stamp: Stamp, aim: Aim) -> Text {
+  if laptop.cancelled_by.get(stamp) is some(cancel) { return "cancelled by #{@number(cancel)}" }
   number =
     aim.bar_from(laptop.first_safe_bar(stamp), laptop.opening.phrase_length) else return "missed"
   if number > laptop.played.size { "no bar left" } else { "nowhere" }
