@@ -19,10 +19,13 @@ fn random_step(edit rng: Rng) -> Step {
   }
 }
 
+// There are few, so that a cancel often finds a launch.
+fn random_scene_name(edit rng: Rng) -> Text { "scene{rng.below(2)}" }
+
 fn random_action(edit rng: Rng) -> Action {
   if rng.chance(0.7) { return Action.single(random_step(edit rng)) }
   steps = List.filled_by(rng.between(1, 4), _ => random_step(edit rng))
-  :launch(Frozen.of(Scene { name: "scene{rng.below(100)}", steps }))
+  :launch(Frozen.of(Scene { name: random_scene_name(edit rng), steps }))
 }
 
 // A bar that's aimed at may be past, near, far off or after the set's last.
@@ -74,6 +77,12 @@ pub fn random_set(edit rng: Rng) -> Setlist {
     set.cues.push(Cue { at, event: random_change(edit rng, sender) })
     offset = rng.between(-1, 1) * set.clock_error
     add_trouble(edit set, edit rng, :laptop(rng.below(count), :sets_clock(offset)))
+  }
+
+  for _ in 0..rng.below(7) {
+    event: Event =
+      :perform(rng.below(count), :cancel(Frozen.of(random_scene_name(edit rng))), :unaimed)
+    set.cues.push(Cue { at: rng.below(last_cue / 5) * 5, event })
   }
 
   for _ in 0..set.tolerance.laptops {

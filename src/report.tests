@@ -54,9 +54,23 @@ test "the parts are right for any number of failed laptops" (
   expect parts.sum() == micros(lines[0][4])
 }
 
+fn has_taken(outcome: Outcome, id: Size, stamp: Stamp) -> Bool {
+  stamp.sender == id
+    or outcome.deliveries.any(it => it.stamp == stamp and it.to == id and it.reception == :accepted)
+}
+
 // What the column "played" should say of one working laptop.
-fn plain_landing(set: Setlist, played: [Bar], stamp: Stamp, aim: Aim, wait: Int) -> Text {
-  if played.find_where(bar => bar.changes.any(change => change.stamp == stamp)) is some(at) {
+fn plain_landing(
+  set: Setlist,
+  outcome: Outcome,
+  id: Size,
+  change: laptop.Change,
+  wait: Int,
+) -> Text {
+  if change.action is :cancel(_) { return "-" }
+  (stamp, aim) = (change.stamp, change.aim)
+  played = outcome.laptops[id].played
+  if played.find_where(bar => bar.changes.any(it => it.stamp == stamp)) is some(at) {
     return "on bar {at + 1}"
   }
 
@@ -66,7 +80,19 @@ fn plain_landing(set: Setlist, played: [Bar], stamp: Stamp, aim: Aim, wait: Int)
   if aim is :bar(number) { target = number - 1 }
 
   if target >= set.bars { return "no bar left" }
-  if played[target].start <= stamp.time + wait { "missed" } else { "nowhere" }
+  if played[target].start <= stamp.time + wait { return "missed" }
+  if not has_taken(outcome, id, stamp) { return "nowhere" }
+
+  :launch(scene) = change.action else panic("only a launch can be called off")
+  var cancels = List<(Stamp, Int)>()
+  for at, attempt in outcome.attempts {
+    (:cancel(name), some(later)) = (attempt.action, attempt.stamp) else continue
+    is_in_time = has_taken(outcome, id, later) and later.time + wait < played[target].start
+    if name.value == scene.name and stamp < later and is_in_time { cancels.push((later, at + 1)) }
+  }
+
+  (_, number) = cancels.min() else panic("nothing called it off")
+  "cancelled by #{number}"
 }
 
 test "a change's row has its aim, and what became of it on each working laptop" (seed: u64) {
@@ -80,16 +106,14 @@ test "a change's row has its aim, and what became of it on each working laptop" 
     }
   }
 
-  outcome = simulation.play_set(set, seed) catch _ { return }
+  outcome = simulation.play_set(set, seed, is_traced: true) catch _ { return }
   report = Report(set, outcome)
   rows = words_of(report.text(), "Changes:")[2..]
   wait = wait_for(set).parts.sum()
   for at, attempt in outcome.attempts {
     stamp = attempt.stamp else continue
-    landings = report.verdict.working.group_by(id => {
-      plain_landing(set, outcome.laptops[id].played, stamp, attempt.aim, wait)
-    })
-
+    change = laptop.Change { stamp, action: attempt.action, aim: attempt.aim }
+    landings = report.verdict.working.group_by(id => plain_landing(set, outcome, id, change, wait))
     played = landings.map((place, ids) => {
       if landings.size == 1 { "{place}" } else { "{place} for {list_laptops(set, ids)}" }
     })

@@ -23,6 +23,15 @@ fn model(set: Setlist, wait: Int, changes: [Change]) -> List<ModelBar> {
   var left = changes.sorted_by(it => (it.stamp.time, it.stamp.sender, it.stamp.serial))
   var bars = List<ModelBar>(), start = 0, tempo = set.opening.tempo, patterns = Map<Text, Text>()
   for at in 0..set.bars {
+    // Each cancel that's safe goes, with the launches of its scene that are left before it.
+    while left.find_where(it => it.action is :cancel(_) and it.stamp.time + wait < start)
+        is some(place) {
+      :cancel(name) = left.remove(place).action else panic("it's a cancel")
+      later = left.split_off(place)
+      left.retain(it => not (it.action is :launch(scene) and scene.name == name.value))
+      left.append(later)
+    }
+
     applied = left.filter(
       change => change.stamp.time + wait < start and match change.aim {
         :unaimed => true
@@ -63,7 +72,13 @@ fn check_promise(set: Setlist, outcome: Outcome) {
     }
 
     change = Change { stamp, action: attempt.action, aim: attempt.aim }
-    if is_owed or heard.has(change) { changes.push(change) }
+
+    // No bar shows a cancel, so a set that has any has to be traced.
+    is_accepted = outcome.deliveries.any(it => {
+      it.stamp == stamp and it.reception == :accepted and verdict.working.has(it.to)
+    })
+
+    if is_owed or heard.has(change) or is_accepted { changes.push(change) }
   }
 
   expected = model(set, wait_for(set).parts.sum(), changes)
@@ -77,8 +92,30 @@ fn check_promise(set: Setlist, outcome: Outcome) {
 test "within the bounds, every working laptop plays what the model does" (seed: u64) {
   var rng = random.new(seed)
   set = random_set(edit rng)
-  outcome = simulation.play_set(set, seed) catch _ { return }  // Its network can be partitioned.
+
+  // Its network can be partitioned.
+  outcome = simulation.play_set(set, seed, is_traced: true) catch _ { return }
   check_promise(set, outcome)
+}
+
+test "a set sounds the same without its cancels and what they called off" (seed: u64) {
+  var rng = random.new(seed), set = random_set(edit rng)
+
+  // With no trouble, sending a change can't kill a laptop, or move a later stamp.
+  set.cues.retain(cue => cue.event is :perform(_, _, _))
+  set.cues.sort_by(cue => cue.at)
+  outcome = simulation.play_set(set, seed) catch _ { return }
+
+  var without = Setlist { ..set, cues: [] }
+  for at, attempt in outcome.attempts {
+    is_called_off = attempt.stamp is some(stamp) and outcome.laptops[0].cancelled_by.has(stamp)
+    if not is_called_off and attempt.action is not :cancel(_) { without.cues.push(set.cues[at]) }
+  }
+
+  for id, laptop in simulation.play_set(without, seed).laptops {
+    expect laptop.played.map(bar => (bar.start, bar.sound))
+      == outcome.laptops[id].played.map(bar => (bar.start, bar.sound))
+  }
 }
 
 test "every laptop waits just as long as the formula gives, in each of its parts" (seed: u64) {
@@ -290,6 +327,28 @@ test "two failed laptops can't split the others, however they time a change" {
     """)
 
   check_promise(set, simulation.play_set(set, 1))
+}
+
+test "a failed laptop can't split the others, however it times a cancel" {
+  set = setlist.parse("""
+    laptops ada bo cy
+    link ada bo 10us
+    link ada cy 10us
+    link bo cy 10us
+    clock error 2us
+    tolerate 1 laptop
+    tempo 1000000
+    beats 1
+    scene drop sets tempo 500000
+    at 0s bo sets clock -2us
+    at 0s cy sets clock +2us
+    at 0s ada lags {each(0..9)}us
+    at 1us on bar 3 cy launches drop
+    at 50us ada dies mid-send reaching bo
+    at {each(85..97)}us ada cancels drop
+    """)
+
+  check_promise(set, simulation.play_set(set, 1, is_traced: true))
 }
 
 test "a sender whose clock is ahead can't split the others, however far ahead it is" {
