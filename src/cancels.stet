@@ -6,6 +6,8 @@ pub type Cancels { by_scene: Map<Text, List<Stamp>> }
 
 pub fn Cancels.new() -> Cancels { Cancels { by_scene: Map() } }
 
+pub fn Cancels.is_empty(self) -> Bool { @by_scene.is_empty() }
+
 // Keeps the cancels among these changes, which have to come in the order of their stamps.
 pub fn Cancels.gather(edit self, changes: [Change]) {
   for change in changes {

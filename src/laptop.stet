@@ -278,12 +278,14 @@ pub fn Laptop.play_bar(edit self) {
     later < number or all_precede(bookings(@booked, later), newly_safe)
   }
 
-  book(edit @booked, newly_safe, number, @opening.phrase_length)
-  @cancels.gather(newly_safe)
-  @pending.retain((stamp, _) => not is_safe(timing, stamp, start))
+  if not newly_safe.is_empty() {
+    book(edit @booked, newly_safe, number, @opening.phrase_length)
+    @cancels.gather(newly_safe)
+    @pending.retain((stamp, _) => not is_safe(timing, stamp, start))
+  }
 
   var changes = @booked.swap_remove(number) else []
-  call_off(edit changes, @cancels, edit @cancelled_by)
+  if not @cancels.is_empty() { call_off(edit changes, @cancels, edit @cancelled_by) }
   bar = Bar { start, sound: sound_after(last_sound, changes), changes }
   @next_bar_line = start + bar.sound.bar_length()
   @played.push(bar)
