@@ -33,6 +33,8 @@ pub proof fn same_bars(one: Laptop, other: Laptop, at: Int) {
     prove every earlier in 0..=at {
       one.may_play(change, earlier) == other.may_play(change, earlier)
     }
+
+    prove one.is_called_off(change, at) == other.is_called_off(change, at)
   }
 
   same_members_sorted(ours.changes, theirs.changes, (a, b) => a.stamp < b.stamp)
@@ -45,12 +47,16 @@ pub proof fn same_bars(one: Laptop, other: Laptop, at: Int) {
   )
 }
 
-// A bar has exactly those of the laptop's unaimed changes for which it's the first safe bar.
+// A bar has exactly those of the laptop's unaimed changes for which it's the first safe bar, but
+// for cancels and what they call off.
 pub proof fn played_on_first_safe_bar(laptop: Laptop, change: Change, at: Int) {
   require 0 <= at < laptop.played.size, change.aim == :unaimed
   claim laptop.is_bar_for(change, at) == is_first_safe_bar(laptop, at, change.stamp)
   claim laptop.played[at].changes.has(change)
-    == (laptop.holds(change) and is_first_safe_bar(laptop, at, change.stamp))
+    == (laptop.holds(change)
+      and is_first_safe_bar(laptop, at, change.stamp)
+      and change.action is not :cancel(_)
+      and not laptop.is_called_off(change, at))
 
   prove every earlier in 0..at { laptop.played[earlier].start <= laptop.played[at - 1].start }
 }

@@ -9,7 +9,7 @@
 //
 // A cancel only counts once it's safe too, since until then another laptop may not have it.
 import ./aims { Aim, BarCount }
-import ./cancels { Cancels }
+import ./cancels { Cancels, is_against, is_cancel_of }
 import ./music { Action, Sound, Step }
 import ./timing { Micros, Timing }
 
@@ -71,10 +71,11 @@ pub type Laptop {
   // A bar sounds like the one before it, but for all its changes' steps, of which the last wins.
   claim every at, bar in @played { bar.sound.follows(@sound_before(at), steps_of(bar.changes)) }
 
-  // A change that it holds is played on its own bar, and on no other. Nothing else is played.
+  // A change that it holds is played on its own bar, and on no other, unless it's a cancel or is
+  // called off. Nothing else is played.
   claim every at, bar in @played {
     every change: Change {
-      bar.changes.has(change) == (@holds(change) and @is_bar_for(change, at))
+      bar.changes.has(change) == (@holds(change) and @is_due(change, at))
     }
   }
 
@@ -90,6 +91,13 @@ pub type Laptop {
         bookings(@booked, number).has(change)
           == (@holds(change) and @is_bar_for(change, number - 1))
       }
+    }
+  }
+
+  // A cancel counts from its first safe bar onward.
+  claim every scene: Text {
+    every stamp: Stamp {
+      @cancels.stamps(scene).has(stamp) == (@holds_cancel(scene, stamp) and @has_passed(stamp.time))
     }
   }
 
@@ -138,12 +146,28 @@ pub spec fn Laptop.is_bar_for(self, change: Change, at: Int) -> Bool {
   @may_play(change, at) and every earlier in 0..at { not @may_play(change, earlier) }
 }
 
+// Whether it holds a cancel against this change that's safe by the bar at that index.
+pub spec fn Laptop.is_called_off(self, change: Change, at: Int) -> Bool {
+  any cancel: Change {
+    @holds(cancel) and is_against(cancel, change) and @is_safe_by(cancel.stamp, at)
+  }
+}
+
+// Whether a change, if it's held, is to be played in the bar at that index.
+pub spec fn Laptop.is_due(self, change: Change, at: Int) -> Bool {
+  @is_bar_for(change, at) and change.action is not :cancel(_) and not @is_called_off(change, at)
+}
+
 pub spec fn bookings(booked: Map<Int, List<Change>>, number: Int) -> [Change] {
   booked.get(number) else []
 }
 
 // Whether it has sent or accepted this change.
 pub spec fn Laptop.holds(self, change: Change) -> Bool { @held.get(change.stamp) == change }
+
+spec fn Laptop.holds_cancel(self, scene: Text, stamp: Stamp) -> Bool {
+  @held.get(stamp) is some(change) and change.stamp == stamp and is_cancel_of(change, scene)
+}
 
 // Whether it holds what it did before and this one more, whose stamp is new to it.
 pub spec fn Laptop.has_gained(self, before: Laptop, change: Change) -> Bool {
@@ -285,12 +309,33 @@ pub fn Laptop.play_bar(edit self) {
   }
 
   var changes = @booked.swap_remove(number) else []
-  if not @cancels.is_empty() { call_off(edit changes, @cancels, edit @cancelled_by) }
+  spec waiting = changes
+  if not @cancels.is_empty() {
+    @cancels.record_against(changes, edit @cancelled_by)
+    @cancels.call_off(edit changes)
+  }
+
   bar = Bar { start, sound: sound_after(last_sound, changes), changes }
   @next_bar_line = start + bar.sound.bar_length()
   @played.push(bar)
 
   spec before = old self
+  prove every scene: Text {
+    every stamp: Stamp {
+      @cancels.stamps(scene).has(stamp) == (@holds_cancel(scene, stamp) and @has_passed(stamp.time))
+    }
+  }
+
+  prove every change: Change {
+    @is_called_off(change, number - 1) == @cancels.calls_off(change)
+  }
+
+  prove every change: Change {
+    every at in 0..number - 1 {
+      @is_called_off(change, at) == before.is_called_off(change, at)
+    }
+  }
+
   prove every change: Change {
     newly_safe.has(change)
       == (@holds(change)
@@ -319,6 +364,22 @@ pub fn Laptop.play_bar(edit self) {
       }
     }
   }
+
+  prove every change: Change {
+    every at in 0..number - 1 { @is_due(change, at) == before.is_due(change, at) }
+  }
+
+  prove every change: Change {
+    waiting.has(change) == (@holds(change) and @is_bar_for(change, number - 1))
+  }
+
+  prove every change in waiting {
+    if change.action is :cancel(scene) { @cancels.stamps(scene.value).has(change.stamp) }
+  }
+
+  prove every change: Change {
+    @played[number - 1].changes.has(change) == (@holds(change) and @is_due(change, number - 1))
+  }
 }
 
 // The bar that would begin if nothing more arrived. It copies the laptop, and is meant for proofs.
@@ -336,6 +397,7 @@ pub proof fn same_next_bar(one: Laptop, other: Laptop) {
   require one.timing == other.timing and one.opening.phrase_length == other.opening.phrase_length
   require one.played.size == other.played.size
     and bookings(one.booked, number) == bookings(other.booked, number)
+  require identical(one.cancels, other.cancels)
   require one.next_bar_line == other.next_bar_line and identical(one.sound(), other.sound())
   require every stamp: Stamp {
     if stamp.time + one.timing.exact_wait() < one.next_bar_line {
@@ -350,6 +412,8 @@ pub proof fn same_next_bar(one: Laptop, other: Laptop) {
   prove every change in ours { theirs.has(change) }
   prove every change in theirs { ours.has(change) }
   same_members_sorted(ours, theirs, (a, b) => a.stamp < b.stamp)
+  prove identical(ours, theirs)
+  prove identical(one.next_bar().changes, other.next_bar().changes)
 }
 
 fn safe_changes(pending: Map<Stamp, Change>, timing: Timing, bar_line: Micros) -> List<Change> {
@@ -402,17 +466,6 @@ fn book(
     number = change.aim.bar_from(first_safe_bar, phrase_length) else continue
     booked.get_or_insert(number, []).push(change)
   }
-}
-
-// Takes the cancels out of a bar's changes, along with the launches that are called off.
-fn call_off(edit changes: List<Change>, cancels: Cancels, edit cancelled_by: Map<Stamp, Stamp>) {
-  for change in changes {
-    if cancels.first_against(change) is some(cancel) { cancelled_by[change.stamp] = cancel }
-  }
-
-  changes.retain(
-    change => change.action is not :cancel(_) and cancels.first_against(change) is none
-  )
 }
 
 // A bar with no changes shares the sound of the one before.

@@ -68,7 +68,7 @@ pub proof fn every_bar_is_the_same(
 }
 
 // A change that one working laptop has sent or accepted is in its own bar on each working laptop,
-// and in no other bar.
+// and in no other bar. If it's a cancel, or is called off, it's in none.
 pub proof fn is_played_by_all(
   spread: Spread,
   damage: Damage,
@@ -87,7 +87,7 @@ pub proof fn is_played_by_all(
 }
 
 pub spec fn plays_on_its_bar(laptop: Laptop, change: Change) -> Bool {
-  every at, bar in laptop.played { bar.changes.has(change) == laptop.is_bar_for(change, at) }
+  every at, bar in laptop.played { bar.changes.has(change) == laptop.is_due(change, at) }
 }
 
 proof fn reaches(
