@@ -1,5 +1,6 @@
 // Proofs that all that a laptop has played follows from which changes it holds, and from nothing
 // else: not when they arrived, in what order, or by what route.
+import ./cancels { is_against }
 import ./laptop { Change, Laptop, Stamp, steps_of }
 import ./music { Sound, Step }
 
@@ -37,14 +38,73 @@ pub proof fn same_bars(one: Laptop, other: Laptop, at: Int) {
     prove one.is_called_off(change, at) == other.is_called_off(change, at)
   }
 
-  same_members_sorted(ours.changes, theirs.changes, (a, b) => a.stamp < b.stamp)
-  same_sound(
-    ours.sound,
-    one.sound_before(at),
-    theirs.sound,
-    other.sound_before(at),
-    steps_of(ours.changes),
-  )
+  same_bar(one, other, at)
+}
+
+// Rule 13. Of two laptops that began alike, one holds a launch that's called off on its bar, and
+// the other never heard of it. They've played the same bars. So they have if it's a cancel that
+// calls nothing off.
+pub proof fn leaves_no_mark(one: Laptop, other: Laptop, extra: Change, at: Int) {
+  require one.timing == other.timing and identical(one.opening, other.opening)
+  require one.has_gained(other, extra)
+  require is_cancelled(one, extra) or is_idle_cancel(one, extra)
+  require 0 <= at < min(one.played.size, other.played.size)
+  decreases at
+
+  claim one.played[at] == other.played[at]
+
+  prove every earlier in 0..at { one.played[earlier] == other.played[earlier] } by {
+    leaves_no_mark(one, other, extra, earlier)
+  }
+
+  spec ours = one.played[at]
+  spec theirs = other.played[at]
+
+  prove ours.start == theirs.start
+  prove every change: Change { ours.changes.has(change) == theirs.changes.has(change) } by {
+    prove every earlier in 0..=at {
+      one.may_play(change, earlier) == other.may_play(change, earlier)
+    }
+
+    prove one.is_bar_for(change, at) == other.is_bar_for(change, at)
+    prove if one.holds(change) and one.is_bar_for(change, at) {
+      one.is_called_off(change, at) == other.is_called_off(change, at)
+    }
+  }
+
+  same_bar(one, other, at)
+}
+
+pub spec fn is_cancelled(laptop: Laptop, launch: Change) -> Bool {
+  any at in 0..laptop.played.size {
+    laptop.is_bar_for(launch, at) and laptop.is_called_off(launch, at)
+  }
+}
+
+pub spec fn is_idle_cancel(laptop: Laptop, cancel: Change) -> Bool {
+  cancel.action is :cancel(_) and every launch: Change {
+    every at in 0..laptop.played.size {
+      if laptop.holds(launch) and laptop.is_bar_for(launch, at) {
+        not (is_against(cancel, launch) and laptop.is_safe_by(cancel.stamp, at))
+      }
+    }
+  }
+}
+
+// Rule 14. If a laptop leaves anything but a cancel out of its own bar, then that's a launch, and
+// the laptop holds a later cancel of the very same scene.
+pub proof fn only_earlier_launches_are_lost(laptop: Laptop, change: Change, at: Int) {
+  require 0 <= at < laptop.played.size, laptop.holds(change), laptop.is_bar_for(change, at)
+  claim laptop.played[at].changes.has(change) or match change.action {
+    :step(_) => false
+    :cancel(_) => true
+    :launch(scene) => any later: Change {
+      laptop.holds(later)
+        and change.stamp < later.stamp
+        and later.action is :cancel(name)
+        and name.value == scene.name
+    }
+  }
 }
 
 // A bar has exactly those of the laptop's unaimed changes for which it's the first safe bar, but
@@ -88,6 +148,28 @@ pub spec fn is_first_safe_bar(laptop: Laptop, at: Int, stamp: Stamp) -> Bool {
   0 <= at < laptop.played.size
     and safe_after < laptop.played[at].start
     and (at == 0 or laptop.played[at - 1].start <= safe_after)
+}
+
+// After the same bars, a bar with the same changes is the same bar.
+proof fn same_bar(one: Laptop, other: Laptop, at: Int) {
+  require 0 <= at < min(one.played.size, other.played.size), identical(one.opening, other.opening)
+  require every earlier in 0..at { one.played[earlier] == other.played[earlier] }
+
+  spec ours = one.played[at]
+  spec theirs = other.played[at]
+
+  require every change: Change { ours.changes.has(change) == theirs.changes.has(change) }
+
+  claim ours == theirs
+
+  same_members_sorted(ours.changes, theirs.changes, (a, b) => a.stamp < b.stamp)
+  same_sound(
+    ours.sound,
+    one.sound_before(at),
+    theirs.sound,
+    other.sound_before(at),
+    steps_of(ours.changes),
+  )
 }
 
 proof fn same_sound(ours: Sound, our_last: Sound, theirs: Sound, their_last: Sound, steps: [Step]) {

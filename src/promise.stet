@@ -2,6 +2,7 @@
 // network. If each change reaches all the working laptops or none, then they hold the same changes,
 // and so they play the same bars.
 import ./agreement { Spread, all_or_nothing }
+import ./cancels { is_against }
 import ./history { same_bars }
 import ./laptop { Change, Laptop }
 import ./network { Damage }
@@ -82,12 +83,22 @@ pub proof fn is_played_by_all(
     spread.is_working(damage, other)
   require laptops[one].holds(change)
   claim plays_on_its_bar(laptops[other], change)
+  claim heeds(laptops[other], change)
 
   reaches(spread, damage, laptops, change, one, other)
 }
 
 pub spec fn plays_on_its_bar(laptop: Laptop, change: Change) -> Bool {
   every at, bar in laptop.played { bar.changes.has(change) == laptop.is_due(change, at) }
+}
+
+// From a cancel's first safe bar onward, no earlier launch of its scene is played.
+pub spec fn heeds(laptop: Laptop, cancel: Change) -> Bool {
+  every at, bar in laptop.played {
+    if laptop.is_safe_by(cancel.stamp, at) {
+      every change in bar.changes { not is_against(cancel, change) }
+    }
+  }
 }
 
 proof fn reaches(

@@ -9,7 +9,8 @@ import ./laptop { Change, Laptop, Message, Refusal, Stamp }
 import ./music { Action }
 import ./network { Damage, Neighbor, Network, is_slowest_link }
 import ./promise {
-  every_bar_is_the_same, has_taken, is_fair_run, is_played_by_all, keeps_time, plays_on_its_bar,
+  every_bar_is_the_same, has_taken, heeds, is_fair_run, is_played_by_all, keeps_time,
+  plays_on_its_bar,
 }
 import ./setlist { Cue, LaptopTrouble, LinkTrouble, Setlist, Span, Trouble }
 import ./timing { Micros, Timing }
@@ -76,7 +77,7 @@ pub spec fn played_alike(laptops: [Laptop], damage: Damage, bars: Int) -> Bool {
 
 // If the cue is a working laptop's change, and comes before the end of the set, then it's stamped
 // at about that time, and every working laptop plays it on its own bar, if it has one, and on no
-// other.
+// other. That's unless it's called off, or is a cancel, which they all heed.
 pub spec fn is_played(cue: Cue, laptops: [Laptop], damage: Damage) -> Bool {
   :perform(id, action, aim) = cue.event else return true
   sender = laptops.get(id) else return true
@@ -92,7 +93,9 @@ pub spec fn is_played(cue: Cue, laptops: [Laptop], damage: Damage) -> Bool {
 }
 
 pub spec fn all_play(change: Change, laptops: [Laptop], damage: Damage) -> Bool {
-  every id, laptop in laptops { damage.laptops.has(id) or plays_on_its_bar(laptop, change) }
+  every id, laptop in laptops {
+    damage.laptops.has(id) or (plays_on_its_bar(laptop, change) and heeds(laptop, change))
+  }
 }
 
 pub spec fn is_cued(cues: [Cue], laptop: Size, action: Action, aim: Aim) -> Bool {
@@ -102,6 +105,14 @@ pub spec fn is_cued(cues: [Cue], laptop: Size, action: Action, aim: Aim) -> Bool
 pub spec fn plays_only(laptop: Laptop, cues: [Cue]) -> Bool {
   every bar in laptop.played {
     every change in bar.changes {
+      is_cued(cues, change.stamp.sender, change.action, change.aim)
+    }
+  }
+}
+
+pub spec fn holds_only(laptop: Laptop, cues: [Cue]) -> Bool {
+  every change: Change {
+    if laptop.holds(change) {
       is_cued(cues, change.stamp.sender, change.action, change.aim)
     }
   }
@@ -145,6 +156,11 @@ pub fn play_set(set: Setlist, seed: u64, is_traced: Bool = false) -> Outcome {
   // Rule 10: whatever fails, a laptop only plays what was cued, with all its steps and its aim.
   claim if succeeds {
     every laptop in result.laptops { plays_only(laptop, set.cues) }
+  }
+
+  // Nor is a launch called off by a cancel that nobody cued.
+  claim if succeeds {
+    every laptop in result.laptops { holds_only(laptop, set.cues) }
   }
 
   links = Network(set.names.size, set.links)

@@ -319,7 +319,9 @@ proof fn plays_cue(stage: Stage, laptops: [Laptop], damage: Damage, cue: Cue) {
     if stage.attempts[number].stamp is some(stamp) {
       spec change = Change { stamp, action, aim }
       prove every other, laptop in laptops {
-        if not damage.laptops.has(other) { plays_on_its_bar(laptop, change) }
+        if not damage.laptops.has(other) {
+          plays_on_its_bar(laptop, change) and heeds(laptop, change)
+        }
       } by {
         is_played_by_all(stage.spread(), damage, laptops, change, id, other)
       }
@@ -332,7 +334,7 @@ proof fn plays_cue(stage: Stage, laptops: [Laptop], damage: Damage, cue: Cue) {
 proof fn plays_only_cues(stage: Stage, laptops: [Laptop], cues: [Cue]) {
   require stage.is_sound(), stage.attempts_only(cues)
   require identical(laptops, stage.hosts.map(host => host.laptop))
-  claim every laptop in laptops { plays_only(laptop, cues) }
+  claim every laptop in laptops { plays_only(laptop, cues) and holds_only(laptop, cues) }
 
   prove every id, laptop in laptops { has_taken(stage.spread(), id, laptop) }
 }
