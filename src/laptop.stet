@@ -473,6 +473,7 @@ fn sound_after(take sound: Frozen<Sound>, changes: [Change]) -> Frozen<Sound> {
   claim result.follows(old sound, steps_of(changes))
 
   for at, change in changes {
+    // It has had the steps of each change so far, and `follows_both` adds the next one's.
     invariant sound.follows(old sound, steps_of(changes[..at]))
 
     spec before = sound

@@ -163,6 +163,8 @@ fn Network.slowest_route(self, tolerance: Tolerance) -> Size {
   for to in 0..@neighbors.size {
     for from in 0..to {
       invariant identical(saboteur.fates, untouched) and has_pairs_below(pairs, to)
+
+      // By the loop's end, this pairs `to` with every laptop below it.
       invariant every other in 0..from { has_pair(pairs, other, to) }
 
       found = saboteur.surviving_route(self, from, to)
