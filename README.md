@@ -22,6 +22,7 @@ Live-coding laptops switch patterns on the same bar, or not at all, with no ackn
 | [nowhere.set](examples/nowhere.set) | A change leaves too late, and no working laptop plays it |
 | [tempo.set](examples/tempo.set) | A tempo change moves a bar line, and two changes share a bar |
 | [drop.set](examples/drop.set) | A scene waits for its bar though its sender dies, and a tempo change makes another change miss |
+| [call-off.set](examples/call-off.set) | A launch is called off and made again for a later bar, and a second cancel comes too late |
 | [too-many.set](examples/too-many.set) | More links break than were tolerated, and the band splits |
 
 Their output is in [test/expected](test/expected).
@@ -38,6 +39,8 @@ A change's first safe bar is the first that begins after its stamp plus the wait
 A scene's launch is one change and one message. Its steps apply together, at its place among the bar's changes, in the order written.
 
 An unaimed change is played on its first safe bar. An aimed one is sent, relayed and accepted in just the same way, and then waits for its bar, without holding up any other. If a working laptop didn't play it, the report goes by that laptop's bar lines: `no bar left` if the bar comes after the set's last, or else `missed` if it began too soon, or else `nowhere`. A miss isn't a failure.
+
+A cancel is sent like any change, and takes effect as its first safe bar begins. It calls off each launch of its scene that comes before it in the usual order, and is waiting for that bar or a later one. So it has to be stamped more than the wait before the launch's bar. The report says `cancelled by #2` of such a launch, naming the earliest cancel that calls it off, but one that missed, went nowhere or has no bar left still says so. A cancel's own `played` is `-`, unless it was never sent, and neither is listed among a bar's changes.
 
 ## Writing a set
 Only `laptops` is required. Name a laptop, a link or a scene before you use it. A line that begins with `#` is a comment.
@@ -59,8 +62,9 @@ A time has to be a whole number of microseconds, so `1000ns` and `1.9000000s` ar
 | `at 3s ada sets tempo 140` | A change of tempo |
 | `scene drop hushes pads` | Adds a step to a scene, whose name is any word: `plays`, `hushes` or `sets tempo`, as in a cue. All its steps have to come before any line that launches it |
 | `at 3s ada launches drop` | A change that applies all of a scene's steps |
-| `at 3s on bar 17 ada launches drop` | Aims any change at a bar, from 1 to 1,000,000. Unless that bar begins after the stamp plus the wait, the change has missed, and is never played |
-| `at 3s on phrase ada hushes drums` | Aims any change at the first bar that begins a phrase, from its first safe bar onward. The cues below are trouble, and can't have an aim |
+| `at 5s bo cancels drop` | A change that calls off the scene's earlier launches that are still waiting, whoever made them. It can't have an aim, or be a scene's step |
+| `at 3s on bar 17 ada launches drop` | Aims any other change at a bar, from 1 to 1,000,000. Unless that bar begins after the stamp plus the wait, the change has missed, and is never played |
+| `at 3s on phrase ada hushes drums` | Aims such a change at the first bar that begins a phrase, from its first safe bar onward. The cues below are trouble, and can't have an aim |
 | `at 3s ada sets clock -4ms` | Puts its clock that far from the true time. Beyond the clock error, that's a failure |
 | `at 3s ada dies` | It stops for good |
 | `at 3s ada dies mid-send reaching bo` | It dies in its next send or relay, and only the neighbors named after `reaching`, if any, get a copy |
@@ -69,21 +73,22 @@ A time has to be a whole number of microseconds, so `1000ns` and `1.9000000s` ar
 | `at 3s link ada bo lags 1s` | The link takes that much longer |
 
 ## What's proved, and what's tested
-A *working* laptop is one with no failure in the report. A change's *own bar* is the one that it's aimed at, or its first safe bar if it has no aim. One that has missed has none. The proofs are about runs that finish. That none crashes or hangs is only tested.
+A *working* laptop is one with no failure in the report. A change's *own bar* is the one that it's aimed at, or its first safe bar if it has no aim. One that has missed has none. A launch is *called off* on a laptop that has sent or accepted a later cancel of its scene, if that's safe by the launch's own bar. The proofs are about runs that finish. That none crashes or hangs is only tested.
 
 **Proved of every simulated set,** with any seed, if its failures stay within its tolerance (`play_set` in src/simulation.stet):
 - Every working laptop plays the whole set, and they all play the same bars: the same bar lines, the same changes in the same order, and the same sound. So even a failed laptop's change is played on the same bar by all of them, or by none.
-- A working laptop's change is stamped within the clock error of its cue, and every working laptop plays it on its own bar, if the set has that bar, and on no other. That leaves out a cue that's after the set's end, or within the clock error of it.
+- A working laptop's change is stamped within the clock error of its cue, and every working laptop plays it on its own bar, if the set has that bar, and on no other. But a cancel, or a launch that's called off, is played on no bar. From the first safe bar of a working laptop's cancel, no working laptop plays an earlier launch of its scene. All that leaves out a cue that's after the set's end, or within the clock error of it.
 
 These rest on a proof for any network, simulated or not (src/agreement.stet and src/promise.stet). It assumes that no laptop lies, and that working clocks and links keep to their bounds. It allows no time for relaying, so on real laptops a link's bound has to include that. The simulation is proved to meet those assumptions.
 
-**Proved of every simulated set, whatever fails:** each change that any laptop plays is one that was cued, with all its steps and its aim. With the next proofs, that means a scene is played whole, on one bar, or not at all.
+**Proved of every simulated set, whatever fails:** each change that any laptop plays is one that was cued, with all its steps and its aim, and so is each cancel that calls a launch off. With the next proofs, that means a scene is played whole, on one bar, or not at all.
 
 **Proved of each laptop's code** (src/laptop.stet), whatever messages and clock readings it gets:
 - It accepts a copy exactly when the copy is new, is within the window for its hop count, and its first safe bar hasn't begun. Its aim makes no difference.
-- A change that it has sent or accepted is played on its own bar, if the laptop gets that far, and on no other. So one that has missed is never played. Each bar is as long as its beats take at its own tempo, rounded down to a microsecond.
+- A change that it has sent or accepted is played on its own bar, if the laptop gets that far, and on no other. So one that has missed is never played. The only exceptions are a cancel and a launch that's called off, which are never played. So a cancel calls off nothing but earlier launches of its own scene. Each bar is as long as its beats take at its own tempo, rounded down to a microsecond.
 - Changes that share a bar go by stamp, by sender, and then in the order that they were made. A bar sounds like the one before it, except for all the steps of its changes, in order. The last for each part, and for the tempo, wins.
 - Two laptops that began alike, and hold the same changes, have played the same bars, however those changes arrived.
+- A launch that's called off leaves no mark. The laptop plays the same bars as one that began alike, and holds all the same changes but that launch. The same goes for a cancel that calls nothing off.
 - Sending, receiving and playing never revise a bar that's been played.
 
 **Proved of the route search** (src/network.stet): if a set is played, then after any failures that it tolerates, every two working laptops still have a route that takes no longer than the slowest route in the wait. The library's search that proposes each route isn't proved, so its routes are checked on every call, and a wrong one would stop the program.
@@ -97,9 +102,10 @@ These rest on a proof for any network, simulated or not (src/agreement.stet and 
 **Only tested:**
 - That a set is refused as unsafe only if it really can be cut, and that the slowest route is no longer than it has to be, so that no change is put off for nothing. It's tested against every combination of failures on up to 13 laptops, and against known answers on up to 40.
 - That trouble does what its cue says, and that nothing but trouble beyond the bounds is recorded as a failure. That includes when each copy leaves and arrives, and that a lagging laptop loses what it's holding only if it dies. The proofs only show that a laptop or a link with no failure on record kept to its bounds.
-- That each cue makes just one change of its own. Whole sets are compared with a plain model, on random sets with scenes and aims, and at the worst-case timings.
+- That each cue makes just one change of its own. Whole sets are compared with a plain model, on random sets with scenes, aims and cancels, and at the worst-case timings.
+- That a set with no trouble sounds the same without the cues for its cancels and for the launches that they called off. The proof takes the other changes, and their stamps, as given.
 - Reading a set. Times are compared with exact arithmetic, and every kind of line is read with laptops that are named after the format's own words.
-- The report's text, including that the wait's three parts are right and add up to it, whether a change is said to have missed, and that a trace has each copy once.
+- The report's text, including that the wait's three parts are right and add up to it, whether a change is said to have missed or been cancelled, and by which cancel, and that a trace has each copy once.
 - That a good set does exit with 0, and which code each other set gets.
 
 The route search is exact, so its time can grow exponentially with the tolerated failures. 32 fully linked laptops that tolerate 8 laptops and 4 links take a second or two. But if their links' delays all differ, tolerating 8 and 8 can take 45 seconds, and 20 such laptops that tolerate 9 and 9 can take over three minutes. 100 in a ring, each linked to its four nearest, that tolerate 2 laptops and 1 link take about half a minute.

@@ -21,8 +21,14 @@ fn refused(message: Str) -> CommandResult {
 }
 
 test "each example plays as expected, from a file or standard input" with scenarios {
-  (name, exit_code) =
-    each(("tempo", 0), ("mid-send", 0), ("nowhere", 0), ("drop", 0), ("too-many", 1))
+  (name, exit_code) = each(
+    ("tempo", 0),
+    ("mid-send", 0),
+    ("nowhere", 0),
+    ("drop", 0),
+    ("call-off", 0),
+    ("too-many", 1),
+  )
   set = file_text(examples, "{name}.set")
   expected = CommandResult { exit_code, stdout: file_text(expected_outputs, "{name}.txt") }
   with_tool(() => {
