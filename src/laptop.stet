@@ -292,7 +292,7 @@ pub fn Laptop.receive(edit self, message: Message, now: Micros) -> Message {
 pub fn Laptop.play_bar(edit self) {
   claim @played.size == (old @played).size + 1
 
-  // No change is lost: each is still held, and so is played on its bar.
+  // No change is lost: each is still held, and so is played if it's due.
   claim every change: Change { @holds(change) == (old self).holds(change) }
 
   (timing, start, number) = (@timing, @next_bar_line, @played.size + 1)

@@ -88,6 +88,7 @@ pub spec fn is_played(cue: Cue, laptops: [Laptop], damage: Damage) -> Bool {
   any stamp: Stamp {
     stamp.sender == id
       and sender.timing.is_good_clock(stamp.time, cue.at)
+      and sender.holds(Change { stamp, action, aim })
       and all_play(Change { stamp, action, aim }, laptops, damage)
   }
 }
