@@ -73,22 +73,32 @@ A time has to be a whole number of microseconds, so `1000ns` and `1.9000000s` ar
 | `at 3s link ada bo lags 1s` | The link takes that much longer |
 
 ## What's proved, and what's tested
-A *working* laptop is one with no failure in the report. A change's *own bar* is the one that it's aimed at, or its first safe bar if it has no aim. One that has missed has none. A launch is *called off* on a laptop that has sent or accepted a later cancel of its scene, if that's safe by the launch's own bar. The proofs are about runs that finish. That none crashes or hangs is only tested.
+The proofs are about runs that finish. That none crashes or hangs is only tested. In what follows:
+- A *working* laptop is one with no failure in the report.
+- A laptop *holds* each change that it has sent or accepted.
+- *Earlier* and *later* changes go by stamp, then by sender, and then in the order made. Clocks differ, so that isn't always the order of their cues.
+- A change's *own bar* is the one that it's aimed at, or its first safe bar if it has no aim. One that has missed has none.
+- A launch is *called off* on a laptop that holds a later cancel of its scene, if the cancel is safe by the launch's own bar.
 
 **Proved of every simulated set,** with any seed, if its failures stay within its tolerance (`play_set` in src/simulation.stet):
 - Every working laptop plays the whole set, and they all play the same bars: the same bar lines, the same changes in the same order, and the same sound. So even a failed laptop's change is played on the same bar by all of them, or by none.
-- A working laptop's change is stamped within the clock error of its cue, and every working laptop plays it on its own bar, if the set has that bar, and on no other. But a cancel, or a launch that's called off, is played on no bar. From the first safe bar of a working laptop's cancel, no working laptop plays an earlier launch of its scene. All that leaves out a cue that's after the set's end, or within the clock error of it.
+- A working laptop's change is stamped within the clock error of its cue. Every working laptop plays it on its own bar, if the set has that bar, and on no other. But a cancel, or a launch that's called off, is played on no bar.
+- From the first safe bar of a working laptop's cancel, no working laptop plays an earlier launch of that scene.
 
-These rest on a proof for any network, simulated or not (src/agreement.stet and src/promise.stet). It assumes that no laptop lies, and that working clocks and links keep to their bounds. It allows no time for relaying, so on real laptops a link's bound has to include that. The simulation is proved to meet those assumptions.
+The last two don't cover a cue that's after the set's end, or within the clock error of it.
 
-**Proved of every simulated set, whatever fails:** each change that any laptop plays is one that was cued, with all its steps and its aim, and so is each cancel that calls a launch off. With the next proofs, that means a scene is played whole, on one bar, or not at all.
+All three rest on a proof for any network, simulated or not (src/agreement.stet and src/promise.stet). It assumes that no laptop lies, and that working clocks and links keep to their bounds. It allows no time for relaying, so on real laptops a link's bound has to include that. The simulation is proved to meet those assumptions.
+
+**Proved of every simulated set, whatever fails:** a laptop only plays changes that were cued, with all their steps and their aim, and only a cancel that was cued calls a launch off. So each laptop plays a launch whole, on one bar, or not at all. But if more fails than the set tolerates, two laptops may play it on different bars, or just one may play it.
 
 **Proved of each laptop's code** (src/laptop.stet), whatever messages and clock readings it gets:
 - It accepts a copy exactly when the copy is new, is within the window for its hop count, and its first safe bar hasn't begun. Its aim makes no difference.
-- A change that it has sent or accepted is played on its own bar, if the laptop gets that far, and on no other. So one that has missed is never played. The only exceptions are a cancel and a launch that's called off, which are never played. So a cancel calls off nothing but earlier launches of its own scene. Each bar is as long as its beats take at its own tempo, rounded down to a microsecond.
+- A change that it holds is played on its own bar, if the laptop gets that far, and on no other. So one that has missed is never played. Nor is a cancel, or a launch that's called off.
+- A cancel calls off nothing but earlier launches of its own scene.
+- Each bar is as long as its beats take at its own tempo, rounded down to a microsecond.
 - Changes that share a bar go by stamp, by sender, and then in the order that they were made. A bar sounds like the one before it, except for all the steps of its changes, in order. The last for each part, and for the tempo, wins.
 - Two laptops that began alike, and hold the same changes, have played the same bars, however those changes arrived.
-- A launch that's called off leaves no mark. The laptop plays the same bars as one that began alike, and holds all the same changes but that launch. The same goes for a cancel that calls nothing off.
+- A launch that's called off leaves no mark, so long as the laptop holds the same other changes, with the same stamps, as it would have without it. Nor does a cancel that calls nothing off. But sending either one can alter those other changes: a laptop may die mid-send in it, it may delay the sender's next stamp if its clock is then set back, and the seed gives later messages other delays. [REVIEWS.md](REVIEWS.md) has an example of each.
 - Sending, receiving and playing never revise a bar that's been played.
 
 **Proved of the route search** (src/network.stet): if a set is played, then after any failures that it tolerates, every two working laptops still have a route that takes no longer than the slowest route in the wait. The library's search that proposes each route isn't proved, so its routes are checked on every call, and a wrong one would stop the program.
@@ -101,9 +111,9 @@ These rest on a proof for any network, simulated or not (src/agreement.stet and 
 
 **Only tested:**
 - That a set is refused as unsafe only if it really can be cut, and that the slowest route is no longer than it has to be, so that no change is put off for nothing. It's tested against every combination of failures on up to 13 laptops, and against known answers on up to 40.
-- That trouble does what its cue says, and that nothing but trouble beyond the bounds is recorded as a failure. That includes when each copy leaves and arrives, and that a lagging laptop loses what it's holding only if it dies. The proofs only show that a laptop or a link with no failure on record kept to its bounds.
-- That each cue makes just one change of its own. Whole sets are compared with a plain model, on random sets with scenes, aims and cancels, and at the worst-case timings.
-- That a set with no trouble sounds the same without the cues for its cancels and for the launches that they called off. The proof takes the other changes, and their stamps, as given.
+- That trouble does what its cue says, and that nothing but trouble beyond the bounds is recorded as a failure. That includes when each copy leaves and arrives, and that a lagging laptop loses its unsent copies only if it dies. The proofs only show that a laptop or a link with no failure on record kept to its bounds.
+- That each cue makes just one change of its own, and that a laptop's cues for the same instant are made in the file's order, so that you can cancel and at once launch again. Whole sets are compared with a plain model, on random sets with scenes, aims and cancels, and at the worst-case timings.
+- That a whole set sounds the same if you delete its cancels and the launches that they called off. That's tested on sets with no trouble cues. With trouble, even a clock that's set within the clock error, it can sound different.
 - Reading a set. Times are compared with exact arithmetic, and every kind of line is read with laptops that are named after the format's own words.
 - The report's text, including that the wait's three parts are right and add up to it, whether a change is said to have missed or been cancelled, and by which cancel, and that a trace has each copy once.
 - That a good set does exit with 0, and which code each other set gets.
