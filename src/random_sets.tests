@@ -124,3 +124,39 @@ pub fn trouble_every_laptop(edit set: Setlist, edit rng: Rng) {
     set.cues.push(Cue { at: at + rng.between(1, lag), event: :trouble(:laptop(id, trouble)) })
   }
 }
+
+fn random_trouble_words(set: Setlist, edit rng: Rng) -> Text {
+  link = set.links[rng.below(set.links.size)]
+  (a, b) = if rng.chance(0.5) { (link.a, link.b) } else { (link.b, link.a) }
+  (one, other) = (set.names[a], set.names[b])
+  span = ["0s", "5us", "0.010ms", "60000ns", "300us"][rng.below(5)]
+  match rng.below(9) {
+    0 => "{one} dies"
+    1 => "{one} dies mid-send"
+    2 => "{one} dies mid-send reaching {other}"
+    3 => "{one} lags {span}"
+    4 => "{one} sets clock +{span}"
+    5 | 6 => "{one} sets clock -{span}"
+    7 => "link {one} {other} breaks"
+    else => "link {one} {other} lags {span}"
+  }
+}
+
+// Whatever the set tolerates, it gains trouble of every kind, which is read from untidy lines. Much
+// of it falls on a bar line, and so perhaps on the set's end. Returns the words of each new cue.
+pub fn add_written_trouble(edit set: Setlist, edit rng: Rng) -> List<Text> {
+  if set.links.is_empty() { return [] }
+  var text = "laptops {set.names.join(" ")}\n"
+  for link in set.links {
+    text.add("link {set.names[link.a]} {set.names[link.b]} 0s\n")
+  }
+
+  written = List.filled_by(rng.below(30), _ => random_trouble_words(set, edit rng))
+  for words in written {
+    at = max(0, rng.below(last_cue / 60) * 60 + [-5, 0, 0, 1, 5][rng.below(5)])
+    text.add("at {at}us  {words.replace(" ", [" ", "   ", "\t"][rng.below(3)])} \n")
+  }
+
+  set.cues.append(setlist.parse(text).cues)
+  written
+}

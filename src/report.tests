@@ -1,7 +1,8 @@
 import random
 import time
 import ./plain_wait { wait_for }
-import ./random_sets { random_set, vary_bounds }
+import ./plain_trouble { effective_trouble }
+import ./random_sets { add_written_trouble, random_set, vary_bounds }
 
 // The words on each line of the section that has this title, or nothing if there's no such section.
 fn words_of(report: Str, title: Str) -> List<List<Text>> {
@@ -126,4 +127,26 @@ test "a change's row has its aim, and what became of it on each working laptop" 
 
     expect rows[at][4..].join(" ") == "{aim}{played.join("; ")} {describe_action(attempt.action)}"
   }
+}
+
+test "each trouble cue is listed as never having happened just if it took no effect" (seed: u64) {
+  var rng = random.new(seed), set = random_set(edit rng)
+  set.bars = rng.between(1, 8)
+  set.cues.retain(cue => cue.event is :perform(_, _, _))
+  set.cues.truncate(each(2, 20))
+  first = set.cues.size
+  written = add_written_trouble(edit set, edit rng)
+  outcome = simulation.play_set(set, seed) catch _ { return }
+
+  effective = effective_trouble(set, outcome)
+  var expected = List<(Int, Text)>()
+  for at, words in written {
+    if not effective.has(first + at) { expected.push((set.cues[first + at].at, words)) }
+  }
+
+  lines = words_of(Report(set, outcome).text(), "Never happened:")
+  expect lines.is_empty() == expected.is_empty()
+  if lines.is_empty() { return }
+  expect lines[1..].map(row => (micros(row[0]), row[1..].join(" ")))
+    == expected.sorted_by(it => it.0)
 }

@@ -1,0 +1,60 @@
+// A plain model of which trouble takes effect. It goes through the cues in order, and asks the run
+// only for each laptop's last bar line, and for when a send killed it.
+import ./setlist { Setlist }
+import ./simulation { Outcome }
+
+type Player {
+  finish: Int,  // when its clock will reach the end of its last bar
+  is_dead: Bool = false,
+  mid_send_cue: Int? = none,
+}
+
+fn has_ended(players: [Player], now: Int) -> Bool {
+  players.all(player => player.is_dead or player.finish < now)
+}
+
+fn time_of_fatal_send(outcome: Outcome, id: Int) -> Int? {
+  outcome.failures.first_where(
+    it => it.trouble is :laptop(dead, :dies_mid_send(_)) and dead == id
+  )?.at
+}
+
+// The places, among the set's cues, of the trouble that took effect.
+pub fn effective_trouble(set: Setlist, outcome: Outcome) -> Set<Int> {
+  var players = outcome.laptops.map(laptop => Player { finish: laptop.next_bar_line })
+  var effective = Set<Int>()
+  for place in List.filled_by(set.cues.size, it => it).sorted_by(it => set.cues[it].at) {
+    :trouble(trouble) = set.cues[place].event else continue
+    now = set.cues[place].at
+    for id, edit player in players {
+      if time_of_fatal_send(outcome, id) is some(at) and at < now { player.is_dead = true }
+    }
+
+    if has_ended(players, now) { break }
+    if trouble is :laptop(id, kind) {
+      edit player = players[id]
+      if player.is_dead { continue }
+      match kind {
+        :dies => player.is_dead = true
+        :dies_mid_send(_) => {
+          player.mid_send_cue = place
+          continue
+        }
+        :lags(_) => {}
+        :sets_clock(offset) => if now <= player.finish {
+          player.finish = max(now, outcome.laptops[id].next_bar_line - offset)
+        }
+      }
+    }
+
+    effective.add(place)
+  }
+
+  for id, player in players {
+    if player.mid_send_cue is some(place) and time_of_fatal_send(outcome, id) is not none {
+      effective.add(place)
+    }
+  }
+
+  effective
+}
