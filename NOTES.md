@@ -18,6 +18,7 @@ None.
 12. A copy of an aimed change is accepted exactly when it would be with no aim.
 13. A launch that's called off leaves no mark on the music: the patterns, tempo and bar lines are as if it had never been made.
 14. A cancel calls off nothing but earlier launches of its own scene.
+15. Every trouble cue either takes effect or is listed as never having happened, and never both.
 
 ## Other rules
 - Tempo changes are live, so one can move a bar line while another change is on its way.
@@ -26,6 +27,7 @@ None.
 - The wait is exact, even where the search for it is slow. There's no output until that search ends.
 - A laptop or a link that has failed once counts as failed for the whole set, even if its lag ends or its clock is put right. The promise doesn't cover what it plays, and it's left out of the comparison, however late it failed.
 - A laptop that's to die mid-send counts as working until it sends or relays something. If it lags, it dies when the copies leave.
+- Trouble that changes nothing, such as `lags 0s` or breaking a broken link, still counts as having happened. So does trouble for a link whose laptops are dead.
 - A set whose failures exceed its tolerance is still played, and the report says so.
 - Cues use the true time. At the same instant, trouble comes before changes, and otherwise cues go in the file's order.
 - Clocks are right until a cue sets them, and they don't drift in between. A clock that jumps ahead plays the skipped bars at once, and one that jumps back holds the current bar.

@@ -42,6 +42,8 @@ An unaimed change is played on its first safe bar. An aimed one is sent, relayed
 
 A cancel is sent like any change, and takes effect as its first safe bar begins. It calls off each launch of its scene that comes before it in the usual order, and is waiting for that bar or a later one. So it has to be stamped more than the wait before the launch's bar. The report says `cancelled by #2` of such a launch, naming the earliest cancel that calls it off, but one that missed, went nowhere or has no bar left still says so. A cancel's own `played` is `-`, unless it was never sent, and neither is listed among a bar's changes.
 
+The report lists under `Never happened` each trouble cue that took no effect: one that came after the set's end, one for a laptop that was already dead, and a mid-send death that was never set off, or that a later one replaced. That doesn't affect the exit code.
+
 ## Writing a set
 Only `laptops` is required. Name a laptop, a link or a scene before you use it. A line that begins with `#` is a comment.
 

@@ -24,7 +24,7 @@ pub fn effective_trouble(set: Setlist, outcome: Outcome) -> Set<Int> {
   var players = outcome.laptops.map(laptop => Player { finish: laptop.next_bar_line })
   var effective = Set<Int>()
   for place in List.filled_by(set.cues.size, it => it).sorted_by(it => set.cues[it].at) {
-    :trouble(trouble) = set.cues[place].event else continue
+    :trouble(trouble, _) = set.cues[place].event else continue
     now = set.cues[place].at
     for id, edit player in players {
       if time_of_fatal_send(outcome, id) is some(at) and at < now { player.is_dead = true }

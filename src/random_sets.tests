@@ -3,7 +3,7 @@ import random { Rng }
 import ./aims { Aim }
 import ./music { Action, Scene, Sound, Step, Tempo }
 import ./network { Link, Tolerance }
-import ./setlist { Cue, Event, LaptopTrouble, Setlist, Trouble }
+import ./setlist { Cue, Event, LaptopTrouble, Setlist, Span, Trouble }
 
 // Bars last from 60us to 240us, and delays are about as long, so that ties and near misses are
 // common, and tempo changes overtake other changes.
@@ -48,8 +48,12 @@ fn random_failure(edit rng: Rng, laptop_count: Size) -> LaptopTrouble {
   }
 }
 
-fn add_trouble(edit set: Setlist, edit rng: Rng, take trouble: Trouble) {
-  set.cues.push(Cue { at: rng.below(last_cue), event: :trouble(trouble) })
+pub fn trouble_cue(at: Span, trouble: Trouble) -> Cue {
+  Cue { at, event: :trouble(trouble, "{trouble}") }
+}
+
+fn add_trouble(edit set: Setlist, edit rng: Rng, trouble: Trouble) {
+  set.cues.push(trouble_cue(rng.below(last_cue), trouble))
 }
 
 // Its failures stay within its tolerance.
@@ -119,9 +123,9 @@ pub fn trouble_every_laptop(edit set: Setlist, edit rng: Rng) {
       else => random_failure(edit rng, set.names.size)
     }
 
-    set.cues.push(Cue { at, event: :trouble(:laptop(id, :lags(lag))) })
+    set.cues.push(trouble_cue(at, :laptop(id, :lags(lag))))
     set.cues.push(Cue { at, event: random_change(edit rng, id) })
-    set.cues.push(Cue { at: at + rng.between(1, lag), event: :trouble(:laptop(id, trouble)) })
+    set.cues.push(trouble_cue(at + rng.between(1, lag), :laptop(id, trouble)))
   }
 }
 

@@ -31,6 +31,7 @@ pub fn Report.text(self) -> Text {
   var sections: List<Text> = [explain_wait(@outcome.timing)]
   if not @outcome.attempts.is_empty() { sections.push(@changes()) }
   if not @outcome.failures.is_empty() { sections.push(@failures()) }
+  if @outcome.mishaps.any(mishap => not mishap.has_happened) { sections.push(@never_happened()) }
   if not @outcome.deliveries.is_empty() { sections.push(@messages()) }
   for group in @groups() { sections.push(@performance(group)) }
   sections.push("{@damage()}\n{@agreement()}\n")
@@ -116,6 +117,15 @@ fn Report.failures(self) -> Text {
   })
 
   section("Failures", rows)
+}
+
+fn Report.never_happened(self) -> Text {
+  var rows = List<List<Text>>()
+  for mishap in @outcome.mishaps {
+    if not mishap.has_happened { rows.push([show(mishap.at), mishap.wording]) }
+  }
+
+  section("Never happened", rows)
 }
 
 fn Report.messages(self) -> Text {

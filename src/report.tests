@@ -2,7 +2,7 @@ import random
 import time
 import ./plain_wait { wait_for }
 import ./plain_trouble { effective_trouble }
-import ./random_sets { add_written_trouble, random_set, vary_bounds }
+import ./random_sets { add_written_trouble, random_set, trouble_cue, vary_bounds }
 
 // The words on each line of the section that has this title, or nothing if there's no such section.
 fn words_of(report: Str, title: Str) -> List<List<Text>> {
@@ -103,7 +103,7 @@ test "a change's row has its aim, and what became of it on each working laptop" 
   // Broken links leave the working laptops with different bar lines.
   if each(false, true) {
     for at in 0..set.links.size {
-      set.cues.push(setlist.Cue { at: rng.below(900), event: :trouble(:link(at, :breaks)) })
+      set.cues.push(trouble_cue(rng.below(900), :link(at, :breaks)))
     }
   }
 

@@ -19,7 +19,10 @@ pub type LaptopTrouble =
 
 pub type LinkTrouble = breaks | lags(Span)
 pub type Trouble = laptop(Size, LaptopTrouble) | link(Size, LinkTrouble)
-pub type Event = perform(laptop: Size, Action, Aim) | trouble(Trouble)
+
+pub type Event =
+  | perform(laptop: Size, Action, Aim)
+  | trouble(Trouble, wording: Text)  // as it was written, but with single spaces
 
 // `at` is the true time, which no laptop knows.
 pub data Cue { at: Span, event: Event }
@@ -140,7 +143,7 @@ fn Parser.read_event(edit self, text: Str, words: [Str], aim: Aim) -> Event {
     else => {
       trouble = @read_trouble(words)
       if aim != :unaimed { fail Mistake { message: "trouble can't have an aim" } }
-      :trouble(trouble)
+      :trouble(trouble, words.join(" "))
     }
   }
 }

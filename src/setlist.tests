@@ -58,14 +58,14 @@ test "reads every kind of trouble" {
     """)
 
   expect set.cues.map(cue => cue.event) == [
-    :trouble(:laptop(1, :dies)),
-    :trouble(:laptop(1, :dies_mid_send([]))),
-    :trouble(:laptop(0, :dies_mid_send([2, 1]))),
-    :trouble(:laptop(2, :lags(2_000))),
-    :trouble(:laptop(2, :sets_clock(3_000))),
-    :trouble(:laptop(2, :sets_clock(-3_000))),
-    :trouble(:link(1, :breaks)),
-    :trouble(:link(0, :lags(1_000_000))),
+    :trouble(:laptop(1, :dies), "bo dies"),
+    :trouble(:laptop(1, :dies_mid_send([])), "bo dies mid-send"),
+    :trouble(:laptop(0, :dies_mid_send([2, 1])), "ada dies mid-send reaching cy bo"),
+    :trouble(:laptop(2, :lags(2_000)), "cy lags 2ms"),
+    :trouble(:laptop(2, :sets_clock(3_000)), "cy sets clock +3ms"),
+    :trouble(:laptop(2, :sets_clock(-3_000)), "cy sets clock -3ms"),
+    :trouble(:link(1, :breaks), "link cy ada breaks"),
+    :trouble(:link(0, :lags(1_000_000)), "link ada bo lags 1s"),
   ]
 }
 
@@ -304,7 +304,8 @@ fn too_fine(word: Str) -> Text {
 fn check_time(word: Str, micros: Int?) {
   text = "laptops ada\nat 0s ada sets clock {word}"
   if micros is some(offset) {
-    expect parse(text).cues == [Cue { at: 0, event: :trouble(:laptop(0, :sets_clock(offset))) }]
+    expect parse(text).cues
+      == [Cue { at: 0, event: :trouble(:laptop(0, :sets_clock(offset)), "ada sets clock {word}") }]
   } else {
     expect parse(text) fails Mistake { message: "line 2: {too_fine(word)}" }
   }
@@ -420,9 +421,19 @@ fn every_line(a: Str, b: Str, c: Str) -> Text {
     """
 }
 
+// This leaves out the wording of trouble, which has the laptops' names in it.
+fn meaning_of(text: Str) -> Setlist {
+  var set = parse(text)
+  for edit cue in set.cues {
+    if edit cue.event is :trouble(_, wording) { wording.clear() }
+  }
+
+  set
+}
+
 test "a set means the same whatever its laptops are named, unless a name is refused" {
   plain = every_line("ada", "bo", "cy")
-  expected = parse(plain)
+  expected = meaning_of(plain)
 
   // The names are all the words of the format, and some that are nearly refused.
   words = Set.of("{plain} #1 c# Plays play setsu".words().map(word => "{word}")).keys()
@@ -435,7 +446,7 @@ test "a set means the same whatever its laptops are named, unless a name is refu
       some(name) => expect parse(every_line(a, b, c)) fails Mistake {
         message: "line 1: a laptop can't be named \"{name}\"",
       }
-      none => expect parse(every_line(a, b, c)) == Setlist { ..expected, names }
+      none => expect meaning_of(every_line(a, b, c)) == Setlist { ..expected, names }
     }
   }
 }

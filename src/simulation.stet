@@ -18,6 +18,9 @@ import ./timing { Micros, Timing }
 // A change that a performer meant to make. It has no stamp if it was never sent.
 pub data Attempt { at: Micros, laptop: Size, action: Action, aim: Aim, stamp: Stamp? = none }
 
+// Trouble that was cued. A mid-send death hasn't happened until a send sets it off.
+pub data Mishap { at: Micros, trouble: Trouble, wording: Text, has_happened: Bool = false }
+
 // Trouble that took a laptop or a link outside its declared bounds, and when it took effect.
 pub data Failure { at: Micros, trouble: Trouble }
 
@@ -54,6 +57,7 @@ pub data Outcome {
   timing: Timing,
   laptops: List<Laptop>,
   attempts: List<Attempt>,
+  mishaps: List<Mishap>,  // by time, and then in the file's order
   failures: List<Failure>,
   deliveries: List<Delivery>,  // only if the run was traced
 }
@@ -209,6 +213,7 @@ pub fn play_set(set: Setlist, seed: u64, is_traced: Bool = false) -> Outcome {
     timing,
     laptops,
     attempts: stage.attempts,
+    mishaps: stage.mishaps,
     failures: stage.failures,
     deliveries: stage.deliveries,
   }
@@ -224,14 +229,17 @@ type Host {
   clock_offset: Micros = 0,
   alarm: Micros = 0,  // Setting the clock moves this, and leaves a stale step on the agenda.
   lag: Span = 0,
-  dying_reach: List<Size>? = none,  // If it's to die mid-send, the neighbors that get their copy.
+  mid_send_death: MidSendDeath? = none,
 }
+
+// The cue that a laptop's next send will set off, and the neighbors that get their copy.
+type MidSendDeath { mishap: Size, reach: List<Size> }
 
 type Wire { is_broken: Bool = false, lag: Span = 0 }
 
 type Step =
   | perform(attempt: Size)
-  | trouble(Trouble)
+  | trouble(mishap: Size)
   | release(from: Size, Message, skip: Size?)  // what a lagging laptop has held back
   | deliver(from: Size, to: Neighbor, Message)
   | ring_alarm(laptop: Size)
@@ -253,6 +261,7 @@ type Stage {
   agenda: Heap<Scheduled> = Heap(),
   scheduled_count: Size = 0,
   attempts: List<Attempt> = [],
+  mishaps: List<Mishap> = [],
   failures: List<Failure> = [],
   deliveries: List<Delivery> = [],
 
@@ -267,7 +276,10 @@ fn Stage.cue(edit self, cue: Cue) {
   claim @follows(old self) and @has_cue(cue)
 
   match cue.event {
-    :trouble(trouble) => @schedule(cue.at, :trouble(trouble))
+    :trouble(trouble, wording) => {
+      @schedule(cue.at, :trouble(@mishaps.size))
+      @mishaps.push(Mishap { at: cue.at, trouble, wording })
+    }
     :perform(laptop, action, aim) => {
       @schedule(cue.at, :perform(@attempts.size))
       @attempts.push(Attempt { at: cue.at, laptop, action, aim })
@@ -300,8 +312,10 @@ fn Stage.take_step(edit self) {
   prove @is_genuine(next)
   match next.step {
     :perform(attempt) => @perform(attempt)
-    :trouble(:laptop(id, trouble)) => @trouble_laptop(id, trouble)
-    :trouble(:link(id, trouble)) => @trouble_link(id, trouble)
+    :trouble(mishap) => match @mishaps[mishap].trouble {
+      :laptop(id, trouble) => @trouble_laptop(mishap, id, trouble)
+      :link(id, trouble) => @trouble_link(mishap, id, trouble)
+    }
     :release(from, message, skip) => @release(from, message, skip)
     :deliver(from, to, message) => @deliver(from, to, message)
     :ring_alarm(id) => @ring_alarm(id)
@@ -439,8 +453,9 @@ fn Stage.broadcast(edit self, from: Size, message: Message, skip: Size?) {
   claim every to in @network.neighbors[from] { @has_relayed(from, to, message.change.stamp) }
 
   var receivers = @receivers(from, skip)
-  if @hosts[from].dying_reach is some(reach) {
-    receivers.retain(neighbor => reach.has(neighbor.laptop))
+  if @hosts[from].mid_send_death is some(death) {
+    receivers.retain(neighbor => death.reach.has(neighbor.laptop))
+    @mishaps[death.mishap].has_happened = true
     @hosts[from].state = :dead
     @record_failure(:laptop(from, :dies_mid_send(receivers.map(neighbor => neighbor.laptop))))
   }
@@ -485,7 +500,7 @@ fn Stage.ring_alarm(edit self, id: Size) {
   prove every item in (old @agenda).items() { @agenda.items().has(item) }
 }
 
-fn Stage.trouble_laptop(edit self, id: Size, trouble: LaptopTrouble) {
+fn Stage.trouble_laptop(edit self, mishap: Size, id: Size, trouble: LaptopTrouble) {
   proved require @is_sound()
   claim @follows(old self)
 
@@ -495,7 +510,10 @@ fn Stage.trouble_laptop(edit self, id: Size, trouble: LaptopTrouble) {
       @hosts[id].state = :dead
       @record_failure(:laptop(id, trouble))
     }
-    :dies_mid_send(reach) => @hosts[id].dying_reach = reach  // It hasn't failed until it sends.
+    :dies_mid_send(reach) => {
+      @hosts[id].mid_send_death = MidSendDeath { mishap, reach }
+      return  // Nothing happens until it sends.
+    }
     :lags(lag) => {
       @hosts[id].lag = lag
       if lag > 0 { @record_failure(:laptop(id, trouble)) }
@@ -506,9 +524,11 @@ fn Stage.trouble_laptop(edit self, id: Size, trouble: LaptopTrouble) {
       if offset.abs() > @timing.clock_error { @record_failure(:laptop(id, trouble)) }
     }
   }
+
+  @mishaps[mishap].has_happened = true
 }
 
-fn Stage.trouble_link(edit self, id: Size, trouble: LinkTrouble) {
+fn Stage.trouble_link(edit self, mishap: Size, id: Size, trouble: LinkTrouble) {
   proved require @is_sound()
   claim @follows(old self)
 
@@ -518,6 +538,7 @@ fn Stage.trouble_link(edit self, id: Size, trouble: LinkTrouble) {
   }
 
   if trouble != :lags(0) { @record_failure(:link(id, trouble)) }
+  @mishaps[mishap].has_happened = true
 }
 
 fn Stage.record_failure(edit self, take trouble: Trouble) {

@@ -135,7 +135,7 @@ test "every laptop waits just as long as the formula gives, in each of its parts
 fn lag_at(set: Setlist, time: Int, lag_in: fn(Trouble) -> Span?) -> Int {
   var lag = 0
   for cue in set.cues.sorted_by(cue => cue.at) {
-    if cue.at <= time and cue.event is :trouble(trouble) { lag = lag_in(trouble) else lag }
+    if cue.at <= time and cue.event is :trouble(trouble, _) { lag = lag_in(trouble) else lag }
   }
 
   lag
@@ -233,7 +233,7 @@ fn time_of_end(set: Setlist, outcome: Outcome) -> Int {
   for laptop in outcome.laptops {
     var finish = laptop.next_bar_line
     for cue in set.cues.sorted_by(cue => cue.at) {
-      :trouble(:laptop(id, :sets_clock(offset))) = cue.event else continue
+      :trouble(:laptop(id, :sets_clock(offset)), _) = cue.event else continue
       if id == laptop.id and cue.at <= finish {
         finish = max(cue.at, laptop.next_bar_line - offset)
       }
