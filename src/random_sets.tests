@@ -105,6 +105,21 @@ pub fn random_set(edit rng: Rng) -> Setlist {
   set
 }
 
+// Each cancel is likely to find several launches waiting, for bars in any order.
+pub fn add_launches_and_cancels(edit set: Setlist, edit rng: Rng) {
+  for _ in 0..20 {
+    (sender, name) = (rng.below(set.names.size), random_scene_name(edit rng))
+    event: Event = if rng.chance(0.7) {
+      scene = Scene { name, steps: [random_step(edit rng)] }
+      :perform(sender, :launch(Frozen.of(scene)), :bar(rng.between(1, 10)))
+    } else {
+      :perform(sender, :cancel(Frozen.of(name)), :unaimed)
+    }
+
+    set.cues.push(Cue { at: rng.below(last_cue / 30) * 30, event })
+  }
+}
+
 // Gives a set bounds of any size, from a microsecond to many minutes, so that its slowest link is
 // often on no quickest route. Its clocks stay within their error.
 pub fn vary_bounds(edit set: Setlist, edit rng: Rng) {

@@ -2,7 +2,9 @@ import random
 import time
 import ./plain_wait { wait_for }
 import ./plain_trouble { effective_trouble }
-import ./random_sets { add_written_trouble, random_set, trouble_cue, vary_bounds }
+import ./random_sets {
+  add_launches_and_cancels, add_written_trouble, random_set, trouble_cue, vary_bounds,
+}
 
 // The words on each line of the section that has this title, or nothing if there's no such section.
 fn words_of(report: Str, title: Str) -> List<List<Text>> {
@@ -60,6 +62,22 @@ fn has_taken(outcome: Outcome, id: Size, stamp: Stamp) -> Bool {
     or outcome.deliveries.any(it => it.stamp == stamp and it.to == id and it.reception == :accepted)
 }
 
+// What the column "played" should say of a cancel. It goes only by what the band played.
+fn plain_cancel(outcome: Outcome, scene_name: Str, cancel: Stamp) -> Text {
+  bars = Verdict(outcome).working.flat_map(id => outcome.laptops[id].played)
+  heard = bars.filter(bar => bar.start >= cancel.time).flat_map(bar => bar.changes)
+  var launches = List<(Stamp, Int)>()
+  for at, attempt in outcome.attempts {
+    (:launch(scene), some(stamp)) = (attempt.action, attempt.stamp) else continue
+    if scene.name == scene_name and stamp < cancel and heard.any(it => it.stamp == stamp) {
+      launches.push((stamp, at + 1))
+    }
+  }
+
+  (_, number) = launches.min() else return "-"
+  "didn't stop #{number}"
+}
+
 // What the column "played" should say of one working laptop.
 fn plain_landing(
   set: Setlist,
@@ -68,7 +86,7 @@ fn plain_landing(
   change: laptop.Change,
   wait: Int,
 ) -> Text {
-  if change.action is :cancel(_) { return "-" }
+  if change.action is :cancel(name) { return plain_cancel(outcome, name.value, change.stamp) }
   (stamp, aim) = (change.stamp, change.aim)
   played = outcome.laptops[id].played
   if played.find_where(bar => bar.changes.any(it => it.stamp == stamp)) is some(at) {
@@ -99,6 +117,8 @@ fn plain_landing(
 test "a change's row has its aim, and what became of it on each working laptop" (seed: u64) {
   var rng = random.new(seed), set = random_set(edit rng)
   set.bars = rng.between(1, 16)
+
+  if each(false, true) { add_launches_and_cancels(edit set, edit rng) }
 
   // Broken links leave the working laptops with different bar lines.
   if each(false, true) {
