@@ -19,6 +19,7 @@ None.
 13. A launch that's called off leaves no mark on the music: the patterns, tempo and bar lines are as if it had never been made.
 14. A cancel calls off nothing but earlier launches of its own scene.
 15. Every trouble cue either takes effect or is listed as never having happened, and never both.
+16. A cancel that was sent shows `-` only if no working laptop played an earlier launch of its scene from the cancel's stamp onward.
 
 ## Other rules
 - Tempo changes are live, so one can move a bar line while another change is on its way.

@@ -1141,8 +1141,8 @@ test "a cancel that reaches some laptops only after the bar line is too late for
       """)
 
     expect run.exit_code == 0 and run.stdout.contains("""
-        1  ada   1s      1.08s       bar 8  on bar 8  scene drop
-        2  ada   13.95s  14.03s      -      -         cancel drop
+        1  ada   1s      1.08s       bar 8  on bar 8        scene drop
+        2  ada   13.95s  14.03s      -      didn't stop #1  cancel drop
 
       ada, bo and cy played:
       """)

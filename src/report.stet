@@ -7,6 +7,7 @@ import ./network { Link, Partition }
 import ./setlist { Setlist, Trouble }
 import ./simulation { Outcome, Reception }
 import ./timing { Timing, show }
+import ./unstopped { unstopped_launches }
 import ./verdict { Verdict }
 
 pub type Report {
@@ -51,13 +52,18 @@ fn explain_wait(timing: Timing) -> Text {
 
 fn Report.changes(self) -> Text {
   bar_numbers = @outcome.laptops.map(laptop => bar_of_each_change(laptop.played))
+  unstopped = unstopped_launches(@outcome, @verdict.working)
   var rows: List<List<Text>> = [["#", "from", "stamp", "safe after", "played", "change"]]
   for at, attempt in @outcome.attempts {
     cells: List<Text> = match attempt.stamp {
       some(stamp) => [
         show(stamp.time),
         show(stamp.time + @outcome.timing.wait()),
-        if attempt.action is :cancel(_) { "-" } else { @landing(stamp, attempt.aim, bar_numbers) },
+        if attempt.action is :cancel(_) {
+          @cancel_result(unstopped[at])
+        } else {
+          @landing(stamp, attempt.aim, bar_numbers)
+        },
       ]
       none => ["-", "-", "never sent"]
     }
@@ -75,6 +81,10 @@ fn Report.changes(self) -> Text {
   }
 
   section("Changes", rows)
+}
+
+fn Report.cancel_result(self, unstopped: Stamp?) -> Text {
+  if unstopped is some(launch) { "didn't stop #{@number(launch)}" } else { "-" }
 }
 
 fn bar_of_each_change(played: [Bar]) -> Map<Stamp, Int> {

@@ -9,7 +9,7 @@ Changes:
   2  bo    5s      5.08s       -      -                cancel drop
   3  bo    5s      5.08s       bar 9  on bar 9         scene drop
   4  cy    9s      9.08s       -      on bar 6         pads: d f a
-  5  cy    15.95s  16.03s      -      -                cancel drop
+  5  cy    15.95s  16.03s      -      didn't stop #3   cancel drop
 
 ada, bo and cy played:
   bars  start  tempo  changes  patterns
