@@ -1388,3 +1388,155 @@ test "a cancel that was lost didn't stop a launch, unlike one that was never sen
     expect run_command("-", input: set) == CommandResult { exit_code: 0, stdout }
   })
 }
+
+test "a failed laptop's slow clock doesn't keep the set open" with scenarios {
+  set = """
+    laptops ada bo
+    link ada bo 40ms
+    tolerate 1 laptop
+    at 1s ada sets clock -10s
+    at 20s bo dies
+    """
+
+  stdout = """
+    A change is safe 80ms after its stamp:
+      40ms  for 1 failed laptop to pass it on
+      40ms  for the slowest route after any tolerated failures
+      0s    for the difference between two clocks
+
+    Failures:
+      1s  ada's clock went 10s behind
+
+    Never happened:
+      20s  bo dies
+
+    bo played:
+      bars  start  tempo  changes  patterns
+      1-8   0s     120    -        (silence)
+
+    ada, which failed, played:
+      bars  start  tempo  changes  patterns
+      1-8   0s     120    -        (silence)
+
+    1 laptop and 0 links failed, which is within what the set tolerates.
+    Every working laptop played the same 8 bars.
+
+    """
+
+  with_tool(() => {
+    expect run_command("-", input: set) == CommandResult { exit_code: 0, stdout }
+  })
+}
+
+test "a failed laptop that missed a tempo change plays out its bars after the set's end"
+    with scenarios {
+  set = """
+    laptops ada bo cy
+    link ada bo 40ms
+    link ada cy 40ms
+    link bo cy 40ms
+    tolerate 2 laptops
+    at 0.1s on bar 7 bo plays bass c2
+    at 0.5s ada sets clock 200ms
+    at 1s bo sets tempo 240
+    at 9s cy dies
+    at 9.000001s link ada bo breaks
+    at 10s ada plays drums bd
+    at 12s bo dies
+    """
+
+  stdout = """
+    A change is safe 120ms after its stamp:
+      80ms  for 2 failed laptops to pass it on
+      40ms  for the slowest route after any tolerated failures
+      0s    for the difference between two clocks
+
+    Changes:
+      #  from  stamp  safe after  aim    played      change
+      1  bo    100ms  220ms       bar 7  on bar 7    bass: c2
+      2  bo    1s     1.12s       -      on bar 2    tempo 240
+      3  ada   -      -           -      never sent  drums: bd
+
+    Failures:
+      500ms  ada's clock went 200ms ahead
+      9s     cy died
+
+    Never happened:
+      9.000001s  link ada bo breaks
+      12s        bo dies
+
+    bo played:
+      bars  start  tempo  changes  patterns
+      1     0s     120    -        (silence)
+      2-6   2s     240    #2       (silence)
+      7-8   7s     240    #1       bass: c2
+
+    ada, which failed, played:
+      bars  start  tempo  changes  patterns
+      1-6   0s     120    -        (silence)
+      7-8   12s    120    #1       bass: c2
+
+    cy, which failed, played:
+      bars  start  tempo  changes  patterns
+      1     0s     120    -        (silence)
+      2-6   2s     240    #2       (silence)
+      7-8   7s     240    #1       bass: c2
+
+    2 laptops and 0 links failed, which is within what the set tolerates.
+    Every working laptop played the same 8 bars.
+
+    """
+
+  with_tool(() => {
+    expect run_command("-", input: set) == CommandResult { exit_code: 0, stdout }
+  })
+}
+
+test "with no laptop working, the set goes on until the living have finished" with scenarios {
+  set = """
+    laptops ada bo
+    link ada bo 40ms
+    tolerate 1 laptop
+    at 1s ada sets clock -10s
+    at 5s bo dies
+    at 19s ada plays bass c2
+    at 23s ada dies
+    at 24s link ada bo breaks
+    """
+
+  stdout = """
+    A change is safe 80ms after its stamp:
+      40ms  for 1 failed laptop to pass it on
+      40ms  for the slowest route after any tolerated failures
+      0s    for the difference between two clocks
+
+    Changes:
+      #  from  stamp  safe after  played  change
+      1  ada   9s     9.08s       -       bass: c2
+
+    Failures:
+      1s   ada's clock went 10s behind
+      5s   bo died
+      23s  ada died
+
+    Never happened:
+      24s  link ada bo breaks
+
+    ada, which failed, played:
+      bars  start  tempo  changes  patterns
+      1-5   0s     120    -        (silence)
+      6-7   10s    120    #1       bass: c2
+
+    bo, which failed, played:
+      bars  start  tempo  changes  patterns
+      1-3   0s     120    -        (silence)
+
+    2 laptops and 0 links failed, which is more than the set tolerates.
+    No laptop kept working.
+
+    """
+
+  with_tool(() => {
+    expect run_command("-", input: set) == CommandResult { exit_code: 4, stdout }
+  })
+}
