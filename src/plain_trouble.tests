@@ -5,12 +5,22 @@ import ./simulation { Outcome }
 
 type Player {
   finish: Int,  // when its clock will reach the end of its last bar
+  has_failed: Bool = false,
   is_dead: Bool = false,
   mid_send_cue: Int? = none,
 }
 
+fn Player.die(edit self) {
+  @has_failed = true
+  @is_dead = true
+}
+
 fn has_ended(players: [Player], now: Int) -> Bool {
-  players.all(player => player.is_dead or player.finish < now)
+  if players.any(player => not player.has_failed) {
+    players.all(player => player.has_failed or player.finish < now)
+  } else {
+    players.all(player => player.is_dead or player.finish < now)
+  }
 }
 
 fn time_of_fatal_send(outcome: Outcome, id: Int) -> Int? {
@@ -27,7 +37,7 @@ pub fn effective_trouble(set: Setlist, outcome: Outcome) -> Set<Int> {
     :trouble(trouble, _) = set.cues[place].event else continue
     now = set.cues[place].at
     for id, edit player in players {
-      if time_of_fatal_send(outcome, id) is some(at) and at < now { player.is_dead = true }
+      if time_of_fatal_send(outcome, id) is some(at) and at < now { player.die() }
     }
 
     if has_ended(players, now) { break }
@@ -35,14 +45,17 @@ pub fn effective_trouble(set: Setlist, outcome: Outcome) -> Set<Int> {
       edit player = players[id]
       if player.is_dead { continue }
       match kind {
-        :dies => player.is_dead = true
+        :dies => player.die()
         :dies_mid_send(_) => {
           player.mid_send_cue = place
           continue
         }
-        :lags(_) => {}
-        :sets_clock(offset) => if now <= player.finish {
-          player.finish = max(now, outcome.laptops[id].next_bar_line - offset)
+        :lags(lag) => if lag > 0 { player.has_failed = true }
+        :sets_clock(offset) => {
+          if offset.abs() > set.clock_error { player.has_failed = true }
+          if now <= player.finish {
+            player.finish = max(now, outcome.laptops[id].next_bar_line - offset)
+          }
         }
       }
     }

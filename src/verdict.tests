@@ -1,14 +1,20 @@
 // Plays whole sets, and checks the promise against a plain model, and what became of each copy.
 import random
-import ./laptop { Change, Stamp }
+import ./laptop { Change, Laptop, Stamp }
 import ./music { Action, Step }
 import ./network { Network, Tolerance }
 import ./plain_wait { wait_for }
-import ./random_sets { random_set, trouble_every_laptop, vary_bounds }
+import ./random_sets { add_written_trouble, random_set, trouble_every_laptop, vary_bounds }
 import ./setlist { Setlist, Span, Trouble }
 import ./simulation { Delivery }
 
 data ModelBar { start: Int, changes: List<Change>, patterns: Map<Text, Text> }
+
+fn bars_of(laptop: Laptop) -> List<ModelBar> {
+  laptop.played.map(bar => {
+    ModelBar { start: bar.start, changes: bar.changes, patterns: bar.sound.patterns }
+  })
+}
 
 fn steps_in(action: Action) -> List<Step> {
   match action {
@@ -82,11 +88,7 @@ fn check_promise(set: Setlist, outcome: Outcome) {
   }
 
   expected = model(set, wait_for(set).parts.sum(), changes)
-  for id in verdict.working {
-    expect expected == outcome.laptops[id].played.map(bar => {
-      ModelBar { start: bar.start, changes: bar.changes, patterns: bar.sound.patterns }
-    })
-  }
+  for id in verdict.working { expect expected == bars_of(outcome.laptops[id]) }
 }
 
 test "within the bounds, every working laptop plays what the model does" (seed: u64) {
@@ -227,8 +229,14 @@ fn time_of_death(outcome: Outcome, id: Size) -> Int? {
   })?.at
 }
 
-// When every laptop has died, or seen its clock reach the end of its last bar.
-fn time_of_end(set: Setlist, outcome: Outcome) -> Int {
+fn time_of_failure(outcome: Outcome, id: Size) -> Int? {
+  outcome.failures.first_where(
+    failure => failure.trouble is :laptop(failed, _) and failed == id
+  )?.at
+}
+
+// When every laptop has dropped out, or seen its clock reach the end of its last bar.
+fn time_all_are_done(set: Setlist, outcome: Outcome, drops_out: fn(Size) -> Int?) -> Int {
   var end = 0
   for laptop in outcome.laptops {
     var finish = laptop.next_bar_line
@@ -239,10 +247,22 @@ fn time_of_end(set: Setlist, outcome: Outcome) -> Int {
       }
     }
 
-    end = max(end, min(finish, time_of_death(outcome, laptop.id) else finish))
+    end = max(end, min(finish, drops_out(laptop.id) else finish))
   }
 
   end
+}
+
+// When all have finished or failed, if any is working then, or else when all have finished or died.
+fn time_of_end(set: Setlist, outcome: Outcome) -> Int {
+  end = time_all_are_done(set, outcome, id => time_of_failure(outcome, id))
+  have_all_failed =
+    outcome.laptops.all(it => time_of_failure(outcome, it.id) is some(at) and at <= end)
+  if have_all_failed {
+    time_all_are_done(set, outcome, id => time_of_death(outcome, id))
+  } else {
+    end
+  }
 }
 
 // Whatever kept a copy from its receiver has to have really happened, and in time to do so.
@@ -284,6 +304,52 @@ test "whatever befalls a lagging laptop, it only loses what it holds if it dies"
   }))
 
   expect states[0] == states[1]
+}
+
+fn short_troubled_set(seed: u64) -> Setlist {
+  var rng = random.new(seed), set = random_set(edit rng)
+  set.bars = rng.between(1, 8)
+  _ = add_written_trouble(edit set, edit rng)
+  set
+}
+
+test "nothing happens after the set's end, and later cues don't change the verdict" (seed: u64) {
+  set = short_troubled_set(seed)
+  outcome = simulation.play_set(set, seed, is_traced: true) catch _ { return }
+  end = time_of_end(set, outcome)
+  for failure in outcome.failures { expect failure.at <= end }
+  for sent in outcome.deliveries { expect sent.at <= end }
+  for attempt in outcome.attempts {
+    if attempt.at > end { expect attempt.stamp is none }
+    if attempt.at < end and time_of_failure(outcome, attempt.laptop) is none {
+      expect attempt.stamp is not none
+    }
+  }
+
+  check_each_copy_is_traced(set, outcome)
+  check_losses(set, outcome)
+
+  cut_short = Setlist { ..set, cues: set.cues.filter(cue => cue.at <= end) }
+  expect Verdict(simulation.play_set(cut_short, seed)) == Verdict(outcome)
+}
+
+test "a living laptop plays every bar with the changes that it holds, however late" (seed: u64) {
+  set = short_troubled_set(seed)
+  outcome = simulation.play_set(set, seed, is_traced: true) catch _ { return }
+  wait = wait_for(set).parts.sum()
+  for laptop in outcome.laptops {
+    if time_of_death(outcome, laptop.id) is not none { continue }
+    accepted = outcome.deliveries.filter(it => it.to == laptop.id and it.reception == :accepted)
+    var held = List<Change>()
+    for attempt in outcome.attempts {
+      stamp = attempt.stamp else continue
+      if attempt.laptop == laptop.id or accepted.any(it => it.stamp == stamp) {
+        held.push(Change { stamp, action: attempt.action, aim: attempt.aim })
+      }
+    }
+
+    expect model(set, wait, held) == bars_of(laptop)
+  }
 }
 
 test "whatever fails, each copy fares just as it would with no aim" (seed: u64) {
