@@ -20,6 +20,7 @@ None.
 14. A cancel calls off nothing but earlier launches of its own scene.
 15. Every trouble cue either takes effect or is listed as never having happened, and never both.
 16. A cancel that was sent shows `-` only if no working laptop played an earlier launch of its scene from the cancel's stamp onward.
+17. Once all the working laptops have finished, if there are any, nothing later changes who failed or the exit code.
 
 ## Other rules
 - Tempo changes are live, so one can move a bar line while another change is on its way.
@@ -33,7 +34,8 @@ None.
 - Cues use the true time. At the same instant, trouble comes before changes, and otherwise cues go in the file's order.
 - Clocks are right until a cue sets them, and they don't drift in between. A clock that jumps ahead plays the skipped bars at once, and one that jumps back holds the current bar.
 - A laptop's stamps never go backward, even if its clock does. It doesn't send a change whose first safe bar it has already begun, even one that's aimed at a later bar. That takes a failed clock.
-- The set ends when every living laptop has finished its last bar, and later cues don't happen. An unaimed change whose first safe bar would come after the last is reported as "no bar left".
+- If the only working laptop that hasn't finished fails, and others are working, the set ends with that failure. The file's later cues for the same instant don't happen (rule 17).
+- An unaimed change whose first safe bar would come after the last is reported as "no bar left".
 - In a trace, a copy that hadn't arrived when the set ended has the time of that end. One whose sender died holding it has the time when it would have left, if that's sooner.
 - A trace gives the same reason for refusing a copy as it would with no aim. So "its bar has begun" means the first safe bar, and "had it already" is only said until that bar begins.
 - A change that's aimed at a phrase never misses. If no phrase begins from its first safe bar to the set's last, it has "no bar left".

@@ -44,6 +44,8 @@ A cancel is sent like any change, and takes effect as its first safe bar begins.
 
 A cancel's own `played` is `didn't stop #1` if a working laptop played an earlier launch of its scene on a bar that starts at or after the cancel's stamp. That names the earliest such launch, whether the cancel was late or lost, and even if it called off others. Any other cancel shows `-`, or `never sent`.
 
+The set ends as soon as every laptop that's still working has finished its last bar. A cue at that very instant still happens, but no later one does, and no more copies leave or arrive. A living, failed laptop that's behind then plays out its bars with the changes that it holds. If no laptop is working, the set ends when every living one has finished.
+
 The report lists under `Never happened` each trouble cue that took no effect: one that came after the set's end, one for a laptop that was already dead, and a mid-send death that was never set off, or that a later one replaced. That doesn't affect the exit code.
 
 ## Writing a set

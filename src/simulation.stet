@@ -176,6 +176,7 @@ pub fn play_set(set: Setlist, seed: u64, is_traced: Bool = false) -> Outcome {
     bars: set.bars,
     is_traced,
     hosts: List.filled_by(set.names.size, id => Host { laptop: Laptop(id, timing, set.opening) }),
+    working: Set.of(List.filled_by(set.names.size, id => Size(id))),
     wires: List.filled(set.links.size, Wire {}),
     rng: random.new(seed),
   }
@@ -197,7 +198,7 @@ pub fn play_set(set: Setlist, seed: u64, is_traced: Bool = false) -> Outcome {
     stage.set_alarm(id)
   }
 
-  while stage.hosts.any(host => host.state == :playing) {
+  while not stage.has_ended() {
     // The rules have been followed so far, and each copy or change that's owed is on the agenda.
     invariant stage.is_sound() and stage.has_relayed_all() and stage.has_sent_all()
     invariant stage.attempts_only(set.cues)
@@ -205,6 +206,7 @@ pub fn play_set(set: Setlist, seed: u64, is_traced: Bool = false) -> Outcome {
     stage.take_step()
   }
 
+  stage.play_out()
   laptops = stage.hosts.map(host => host.laptop)
   proof ends_agreed(stage, laptops, set.cues)
   proof plays_only_cues(stage, laptops, set.cues)
@@ -255,6 +257,7 @@ type Stage {
   bars: Size,
   is_traced: Bool,
   hosts: List<Host>,
+  working: Set<Size>,  // the laptops that have no failure on record
   wires: List<Wire>,
   rng: random.Rng,
   now: Micros = 0,
@@ -300,6 +303,19 @@ fn Stage.schedule(edit self, at: Micros, take step: Step) {
 
   @agenda.push(Scheduled { at, serial: @scheduled_count, step }, is_sooner)
   @scheduled_count += 1
+}
+
+// A failed laptop only keeps the set open if none is working.
+fn Stage.has_ended(self) -> Bool {
+  if @working.is_empty() { return @hosts.all(host => host.state != :playing) }
+  @working.all(id => @hosts[id].state == :finished)
+}
+
+// After the set's end, each living laptop that's behind plays the rest with what it holds.
+fn Stage.play_out(edit self) {
+  for edit host in @hosts {
+    while host.state == :playing and host.laptop.played.size < @bars { host.laptop.play_bar() }
+  }
 }
 
 fn Stage.take_step(edit self) {
@@ -542,5 +558,6 @@ fn Stage.trouble_link(edit self, mishap: Size, id: Size, trouble: LinkTrouble) {
 }
 
 fn Stage.record_failure(edit self, take trouble: Trouble) {
+  if trouble is :laptop(id, _) { @working.swap_remove(id) }
   @failures.push(Failure { at: @now, trouble })
 }

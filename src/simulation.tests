@@ -116,11 +116,34 @@ test "a laptop that has finished its last bar still sends and relays" {
   }
 }
 
-// Ada's clock is so far behind that the set goes on long after the others have finished.
+// Ada's clock is far behind, but within its error, so the set goes on after the others finish.
+const slow_ada = chain + "clock error 5s\nat 0s ada sets clock -5s\n"
+
 test "a laptop that has finished its last bar can still fail, and plays no more bars" {
-  outcome = play(chain + "at 0s ada sets clock -5s\nat 9s bo dies\nat 9s cy sets clock +1s")
-  expect outcome.failures.map(failure => failure.at) == [0, 9_000_000, 9_000_000]
+  outcome = play(slow_ada + "at 9s bo dies\nat 9s cy sets clock +6s")
+  expect outcome.failures.map(failure => failure.at) == [9_000_000, 9_000_000]
   expect drums(outcome) == List.filled(3, ". . . .")
+}
+
+test "the set ends at once if the only working laptop that hasn't finished fails" {
+  trouble = each("dies", "lags 1us", "sets clock -6s")
+  at = each("9s", "13s")
+  outcome = play(slow_ada + "at {at} cy dies\nat {at} ada {trouble}\nat {at} bo dies")
+  expect outcome.mishaps.map(mishap => mishap.has_happened) == [true, true, true, false]
+}
+
+test "a copy that's held back past the set's end doesn't set off a mid-send death" {
+  outcome = play(
+    chain + """
+      at 0s ada sets clock -5s
+      at 0s ada lags 2s
+      at 0s ada dies mid-send
+      at 7s ada plays drums a
+      """
+  )
+
+  expect outcome.mishaps.map(mishap => mishap.has_happened) == [true, true, false]
+  expect drums(outcome) == [". . a a", ". . . .", ". . . ."]
 }
 
 test "a dead laptop neither takes a change nor relays it" {
