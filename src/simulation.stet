@@ -307,18 +307,40 @@ fn Stage.schedule(edit self, at: Micros, take step: Step) {
 
 // A failed laptop only keeps the set open if none is working.
 fn Stage.has_ended(self) -> Bool {
+  proved require @knows_who_works()
+  claim if result { @has_band_finished() }
+  claim if @has_band() and @has_band_finished() { result }
+
   if @working.is_empty() { return @hosts.all(host => host.state != :playing) }
   @working.all(id => @hosts[id].state == :finished)
 }
 
 // After the set's end, each living laptop that's behind plays the rest with what it holds.
 fn Stage.play_out(edit self) {
+  proved require @is_sound() and @has_band_finished()
+  claim @follows(old self) and @has_band_finished()
+
+  // Rule 17: nothing more fails, or is sent.
+  claim identical(self, Stage { ..old self, hosts: @hosts })
+
   for edit host in @hosts {
-    while host.state == :playing and host.laptop.played.size < @bars { host.laptop.play_bar() }
+    if host.state == :playing { play_until(edit host.laptop, @bars) }
+  }
+}
+
+fn play_until(edit laptop: Laptop, bars: Size) {
+  claim laptop.played.size >= bars and has_only_played(laptop, old laptop)
+
+  while laptop.played.size < bars {
+    invariant has_only_played(laptop, old laptop)
+
+    laptop.play_bar()
   }
 }
 
 fn Stage.take_step(edit self) {
+  // Rule 17: no cue or copy has its turn once the working laptops have finished.
+  proved require not (@has_band() and @has_band_finished())
   proved require @is_sound() and @has_relayed_all() and @has_sent_all()
   claim @is_sound() and @has_relayed_all() and @has_sent_all() and @is_same_show(old self)
 

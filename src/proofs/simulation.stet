@@ -10,6 +10,7 @@ spec fn Stage.spread(self) -> Spread {
 spec fn Stage.is_sound(self) -> Bool {
   @spread().follows_the_rules()
     and @has_sound_hosts()
+    and @knows_who_works()
     and @has_sound_wires()
     and @has_sound_record()
     and @has_sound_attempts()
@@ -38,6 +39,30 @@ spec fn Stage.is_working(self, host: Host) -> Bool {
       or (host.laptop.played.size == @bars
         and host.laptop.next_bar_line <= @now + @timing.clock_error))
     and if host.laptop.last_sent is some(last) { last.time <= @now + @timing.clock_error }
+}
+
+spec fn Stage.knows_who_works(self) -> Bool {
+  every id: Size {
+    @working.has(id) == (id < @hosts.size and not has_laptop_failed(@failures, id))
+  }
+}
+
+// The band is the laptops that have no failure on record.
+spec fn Stage.has_band(self) -> Bool {
+  any id in 0..@hosts.size { not has_laptop_failed(@failures, id) }
+}
+
+spec fn Stage.has_band_finished(self) -> Bool {
+  every id, host in @hosts { has_laptop_failed(@failures, id) or host.state == :finished }
+}
+
+// Whether it's the same laptop as before, and has sent and accepted nothing since.
+spec fn has_only_played(laptop: Laptop, before: Laptop) -> Bool {
+  laptop.id == before.id
+    and laptop.timing == before.timing
+    and identical(laptop.opening, before.opening)
+    and laptop.last_sent == before.last_sent
+    and every change: Change { laptop.holds(change) == before.holds(change) }
 }
 
 spec fn Stage.has_sound_wires(self) -> Bool {
@@ -269,9 +294,7 @@ proof fn explain_refusal(stage: Stage, from: Size, to: Neighbor, message: Messag
 // When the set ends, the run is one that promise.stet covers.
 proof fn ends_agreed(stage: Stage, laptops: [Laptop], cues: [Cue]) {
   require stage.has_sent_all(), every cue in cues { stage.has_cue(cue) }
-  require stage.is_sound(),
-    stage.has_relayed_all(),
-    every host in stage.hosts { host.state != :playing }
+  require stage.is_sound(), stage.has_relayed_all(), stage.has_band_finished()
   require identical(laptops, stage.hosts.map(host => host.laptop))
   require every link in stage.network.links { link.max_delay <= stage.timing.slowest_link }
   claim every damage: Damage {
@@ -302,10 +325,7 @@ proof fn ends_agreed(stage: Stage, laptops: [Laptop], cues: [Cue]) {
 }
 
 proof fn plays_cue(stage: Stage, laptops: [Laptop], damage: Damage, cue: Cue) {
-  require stage.is_sound(),
-    stage.has_sent_all(),
-    stage.has_cue(cue),
-    every host in stage.hosts { host.state != :playing }
+  require stage.is_sound(), stage.has_sent_all(), stage.has_cue(cue), stage.has_band_finished()
   require identical(laptops, stage.hosts.map(host => host.laptop))
   require is_damage_of(damage, stage.failures), is_fair_run(stage.spread(), damage, laptops)
   claim is_played(cue, laptops, damage)
