@@ -32,6 +32,46 @@ pub spec fn has_link_failed(failures: [Failure], id: Int) -> Bool {
   any failure in failures { failure.trouble is :link(failed, _) and failed == id }
 }
 
+pub spec fn is_beyond_bounds(trouble: Trouble, clock_error: Int) -> Bool {
+  match trouble {
+    :laptop(_, :dies | :dies_mid_send(_)) | :link(_, :breaks) => true
+    :laptop(_, :lags(lag)) | :link(_, :lags(lag)) => lag > 0
+    :laptop(_, :sets_clock(offset)) => offset.abs() > clock_error
+  }
+}
+
+pub spec fn is_cue_for(mishap: Mishap, failure: Failure) -> Bool {
+  if mishap.trouble is :laptop(id, :dies_mid_send(_)) {
+    mishap.at <= failure.at and failure.trouble is :laptop(dead, :dies_mid_send(_)) and dead == id
+  } else {
+    mishap.at == failure.at and mishap.trouble == failure.trouble
+  }
+}
+
+// Trouble beyond the bounds that's said to have happened is on record as a failure, and each
+// failure comes from such trouble.
+pub spec fn accounts_for(mishaps: [Mishap], failures: [Failure], clock_error: Int) -> Bool {
+  (every mishap in mishaps {
+    if mishap.has_happened and is_beyond_bounds(mishap.trouble, clock_error) {
+      any failure in failures { is_cue_for(mishap, failure) }
+    }
+  })
+    and every failure in failures {
+      any mishap in mishaps {
+        mishap.has_happened
+          and is_beyond_bounds(mishap.trouble, clock_error)
+          and is_cue_for(mishap, failure)
+      }
+    }
+}
+
+pub spec fn has_mishap(mishaps: [Mishap], cue: Cue) -> Bool {
+  :trouble(trouble, wording) = cue.event else return true
+  any mishap in mishaps {
+    mishap.at == cue.at and mishap.trouble == trouble and mishap.wording == wording
+  }
+}
+
 pub type Reception =
   | accepted
   | refused(Refusal)
@@ -166,6 +206,12 @@ pub fn play_set(set: Setlist, seed: u64, is_traced: Bool = false) -> Outcome {
   // Nor is a launch called off by a cancel that nobody cued.
   claim if succeeds {
     every laptop in result.laptops { holds_only(laptop, set.cues) }
+  }
+
+  // Rule 15: no trouble cue is lost, and what's said to have happened agrees with the failures.
+  claim if succeeds {
+    accounts_for(result.mishaps, result.failures, set.clock_error)
+      and every cue in set.cues { has_mishap(result.mishaps, cue) }
   }
 
   links = Network(set.names.size, set.links)
@@ -534,12 +580,13 @@ fn Stage.ring_alarm(edit self, id: Size) {
   @set_alarm(id)
   prove has_taken(@spread(), id, @hosts[id].laptop)
   prove @has_sound_hosts()
+  prove @has_sound_mishaps()
   prove @is_sound()
   prove every item in (old @agenda).items() { @agenda.items().has(item) }
 }
 
 fn Stage.trouble_laptop(edit self, mishap: Size, id: Size, trouble: LaptopTrouble) {
-  proved require @is_sound()
+  proved require @is_sound() and @is_due(mishap, :laptop(id, trouble))
   claim @follows(old self)
 
   if @hosts[id].state == :dead { return }
@@ -567,7 +614,7 @@ fn Stage.trouble_laptop(edit self, mishap: Size, id: Size, trouble: LaptopTroubl
 }
 
 fn Stage.trouble_link(edit self, mishap: Size, id: Size, trouble: LinkTrouble) {
-  proved require @is_sound()
+  proved require @is_sound() and @is_due(mishap, :link(id, trouble))
   claim @follows(old self)
 
   match trouble {

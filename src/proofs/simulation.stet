@@ -15,6 +15,7 @@ spec fn Stage.is_sound(self) -> Bool {
     and @has_sound_record()
     and @has_sound_attempts()
     and @takes_only_attempts()
+    and @has_sound_mishaps()
     and @has_sound_agenda()
 }
 
@@ -117,13 +118,29 @@ spec fn Stage.attempts_only(self, cues: [Cue]) -> Bool {
   every attempt in @attempts { is_cued(cues, attempt.laptop, attempt.action, attempt.aim) }
 }
 
+spec fn Stage.has_sound_mishaps(self) -> Bool {
+  accounts_for(@mishaps, @failures, @timing.clock_error) and every id, host in @hosts {
+    if host.mid_send_death is some(death) {
+      @mishaps.get(death.mishap) is some(mishap)
+        and mishap.at <= @now
+        and mishap.trouble is :laptop(dying, :dies_mid_send(_))
+        and dying == id
+    }
+  }
+}
+
+spec fn Stage.is_due(self, number: Size, trouble: Trouble) -> Bool {
+  @mishaps.get(number) is some(mishap) and mishap.at == @now and identical(mishap.trouble, trouble)
+}
+
 spec fn Stage.is_genuine(self, item: Scheduled) -> Bool {
   match item.step {
     :perform(attempt) => @attempts.get(attempt)?.at == item.at
     :release(from, message, _) =>
       @is_copy_from(from, message) and has_laptop_failed(@failures, from)
     :deliver(from, _, message) => @is_copy_from(from, message)
-    :trouble(_) | :ring_alarm(_) => true
+    :trouble(mishap) => @mishaps.get(mishap)?.at == item.at
+    :ring_alarm(_) => true
   }
 }
 
@@ -189,7 +206,7 @@ spec fn Stage.has_sent_all(self) -> Bool {
 }
 
 spec fn Stage.has_cue(self, cue: Cue) -> Bool {
-  :perform(laptop, action, aim) = cue.event else return true
+  :perform(laptop, action, aim) = cue.event else return has_mishap(@mishaps, cue)
   any attempt in @attempts {
     attempt.at == cue.at
       and attempt.laptop == laptop
@@ -204,6 +221,10 @@ spec fn Stage.is_same_show(self, before: Stage) -> Bool {
     and @bars == before.bars
     and @hosts.size == before.hosts.size
     and (@hosts.size == 0 or identical(@hosts[0].laptop.opening, before.hosts[0].laptop.opening))
+    and (every number, mishap in before.mishaps {
+      @mishaps.get(number) is some(kept)
+        and identical(kept, Mishap { ..mishap, has_happened: kept.has_happened })
+    })
     and every number, attempt in before.attempts {
       @attempts.get(number) is some(kept)
         and kept.at == attempt.at
