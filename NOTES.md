@@ -16,7 +16,7 @@ None.
 10. A scene is played whole, on one bar, or not at all, whatever fails.
 11. Within the declared bounds, every working laptop plays my aimed change once, on the bar that it's aimed at, or none plays it anywhere. If my laptop keeps working, and that bar is safe and in the set, they all do, unless it's a launch that's called off.
 12. A copy of an aimed change is accepted exactly when it would be with no aim.
-13. A launch that's called off leaves no mark on the music: the patterns, tempo and bar lines are as if it had never been made.
+13. A launch that's called off leaves no mark on the music: the patterns, tempo and bar lines are as if it had never been made. That has three limits, since sending a launch or a cancel may still delay a later stamp, set off a mid-send death, or shift the seed's later delays.
 14. A cancel calls off nothing but earlier launches of its own scene.
 15. Every trouble cue either takes effect or is listed as never having happened, and never both.
 16. A cancel that was sent shows `-` only if no working laptop played an earlier launch of its scene from the cancel's stamp onward.

@@ -40,7 +40,7 @@ A scene's launch is one change and one message. Its steps apply together, at its
 
 An unaimed change is played on its first safe bar. An aimed one is sent, relayed and accepted in just the same way, and then waits for its bar, without holding up any other. If a working laptop didn't play it, the report goes by that laptop's bar lines: `no bar left` if the bar comes after the set's last, or else `missed` if it began too soon, or else `nowhere`. A miss isn't a failure.
 
-A cancel is sent like any change, and takes effect as its first safe bar begins. It calls off each launch of its scene that comes before it in the usual order, and is waiting for that bar or a later one. So it has to be stamped more than the wait before the launch's bar. The report says `cancelled by #2` of such a launch, naming the earliest cancel that calls it off, but one that missed, went nowhere or has no bar left still says so. Neither is listed among a bar's changes.
+A cancel is sent like any change, and takes effect as its first safe bar begins. It calls off each launch of its scene that comes before it in the usual order, and is waiting for that bar or a later one. So it has to be stamped more than the wait before the launch's bar. The report says `cancelled by #2` of such a launch, naming the earliest cancel that calls it off, but one that missed, went nowhere or has no bar left still says so. Neither is listed among a bar's changes. Order goes by stamps, so to launch again from another laptop, you must wait more than twice the clock error after the cancel.
 
 A cancel's own `played` is `didn't stop #1` if a working laptop played an earlier launch of its scene on a bar that starts at or after the cancel's stamp. That names the earliest such launch, whether the cancel was late or lost, and even if it called off others. Any other cancel shows `-`, or `never sent`.
 

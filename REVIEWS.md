@@ -1,5 +1,7 @@
 # Reviews
 
+The owner has settled questions 1 to 8. The program has changed for 5, 7 and 8, and NOTES.md and README.md give the others as limits.
+
 ## 2027-01-07, at 9034552
 **No bug found.** Four known limits could hurt a user, and are below for the owner to decide.
 
