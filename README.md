@@ -97,6 +97,12 @@ All three rest on a proof for any network, simulated or not (src/agreement.stet 
 
 **Proved of every simulated set, whatever fails:** a laptop only plays changes that were cued, with all their steps and their aim, and only a cancel that was cued calls a launch off. So each laptop plays a launch whole, on one bar, or not at all. But if more fails than the set tolerates, two laptops may play it on different bars, or just one may play it.
 
+**Proved of trouble** (`play_set`), whatever fails: every trouble cue has a record of whether it happened. Each failure comes from trouble beyond the bounds that's recorded as having happened, and all such trouble has a failure to show for it.
+
+**Proved of the set's end** (src/simulation.stet): it doesn't come until every working laptop has finished. Once they have, if there are any, no cue or copy has its turn, and playing out the remaining bars adds no failure.
+
+**Proved of what a cancel didn't stop** (src/unstopped.stet): a launch is named exactly when one of the given laptops played an earlier launch of that scene from the cancel's stamp onward, and it's the earliest. That the report gives it the working laptops, and prints its answer, is only tested.
+
 **Proved of each laptop's code** (src/laptop.stet), whatever messages and clock readings it gets:
 - It accepts a copy exactly when the copy is new, is within the window for its hop count, and its first safe bar hasn't begun. Its aim makes no difference.
 - A change that it holds is played on its own bar, if the laptop gets that far, and on no other. So one that has missed is never played. Nor is a cancel, or a launch that's called off.
@@ -117,7 +123,9 @@ All three rest on a proof for any network, simulated or not (src/agreement.stet 
 
 **Only tested:**
 - That a set is refused as unsafe only if it really can be cut, and that the slowest route is no longer than it has to be, so that no change is put off for nothing. It's tested against every combination of failures on up to 13 laptops, and against known answers on up to 40.
-- That trouble does what its cue says, and that nothing but trouble beyond the bounds is recorded as a failure. That includes when each copy leaves and arrives, and that a lagging laptop loses its unsent copies only if it dies. The proofs only show that a laptop or a link with no failure on record kept to its bounds.
+- That trouble does what its cue says. That includes when each copy leaves and arrives, and that a lagging laptop loses its unsent copies only if it dies. The proofs only show that a laptop or a link with no failure on record kept to its bounds.
+- That `Never happened` lists each cue that took no effect once, and no other. The proof doesn't cover trouble within the bounds, or which of two like cues happened.
+- That a cue at the instant of the set's end still happens, that a failed laptop plays out its bars, and when a set with no working laptop ends.
 - That each cue makes just one change of its own, and that a laptop's cues for the same instant are made in the file's order, so that you can cancel and at once launch again. Whole sets are compared with a plain model, on random sets with scenes, aims and cancels, and at the worst-case timings.
 - That a whole set sounds the same if you delete its cancels and the launches that they called off. That's tested on sets with no trouble cues. With trouble, even a clock that's set within the clock error, it can sound different.
 - Reading a set. Times are compared with exact arithmetic, and every kind of line is read with laptops that are named after the format's own words.
