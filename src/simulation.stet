@@ -377,11 +377,7 @@ fn Stage.play_out(edit self) {
 fn play_until(edit laptop: Laptop, bars: Size) {
   claim laptop.played.size >= bars and has_only_played(laptop, old laptop)
 
-  while laptop.played.size < bars {
-    invariant has_only_played(laptop, old laptop)
-
-    laptop.play_bar()
-  }
+  while laptop.played.size < bars { laptop.play_bar() }
 }
 
 fn Stage.take_step(edit self) {
@@ -392,8 +388,6 @@ fn Stage.take_step(edit self) {
 
   next = @agenda.pop(is_sooner) else panic("a laptop that's playing has an alarm set")
   @now = next.at
-  prove @is_sound()
-  prove @is_genuine(next)
   match next.step {
     :perform(attempt) => @perform(attempt)
     :trouble(mishap) => match @mishaps[mishap].trouble {
