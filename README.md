@@ -101,7 +101,7 @@ All three rest on a proof for any network, simulated or not (src/agreement.stet 
 
 **Proved of the set's end** (src/simulation.stet): it doesn't come until every working laptop has finished. Once they have, if there are any, no cue or copy has its turn, and playing out the remaining bars adds no failure.
 
-**Proved of what a cancel didn't stop** (src/unstopped.stet): a launch is named exactly when one of the given laptops played an earlier launch of that scene from the cancel's stamp onward, and it's the earliest. That the report gives it the working laptops, and prints its answer, is only tested.
+**Proved of what a cancel didn't stop** (src/unstopped.stet): a launch is named exactly when one of the given laptops played an earlier launch of that scene from the cancel's stamp onward, and it's the earliest. That the report gives it the right laptops, and prints its answer, is only tested.
 
 **Proved of each laptop's code** (src/laptop.stet), whatever messages and clock readings it gets:
 - It accepts a copy exactly when the copy is new, is within the window for its hop count, and its first safe bar hasn't begun. Its aim makes no difference.

@@ -52,7 +52,7 @@ fn explain_wait(timing: Timing) -> Text {
 
 fn Report.changes(self) -> Text {
   bar_numbers = @outcome.laptops.map(laptop => bar_of_each_change(laptop.played))
-  unstopped = unstopped_launches(@outcome, @verdict.working)
+  unstopped = unstopped_launches(@outcome, @witnesses())
   var rows: List<List<Text>> = [["#", "from", "stamp", "safe after", "played", "change"]]
   for at, attempt in @outcome.attempts {
     cells: List<Text> = match attempt.stamp {
@@ -81,6 +81,11 @@ fn Report.changes(self) -> Text {
   }
 
   section("Changes", rows)
+}
+
+// Enough of the working laptops to show all that they played. Unless they split, one will do.
+fn Report.witnesses(self) -> List<Size> {
+  if @verdict.first_split_bar is none { @verdict.working.first_items(1) } else { @verdict.working }
 }
 
 fn Report.cancel_result(self, unstopped: Stamp?) -> Text {
