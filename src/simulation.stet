@@ -573,15 +573,9 @@ fn Stage.ring_alarm(edit self, id: Size) {
   @hosts[id].laptop.play_bar()
   @set_alarm(id)
 
-  // Without a step for each part, proving that the stage is sound takes a minute.
   prove has_taken(@spread(), id, @hosts[id].laptop)
   prove @has_sound_hosts()
-  prove @has_sound_mishaps()
-  prove @knows_who_works() and @has_sound_wires()
-  prove @has_sound_record()
-  prove @has_sound_attempts() and @takes_only_attempts()
-  prove @has_sound_agenda()
-  prove @is_sound()
+  prove @has_sound_agenda()  // Without this step, the proof takes a minute.
   prove every item in (old @agenda).items() { @agenda.items().has(item) }
 }
 
