@@ -41,7 +41,7 @@ pub proof fn same_bars(one: Laptop, other: Laptop, at: Int) {
   same_bar(one, other, at)
 }
 
-// Rule 13. Of two laptops that began alike, one holds a launch that's called off on its bar, and
+// Rule 10. Of two laptops that began alike, one holds a launch that's called off on its bar, and
 // the other never heard of it. They've played the same bars. So they have if it's a cancel that
 // calls nothing off.
 pub proof fn leaves_no_mark(one: Laptop, other: Laptop, extra: Change, at: Int) {
@@ -91,7 +91,7 @@ pub spec fn is_idle_cancel(laptop: Laptop, cancel: Change) -> Bool {
   }
 }
 
-// Rule 14. If a laptop leaves anything but a cancel out of its own bar, then that's a launch, and
+// Rule 11. If a laptop leaves anything but a cancel out of its own bar, then that's a launch, and
 // the laptop holds a later cancel of the very same scene.
 pub proof fn only_earlier_launches_are_lost(laptop: Laptop, change: Change, at: Int) {
   require 0 <= at < laptop.played.size, laptop.holds(change), laptop.is_bar_for(change, at)

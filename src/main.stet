@@ -26,7 +26,7 @@ fn complain(exit_code: u8, message: Str) -> u8 {
 }
 
 fn main() -> u8 {
-  // Rule 7: a set only passes if the promise covers it, and was kept.
+  // Rule 6: a set only passes if the promise covers it, and was kept.
   claim if succeeds and result == 0 {
     every simulation.play_set(played, _, _) returned ending {
       any damage: Damage {

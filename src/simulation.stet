@@ -173,13 +173,13 @@ pub fn play_set(set: Setlist, seed: u64, is_traced: Bool = false) -> Outcome {
       }
   }
 
-  // Rule 9: the wait allows for no more failed laptops, and no slower link, than the set declares.
+  // Rule 8: the wait allows for no more failed laptops, and no slower link, than the set declares.
   claim if succeeds {
     result.timing.failed_laptops == set.tolerance.laptops
       and is_slowest_link(result.timing.slowest_link, set.links)
   }
 
-  // Rule 6: a set is only played if no tolerated failures could cut it.
+  // Rule 5: a set is only played if no tolerated failures could cut it.
   claim if succeeds {
     every damage: Damage {
       if damage.is_within(set.tolerance) {
@@ -188,7 +188,7 @@ pub fn play_set(set: Setlist, seed: u64, is_traced: Bool = false) -> Outcome {
     }
   }
 
-  // Rules 1, 2 and 11, of every run whose failures stay within the tolerance.
+  // Rule 1, of every run whose failures stay within the tolerance.
   claim if succeeds {
     every damage: Damage {
       if is_damage_of(damage, result.failures) and damage.is_within(set.tolerance) {
@@ -198,7 +198,7 @@ pub fn play_set(set: Setlist, seed: u64, is_traced: Bool = false) -> Outcome {
     }
   }
 
-  // Rule 10: whatever fails, a laptop only plays what was cued, with all its steps and its aim.
+  // Rule 9: whatever fails, a laptop only plays what was cued, with all its steps and its aim.
   claim if succeeds {
     every laptop in result.laptops { plays_only(laptop, set.cues) }
   }
@@ -208,7 +208,7 @@ pub fn play_set(set: Setlist, seed: u64, is_traced: Bool = false) -> Outcome {
     every laptop in result.laptops { holds_only(laptop, set.cues) }
   }
 
-  // Rule 15: no trouble cue is lost, and what's said to have happened agrees with the failures.
+  // Rule 12: no trouble cue is lost, and what's said to have happened agrees with the failures.
   claim if succeeds {
     accounts_for(result.mishaps, result.failures, set.clock_error)
       and every cue in set.cues { has_mishap(result.mishaps, cue) }
@@ -366,7 +366,7 @@ fn Stage.play_out(edit self) {
   proved require @is_sound() and @has_band_finished()
   claim @follows(old self) and @has_band_finished()
 
-  // Rule 17: nothing more fails, or is sent.
+  // Rule 14: nothing more fails, or is sent.
   claim identical(self, Stage { ..old self, hosts: @hosts })
 
   for edit host in @hosts {
@@ -381,7 +381,7 @@ fn play_until(edit laptop: Laptop, bars: Size) {
 }
 
 fn Stage.take_step(edit self) {
-  // Rule 17: no cue or copy has its turn once the working laptops have finished.
+  // Rule 14: no cue or copy has its turn once the working laptops have finished.
   proved require not (@has_band() and @has_band_finished())
   proved require @is_sound() and @has_relayed_all() and @has_sent_all()
   claim @is_sound() and @has_relayed_all() and @has_sent_all() and @is_same_show(old self)

@@ -33,7 +33,7 @@ pub fn unstopped_launches(outcome: Outcome, band: [Size]) -> List<Stamp?> {
     }
   }
 
-  // Rule 16: no such launch is overlooked.
+  // Rule 13: no such launch is overlooked.
   claim every at, attempt in outcome.attempts {
     every id in band {
       every launch: Stamp {
