@@ -110,7 +110,7 @@ All three rest on a proof for any network, simulated or not (src/agreement.stet 
 - Each bar is as long as its beats take at its own tempo, rounded down to a microsecond.
 - Changes that share a bar go by stamp, by sender, and then in the order that they were made. A bar sounds like the one before it, except for all the steps of its changes, in order. The last for each part, and for the tempo, wins.
 - Two laptops that began alike, and hold the same changes, have played the same bars, however those changes arrived.
-- A launch that's called off leaves no mark, so long as the laptop holds the same other changes, with the same stamps, as it would have without it. Nor does a cancel that calls nothing off. But sending either one can alter those other changes: a laptop may die mid-send in it, it may delay the sender's next stamp if its clock is then set back, and the seed gives later messages other delays. [REVIEWS.md](REVIEWS.md) has an example of each.
+- A launch that's called off leaves no mark, so long as the laptop holds the same other changes, with the same stamps, as it would have without it. Nor does a cancel that calls nothing off. But sending either one can alter those other changes: a laptop may die mid-send in it, it may delay the sender's next stamp if its clock is then set back, and the seed gives later messages other delays.
 - Sending, receiving and playing never revise a bar that's been played.
 
 **Proved of the route search** (src/network.stet): if a set is played, then after any failures that it tolerates, every two working laptops still have a route that takes no longer than the slowest route in the wait. The library's search that proposes each route isn't proved, so its routes are checked on every call, and a wrong one would stop the program.
