@@ -1,5 +1,5 @@
 // These tests run the real main on a simulated machine.
-import server/scenarios { CommandResult, run_command, write_file }
+import server/scenarios { CommandResult, run_command }
 
 const examples = embed "../examples/"
 const expected_outputs = embed "../test/expected/"
@@ -9,11 +9,20 @@ fn file_text(files: [(Str, [u8])], name: Str) -> Text {
   file.1.utf8_lossy()
 }
 
-fn with_tool(scene: fn()) { scenarios.run(main, autostart: false, scene) }
+// Runs one command on a new machine, whose disk has just these files.
+fn run_tool(arguments: Str, input: [u8] = [], files: [(Str, [u8])] = []) -> CommandResult {
+  var ending: CommandResult? = none
+  scenarios.run(main, autostart: false, files: files, () => {
+    ending = run_command(arguments, input: input)
+  })
 
-fn play(set: [u8], options: Str = "") -> CommandResult {
-  write_file("set", set)
-  run_command("set {options}")
+  ending else panic("the command has run")
+}
+
+fn play(set: [u8], options: Str = "") -> CommandResult { run_tool("- {options}", input: set) }
+
+fn play_file(set: [u8], options: Str = "") -> CommandResult {
+  run_tool("set {options}", files: [("set", set)])
 }
 
 fn refused(message: Str) -> CommandResult {
@@ -31,190 +40,170 @@ test "each example plays as expected, from a file or standard input" with scenar
   )
   set = file_text(examples, "{name}.set")
   expected = CommandResult { exit_code, stdout: file_text(expected_outputs, "{name}.txt") }
-  with_tool(() => {
-    expect play(set) == expected
-    expect run_command("- --seed 7", input: set) == expected
-  })
+  expect play_file(set) == expected
+  expect play(set, "--seed 7") == expected
 }
 
 test "says which changes came too late for the set" with scenarios {
-  with_tool(() => {
-    // The first is still on its way to bo when the set ends.
-    output = play("""
-      laptops ada bo
-      link ada bo 40ms
-      bars 1
-      at 1.99s ada hushes a
-      at 3s ada hushes b
-      """).stdout
+  // The first is still on its way to bo when the set ends.
+  output = play("""
+    laptops ada bo
+    link ada bo 40ms
+    bars 1
+    at 1.99s ada hushes a
+    at 3s ada hushes b
+    """).stdout
 
-    expect output.contains("  1  ada   1.99s  2.03s       no bar left  hush a\n")
-    expect output.contains("  2  ada   -      -           never sent   hush b\n")
-    expect output.contains("(silence)")
-  })
+  expect output.contains("  1  ada   1.99s  2.03s       no bar left  hush a\n")
+  expect output.contains("  2  ada   -      -           never sent   hush b\n")
+  expect output.contains("(silence)")
 }
 
 test "describes a set in which everything fails" with scenarios {
-  with_tool(() => {
-    output = play("""
-      laptops ada bo cy
-      link ada bo 1ms
-      link bo cy 1ms
-      at 0s ada dies
-      at 1s bo sets clock -1ms
-      at 1s cy sets clock +2ms
-      at 2s link ada bo lags 3ms
-      at 3s bo dies mid-send
-      at 3s bo hushes drums
-      """).stdout
+  output = play("""
+    laptops ada bo cy
+    link ada bo 1ms
+    link bo cy 1ms
+    at 0s ada dies
+    at 1s bo sets clock -1ms
+    at 1s cy sets clock +2ms
+    at 2s link ada bo lags 3ms
+    at 3s bo dies mid-send
+    at 3s bo hushes drums
+    """).stdout
 
-    expect output.contains("  1  bo    2.999s  3.001s      -       hush drums\n")
-    expect output.contains("""
-      Failures:
-        0s  ada died
-        1s  bo's clock went 1ms behind
-        1s  cy's clock went 2ms ahead
-        2s  the link ada-bo slowed by 3ms
-        3s  bo died mid-send, with a copy on its way to nobody
+  expect output.contains("  1  bo    2.999s  3.001s      -       hush drums\n")
+  expect output.contains("""
+    Failures:
+      0s  ada died
+      1s  bo's clock went 1ms behind
+      1s  cy's clock went 2ms ahead
+      2s  the link ada-bo slowed by 3ms
+      3s  bo died mid-send, with a copy on its way to nobody
 
-      ada, which failed, played:
-        nothing
-      """)
+    ada, which failed, played:
+      nothing
+    """)
 
-    expect output.ends_with("""
-      3 laptops and 1 link failed, which is more than the set tolerates.
-      No laptop kept working.
+  expect output.ends_with("""
+    3 laptops and 1 link failed, which is more than the set tolerates.
+    No laptop kept working.
 
-      """)
-  })
+    """)
 }
 
 test "a trace shows what became of each copy" with scenarios {
-  with_tool(() => {
-    run = play(
-      set: """
-        laptops ada bo cy
-        link ada bo 10ms
-        link bo cy 10ms
-        link cy ada 10ms
-        at 1s ada plays drums a
-        at 2s ada lags 1ms
-        at 2s link cy ada breaks
-        at 2s ada plays drums b
-        at 3s cy dies
-        at 3s bo sets clock +1s
-        at 3s bo plays drums c
-        """,
-      options: "--trace",
-    )
+  run = play(
+    set: """
+      laptops ada bo cy
+      link ada bo 10ms
+      link bo cy 10ms
+      link cy ada 10ms
+      at 1s ada plays drums a
+      at 2s ada lags 1ms
+      at 2s link cy ada breaks
+      at 2s ada plays drums b
+      at 3s cy dies
+      at 3s bo sets clock +1s
+      at 3s bo plays drums c
+      """,
+    options: "--trace",
+  )
 
-    expect run.stdout.contains("""
-      Messages:
-        time    change  from  to   hops  age     deadline  result
-        1.01s   #1      ada   bo   1     10ms    10ms      accepted
-        1.01s   #1      ada   cy   1     10ms    10ms      accepted
-        1.02s   #1      bo    cy   2     20ms    20ms      had it already
-        1.02s   #1      cy    bo   2     20ms    20ms      had it already
-        2.011s  #2      ada   bo   1     11ms    10ms      refused: too late
-        2.011s  #2      ada   cy   1     11ms    10ms      lost: the link is broken
-        3.01s   #3      bo    ada  1     -990ms  10ms      refused: stamped in the future
-        3.01s   #3      bo    cy   1     -990ms  10ms      lost: the receiver is dead
+  expect run.stdout.contains("""
+    Messages:
+      time    change  from  to   hops  age     deadline  result
+      1.01s   #1      ada   bo   1     10ms    10ms      accepted
+      1.01s   #1      ada   cy   1     10ms    10ms      accepted
+      1.02s   #1      bo    cy   2     20ms    20ms      had it already
+      1.02s   #1      cy    bo   2     20ms    20ms      had it already
+      2.011s  #2      ada   bo   1     11ms    10ms      refused: too late
+      2.011s  #2      ada   cy   1     11ms    10ms      lost: the link is broken
+      3.01s   #3      bo    ada  1     -990ms  10ms      refused: stamped in the future
+      3.01s   #3      bo    cy   1     -990ms  10ms      lost: the receiver is dead
 
-      """)
-  })
+    """)
 }
 
 test "a trace shows a copy that came after its bar had begun" with scenarios {
-  with_tool(() => {
-    run = play(
-      set: """
-        laptops ada bo
-        link ada bo 10ms
-        at 1s bo sets clock +2s
-        at 1.1s bo sets clock +0s
-        at 1.5s ada plays drums a
-        """,
-      options: "--trace",
-    )
+  run = play(
+    set: """
+      laptops ada bo
+      link ada bo 10ms
+      at 1s bo sets clock +2s
+      at 1.1s bo sets clock +0s
+      at 1.5s ada plays drums a
+      """,
+    options: "--trace",
+  )
 
-    expect run.stdout.contains(
-      "  1.51s  #1      ada   bo  1     10ms  10ms      refused: its bar has begun\n"
-    )
-  })
+  expect run.stdout.contains(
+    "  1.51s  #1      ada   bo  1     10ms  10ms      refused: its bar has begun\n"
+  )
 }
 
 test "a trace shows the copies that never arrived" with scenarios {
-  with_tool(() => {
-    run = play(
-      set: """
-        laptops ada bo cy
-        link ada bo 10ms
-        link ada cy 10ms
-        bars 2
-        at 0s link ada bo lags 1m
-        at 0s link ada cy lags 1m
-        at 1s ada plays drums a
-        at 2s link ada cy breaks
-        at 2s bo lags 1s
-        at 2s bo plays drums b
-        at 2.5s bo dies
-        at 3s cy lags 1m
-        at 3s cy plays drums c
-        """,
-      options: "--trace",
-    )
+  run = play(
+    set: """
+      laptops ada bo cy
+      link ada bo 10ms
+      link ada cy 10ms
+      bars 2
+      at 0s link ada bo lags 1m
+      at 0s link ada cy lags 1m
+      at 1s ada plays drums a
+      at 2s link ada cy breaks
+      at 2s bo lags 1s
+      at 2s bo plays drums b
+      at 2.5s bo dies
+      at 3s cy lags 1m
+      at 3s cy plays drums c
+      """,
+    options: "--trace",
+  )
 
-    expect run.stdout.contains("""
-      Messages:
-        time  change  from  to   hops  age  deadline  result
-        3s    #2      bo    ada  1     1s   10ms      lost: the sender died before it left
-        4s    #1      ada   bo   1     3s   10ms      still on its way when the set ended
-        4s    #1      ada   cy   1     3s   10ms      lost: the link is broken
-        4s    #3      cy    ada  1     1s   10ms      still held back when the set ended
+  expect run.stdout.contains("""
+    Messages:
+      time  change  from  to   hops  age  deadline  result
+      3s    #2      bo    ada  1     1s   10ms      lost: the sender died before it left
+      4s    #1      ada   bo   1     3s   10ms      still on its way when the set ended
+      4s    #1      ada   cy   1     3s   10ms      lost: the link is broken
+      4s    #3      cy    ada  1     1s   10ms      still held back when the set ended
 
-      """)
-  })
+    """)
 }
 
 test "the seed chooses the delays, and the same seed repeats a run" with scenarios {
   set = file_text(examples, "mid-send.set")
-  with_tool(() => {
-    expect play(set, "--trace --seed 2") == play(set, "--trace --seed 2")
-    expect play(set, "--trace --seed 2") != play(set, "--trace --seed 3")
-  })
+  expect play(set, "--trace --seed 2") == play(set, "--trace --seed 2")
+  expect play(set, "--trace --seed 2") != play(set, "--trace --seed 3")
 }
 
 test "a pattern keeps its spaces, and a tab in it is shown as one" with scenarios {
-  with_tool(() => {
-    output = play("laptops ada\nopening d1 x  o\tx\nat 1s ada plays d2   play('x   o ') ").stdout
-    expect output.contains("  on bar 2  d2: play('x   o ')\n")
-    expect output.contains("  d1: x  o x | d2: play('x   o ')\n")
-  })
+  output = play("laptops ada\nopening d1 x  o\tx\nat 1s ada plays d2   play('x   o ') ").stdout
+  expect output.contains("  on bar 2  d2: play('x   o ')\n")
+  expect output.contains("  d1: x  o x | d2: play('x   o ')\n")
 }
 
 test "a set can't send escapes to the terminal" with scenarios {
-  with_tool(() => {
-    run = play("laptops a\u{1b}\nopening \u{1b} \u{1b}\nat 0s a\u{1b} plays \u{1b} \u{1b}")
-    expect run.exit_code == 0 and not run.stdout.contains("\u{1b}")
-  })
+  run = play("laptops a\u{1b}\nopening \u{1b} \u{1b}\nat 0s a\u{1b} plays \u{1b} \u{1b}")
+  expect run.exit_code == 0 and not run.stdout.contains("\u{1b}")
 }
 
 test "refuses a set that can't be read, or can't be made safe" with scenarios {
-  with_tool(() => {
-    expect run_command("x") == refused(`"x": no such file or folder`)
-    expect play([0xff]) == refused("the set isn't UTF-8 text")
-    expect play("laptops ada\nsolo") == refused(`line 2: can't make sense of "solo"`)
-    expect play("laptops ada bo") == refused("no bar is safe, since ada has no route to bo")
-    expect play("""
-      laptops ada bo cy
-      link ada bo 1ms
-      link bo cy 1ms
-      link cy ada 1ms
-      tolerate 1 laptop
-      tolerate 1 link
-      """)
-      == refused("no bar is safe, since without cy and the link ada-bo, ada has no route to bo")
-  })
+  expect run_tool("x") == refused(`"x": no such file or folder`)
+  expect play_file([0xff]) == refused("the set isn't UTF-8 text")
+  expect play("laptops ada\nsolo") == refused(`line 2: can't make sense of "solo"`)
+  expect play("laptops ada bo") == refused("no bar is safe, since ada has no route to bo")
+  expect play("""
+    laptops ada bo cy
+    link ada bo 1ms
+    link bo cy 1ms
+    link cy ada 1ms
+    tolerate 1 laptop
+    tolerate 1 link
+    """)
+    == refused("no bar is safe, since without cy and the link ada-bo, ada has no route to bo")
 }
 
 test "a late death that hides a split doesn't make the set a success" with scenarios {
@@ -254,9 +243,7 @@ test "a late death that hides a split doesn't make the set a success" with scena
 
     """
 
-  with_tool(() => {
-    expect run_command("-", input: set) == CommandResult { exit_code: 4, stdout }
-  })
+  expect play(set) == CommandResult { exit_code: 4, stdout }
 }
 
 test "a set in which every laptop dies isn't a success" with scenarios {
@@ -283,9 +270,7 @@ test "a set in which every laptop dies isn't a success" with scenarios {
 
     """
 
-  with_tool(() => {
-    expect run_command("-", input: set) == CommandResult { exit_code: 4, stdout }
-  })
+  expect play(set) == CommandResult { exit_code: 4, stdout }
 }
 
 test "one failure too many, of any kind, exits with 4" with scenarios {
@@ -299,26 +284,22 @@ test "one failure too many, of any kind, exits with 4" with scenarios {
   )
 
   tolerated = each("laptop", "link")
-  with_tool(() => {
-    run = play("""
-      laptops ada bo cy
-      link ada bo 1ms
-      link bo cy 1ms
-      link cy ada 1ms
-      tolerate 1 {tolerated}
-      at 1s {trouble}
-      at 1s ada plays drums bd
-      """)
+  run = play("""
+    laptops ada bo cy
+    link ada bo 1ms
+    link bo cy 1ms
+    link cy ada 1ms
+    tolerate 1 {tolerated}
+    at 1s {trouble}
+    at 1s ada plays drums bd
+    """)
 
-    expect run.exit_code == if kind == tolerated { 0 } else { 4 }
-  })
+  expect run.exit_code == if kind == tolerated { 0 } else { 4 }
 }
 
 test "refuses a time that's finer than a microsecond" with scenarios {
-  with_tool(() => {
-    expect run_command("-", input: "laptops ada\nclock error 0.9us\nat 1s ada sets clock -0.9us\n")
-      == refused(`line 2: expected a whole number of microseconds, but found "0.9us"`)
-  })
+  expect play("laptops ada\nclock error 0.9us\nat 1s ada sets clock -0.9us\n")
+    == refused(`line 2: expected a whole number of microseconds, but found "0.9us"`)
 }
 
 test "refuses a laptop's name that could be misread" with scenarios {
@@ -331,9 +312,7 @@ test "refuses a laptop's name that could be misread" with scenarios {
     ("#", "laptops ada # solo\n"),
   )
 
-  with_tool(() => {
-    expect run_command("-", input: set) == refused("line 1: a laptop can't be named \"{name}\"")
-  })
+  expect play(set) == refused("line 1: a laptop can't be named \"{name}\"")
 }
 
 test "a slow link that no route needs doesn't put a change off" with scenarios {
@@ -365,9 +344,7 @@ test "a slow link that no route needs doesn't put a change off" with scenarios {
 
     """
 
-  with_tool(() => {
-    expect run_command("-", input: set) == CommandResult { exit_code: 0, stdout }
-  })
+  expect play(set) == CommandResult { exit_code: 0, stdout }
 }
 
 test "a laptop whose clock jumps past its last bar still sends what it holds" with scenarios {
@@ -410,9 +387,7 @@ test "a laptop whose clock jumps past its last bar still sends what it holds" wi
 
     """
 
-  with_tool(() => {
-    expect run_command("-", input: set) == CommandResult { exit_code: 0, stdout }
-  })
+  expect play(set) == CommandResult { exit_code: 0, stdout }
 }
 
 test "the report counts a hop for each laptop that may fail" with scenarios {
@@ -446,9 +421,7 @@ test "the report counts a hop for each laptop that may fail" with scenarios {
 
     """
 
-  with_tool(() => {
-    expect run_command("-", input: set) == CommandResult { exit_code: 0, stdout }
-  })
+  expect play(set) == CommandResult { exit_code: 0, stdout }
 }
 
 test "a scene is played whole, though its sender dies mid-send" with scenarios {
@@ -500,9 +473,7 @@ test "a scene is played whole, though its sender dies mid-send" with scenarios {
 
     """
 
-  with_tool(() => {
-    expect run_command("- --trace", input: set) == CommandResult { exit_code: 0, stdout }
-  })
+  expect play(set, "--trace") == CommandResult { exit_code: 0, stdout }
 }
 
 test "refuses a step for a scene that's been launched" with scenarios {
@@ -513,17 +484,13 @@ test "refuses a step for a scene that's been launched" with scenarios {
     scene drop plays drums bd
     """
 
-  with_tool(() => {
-    expect run_command("-", input: set)
-      == refused("line 4: the scene drop can't gain a step, since an earlier line launches it")
-  })
+  expect play(set)
+    == refused("line 4: the scene drop can't gain a step, since an earlier line launches it")
 }
 
 test "refuses trouble that has an aim" with scenarios {
   set = "laptops ada\nat 1s on bar 3 ada sets tempo 140\nat 1s on bar 3 ada sets clock 0s\n"
-  with_tool(() => {
-    expect run_command("-", input: set) == refused("line 3: trouble can't have an aim")
-  })
+  expect play(set) == refused("line 3: trouble can't have an aim")
 }
 
 test "an aimed change waits for its bar, though its sender dies" with scenarios {
@@ -574,9 +541,7 @@ test "an aimed change waits for its bar, though its sender dies" with scenarios 
 
     """
 
-  with_tool(() => {
-    expect run_command("-", input: set) == CommandResult { exit_code: 0, stdout }
-  })
+  expect play(set) == CommandResult { exit_code: 0, stdout }
 }
 
 test "a change misses a bar that begins too soon for it" with scenarios {
@@ -618,9 +583,7 @@ test "a change misses a bar that begins too soon for it" with scenarios {
 
     """
 
-  with_tool(() => {
-    expect run_command("-", input: set) == CommandResult { exit_code: 0, stdout }
-  })
+  expect play(set) == CommandResult { exit_code: 0, stdout }
 }
 
 test "a tempo change that its sender hadn't heard of makes a change miss" with scenarios {
@@ -661,9 +624,7 @@ test "a tempo change that its sender hadn't heard of makes a change miss" with s
 
     """
 
-  with_tool(() => {
-    expect run_command("-", input: set) == CommandResult { exit_code: 0, stdout }
-  })
+  expect play(set) == CommandResult { exit_code: 0, stdout }
 }
 
 test "a change waits for the first safe phrase" with scenarios {
@@ -705,9 +666,7 @@ test "a change waits for the first safe phrase" with scenarios {
 
     """
 
-  with_tool(() => {
-    expect run_command("-", input: set) == CommandResult { exit_code: 0, stdout }
-  })
+  expect play(set) == CommandResult { exit_code: 0, stdout }
 }
 
 test "aimed scenes that share a bar keep the old order" with scenarios {
@@ -767,9 +726,7 @@ test "aimed scenes that share a bar keep the old order" with scenarios {
 
     """
 
-  with_tool(() => {
-    expect run_command("-", input: set) == CommandResult { exit_code: 0, stdout }
-  })
+  expect play(set) == CommandResult { exit_code: 0, stdout }
 }
 
 test "refuses a cancel of a scene that hasn't been named" with scenarios {
@@ -783,10 +740,8 @@ test "refuses a cancel of a scene that hasn't been named" with scenarios {
     at 1s ada cancels dorp
     """
 
-  with_tool(() => {
-    expect run_command("-", input: set)
-      == refused(`line 7: expected a scene that's named on an earlier line, but found "dorp"`)
-  })
+  expect play(set)
+    == refused(`line 7: expected a scene that's named on an earlier line, but found "dorp"`)
 }
 
 test "refuses a cancel that has an aim" with scenarios {
@@ -802,9 +757,7 @@ test "refuses a cancel that has an aim" with scenarios {
     at 5s on bar 5 bo cancels drop
     """
 
-  with_tool(() => {
-    expect run_command("-", input: set) == refused("line 9: a cancel can't have an aim")
-  })
+  expect play(set) == refused("line 9: a cancel can't have an aim")
 }
 
 test "a launch that's called off changes no pattern, tempo or bar line" with scenarios {
@@ -846,9 +799,7 @@ test "a launch that's called off changes no pattern, tempo or bar line" with sce
 
     """
 
-  with_tool(() => {
-    expect run_command("-", input: set) == CommandResult { exit_code: 0, stdout }
-  })
+  expect play(set) == CommandResult { exit_code: 0, stdout }
 }
 
 test "a cancel calls off the launches before it, and not those just after" with scenarios {
@@ -892,9 +843,7 @@ test "a cancel calls off the launches before it, and not those just after" with 
 
     """
 
-  with_tool(() => {
-    expect run_command("-", input: set) == CommandResult { exit_code: 0, stdout }
-  })
+  expect play(set) == CommandResult { exit_code: 0, stdout }
 }
 
 test "a cancel spares other scenes, plain changes and what's been played" with scenarios {
@@ -943,9 +892,7 @@ test "a cancel spares other scenes, plain changes and what's been played" with s
 
     """
 
-  with_tool(() => {
-    expect run_command("-", input: set) == CommandResult { exit_code: 0, stdout }
-  })
+  expect play(set) == CommandResult { exit_code: 0, stdout }
 }
 
 test "a launch is called off, though the cancel's sender dies mid-send" with scenarios {
@@ -1001,9 +948,7 @@ test "a launch is called off, though the cancel's sender dies mid-send" with sce
 
     """
 
-  with_tool(() => {
-    expect run_command("- --trace", input: set) == CommandResult { exit_code: 0, stdout }
-  })
+  expect play(set, "--trace") == CommandResult { exit_code: 0, stdout }
 }
 
 test "a launch that missed, went nowhere or has no bar left still says so" with scenarios {
@@ -1059,9 +1004,7 @@ test "a launch that missed, went nowhere or has no bar left still says so" with 
 
     """
 
-  with_tool(() => {
-    expect run_command("-", input: set) == CommandResult { exit_code: 0, stdout }
-  })
+  expect play(set) == CommandResult { exit_code: 0, stdout }
 }
 
 test "a cancel goes by its stamp, and may come from a laptop named cancels" with scenarios {
@@ -1104,49 +1047,43 @@ test "a cancel goes by its stamp, and may come from a laptop named cancels" with
 
     """
 
-  with_tool(() => {
-    expect run_command("-", input: set) == CommandResult { exit_code: 0, stdout }
-  })
+  expect play(set) == CommandResult { exit_code: 0, stdout }
 }
 
 test "a cancel that one laptop never gets only splits the band if it calls something off"
     with scenarios {
   (scene, exit_code, played) =
     each(("drop", 1, "cancelled by #2 for ada; on bar 5 for bo"), ("fill", 4, "on bar 5"))
-  with_tool(() => {
-    run = play("""
-      laptops ada bo
-      link ada bo 40ms
-      scene drop hushes pads
-      scene fill plays drums sn
-      at 1s on bar 5 ada launches drop
-      at 2s link ada bo breaks
-      at 3s ada cancels {scene}
-      """)
+  run = play("""
+    laptops ada bo
+    link ada bo 40ms
+    scene drop hushes pads
+    scene fill plays drums sn
+    at 1s on bar 5 ada launches drop
+    at 2s link ada bo breaks
+    at 3s ada cancels {scene}
+    """)
 
-    expect run.exit_code == exit_code and run.stdout.contains("  {played}  scene drop\n")
-  })
+  expect run.exit_code == exit_code and run.stdout.contains("  {played}  scene drop\n")
 }
 
 test "a cancel that reaches some laptops only after the bar line is too late for all"
     with scenarios {
-  with_tool(() => {
-    run = play("""
-      laptops ada bo cy
-      link ada bo 40ms
-      link bo cy 40ms
-      scene drop hushes pads
-      at 1s on bar 8 ada launches drop
-      at 13.95s ada cancels drop
-      """)
+  run = play("""
+    laptops ada bo cy
+    link ada bo 40ms
+    link bo cy 40ms
+    scene drop hushes pads
+    at 1s on bar 8 ada launches drop
+    at 13.95s ada cancels drop
+    """)
 
-    expect run.exit_code == 0 and run.stdout.contains("""
-        1  ada   1s      1.08s       bar 8  on bar 8        scene drop
-        2  ada   13.95s  14.03s      -      didn't stop #1  cancel drop
+  expect run.exit_code == 0 and run.stdout.contains("""
+      1  ada   1s      1.08s       bar 8  on bar 8        scene drop
+      2  ada   13.95s  14.03s      -      didn't stop #1  cancel drop
 
-      ada, bo and cy played:
-      """)
-  })
+    ada, bo and cy played:
+    """)
 }
 
 test "lists a death that a tempo change left after the set's end" with scenarios {
@@ -1180,9 +1117,7 @@ test "lists a death that a tempo change left after the set's end" with scenarios
 
     """
 
-  with_tool(() => {
-    expect run_command("-", input: set) == CommandResult { exit_code: 0, stdout }
-  })
+  expect play(set) == CommandResult { exit_code: 0, stdout }
 }
 
 test "lists each kind of trouble that never happened, as it was written" with scenarios {
@@ -1243,9 +1178,7 @@ test "lists each kind of trouble that never happened, as it was written" with sc
 
     """
 
-  with_tool(() => {
-    expect run_command("- --trace", input: set) == CommandResult { exit_code: 0, stdout }
-  })
+  expect play(set, "--trace") == CommandResult { exit_code: 0, stdout }
 }
 
 test "a cancel that's too late says which launch it didn't stop" with scenarios {
@@ -1282,9 +1215,7 @@ test "a cancel that's too late says which launch it didn't stop" with scenarios 
 
     """
 
-  with_tool(() => {
-    expect run_command("-", input: set) == CommandResult { exit_code: 0, stdout }
-  })
+  expect play(set) == CommandResult { exit_code: 0, stdout }
 }
 
 test "a cancel names the earliest launch that was played from its stamp onward" with scenarios {
@@ -1333,9 +1264,7 @@ test "a cancel names the earliest launch that was played from its stamp onward" 
 
     """
 
-  with_tool(() => {
-    expect run_command("-", input: set) == CommandResult { exit_code: 0, stdout }
-  })
+  expect play(set) == CommandResult { exit_code: 0, stdout }
 }
 
 test "a cancel that was lost didn't stop a launch, unlike one that was never sent" with scenarios {
@@ -1384,9 +1313,7 @@ test "a cancel that was lost didn't stop a launch, unlike one that was never sen
 
     """
 
-  with_tool(() => {
-    expect run_command("-", input: set) == CommandResult { exit_code: 0, stdout }
-  })
+  expect play(set) == CommandResult { exit_code: 0, stdout }
 }
 
 test "a failed laptop's slow clock doesn't keep the set open" with scenarios {
@@ -1423,9 +1350,7 @@ test "a failed laptop's slow clock doesn't keep the set open" with scenarios {
 
     """
 
-  with_tool(() => {
-    expect run_command("-", input: set) == CommandResult { exit_code: 0, stdout }
-  })
+  expect play(set) == CommandResult { exit_code: 0, stdout }
 }
 
 test "a failed laptop that missed a tempo change plays out its bars after the set's end"
@@ -1487,9 +1412,7 @@ test "a failed laptop that missed a tempo change plays out its bars after the se
 
     """
 
-  with_tool(() => {
-    expect run_command("-", input: set) == CommandResult { exit_code: 0, stdout }
-  })
+  expect play(set) == CommandResult { exit_code: 0, stdout }
 }
 
 test "with no laptop working, the set goes on until the living have finished" with scenarios {
@@ -1536,7 +1459,5 @@ test "with no laptop working, the set goes on until the living have finished" wi
 
     """
 
-  with_tool(() => {
-    expect run_command("-", input: set) == CommandResult { exit_code: 4, stdout }
-  })
+  expect play(set) == CommandResult { exit_code: 4, stdout }
 }
