@@ -4,6 +4,32 @@ import server/scenarios { CommandResult, run_command }
 const examples = embed "../examples/"
 const expected_outputs = embed "../test/expected/"
 
+// The lines that many sets share.
+const pair = """
+  laptops ada bo
+  link ada bo 40ms
+  """
+
+const chain = """
+  laptops ada bo cy
+  link ada bo 40ms
+  link bo cy 40ms
+  """
+
+const triangle = """
+  laptops ada bo cy
+  link ada bo 40ms
+  link ada cy 40ms
+  link bo cy 40ms
+  """
+
+const pads_and_drop = """
+  opening pads c e g
+  scene drop hushes pads
+  scene drop plays bass c2 c2
+  scene drop sets tempo 150
+  """
+
 fn file_text(files: [(Str, [u8])], name: Str) -> Text {
   file = files.first_where(file => file.0 == name) else panic("there's no {name}")
   file.1.utf8_lossy()
@@ -47,8 +73,7 @@ test "each example plays as expected, from a file or standard input" with scenar
 test "says which changes came too late for the set" with scenarios {
   // The first is still on its way to bo when the set ends.
   output = play("""
-    laptops ada bo
-    link ada bo 40ms
+    {pair}
     bars 1
     at 1.99s ada hushes a
     at 3s ada hushes b
@@ -426,10 +451,7 @@ test "the report counts a hop for each laptop that may fail" with scenarios {
 
 test "a scene is played whole, though its sender dies mid-send" with scenarios {
   set = """
-    laptops ada bo cy
-    link ada bo 40ms
-    link ada cy 40ms
-    link bo cy 40ms
+    {triangle}
     tolerate 1 laptop
     bars 4
     opening pads c e g
@@ -495,10 +517,7 @@ test "refuses trouble that has an aim" with scenarios {
 
 test "an aimed change waits for its bar, though its sender dies" with scenarios {
   set = """
-    laptops ada bo cy
-    link ada bo 40ms
-    link ada cy 40ms
-    link bo cy 40ms
+    {triangle}
     tolerate 1 laptop
     bars 20
     at 1s on bar 17 ada plays bass c2
@@ -546,8 +565,7 @@ test "an aimed change waits for its bar, though its sender dies" with scenarios 
 
 test "a change misses a bar that begins too soon for it" with scenarios {
   set = """
-    laptops ada bo
-    link ada bo 40ms
+    {pair}
     bars 6
     at 0s on bar 1 ada plays pads c e g
     at 1.959999s on bar 2 ada plays bass c2
@@ -629,8 +647,7 @@ test "a tempo change that its sender hadn't heard of makes a change miss" with s
 
 test "a change waits for the first safe phrase" with scenarios {
   set = """
-    laptops ada bo
-    link ada bo 40ms
+    {pair}
     bars 9
     phrase 3
     at 0s on phrase ada plays bass c2
@@ -671,10 +688,7 @@ test "a change waits for the first safe phrase" with scenarios {
 
 test "aimed scenes that share a bar keep the old order" with scenarios {
   set = """
-    laptops ada bo cy
-    link ada bo 40ms
-    link ada cy 40ms
-    link bo cy 40ms
+    {triangle}
     tolerate 1 laptop
     bars 12
     scene verse plays bass g1
@@ -731,12 +745,8 @@ test "aimed scenes that share a bar keep the old order" with scenarios {
 
 test "refuses a cancel of a scene that hasn't been named" with scenarios {
   set = """
-    laptops ada bo
-    link ada bo 40ms
-    opening pads c e g
-    scene drop hushes pads
-    scene drop plays bass c2 c2
-    scene drop sets tempo 150
+    {pair}
+    {pads_and_drop}
     at 1s ada cancels dorp
     """
 
@@ -746,12 +756,8 @@ test "refuses a cancel of a scene that hasn't been named" with scenarios {
 
 test "refuses a cancel that has an aim" with scenarios {
   set = """
-    laptops ada bo
-    link ada bo 40ms
-    opening pads c e g
-    scene drop hushes pads
-    scene drop plays bass c2 c2
-    scene drop sets tempo 150
+    {pair}
+    {pads_and_drop}
     at 1s on bar 5 ada launches drop
     at 3s bo cancels drop
     at 5s on bar 5 bo cancels drop
@@ -762,13 +768,9 @@ test "refuses a cancel that has an aim" with scenarios {
 
 test "a launch that's called off changes no pattern, tempo or bar line" with scenarios {
   set = """
-    laptops ada bo
-    link ada bo 40ms
+    {pair}
     bars 12
-    opening pads c e g
-    scene drop hushes pads
-    scene drop plays bass c2 c2
-    scene drop sets tempo 150
+    {pads_and_drop}
     at 3s on bar 9 ada launches drop
     at 5s bo cancels drop
     at 9s bo plays pads d f a
@@ -804,13 +806,9 @@ test "a launch that's called off changes no pattern, tempo or bar line" with sce
 
 test "a cancel calls off the launches before it, and not those just after" with scenarios {
   set = """
-    laptops ada bo
-    link ada bo 40ms
+    {pair}
     bars 12
-    opening pads c e g
-    scene drop hushes pads
-    scene drop plays bass c2 c2
-    scene drop sets tempo 150
+    {pads_and_drop}
     at 1s on bar 5 ada launches drop
     at 3s on bar 11 bo launches drop
     at 3s on bar 7 ada launches drop
@@ -848,12 +846,8 @@ test "a cancel calls off the launches before it, and not those just after" with 
 
 test "a cancel spares other scenes, plain changes and what's been played" with scenarios {
   set = """
-    laptops ada bo
-    link ada bo 40ms
-    opening pads c e g
-    scene drop hushes pads
-    scene drop plays bass c2 c2
-    scene drop sets tempo 150
+    {pair}
+    {pads_and_drop}
     scene fill plays drums sn sn
     at 1s ada launches fill
     at 2.5s on phrase ada launches fill
@@ -897,15 +891,9 @@ test "a cancel spares other scenes, plain changes and what's been played" with s
 
 test "a launch is called off, though the cancel's sender dies mid-send" with scenarios {
   set = """
-    laptops ada bo cy
-    link ada bo 40ms
-    link ada cy 40ms
-    link bo cy 40ms
+    {triangle}
     tolerate 1 laptop
-    opening pads c e g
-    scene drop hushes pads
-    scene drop plays bass c2 c2
-    scene drop sets tempo 150
+    {pads_and_drop}
     at 1s on bar 5 cy launches drop
     at 3s ada dies mid-send reaching bo
     at 3s ada cancels drop
@@ -953,15 +941,9 @@ test "a launch is called off, though the cancel's sender dies mid-send" with sce
 
 test "a launch that missed, went nowhere or has no bar left still says so" with scenarios {
   set = """
-    laptops ada bo cy
-    link ada bo 40ms
-    link ada cy 40ms
-    link bo cy 40ms
+    {triangle}
     tolerate 1 laptop
-    opening pads c e g
-    scene drop hushes pads
-    scene drop plays bass c2 c2
-    scene drop sets tempo 150
+    {pads_and_drop}
     scene fill plays drums sn sn
     at 1s on bar 5 cy launches drop
     at 2.5s on bar 2 bo launches fill
@@ -1012,10 +994,7 @@ test "a cancel goes by its stamp, and may come from a laptop named cancels" with
     laptops ada cancels
     link ada cancels 40ms
     clock error 5ms
-    opening pads c e g
-    scene drop hushes pads
-    scene drop plays bass c2 c2
-    scene drop sets tempo 150
+    {pads_and_drop}
     at 0s ada sets clock 5ms
     at 0s cancels sets clock -5ms
     at 0.5s ada launches drop
@@ -1055,8 +1034,7 @@ test "a cancel that one laptop never gets only splits the band if it calls somet
   (scene, exit_code, played) =
     each(("drop", 1, "cancelled by #2 for ada; on bar 5 for bo"), ("fill", 4, "on bar 5"))
   run = play("""
-    laptops ada bo
-    link ada bo 40ms
+    {pair}
     scene drop hushes pads
     scene fill plays drums sn
     at 1s on bar 5 ada launches drop
@@ -1070,9 +1048,7 @@ test "a cancel that one laptop never gets only splits the band if it calls somet
 test "a cancel that reaches some laptops only after the bar line is too late for all"
     with scenarios {
   run = play("""
-    laptops ada bo cy
-    link ada bo 40ms
-    link bo cy 40ms
+    {chain}
     scene drop hushes pads
     at 1s on bar 8 ada launches drop
     at 13.95s ada cancels drop
@@ -1088,8 +1064,7 @@ test "a cancel that reaches some laptops only after the bar line is too late for
 
 test "lists a death that a tempo change left after the set's end" with scenarios {
   set = """
-    laptops ada bo
-    link ada bo 40ms
+    {pair}
     at 1s ada sets tempo 240
     at 10s bo dies
     """
@@ -1122,10 +1097,7 @@ test "lists a death that a tempo change left after the set's end" with scenarios
 
 test "lists each kind of trouble that never happened, as it was written" with scenarios {
   set = """
-    laptops ada bo cy
-    link ada bo 40ms
-    link ada cy 40ms
-    link bo cy 40ms
+    {triangle}
     clock error 5ms
     tolerate 1 laptop
     at 20s link cy   bo lags 0.25s
@@ -1183,8 +1155,7 @@ test "lists each kind of trouble that never happened, as it was written" with sc
 
 test "a cancel that's too late says which launch it didn't stop" with scenarios {
   set = """
-    laptops ada bo
-    link ada bo 40ms
+    {pair}
     tolerate 1 laptop
     scene drop hushes pads
     at 1s on bar 3 ada launches drop
@@ -1220,8 +1191,7 @@ test "a cancel that's too late says which launch it didn't stop" with scenarios 
 
 test "a cancel names the earliest launch that was played from its stamp onward" with scenarios {
   set = """
-    laptops ada bo
-    link ada bo 40ms
+    {pair}
     scene drop plays bass c2
     scene fill plays drums sn sn
     at 0.5s ada launches drop
@@ -1269,10 +1239,7 @@ test "a cancel names the earliest launch that was played from its stamp onward" 
 
 test "a cancel that was lost didn't stop a launch, unlike one that was never sent" with scenarios {
   set = """
-    laptops ada bo cy
-    link ada bo 40ms
-    link ada cy 40ms
-    link bo cy 40ms
+    {triangle}
     tolerate 1 laptop
     scene drop plays bass c2
     at 1s on bar 7 bo launches drop
@@ -1318,8 +1285,7 @@ test "a cancel that was lost didn't stop a launch, unlike one that was never sen
 
 test "a failed laptop's slow clock doesn't keep the set open" with scenarios {
   set = """
-    laptops ada bo
-    link ada bo 40ms
+    {pair}
     tolerate 1 laptop
     at 1s ada sets clock -10s
     at 20s bo dies
@@ -1356,10 +1322,7 @@ test "a failed laptop's slow clock doesn't keep the set open" with scenarios {
 test "a failed laptop that missed a tempo change plays out its bars after the set's end"
     with scenarios {
   set = """
-    laptops ada bo cy
-    link ada bo 40ms
-    link ada cy 40ms
-    link bo cy 40ms
+    {triangle}
     tolerate 2 laptops
     at 0.1s on bar 7 bo plays bass c2
     at 0.5s ada sets clock 200ms
@@ -1417,8 +1380,7 @@ test "a failed laptop that missed a tempo change plays out its bars after the se
 
 test "with no laptop working, the set goes on until the living have finished" with scenarios {
   set = """
-    laptops ada bo
-    link ada bo 40ms
+    {pair}
     tolerate 1 laptop
     at 1s ada sets clock -10s
     at 5s bo dies
