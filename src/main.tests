@@ -1,29 +1,30 @@
-// These tests run the real main on a simulated machine.
+// Runs the real main on a simulated machine. The tests in cases/ use these helpers too, and have a
+// file for each subject.
 import server/scenarios { CommandResult, run_command }
 
 const examples = embed "../examples/"
 const expected_outputs = embed "../test/expected/"
 
 // The lines that many sets share.
-const pair = """
+pub const pair = """
   laptops ada bo
   link ada bo 40ms
   """
 
-const chain = """
+pub const chain = """
   laptops ada bo cy
   link ada bo 40ms
   link bo cy 40ms
   """
 
-const triangle = """
+pub const triangle = """
   laptops ada bo cy
   link ada bo 40ms
   link ada cy 40ms
   link bo cy 40ms
   """
 
-const pads_and_drop = """
+pub const pads_and_drop = """
   opening pads c e g
   scene drop hushes pads
   scene drop plays bass c2 c2
@@ -35,8 +36,10 @@ fn file_text(files: [(Str, [u8])], name: Str) -> Text {
   file.1.utf8_lossy()
 }
 
+pub fn example(name: Str) -> Text { file_text(examples, "{name}.set") }
+
 // Runs one command on a new machine, whose disk has just these files.
-fn run_tool(arguments: Str, input: [u8] = [], files: [(Str, [u8])] = []) -> CommandResult {
+pub fn run_tool(arguments: Str, input: [u8] = [], files: [(Str, [u8])] = []) -> CommandResult {
   var ending: CommandResult? = none
   scenarios.run(main, autostart: false, files: files, () => {
     ending = run_command(arguments, input: input)
@@ -45,13 +48,13 @@ fn run_tool(arguments: Str, input: [u8] = [], files: [(Str, [u8])] = []) -> Comm
   ending else panic("the command has run")
 }
 
-fn play(set: [u8], options: Str = "") -> CommandResult { run_tool("- {options}", input: set) }
+pub fn play(set: [u8], options: Str = "") -> CommandResult { run_tool("- {options}", input: set) }
 
-fn play_file(set: [u8], options: Str = "") -> CommandResult {
+pub fn play_file(set: [u8], options: Str = "") -> CommandResult {
   run_tool("set {options}", files: [("set", set)])
 }
 
-fn refused(message: Str) -> CommandResult {
+pub fn refused(message: Str) -> CommandResult {
   CommandResult { exit_code: 2, stderr: "onthebar: {message}\n" }
 }
 
@@ -64,7 +67,7 @@ test "each example plays as expected, from a file or standard input" with scenar
     ("call-off", 0),
     ("too-many", 1),
   )
-  set = file_text(examples, "{name}.set")
+  set = example(name)
   expected = CommandResult { exit_code, stdout: file_text(expected_outputs, "{name}.txt") }
   expect play_file(set) == expected
   expect play(set, "--seed 7") == expected
@@ -84,126 +87,6 @@ test "says which changes came too late for the set" with scenarios {
   expect output.contains("(silence)")
 }
 
-test "describes a set in which everything fails" with scenarios {
-  output = play("""
-    laptops ada bo cy
-    link ada bo 1ms
-    link bo cy 1ms
-    at 0s ada dies
-    at 1s bo sets clock -1ms
-    at 1s cy sets clock +2ms
-    at 2s link ada bo lags 3ms
-    at 3s bo dies mid-send
-    at 3s bo hushes drums
-    """).stdout
-
-  expect output.contains("  1  bo    2.999s  3.001s      -       hush drums\n")
-  expect output.contains("""
-    Failures:
-      0s  ada died
-      1s  bo's clock went 1ms behind
-      1s  cy's clock went 2ms ahead
-      2s  the link ada-bo slowed by 3ms
-      3s  bo died mid-send, with a copy on its way to nobody
-
-    ada, which failed, played:
-      nothing
-    """)
-
-  expect output.ends_with("""
-    3 laptops and 1 link failed, which is more than the set tolerates.
-    No laptop kept working.
-
-    """)
-}
-
-test "a trace shows what became of each copy" with scenarios {
-  run = play(
-    set: """
-      laptops ada bo cy
-      link ada bo 10ms
-      link bo cy 10ms
-      link cy ada 10ms
-      at 1s ada plays drums a
-      at 2s ada lags 1ms
-      at 2s link cy ada breaks
-      at 2s ada plays drums b
-      at 3s cy dies
-      at 3s bo sets clock +1s
-      at 3s bo plays drums c
-      """,
-    options: "--trace",
-  )
-
-  expect run.stdout.contains("""
-    Messages:
-      time    change  from  to   hops  age     deadline  result
-      1.01s   #1      ada   bo   1     10ms    10ms      accepted
-      1.01s   #1      ada   cy   1     10ms    10ms      accepted
-      1.02s   #1      bo    cy   2     20ms    20ms      had it already
-      1.02s   #1      cy    bo   2     20ms    20ms      had it already
-      2.011s  #2      ada   bo   1     11ms    10ms      refused: too late
-      2.011s  #2      ada   cy   1     11ms    10ms      lost: the link is broken
-      3.01s   #3      bo    ada  1     -990ms  10ms      refused: stamped in the future
-      3.01s   #3      bo    cy   1     -990ms  10ms      lost: the receiver is dead
-
-    """)
-}
-
-test "a trace shows a copy that came after its bar had begun" with scenarios {
-  run = play(
-    set: """
-      laptops ada bo
-      link ada bo 10ms
-      at 1s bo sets clock +2s
-      at 1.1s bo sets clock +0s
-      at 1.5s ada plays drums a
-      """,
-    options: "--trace",
-  )
-
-  expect run.stdout.contains(
-    "  1.51s  #1      ada   bo  1     10ms  10ms      refused: its bar has begun\n"
-  )
-}
-
-test "a trace shows the copies that never arrived" with scenarios {
-  run = play(
-    set: """
-      laptops ada bo cy
-      link ada bo 10ms
-      link ada cy 10ms
-      bars 2
-      at 0s link ada bo lags 1m
-      at 0s link ada cy lags 1m
-      at 1s ada plays drums a
-      at 2s link ada cy breaks
-      at 2s bo lags 1s
-      at 2s bo plays drums b
-      at 2.5s bo dies
-      at 3s cy lags 1m
-      at 3s cy plays drums c
-      """,
-    options: "--trace",
-  )
-
-  expect run.stdout.contains("""
-    Messages:
-      time  change  from  to   hops  age  deadline  result
-      3s    #2      bo    ada  1     1s   10ms      lost: the sender died before it left
-      4s    #1      ada   bo   1     3s   10ms      still on its way when the set ended
-      4s    #1      ada   cy   1     3s   10ms      lost: the link is broken
-      4s    #3      cy    ada  1     1s   10ms      still held back when the set ended
-
-    """)
-}
-
-test "the seed chooses the delays, and the same seed repeats a run" with scenarios {
-  set = file_text(examples, "mid-send.set")
-  expect play(set, "--trace --seed 2") == play(set, "--trace --seed 2")
-  expect play(set, "--trace --seed 2") != play(set, "--trace --seed 3")
-}
-
 test "a pattern keeps its spaces, and a tab in it is shown as one" with scenarios {
   output = play("laptops ada\nopening d1 x  o\tx\nat 1s ada plays d2   play('x   o ') ").stdout
   expect output.contains("  on bar 2  d2: play('x   o ')\n")
@@ -213,163 +96,6 @@ test "a pattern keeps its spaces, and a tab in it is shown as one" with scenario
 test "a set can't send escapes to the terminal" with scenarios {
   run = play("laptops a\u{1b}\nopening \u{1b} \u{1b}\nat 0s a\u{1b} plays \u{1b} \u{1b}")
   expect run.exit_code == 0 and not run.stdout.contains("\u{1b}")
-}
-
-test "refuses a set that can't be read, or can't be made safe" with scenarios {
-  expect run_tool("x") == refused(`"x": no such file or folder`)
-  expect play_file([0xff]) == refused("the set isn't UTF-8 text")
-  expect play("laptops ada\nsolo") == refused(`line 2: can't make sense of "solo"`)
-  expect play("laptops ada bo") == refused("no bar is safe, since ada has no route to bo")
-  expect play("""
-    laptops ada bo cy
-    link ada bo 1ms
-    link bo cy 1ms
-    link cy ada 1ms
-    tolerate 1 laptop
-    tolerate 1 link
-    """)
-    == refused("no bar is safe, since without cy and the link ada-bo, ada has no route to bo")
-}
-
-test "a late death that hides a split doesn't make the set a success" with scenarios {
-  set = """
-    laptops ada bo
-    link ada bo 10ms
-    at 0.5s link ada bo breaks
-    at 1s ada plays drums bd sn
-    at 15.9s bo dies
-    """
-
-  stdout = """
-    A change is safe 10ms after its stamp:
-      0s    for 0 failed laptops to pass it on
-      10ms  for the slowest route after any tolerated failures
-      0s    for the difference between two clocks
-
-    Changes:
-      #  from  stamp  safe after  played    change
-      1  ada   1s     1.01s       on bar 2  drums: bd sn
-
-    Failures:
-      500ms  the link ada-bo broke
-      15.9s  bo died
-
-    ada played:
-      bars  start  tempo  changes  patterns
-      1     0s     120    -        (silence)
-      2-8   2s     120    #1       drums: bd sn
-
-    bo, which failed, played:
-      bars  start  tempo  changes  patterns
-      1-8   0s     120    -        (silence)
-
-    1 laptop and 1 link failed, which is more than the set tolerates.
-    Every working laptop played the same 8 bars.
-
-    """
-
-  expect play(set) == CommandResult { exit_code: 4, stdout }
-}
-
-test "a set in which every laptop dies isn't a success" with scenarios {
-  set = """
-    laptops ada
-    at 1s ada dies
-    """
-
-  stdout = """
-    A change is safe 0s after its stamp:
-      0s  for 0 failed laptops to pass it on
-      0s  for the slowest route after any tolerated failures
-      0s  for the difference between two clocks
-
-    Failures:
-      1s  ada died
-
-    ada, which failed, played:
-      bars  start  tempo  changes  patterns
-      1     0s     120    -        (silence)
-
-    1 laptop and 0 links failed, which is more than the set tolerates.
-    No laptop kept working.
-
-    """
-
-  expect play(set) == CommandResult { exit_code: 4, stdout }
-}
-
-test "one failure too many, of any kind, exits with 4" with scenarios {
-  (trouble, kind) = each(
-    ("ada dies", "laptop"),
-    ("ada dies mid-send", "laptop"),
-    ("ada lags 1us", "laptop"),
-    ("ada sets clock -1us", "laptop"),
-    ("link bo cy breaks", "link"),
-    ("link bo cy lags 1us", "link"),
-  )
-
-  tolerated = each("laptop", "link")
-  run = play("""
-    laptops ada bo cy
-    link ada bo 1ms
-    link bo cy 1ms
-    link cy ada 1ms
-    tolerate 1 {tolerated}
-    at 1s {trouble}
-    at 1s ada plays drums bd
-    """)
-
-  expect run.exit_code == if kind == tolerated { 0 } else { 4 }
-}
-
-test "refuses a time that's finer than a microsecond" with scenarios {
-  expect play("laptops ada\nclock error 0.9us\nat 1s ada sets clock -0.9us\n")
-    == refused(`line 2: expected a whole number of microseconds, but found "0.9us"`)
-}
-
-test "refuses a laptop's name that could be misread" with scenarios {
-  (name, set) = each(
-    (
-      "plays",
-      "laptops link plays bo\nlink plays bo 10ms\nlink link bo 10ms\nat 1s link plays bo breaks\n",
-    ),
-    ("sets", "laptops link sets clock\nlink sets clock 10ms\nat 1s link sets clock breaks\n"),
-    ("#", "laptops ada # solo\n"),
-  )
-
-  expect play(set) == refused("line 1: a laptop can't be named \"{name}\"")
-}
-
-test "a slow link that no route needs doesn't put a change off" with scenarios {
-  set = """
-    laptops ada bo cy
-    link ada bo 10ms
-    link bo cy 10ms
-    link ada cy 1000ns to 500ms
-    at 1.9000000s ada plays drums bd sn
-    """
-
-  stdout = """
-    A change is safe 20ms after its stamp:
-      0s    for 0 failed laptops to pass it on
-      20ms  for the slowest route after any tolerated failures
-      0s    for the difference between two clocks
-
-    Changes:
-      #  from  stamp  safe after  played    change
-      1  ada   1.9s   1.92s       on bar 2  drums: bd sn
-
-    ada, bo and cy played:
-      bars  start  tempo  changes  patterns
-      1     0s     120    -        (silence)
-      2-8   2s     120    #1       drums: bd sn
-
-    Nothing failed.
-    Every working laptop played the same 8 bars.
-
-    """
-
-  expect play(set) == CommandResult { exit_code: 0, stdout }
 }
 
 test "a laptop whose clock jumps past its last bar still sends what it holds" with scenarios {
@@ -408,40 +134,6 @@ test "a laptop whose clock jumps past its last bar still sends what it holds" wi
       2-8   2s     120    #1       drums: bd sn
 
     1 laptop and 0 links failed, which is within what the set tolerates.
-    Every working laptop played the same 8 bars.
-
-    """
-
-  expect play(set) == CommandResult { exit_code: 0, stdout }
-}
-
-test "the report counts a hop for each laptop that may fail" with scenarios {
-  set = """
-    laptops ada bo link
-    link ada bo 40ms
-    link bo link 40ms
-    link ada link 40ms
-    clock error 5ms
-    tolerate 2 laptops
-    at 1.85s link plays drums bd sn
-    """
-
-  stdout = """
-    A change is safe 150ms after its stamp:
-      100ms  for 2 failed laptops to pass it on
-      40ms   for the slowest route after any tolerated failures
-      10ms   for the difference between two clocks
-
-    Changes:
-      #  from  stamp  safe after  played    change
-      1  link  1.85s  2s          on bar 3  drums: bd sn
-
-    ada, bo and link played:
-      bars  start  tempo  changes  patterns
-      1-2   0s     120    -        (silence)
-      3-8   4s     120    #1       drums: bd sn
-
-    Nothing failed.
     Every working laptop played the same 8 bars.
 
     """
@@ -496,23 +188,6 @@ test "a scene is played whole, though its sender dies mid-send" with scenarios {
     """
 
   expect play(set, "--trace") == CommandResult { exit_code: 0, stdout }
-}
-
-test "refuses a step for a scene that's been launched" with scenarios {
-  set = """
-    laptops ada
-    scene drop plays bass c2
-    at 3s ada launches drop
-    scene drop plays drums bd
-    """
-
-  expect play(set)
-    == refused("line 4: the scene drop can't gain a step, since an earlier line launches it")
-}
-
-test "refuses trouble that has an aim" with scenarios {
-  set = "laptops ada\nat 1s on bar 3 ada sets tempo 140\nat 1s on bar 3 ada sets clock 0s\n"
-  expect play(set) == refused("line 3: trouble can't have an aim")
 }
 
 test "an aimed change waits for its bar, though its sender dies" with scenarios {
@@ -741,29 +416,6 @@ test "aimed scenes that share a bar keep the old order" with scenarios {
     """
 
   expect play(set) == CommandResult { exit_code: 0, stdout }
-}
-
-test "refuses a cancel of a scene that hasn't been named" with scenarios {
-  set = """
-    {pair}
-    {pads_and_drop}
-    at 1s ada cancels dorp
-    """
-
-  expect play(set)
-    == refused(`line 7: expected a scene that's named on an earlier line, but found "dorp"`)
-}
-
-test "refuses a cancel that has an aim" with scenarios {
-  set = """
-    {pair}
-    {pads_and_drop}
-    at 1s on bar 5 ada launches drop
-    at 3s bo cancels drop
-    at 5s on bar 5 bo cancels drop
-    """
-
-  expect play(set) == refused("line 9: a cancel can't have an aim")
 }
 
 test "a launch that's called off changes no pattern, tempo or bar line" with scenarios {
