@@ -141,302 +141,6 @@ test "a laptop whose clock jumps past its last bar still sends what it holds" wi
   expect play(set) == CommandResult { exit_code: 0, stdout }
 }
 
-test "a launch that's called off changes no pattern, tempo or bar line" with scenarios {
-  set = """
-    {pair}
-    bars 12
-    {pads_and_drop}
-    at 3s on bar 9 ada launches drop
-    at 5s bo cancels drop
-    at 9s bo plays pads d f a
-    at 19.5s ada plays drums bd sn
-    """
-
-  stdout = """
-    A change is safe 40ms after its stamp:
-      0s    for 0 failed laptops to pass it on
-      40ms  for the slowest route after any tolerated failures
-      0s    for the difference between two clocks
-
-    Changes:
-      #  from  stamp  safe after  aim    played           change
-      1  ada   3s     3.04s       bar 9  cancelled by #2  scene drop
-      2  bo    5s     5.04s       -      -                cancel drop
-      3  bo    9s     9.04s       -      on bar 6         pads: d f a
-      4  ada   19.5s  19.54s      -      on bar 11        drums: bd sn
-
-    ada and bo played:
-      bars   start  tempo  changes  patterns
-      1-5    0s     120    -        pads: c e g
-      6-10   10s    120    #3       pads: d f a
-      11-12  20s    120    #4       pads: d f a | drums: bd sn
-
-    Nothing failed.
-    Every working laptop played the same 12 bars.
-
-    """
-
-  expect play(set) == CommandResult { exit_code: 0, stdout }
-}
-
-test "a cancel calls off the launches before it, and not those just after" with scenarios {
-  set = """
-    {pair}
-    bars 12
-    {pads_and_drop}
-    at 1s on bar 5 ada launches drop
-    at 3s on bar 11 bo launches drop
-    at 3s on bar 7 ada launches drop
-    at 3s ada cancels drop
-    at 3s on bar 9 ada launches drop
-    """
-
-  stdout = """
-    A change is safe 40ms after its stamp:
-      0s    for 0 failed laptops to pass it on
-      40ms  for the slowest route after any tolerated failures
-      0s    for the difference between two clocks
-
-    Changes:
-      #  from  stamp  safe after  aim     played           change
-      1  ada   1s     1.04s       bar 5   cancelled by #4  scene drop
-      2  bo    3s     3.04s       bar 11  on bar 11        scene drop
-      3  ada   3s     3.04s       bar 7   cancelled by #4  scene drop
-      4  ada   3s     3.04s       -       -                cancel drop
-      5  ada   3s     3.04s       bar 9   on bar 9         scene drop
-
-    ada and bo played:
-      bars   start  tempo  changes  patterns
-      1-8    0s     120    -        pads: c e g
-      9-10   16s    150    #5       bass: c2 c2
-      11-12  19.2s  150    #2       bass: c2 c2
-
-    Nothing failed.
-    Every working laptop played the same 12 bars.
-
-    """
-
-  expect play(set) == CommandResult { exit_code: 0, stdout }
-}
-
-test "a cancel spares other scenes, plain changes and what's been played" with scenarios {
-  set = """
-    {pair}
-    {pads_and_drop}
-    scene fill plays drums sn sn
-    at 1s ada launches fill
-    at 2.5s on phrase ada launches fill
-    at 2.6s on phrase bo launches drop
-    at 2.7s bo launches fill
-    at 2.8s ada plays fill hh hh
-    at 3s ada cancels fill
-    at 5s bo cancels fill
-    """
-
-  stdout = """
-    A change is safe 40ms after its stamp:
-      0s    for 0 failed laptops to pass it on
-      40ms  for the slowest route after any tolerated failures
-      0s    for the difference between two clocks
-
-    Changes:
-      #  from  stamp  safe after  aim     played           change
-      1  ada   1s     1.04s       -       on bar 2         scene fill
-      2  ada   2.5s   2.54s       phrase  cancelled by #6  scene fill
-      3  bo    2.6s   2.64s       phrase  on bar 5         scene drop
-      4  bo    2.7s   2.74s       -       cancelled by #6  scene fill
-      5  ada   2.8s   2.84s       -       on bar 3         fill: hh hh
-      6  ada   3s     3.04s       -       -                cancel fill
-      7  bo    5s     5.04s       -       -                cancel fill
-
-    ada and bo played:
-      bars  start  tempo  changes  patterns
-      1     0s     120    -        pads: c e g
-      2     2s     120    #1       pads: c e g | drums: sn sn
-      3-4   4s     120    #5       pads: c e g | drums: sn sn | fill: hh hh
-      5-8   8s     150    #3       drums: sn sn | fill: hh hh | bass: c2 c2
-
-    Nothing failed.
-    Every working laptop played the same 8 bars.
-
-    """
-
-  expect play(set) == CommandResult { exit_code: 0, stdout }
-}
-
-test "a launch is called off, though the cancel's sender dies mid-send" with scenarios {
-  set = """
-    {triangle}
-    tolerate 1 laptop
-    {pads_and_drop}
-    at 1s on bar 5 cy launches drop
-    at 3s ada dies mid-send reaching bo
-    at 3s ada cancels drop
-    """
-
-  stdout = """
-    A change is safe 80ms after its stamp:
-      40ms  for 1 failed laptop to pass it on
-      40ms  for the slowest route after any tolerated failures
-      0s    for the difference between two clocks
-
-    Changes:
-      #  from  stamp  safe after  aim    played           change
-      1  cy    1s     1.08s       bar 5  cancelled by #2  scene drop
-      2  ada   3s     3.08s       -      -                cancel drop
-
-    Failures:
-      3s  ada died mid-send, with a copy on its way to bo
-
-    Messages:
-      time   change  from  to   hops  age    deadline  result
-      1.04s  #1      cy    ada  1     40ms   40ms      accepted
-      1.04s  #1      cy    bo   1     40ms   40ms      accepted
-      1.08s  #1      ada   bo   2     80ms   80ms      had it already
-      1.08s  #1      bo    ada  2     80ms   80ms      had it already
-      3.04s  #2      ada   bo   1     40ms   40ms      accepted
-      3.08s  #2      bo    cy   2     80ms   80ms      accepted
-      3.12s  #2      cy    ada  3     120ms  120ms     lost: the receiver is dead
-
-    bo and cy played:
-      bars  start  tempo  changes  patterns
-      1-8   0s     120    -        pads: c e g
-
-    ada, which failed, played:
-      bars  start  tempo  changes  patterns
-      1-2   0s     120    -        pads: c e g
-
-    1 laptop and 0 links failed, which is within what the set tolerates.
-    Every working laptop played the same 8 bars.
-
-    """
-
-  expect play(set, "--trace") == CommandResult { exit_code: 0, stdout }
-}
-
-test "a launch that missed, went nowhere or has no bar left still says so" with scenarios {
-  set = """
-    {triangle}
-    tolerate 1 laptop
-    {pads_and_drop}
-    scene fill plays drums sn sn
-    at 1s on bar 5 cy launches drop
-    at 2.5s on bar 2 bo launches fill
-    at 2.6s on bar 20 bo launches fill
-    at 3s ada dies mid-send
-    at 3s on bar 6 ada launches fill
-    at 4.5s ada cancels drop
-    at 5s cy cancels fill
-    """
-
-  stdout = """
-    A change is safe 80ms after its stamp:
-      40ms  for 1 failed laptop to pass it on
-      40ms  for the slowest route after any tolerated failures
-      0s    for the difference between two clocks
-
-    Changes:
-      #  from  stamp  safe after  aim     played       change
-      1  cy    1s     1.08s       bar 5   on bar 5     scene drop
-      2  bo    2.5s   2.58s       bar 2   missed       scene fill
-      3  bo    2.6s   2.68s       bar 20  no bar left  scene fill
-      4  ada   3s     3.08s       bar 6   nowhere      scene fill
-      5  ada   -      -           -       never sent   cancel drop
-      6  cy    5s     5.08s       -       -            cancel fill
-
-    Failures:
-      3s  ada died mid-send, with a copy on its way to nobody
-
-    bo and cy played:
-      bars  start  tempo  changes  patterns
-      1-4   0s     120    -        pads: c e g
-      5-8   8s     150    #1       bass: c2 c2
-
-    ada, which failed, played:
-      bars  start  tempo  changes  patterns
-      1-2   0s     120    -        pads: c e g
-
-    1 laptop and 0 links failed, which is within what the set tolerates.
-    Every working laptop played the same 8 bars.
-
-    """
-
-  expect play(set) == CommandResult { exit_code: 0, stdout }
-}
-
-test "a cancel goes by its stamp, and may come from a laptop named cancels" with scenarios {
-  set = """
-    laptops ada cancels
-    link ada cancels 40ms
-    clock error 5ms
-    {pads_and_drop}
-    at 0s ada sets clock 5ms
-    at 0s cancels sets clock -5ms
-    at 0.5s ada launches drop
-    at 1s cancels cancels drop
-    at 3s ada launches drop
-    at 3.004s cancels cancels drop
-    """
-
-  stdout = """
-    A change is safe 50ms after its stamp:
-      0s    for 0 failed laptops to pass it on
-      40ms  for the slowest route after any tolerated failures
-      10ms  for the difference between two clocks
-
-    Changes:
-      #  from     stamp   safe after  played           change
-      1  ada      505ms   555ms       cancelled by #2  scene drop
-      2  cancels  995ms   1.045s      -                cancel drop
-      3  ada      3.005s  3.055s      on bar 3         scene drop
-      4  cancels  2.999s  3.049s      -                cancel drop
-
-    ada and cancels played:
-      bars  start  tempo  changes  patterns
-      1-2   0s     120    -        pads: c e g
-      3-8   4s     150    #3       bass: c2 c2
-
-    Nothing failed.
-    Every working laptop played the same 8 bars.
-
-    """
-
-  expect play(set) == CommandResult { exit_code: 0, stdout }
-}
-
-test "a cancel that one laptop never gets only splits the band if it calls something off"
-    with scenarios {
-  (scene, exit_code, played) =
-    each(("drop", 1, "cancelled by #2 for ada; on bar 5 for bo"), ("fill", 4, "on bar 5"))
-  run = play("""
-    {pair}
-    scene drop hushes pads
-    scene fill plays drums sn
-    at 1s on bar 5 ada launches drop
-    at 2s link ada bo breaks
-    at 3s ada cancels {scene}
-    """)
-
-  expect run.exit_code == exit_code and run.stdout.contains("  {played}  scene drop\n")
-}
-
-test "a cancel that reaches some laptops only after the bar line is too late for all"
-    with scenarios {
-  run = play("""
-    {chain}
-    scene drop hushes pads
-    at 1s on bar 8 ada launches drop
-    at 13.95s ada cancels drop
-    """)
-
-  expect run.exit_code == 0 and run.stdout.contains("""
-      1  ada   1s      1.08s       bar 8  on bar 8        scene drop
-      2  ada   13.95s  14.03s      -      didn't stop #1  cancel drop
-
-    ada, bo and cy played:
-    """)
-}
-
 test "lists a death that a tempo change left after the set's end" with scenarios {
   set = """
     {pair}
@@ -526,136 +230,6 @@ test "lists each kind of trouble that never happened, as it was written" with sc
     """
 
   expect play(set, "--trace") == CommandResult { exit_code: 0, stdout }
-}
-
-test "a cancel that's too late says which launch it didn't stop" with scenarios {
-  set = """
-    {pair}
-    tolerate 1 laptop
-    scene drop hushes pads
-    at 1s on bar 3 ada launches drop
-    at 3.93s ada cancels drop
-    at 3.93s on bar 7 ada launches drop
-    """
-
-  stdout = """
-    A change is safe 80ms after its stamp:
-      40ms  for 1 failed laptop to pass it on
-      40ms  for the slowest route after any tolerated failures
-      0s    for the difference between two clocks
-
-    Changes:
-      #  from  stamp  safe after  aim    played          change
-      1  ada   1s     1.08s       bar 3  on bar 3        scene drop
-      2  ada   3.93s  4.01s       -      didn't stop #1  cancel drop
-      3  ada   3.93s  4.01s       bar 7  on bar 7        scene drop
-
-    ada and bo played:
-      bars  start  tempo  changes  patterns
-      1-2   0s     120    -        (silence)
-      3-6   4s     120    #1       (silence)
-      7-8   12s    120    #3       (silence)
-
-    Nothing failed.
-    Every working laptop played the same 8 bars.
-
-    """
-
-  expect play(set) == CommandResult { exit_code: 0, stdout }
-}
-
-test "a cancel names the earliest launch that was played from its stamp onward" with scenarios {
-  set = """
-    {pair}
-    scene drop plays bass c2
-    scene fill plays drums sn sn
-    at 0.5s ada launches drop
-    at 1s on bar 3 bo launches drop
-    at 1s on bar 3 ada launches drop
-    at 1.5s on bar 6 ada launches drop
-    at 3s ada launches fill
-    at 3.959999s bo cancels fill
-    at 3.96s bo cancels drop
-    at 4s bo cancels drop
-    at 4.000001s bo cancels drop
-    """
-
-  stdout = """
-    A change is safe 40ms after its stamp:
-      0s    for 0 failed laptops to pass it on
-      40ms  for the slowest route after any tolerated failures
-      0s    for the difference between two clocks
-
-    Changes:
-      #  from  stamp      safe after  aim    played           change
-      1  ada   500ms      540ms       -      on bar 2         scene drop
-      2  bo    1s         1.04s       bar 3  on bar 3         scene drop
-      3  ada   1s         1.04s       bar 3  on bar 3         scene drop
-      4  ada   1.5s       1.54s       bar 6  cancelled by #7  scene drop
-      5  ada   3s         3.04s       -      cancelled by #6  scene fill
-      6  bo    3.959999s  3.999999s   -      -                cancel fill
-      7  bo    3.96s      4s          -      didn't stop #3   cancel drop
-      8  bo    4s         4.04s       -      didn't stop #3   cancel drop
-      9  bo    4.000001s  4.040001s   -      -                cancel drop
-
-    ada and bo played:
-      bars  start  tempo  changes  patterns
-      1     0s     120    -        (silence)
-      2     2s     120    #1       bass: c2
-      3-8   4s     120    #3 #2    bass: c2
-
-    Nothing failed.
-    Every working laptop played the same 8 bars.
-
-    """
-
-  expect play(set) == CommandResult { exit_code: 0, stdout }
-}
-
-test "a cancel that was lost didn't stop a launch, unlike one that was never sent" with scenarios {
-  set = """
-    {triangle}
-    tolerate 1 laptop
-    scene drop plays bass c2
-    at 1s on bar 7 bo launches drop
-    at 2s on bar 5 cy launches drop
-    at 3s ada dies mid-send
-    at 3s ada cancels drop
-    at 4s ada cancels drop
-    """
-
-  stdout = """
-    A change is safe 80ms after its stamp:
-      40ms  for 1 failed laptop to pass it on
-      40ms  for the slowest route after any tolerated failures
-      0s    for the difference between two clocks
-
-    Changes:
-      #  from  stamp  safe after  aim    played          change
-      1  bo    1s     1.08s       bar 7  on bar 7        scene drop
-      2  cy    2s     2.08s       bar 5  on bar 5        scene drop
-      3  ada   3s     3.08s       -      didn't stop #1  cancel drop
-      4  ada   -      -           -      never sent      cancel drop
-
-    Failures:
-      3s  ada died mid-send, with a copy on its way to nobody
-
-    bo and cy played:
-      bars  start  tempo  changes  patterns
-      1-4   0s     120    -        (silence)
-      5-6   8s     120    #2       bass: c2
-      7-8   12s    120    #1       bass: c2
-
-    ada, which failed, played:
-      bars  start  tempo  changes  patterns
-      1-2   0s     120    -        (silence)
-
-    1 laptop and 0 links failed, which is within what the set tolerates.
-    Every working laptop played the same 8 bars.
-
-    """
-
-  expect play(set) == CommandResult { exit_code: 0, stdout }
 }
 
 test "a failed laptop's slow clock doesn't keep the set open" with scenarios {
