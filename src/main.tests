@@ -83,3 +83,45 @@ test "a set can't send escapes to the terminal" with scenarios {
   run = play("laptops a\u{1b}\nopening \u{1b} \u{1b}\nat 0s a\u{1b} plays \u{1b} \u{1b}")
   expect run.exit_code == 0 and not run.stdout.contains("\u{1b}")
 }
+
+test "plays a waltz whose tempos have fractions, and whose pattern has a #" with scenarios {
+  set = """
+    # A waltz, read from a file.
+    laptops ada bo
+
+    link ada bo 5ms to 40ms
+    beats 3
+    tempo 92.5
+    bars 6
+    opening drums bd ~ sn
+    at 1s bo plays bass c2 # gain 0.8
+    at 4s ada sets tempo 140.125
+    at 8s ada hushes drums
+    """
+
+  stdout = """
+    A change is safe 40ms after its stamp:
+      0s    for 0 failed laptops to pass it on
+      40ms  for the slowest route after any tolerated failures
+      0s    for the difference between two clocks
+
+    Changes:
+      #  from  stamp  safe after  played    change
+      1  bo    1s     1.04s       on bar 2  bass: c2 # gain 0.8
+      2  ada   4s     4.04s       on bar 4  tempo 140.125
+      3  ada   8s     8.04s       on bar 6  hush drums
+
+    ada and bo played:
+      bars  start      tempo    changes  patterns
+      1     0s         92.5     -        drums: bd ~ sn
+      2-3   1.945945s  92.5     #1       drums: bd ~ sn | bass: c2 # gain 0.8
+      4-5   5.837835s  140.125  #2       drums: bd ~ sn | bass: c2 # gain 0.8
+      6     8.406969s  140.125  #3       bass: c2 # gain 0.8
+
+    Nothing failed.
+    Every working laptop played the same 6 bars.
+
+    """
+
+  expect play_file(set, "--seed 7") == CommandResult { exit_code: 0, stdout }
+}

@@ -264,3 +264,40 @@ test "a cancel goes by its stamp, and may come from a laptop named cancels" with
 
   expect play(set) == CommandResult { exit_code: 0, stdout }
 }
+
+test "a launch that's called off can still delay its sender's next stamp" with scenarios {
+  set = """
+    {pair}
+    clock error 5ms
+    scene drop hushes pads
+    at 0s ada sets clock 5ms
+    at 1.946s on bar 5 ada launches drop
+    at 1.947s ada sets clock -5ms
+    at 1.948s ada sets tempo 60
+    at 3s bo cancels drop
+    """
+
+  stdout = """
+    A change is safe 50ms after its stamp:
+      0s    for 0 failed laptops to pass it on
+      40ms  for the slowest route after any tolerated failures
+      10ms  for the difference between two clocks
+
+    Changes:
+      #  from  stamp   safe after  aim    played           change
+      1  ada   1.951s  2.001s      bar 5  cancelled by #3  scene drop
+      2  ada   1.951s  2.001s      -      on bar 3         tempo 60
+      3  bo    3s      3.05s       -      -                cancel drop
+
+    ada and bo played:
+      bars  start  tempo  changes  patterns
+      1-2   0s     120    -        (silence)
+      3-8   4s     60     #2       (silence)
+
+    Nothing failed.
+    Every working laptop played the same 8 bars.
+
+    """
+
+  expect play(set) == CommandResult { exit_code: 0, stdout }
+}

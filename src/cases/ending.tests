@@ -199,3 +199,43 @@ test "a laptop whose clock jumps past its last bar still sends what it holds" wi
 
   expect play(set) == CommandResult { exit_code: 0, stdout }
 }
+
+test "the death that ends a set comes before the same instant's later cues" with scenarios {
+  set = """
+    {triangle}
+    clock error 5ms
+    tolerate 1 laptop
+    bars 2
+    at 0s ada sets clock -5ms
+    at 1s cy lags 0s
+    at 4.002s ada dies
+    at 4.002s bo dies
+    """
+
+  stdout = """
+    A change is safe 100ms after its stamp:
+      50ms  for 1 failed laptop to pass it on
+      40ms  for the slowest route after any tolerated failures
+      10ms  for the difference between two clocks
+
+    Failures:
+      4.002s  ada died
+
+    Never happened:
+      4.002s  bo dies
+
+    bo and cy played:
+      bars  start  tempo  changes  patterns
+      1-2   0s     120    -        (silence)
+
+    ada, which failed, played:
+      bars  start  tempo  changes  patterns
+      1-2   0s     120    -        (silence)
+
+    1 laptop and 0 links failed, which is within what the set tolerates.
+    Every working laptop played the same 2 bars.
+
+    """
+
+  expect play(set) == CommandResult { exit_code: 0, stdout }
+}

@@ -164,3 +164,51 @@ test "a cancel that one laptop never gets only splits the band if it calls somet
 
   expect run.exit_code == exit_code and run.stdout.contains("  {played}  scene drop\n")
 }
+
+test "a slow link makes a cancel too late for one laptop, and the report says for which"
+    with scenarios {
+  set = """
+    {chain}
+    scene drop plays bass c2
+    at 1s on bar 5 ada launches drop
+    at 2s link bo cy lags 1ms
+    at 3s ada cancels drop
+    """
+
+  stdout = """
+    A change is safe 80ms after its stamp:
+      0s    for 0 failed laptops to pass it on
+      80ms  for the slowest route after any tolerated failures
+      0s    for the difference between two clocks
+
+    Changes:
+      #  from  stamp  safe after  aim    played                                           change
+      1  ada   1s     1.08s       bar 5  cancelled by #2 for ada and bo; on bar 5 for cy  scene drop
+      2  ada   3s     3.08s       -      didn't stop #1                                   cancel drop
+
+    Failures:
+      2s  the link bo-cy slowed by 1ms
+
+    Messages:
+      time    change  from  to  hops  age   deadline  result
+      1.04s   #1      ada   bo  1     40ms  40ms      accepted
+      1.08s   #1      bo    cy  2     80ms  80ms      accepted
+      3.04s   #2      ada   bo  1     40ms  40ms      accepted
+      3.081s  #2      bo    cy  2     81ms  80ms      refused: too late
+
+    ada and bo played:
+      bars  start  tempo  changes  patterns
+      1-8   0s     120    -        (silence)
+
+    cy played:
+      bars  start  tempo  changes  patterns
+      1-4   0s     120    -        (silence)
+      5-8   8s     120    #1       bass: c2
+
+    0 laptops and 1 link failed, which is more than the set tolerates.
+    The working laptops split at bar 5.
+
+    """
+
+  expect play(set, "--trace") == CommandResult { exit_code: 1, stdout }
+}

@@ -1,6 +1,6 @@
 // Sets that are refused, each with its message. setlist.tests has the rest of the format.
 import server/scenarios
-import ../main { pads_and_drop, pair, play, play_file, refused, run_tool }
+import ../main { chain, pads_and_drop, pair, play, play_file, refused, run_tool }
 
 test "refuses a set that can't be read, or can't be made safe" with scenarios {
   expect run_tool("x") == refused(`"x": no such file or folder`)
@@ -74,4 +74,23 @@ test "refuses a cancel that has an aim" with scenarios {
     """
 
   expect play(set) == refused("line 9: a cancel can't have an aim")
+}
+
+test "refuses a chain that one failed laptop could cut" with scenarios {
+  set = """
+    {chain}
+    tolerate 1 laptop
+    at 1s ada plays drums bd
+    """
+
+  expect play(set) == refused("no bar is safe, since without bo, ada has no route to cy")
+}
+
+test "refuses a link that's given twice" with scenarios {
+  set = """
+    {pair}
+    link bo ada 10ms
+    """
+
+  expect play(set) == refused("line 3: the link between ada and bo was given already")
 }

@@ -1,6 +1,6 @@
 // What --trace lists, and what --seed changes.
-import server/scenarios
-import ../main { example, play }
+import server/scenarios { CommandResult }
+import ../main { chain, example, pair, play }
 
 test "a trace shows what became of each copy" with scenarios {
   run = play(
@@ -87,4 +87,110 @@ test "the seed chooses the delays, and the same seed repeats a run" with scenari
   set = example("mid-send")
   expect play(set, "--trace --seed 2") == play(set, "--trace --seed 2")
   expect play(set, "--trace --seed 2") != play(set, "--trace --seed 3")
+}
+
+test "a trace accounts for the copies that a death or the set's end cuts off" with scenarios {
+  set = """
+    {chain}
+    bars 2
+    at 0.5s ada lags 1s
+    at 1s ada plays drums bd
+    at 1.5s ada dies
+    at 3s cy lags 2s
+    at 3s cy plays bass c2
+    at 3.98s bo hushes pads
+    at 3.99s link ada bo breaks
+    """
+
+  stdout = """
+    A change is safe 80ms after its stamp:
+      0s    for 0 failed laptops to pass it on
+      80ms  for the slowest route after any tolerated failures
+      0s    for the difference between two clocks
+
+    Changes:
+      #  from  stamp  safe after  played       change
+      1  ada   1s     1.08s       nowhere      drums: bd
+      2  cy    3s     3.08s       no bar left  bass: c2
+      3  bo    3.98s  4.06s       no bar left  hush pads
+
+    Failures:
+      500ms  ada began to send 1s late
+      1.5s   ada died
+      3s     cy began to send 2s late
+      3.99s  the link ada-bo broke
+
+    Messages:
+      time  change  from  to   hops  age   deadline  result
+      2s    #1      ada   bo   1     1s    40ms      lost: the sender died before it left
+      4s    #3      bo    ada  1     20ms  40ms      lost: the link is broken
+      4s    #3      bo    cy   1     20ms  40ms      still on its way when the set ended
+      4s    #2      cy    bo   1     1s    40ms      still held back when the set ended
+
+    bo played:
+      bars  start  tempo  changes  patterns
+      1-2   0s     120    -        (silence)
+
+    ada, which failed, played:
+      bars  start  tempo  changes  patterns
+      1     0s     120    -        (silence)
+
+    cy, which failed, played:
+      bars  start  tempo  changes  patterns
+      1-2   0s     120    -        (silence)
+
+    2 laptops and 1 link failed, which is more than the set tolerates.
+    Every working laptop played the same 2 bars.
+
+    """
+
+  expect play(set, "--trace") == CommandResult { exit_code: 4, stdout }
+}
+
+test "a trace shows why copies to and from a clock that jumped ahead are refused" with scenarios {
+  set = """
+    {pair}
+    tolerate 1 laptop
+    bars 4
+    at 1s ada sets clock 2s
+    at 1s ada plays drums bd
+    at 1.2s ada sets clock 0s
+    at 1.5s bo plays bass c2
+    """
+
+  stdout = """
+    A change is safe 80ms after its stamp:
+      40ms  for 1 failed laptop to pass it on
+      40ms  for the slowest route after any tolerated failures
+      0s    for the difference between two clocks
+
+    Changes:
+      #  from  stamp  safe after  played    change
+      1  ada   3s     3.08s       nowhere   drums: bd
+      2  bo    1.5s   1.58s       on bar 2  bass: c2
+
+    Failures:
+      1s  ada's clock went 2s ahead
+
+    Messages:
+      time   change  from  to   hops  age     deadline  result
+      1.04s  #1      ada   bo   1     -1.96s  40ms      refused: stamped in the future
+      1.54s  #2      bo    ada  1     40ms    40ms      refused: its bar has begun
+
+    bo played:
+      bars  start  tempo  changes  patterns
+      1     0s     120    -        (silence)
+      2-4   2s     120    #2       bass: c2
+
+    ada, which failed, played:
+      bars  start  tempo  changes  patterns
+      1-2   0s     120    -        (silence)
+      3-4   4s     120    #1       drums: bd
+
+    1 laptop and 0 links failed, which is within what the set tolerates.
+    Every working laptop played the same 4 bars.
+
+    """
+
+  expect play(set, "--trace") == CommandResult { exit_code: 0, stdout }
 }
