@@ -1,5 +1,6 @@
 // A plain model of which trouble takes effect. It goes through the cues in order, and asks the run
 // only for each laptop's last bar line, and for when a send killed it.
+import ./run_facts { time_of_fatal_send }
 import ./setlist { Setlist }
 import ./simulation { Outcome }
 
@@ -21,12 +22,6 @@ fn has_ended(players: [Player], now: Int) -> Bool {
   } else {
     players.all(player => player.is_dead or player.finish < now)
   }
-}
-
-fn time_of_fatal_send(outcome: Outcome, id: Int) -> Int? {
-  outcome.failures.first_where(
-    it => it.trouble is :laptop(dead, :dies_mid_send(_)) and dead == id
-  )?.at
 }
 
 // The places, among the set's cues, of the trouble that took effect.

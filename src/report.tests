@@ -5,6 +5,7 @@ import ./plain_trouble { effective_trouble }
 import ./random_sets {
   add_launches_and_cancels, add_written_trouble, random_set, trouble_cue, vary_bounds,
 }
+import ./run_facts { has_taken }
 
 // The words on each line of the section that has this title, or nothing if there's no such section.
 fn words_of(report: Str, title: Str) -> List<List<Text>> {
@@ -55,11 +56,6 @@ test "the parts are right for any number of failed laptops" (
   expect parts
     == [Int(failed_laptops) * (slowest_link + 2 * clock_error), slowest_route, 2 * clock_error]
   expect parts.sum() == micros(lines[0][4])
-}
-
-fn has_taken(outcome: Outcome, id: Size, stamp: Stamp) -> Bool {
-  stamp.sender == id
-    or outcome.deliveries.any(it => it.stamp == stamp and it.to == id and it.reception == :accepted)
 }
 
 // What the column "played" should say of a cancel. It goes only by what the band played.

@@ -5,6 +5,7 @@ import ./music { Action, Step }
 import ./network { Network, Tolerance }
 import ./plain_wait { wait_for }
 import ./random_sets { add_written_trouble, random_set, trouble_every_laptop, vary_bounds }
+import ./run_facts { changes_taken, time_of_death, time_of_failure, time_taken }
 import ./setlist { Setlist, Span, Trouble }
 import ./simulation { Delivery }
 
@@ -62,32 +63,18 @@ fn model(set: Setlist, wait: Int, changes: [Change]) -> List<ModelBar> {
   bars
 }
 
+// The run has to have been traced.
 fn check_promise(set: Setlist, outcome: Outcome) {
   verdict = Verdict(outcome)
   expect verdict.damage.is_within(set.tolerance)
   expect verdict.first_split_bar is none
 
-  // A working laptop's change has to be played. A failed one's has to be if any of them played it.
-  heard = verdict.working.flat_map(id => outcome.laptops[id].played.flat_map(bar => bar.changes))
-  var changes = List<Change>()
   for attempt in outcome.attempts {
-    is_owed = verdict.working.has(attempt.laptop)
-    some(stamp) = attempt.stamp else {
-      expect not is_owed
-      continue
-    }
-
-    change = Change { stamp, action: attempt.action, aim: attempt.aim }
-
-    // No bar shows a cancel, so a set that has any has to be traced.
-    is_accepted = outcome.deliveries.any(it => {
-      it.stamp == stamp and it.reception == :accepted and verdict.working.has(it.to)
-    })
-
-    if is_owed or heard.has(change) or is_accepted { changes.push(change) }
+    if verdict.working.has(attempt.laptop) { expect attempt.stamp is not none }
   }
 
-  expected = model(set, wait_for(set).parts.sum(), changes)
+  // What any working laptop made or accepted counts for them all.
+  expected = model(set, wait_for(set).parts.sum(), changes_taken(outcome, verdict.working))
   for id in verdict.working { expect expected == bars_of(outcome.laptops[id]) }
 }
 
@@ -143,19 +130,9 @@ fn lag_at(set: Setlist, time: Int, lag_in: fn(Trouble) -> Span?) -> Int {
   lag
 }
 
-// When a copy's sender made the change, or accepted it.
-fn time_taken(outcome: Outcome, sent: Delivery) -> Int {
-  made = outcome.attempts.first_where(it => it.stamp == sent.stamp and it.laptop == sent.from)
-  accepted = outcome.deliveries.first_where(it => {
-    it.stamp == sent.stamp and it.to == sent.from and it.reception == :accepted
-  })
-
-  made?.at else accepted?.at else panic("a laptop only sends what it has")
-}
-
 // When a copy is due to leave its sender.
 fn time_due(set: Setlist, outcome: Outcome, sent: Delivery) -> Int {
-  taken = time_taken(outcome, sent)
+  taken = time_taken(outcome, sent.from, sent.stamp) else panic("a laptop only sends what it has")
   taken + lag_at(set, taken, trouble => {
     if trouble is :laptop(id, :lags(lag)) and id == sent.from { lag } else { none }
   })
@@ -221,18 +198,6 @@ test "a trace has each copy once, however soon the set ends" (seed: u64) {
   set.bars = rng.between(1, 8)
   outcome = simulation.play_set(set, seed, is_traced: true) catch _ { return }
   check_each_copy_is_traced(set, outcome)
-}
-
-fn time_of_death(outcome: Outcome, id: Size) -> Int? {
-  outcome.failures.first_where(failure => {
-    failure.trouble is :laptop(dead, :dies | :dies_mid_send(_)) and dead == id
-  })?.at
-}
-
-fn time_of_failure(outcome: Outcome, id: Size) -> Int? {
-  outcome.failures.first_where(
-    failure => failure.trouble is :laptop(failed, _) and failed == id
-  )?.at
 }
 
 // When every laptop has dropped out, or seen its clock reach the end of its last bar.
@@ -339,16 +304,7 @@ test "a living laptop plays every bar with the changes that it holds, however la
   wait = wait_for(set).parts.sum()
   for laptop in outcome.laptops {
     if time_of_death(outcome, laptop.id) is not none { continue }
-    accepted = outcome.deliveries.filter(it => it.to == laptop.id and it.reception == :accepted)
-    var held = List<Change>()
-    for attempt in outcome.attempts {
-      stamp = attempt.stamp else continue
-      if attempt.laptop == laptop.id or accepted.any(it => it.stamp == stamp) {
-        held.push(Change { stamp, action: attempt.action, aim: attempt.aim })
-      }
-    }
-
-    expect model(set, wait, held) == bars_of(laptop)
+    expect model(set, wait, changes_taken(outcome, [laptop.id])) == bars_of(laptop)
   }
 }
 
@@ -392,7 +348,7 @@ test "two failed laptops can't split the others, however they time a change" {
     at {each(15..22)}us {each("", "on bar 2", "on phrase")} ada plays drums bd
     """)
 
-  check_promise(set, simulation.play_set(set, 1))
+  check_promise(set, simulation.play_set(set, 1, is_traced: true))
 }
 
 test "a failed laptop can't split the others, however it times a cancel" {
@@ -431,7 +387,7 @@ test "a sender whose clock is ahead can't split the others, however far ahead it
     at 1s ada plays drums bd
     """)
 
-  check_promise(set, simulation.play_set(set, 1))
+  check_promise(set, simulation.play_set(set, 1, is_traced: true))
 }
 
 // Nothing is tolerated, and bars begin at 0s, 2s, 4s and 6s.
