@@ -179,3 +179,10 @@ pub fn add_written_trouble(edit set: Setlist, edit rng: Rng) -> List<Text> {
   set.cues.append(setlist.parse(text).cues)
   written
 }
+
+pub fn short_troubled_set(seed: u64) -> Setlist {
+  var rng = random.new(seed), set = random_set(edit rng)
+  set.bars = rng.between(1, 8)
+  _ = add_written_trouble(edit set, edit rng)
+  set
+}

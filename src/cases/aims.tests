@@ -1,6 +1,10 @@
 // Changes that are aimed at a bar or a phrase.
+import random
 import server/scenarios { CommandResult }
 import ../main { pair, play, triangle }
+import ../music { Action }
+import ../random_sets { random_set, trouble_every_laptop }
+import ../simulation
 
 test "an aimed change waits for its bar, though its sender dies" with scenarios {
   set = """
@@ -171,4 +175,20 @@ test "a change waits for the first safe phrase" with scenarios {
     """
 
   expect play(set) == CommandResult { exit_code: 0, stdout }
+}
+
+test "whatever fails, each copy fares just as it would with no aim" (seed: u64) {
+  var rng = random.new(seed), set = random_set(edit rng)
+  if each(false, true) { trouble_every_laptop(edit set, edit rng) }
+
+  // With no tempo changes, the aims can't move a bar line.
+  var unaimed = copy set
+  for at, edit cue in set.cues {
+    :perform(id, _, aim) = copy cue.event else continue
+    cue.event = :perform(id, Action.single(:hush("part0")), aim)
+    unaimed.cues[at].event = :perform(id, Action.single(:hush("part0")), :unaimed)
+  }
+
+  outcome = simulation.play_set(set, seed, is_traced: true) catch _ { return }
+  expect outcome.deliveries == simulation.play_set(unaimed, seed, is_traced: true).deliveries
 }

@@ -1,6 +1,10 @@
 // Which launches a cancel calls off.
+import random
 import server/scenarios { CommandResult }
 import ../main { pads_and_drop, pair, play, triangle }
+import ../random_sets { random_set }
+import ../setlist { Setlist }
+import ../simulation
 
 test "a launch that's called off changes no pattern, tempo or bar line" with scenarios {
   set = """
@@ -300,4 +304,24 @@ test "a launch that's called off can still delay its sender's next stamp" with s
     """
 
   expect play(set) == CommandResult { exit_code: 0, stdout }
+}
+
+test "a set sounds the same without its cancels and what they called off" (seed: u64) {
+  var rng = random.new(seed), set = random_set(edit rng)
+
+  // With no trouble, sending a change can't kill a laptop, or move a later stamp.
+  set.cues.retain(cue => cue.event is :perform(_, _, _))
+  set.cues.sort_by(cue => cue.at)
+  outcome = simulation.play_set(set, seed) catch _ { return }
+
+  var without = Setlist { ..set, cues: [] }
+  for at, attempt in outcome.attempts {
+    is_called_off = attempt.stamp is some(stamp) and outcome.laptops[0].cancelled_by.has(stamp)
+    if not is_called_off and attempt.action is not :cancel(_) { without.cues.push(set.cues[at]) }
+  }
+
+  for id, laptop in simulation.play_set(without, seed).laptops {
+    expect laptop.played.map(bar => (bar.start, bar.sound))
+      == outcome.laptops[id].played.map(bar => (bar.start, bar.sound))
+  }
 }

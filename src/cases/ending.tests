@@ -1,6 +1,16 @@
 // When a set ends, and what's still sent or played around then.
+import random
 import server/scenarios { CommandResult }
 import ../main { pair, play, triangle }
+import ../plain_ending { time_of_end }
+import ../plain_music { bars_of, plain_bars }
+import ../plain_wait { wait_for }
+import ../random_sets { short_troubled_set }
+import ../run_facts { changes_taken, time_of_death, time_of_failure }
+import ../setlist { Setlist }
+import ../simulation
+import ../trace_checks { check_each_copy_is_traced, check_losses }
+import ../verdict { Verdict }
 
 test "a failed laptop's slow clock doesn't keep the set open" with scenarios {
   set = """
@@ -238,4 +248,34 @@ test "the death that ends a set comes before the same instant's later cues" with
     """
 
   expect play(set) == CommandResult { exit_code: 0, stdout }
+}
+
+test "nothing happens after the set's end, and later cues don't change the verdict" (seed: u64) {
+  set = short_troubled_set(seed)
+  outcome = simulation.play_set(set, seed, is_traced: true) catch _ { return }
+  end = time_of_end(set, outcome)
+  for failure in outcome.failures { expect failure.at <= end }
+  for sent in outcome.deliveries { expect sent.at <= end }
+  for attempt in outcome.attempts {
+    if attempt.at > end { expect attempt.stamp is none }
+    if attempt.at < end and time_of_failure(outcome, attempt.laptop) is none {
+      expect attempt.stamp is not none
+    }
+  }
+
+  check_each_copy_is_traced(set, outcome)
+  check_losses(set, outcome)
+
+  cut_short = Setlist { ..set, cues: set.cues.filter(cue => cue.at <= end) }
+  expect Verdict(simulation.play_set(cut_short, seed)) == Verdict(outcome)
+}
+
+test "a living laptop plays every bar with the changes that it holds, however late" (seed: u64) {
+  set = short_troubled_set(seed)
+  outcome = simulation.play_set(set, seed, is_traced: true) catch _ { return }
+  wait = wait_for(set).parts.sum()
+  for laptop in outcome.laptops {
+    if time_of_death(outcome, laptop.id) is not none { continue }
+    expect plain_bars(set, wait, changes_taken(outcome, [laptop.id])) == bars_of(laptop)
+  }
 }

@@ -1,6 +1,10 @@
 // What --trace lists, and what --seed changes.
+import random
 import server/scenarios { CommandResult }
 import ../main { chain, example, pair, play }
+import ../random_sets { random_set, trouble_every_laptop }
+import ../simulation
+import ../trace_checks { check_each_copy_is_traced, check_journeys, check_losses }
 
 test "a trace shows what became of each copy" with scenarios {
   run = play(
@@ -193,4 +197,36 @@ test "a trace shows why copies to and from a clock that jumped ahead are refused
     """
 
   expect play(set, "--trace") == CommandResult { exit_code: 0, stdout }
+}
+
+test "a copy leaves a living laptop after its lag, and takes as long as its link does" (seed: u64) {
+  var rng = random.new(seed)
+  set = random_set(edit rng)
+  outcome = simulation.play_set(set, seed, is_traced: true) catch _ { return }
+  check_journeys(set, outcome)
+}
+
+test "a trace has each copy once, however soon the set ends" (seed: u64) {
+  var rng = random.new(seed), set = random_set(edit rng)
+  set.bars = rng.between(1, 8)
+  outcome = simulation.play_set(set, seed, is_traced: true) catch _ { return }
+  check_each_copy_is_traced(set, outcome)
+}
+
+test "whatever befalls a lagging laptop, it only loses what it holds if it dies" (seed: u64) {
+  var rng = random.new(seed), set = random_set(edit rng)
+  set.bars = rng.between(1, 8)
+  trouble_every_laptop(edit set, edit rng)
+  outcome = simulation.play_set(set, seed, is_traced: true) catch _ { return }
+  check_each_copy_is_traced(set, outcome)
+  check_journeys(set, outcome)
+  check_losses(set, outcome)
+
+  // Laptops have no `==`, because of their proof-only field.
+  untraced = simulation.play_set(set, seed)
+  states = [untraced, outcome].map(run => run.laptops.map(it => {
+    (it.id, it.timing, it.pending, it.booked, it.played, it.opening, it.next_bar_line, it.last_sent)
+  }))
+
+  expect states[0] == states[1]
 }

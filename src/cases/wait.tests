@@ -1,6 +1,10 @@
 // The wait at the top of the report, and the bar that it leads to.
+import random
 import server/scenarios { CommandResult }
 import ../main { play }
+import ../plain_wait { wait_for }
+import ../random_sets { random_set, vary_bounds }
+import ../simulation
 
 test "the report counts a hop for each laptop that may fail" with scenarios {
   set = """
@@ -66,4 +70,17 @@ test "a slow link that no route needs doesn't put a change off" with scenarios {
     """
 
   expect play(set) == CommandResult { exit_code: 0, stdout }
+}
+
+test "every laptop waits just as long as the formula gives, in each of its parts" (seed: u64) {
+  var rng = random.new(seed), set = random_set(edit rng)
+  vary_bounds(edit set, edit rng)
+  outcome = simulation.play_set(set, seed) catch _ { return }
+  expected = wait_for(set)
+  for laptop in outcome.laptops {
+    timing = laptop.timing
+    expect timing.wait() == expected.parts.sum() and timing.hop_allowance() == expected.hop
+    expect expected.parts
+      == [timing.failed_laptops * timing.hop_allowance(), timing.slowest_route, timing.skew()]
+  }
 }
