@@ -173,6 +173,8 @@ proof fn same_bar(one: Laptop, other: Laptop, at: Int) {
 }
 
 proof fn same_sound(ours: Sound, our_last: Sound, theirs: Sound, their_last: Sound, steps: [Step]) {
-  require our_last == their_last, ours.follows(our_last, steps), theirs.follows(their_last, steps)
+  require our_last == their_last,
+    ours.results_from(our_last, steps),
+    theirs.results_from(their_last, steps)
   claim ours == theirs
 }

@@ -69,13 +69,15 @@ pub type Laptop {
   claim every bar in @played { bar.start <= @played[@played.size - 1].start }
 
   // A bar sounds like the one before it, but for all its changes' steps, of which the last wins.
-  claim every at, bar in @played { bar.sound.follows(@sound_before(at), steps_of(bar.changes)) }
+  claim every at, bar in @played {
+    bar.sound.results_from(@sound_before(at), steps_of(bar.changes))
+  }
 
   // A change that it holds is played on its own bar, and on no other, unless it's a cancel or is
   // called off. Nothing else is played.
   claim every at, bar in @played {
     every change: Change {
-      bar.changes.has(change) == (@holds(change) and @is_due(change, at))
+      bar.changes.has(change) == (@holds(change) and @should_play(change, at))
     }
   }
 
@@ -154,7 +156,7 @@ pub spec fn Laptop.is_called_off(self, change: Change, at: Int) -> Bool {
 }
 
 // Whether a change, if it's held, is to be played in the bar at that index.
-pub spec fn Laptop.is_due(self, change: Change, at: Int) -> Bool {
+pub spec fn Laptop.should_play(self, change: Change, at: Int) -> Bool {
   @is_bar_for(change, at) and change.action is not :cancel(_) and not @is_called_off(change, at)
 }
 
@@ -366,7 +368,7 @@ pub fn Laptop.play_bar(edit self) {
   }
 
   prove every change: Change {
-    every at in 0..number - 1 { @is_due(change, at) == before.is_due(change, at) }
+    every at in 0..number - 1 { @should_play(change, at) == before.should_play(change, at) }
   }
 
   prove every change: Change {
@@ -378,7 +380,7 @@ pub fn Laptop.play_bar(edit self) {
   }
 
   prove every change: Change {
-    @played[number - 1].changes.has(change) == (@holds(change) and @is_due(change, number - 1))
+    @played[number - 1].changes.has(change) == (@holds(change) and @should_play(change, number - 1))
   }
 }
 
@@ -470,15 +472,15 @@ fn book(
 
 // A bar with no changes shares the sound of the one before.
 fn sound_after(take sound: Frozen<Sound>, changes: [Change]) -> Frozen<Sound> {
-  claim result.follows(old sound, steps_of(changes))
+  claim result.results_from(old sound, steps_of(changes))
 
   for at, change in changes {
-    // It has had the steps of each change so far, and `follows_both` adds the next one's.
-    invariant sound.follows(old sound, steps_of(changes[..at]))
+    // It has had the steps of each change so far, and `results_from_both` adds the next one's.
+    invariant sound.results_from(old sound, steps_of(changes[..at]))
 
     spec before = sound
     sound.edit_value(it => it.apply(change.action))
-    proof music.follows_both(
+    proof music.results_from_both(
       old sound,
       steps_of(changes[..at]),
       before,

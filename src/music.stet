@@ -31,7 +31,7 @@ pub data Sound {
 }
 
 pub fn Sound.apply(edit self, action: Action) {
-  claim @follows(old self, action.steps())
+  claim @results_from(old self, action.steps())
 
   match action {
     :step(step) => @apply_step(step)
@@ -41,7 +41,7 @@ pub fn Sound.apply(edit self, action: Action) {
 }
 
 pub fn Sound.apply_step(edit self, step: Step) {
-  claim @follows(old self, [step])
+  claim @results_from(old self, [step])
 
   match step {
     :play(part, pattern) => @patterns[part] = pattern
@@ -67,7 +67,7 @@ pub spec fn pattern_after(before: Text?, part: Text, steps: [Step]) -> Text? {
 }
 
 // Whether this is how `before` sounds after those steps, in that order.
-pub spec fn Sound.follows(self, before: Sound, steps: [Step]) -> Bool {
+pub spec fn Sound.results_from(self, before: Sound, steps: [Step]) -> Bool {
   @beats == before.beats
     and @phrase_length == before.phrase_length
     and @tempo == tempo_after(before.tempo, steps)
@@ -77,15 +77,15 @@ pub spec fn Sound.follows(self, before: Sound, steps: [Step]) -> Bool {
 }
 
 // Two runs of steps, one after the other, sound like one long run.
-pub proof fn follows_both(
+pub proof fn results_from_both(
   first: Sound,
   earlier: [Step],
   middle: Sound,
   later: [Step],
   last: Sound,
 ) {
-  require middle.follows(first, earlier), last.follows(middle, later)
-  claim last.follows(first, earlier + later)
+  require middle.results_from(first, earlier), last.results_from(middle, later)
+  claim last.results_from(first, earlier + later)
 
   steps_join(first, earlier, later)
 }

@@ -89,7 +89,7 @@ pub proof fn is_played_by_all(
 }
 
 pub spec fn plays_on_its_bar(laptop: Laptop, change: Change) -> Bool {
-  every at, bar in laptop.played { bar.changes.has(change) == laptop.is_due(change, at) }
+  every at, bar in laptop.played { bar.changes.has(change) == laptop.should_play(change, at) }
 }
 
 // From a cancel's first safe bar onward, no earlier launch of its scene is played.

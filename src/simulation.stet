@@ -231,7 +231,7 @@ pub fn play_set(set: Setlist, seed: u64, is_traced: Bool = false) -> Outcome {
   cues = set.cues.sorted_by(cue => (cue.at, cue.event is :perform(_, _, _)))
   spec empty = stage
   for at, cue in cues {
-    invariant stage.follows(empty) and every done in cues[..at] { stage.has_cue(done) }
+    invariant stage.carries_on_from(empty) and every done in cues[..at] { stage.has_cue(done) }
     invariant stage.attempts_only(set.cues)
 
     stage.cue(cue)
@@ -239,7 +239,7 @@ pub fn play_set(set: Setlist, seed: u64, is_traced: Bool = false) -> Outcome {
 
   spec cued = stage
   for id in 0..stage.hosts.size {
-    invariant stage.follows(cued) and stage.attempts_only(set.cues)
+    invariant stage.carries_on_from(cued) and stage.attempts_only(set.cues)
 
     stage.set_alarm(id)
   }
@@ -249,7 +249,7 @@ pub fn play_set(set: Setlist, seed: u64, is_traced: Bool = false) -> Outcome {
     invariant stage.is_sound() and stage.has_relayed_all() and stage.has_sent_all()
     invariant stage.attempts_only(set.cues)
 
-    stage.take_step()
+    stage.take_turn()
   }
 
   stage.play_out()
@@ -275,7 +275,7 @@ type Host {
   laptop: Laptop,
   state: State = :playing,
   clock_offset: Micros = 0,
-  alarm: Micros = 0,  // Setting the clock moves this, and leaves a stale step on the agenda.
+  alarm: Micros = 0,  // Setting the clock moves this, and leaves a stale turn on the agenda.
   lag: Span = 0,
   mid_send_death: MidSendDeath? = none,
 }
@@ -285,15 +285,15 @@ type MidSendDeath { mishap: Size, reach: List<Size> }
 
 type Wire { is_broken: Bool = false, lag: Span = 0 }
 
-type Step =
+type Turn =
   | perform(attempt: Size)
   | trouble(mishap: Size)
   | release(from: Size, Message, skip: Size?)  // what a lagging laptop has held back
   | deliver(from: Size, to: Neighbor, Message)
   | ring_alarm(laptop: Size)
 
-// Steps that are due at the same time go in the order that they were scheduled.
-type Scheduled { at: Micros, serial: Size, step: Step }
+// Turns that are due at the same time go in the order that they were scheduled.
+type Scheduled { at: Micros, serial: Size, turn: Turn }
 
 fn is_sooner(a: Scheduled, b: Scheduled) -> Bool { (a.at, a.serial) < (b.at, b.serial) }
 
@@ -322,7 +322,7 @@ fn Stage.clock(self, id: Size) -> Micros { @now + @hosts[id].clock_offset }
 
 fn Stage.cue(edit self, cue: Cue) {
   proved require @is_sound() and @now == 0
-  claim @follows(old self) and @has_cue(cue)
+  claim @carries_on_from(old self) and @has_cue(cue)
 
   match cue.event {
     :trouble(trouble, wording) => {
@@ -336,18 +336,18 @@ fn Stage.cue(edit self, cue: Cue) {
   }
 }
 
-fn Stage.schedule(edit self, at: Micros, take step: Step) {
+fn Stage.schedule(edit self, at: Micros, take turn: Turn) {
   proved require is_heap(@agenda.items(), is_sooner)
   claim is_heap(@agenda.items(), is_sooner)
   claim every item: Scheduled {
     @agenda.items().has(item)
       == ((old @agenda).items().has(item)
-        or item == Scheduled { at, serial: old @scheduled_count, step: old step })
+        or item == Scheduled { at, serial: old @scheduled_count, turn: old turn })
   }
 
   claim identical(self, Stage { ..old self, agenda: @agenda, scheduled_count: @scheduled_count })
 
-  @agenda.push(Scheduled { at, serial: @scheduled_count, step }, is_sooner)
+  @agenda.push(Scheduled { at, serial: @scheduled_count, turn }, is_sooner)
   @scheduled_count += 1
 }
 
@@ -364,7 +364,7 @@ fn Stage.has_ended(self) -> Bool {
 // After the set's end, each living laptop that's behind plays the rest with what it holds.
 fn Stage.play_out(edit self) {
   proved require @is_sound() and @has_band_finished()
-  claim @follows(old self) and @has_band_finished()
+  claim @carries_on_from(old self) and @has_band_finished()
 
   // Rule 14: nothing more fails, or is sent.
   claim identical(self, Stage { ..old self, hosts: @hosts })
@@ -380,7 +380,7 @@ fn play_until(edit laptop: Laptop, bars: Size) {
   while laptop.played.size < bars { laptop.play_bar() }
 }
 
-fn Stage.take_step(edit self) {
+fn Stage.take_turn(edit self) {
   // Rule 14: no cue or copy has its turn once the working laptops have finished.
   proved require not (@has_band() and @has_band_finished())
   proved require @is_sound() and @has_relayed_all() and @has_sent_all()
@@ -388,7 +388,7 @@ fn Stage.take_step(edit self) {
 
   next = @agenda.pop(is_sooner) else panic("a laptop that's playing has an alarm set")
   @now = next.at
-  match next.step {
+  match next.turn {
     :perform(attempt) => @perform(attempt)
     :trouble(mishap) => match @mishaps[mishap].trouble {
       :laptop(id, trouble) => @trouble_laptop(mishap, id, trouble)
@@ -402,7 +402,7 @@ fn Stage.take_step(edit self) {
 
 fn Stage.perform(edit self, attempt: Size) {
   proved require @is_sound() and @attempts.get(attempt)?.at == @now
-  claim @follows(old self) and @is_sent_or_due(attempt)
+  claim @carries_on_from(old self) and @is_sent_or_due(attempt)
 
   id = @attempts[attempt].laptop
   if @hosts[id].state == :dead { return }
@@ -426,7 +426,7 @@ fn Stage.perform(edit self, attempt: Size) {
 
 fn Stage.deliver(edit self, from: Size, to: Neighbor, message: Message) {
   proved require @is_sound() and @is_copy_from(from, message)
-  claim @follows(old self) and @has_handed_over(from, to, message.change.stamp)
+  claim @carries_on_from(old self) and @has_handed_over(from, to, message.change.stamp)
 
   reception = @hand_over(from, to, message)
   @trace_copy(from, to, message, reception)
@@ -456,7 +456,7 @@ fn Stage.trace_unsent(edit self, from: Size, message: Message, skip: Size?) {
 // Accounts for the copies that are left on the agenda when the set ends.
 fn Stage.trace_unfinished(edit self) {
   while @agenda.pop(is_sooner) is some(next) {
-    match next.step {
+    match next.turn {
       :release(from, message, skip) => @trace_unsent(from, message, skip)
       :deliver(from, to, message) => {
         reception: Reception = if @wires[to.link].is_broken { :link_broken } else { :on_its_way }
@@ -470,7 +470,7 @@ fn Stage.trace_unfinished(edit self) {
 // A link that breaks also loses the messages that are on their way.
 fn Stage.hand_over(edit self, from: Size, to: Neighbor, message: Message) -> Reception {
   proved require @is_sound() and @is_copy_from(from, message)
-  claim @follows(old self) and @has_handed_over(from, to, message.change.stamp)
+  claim @carries_on_from(old self) and @has_handed_over(from, to, message.change.stamp)
 
   if @wires[to.link].is_broken { return :link_broken }
   if @hosts[to.laptop].state == :dead { return :receiver_dead }
@@ -498,7 +498,7 @@ fn Stage.hand_over(edit self, from: Size, to: Neighbor, message: Message) -> Rec
 // Sends a change that the laptop has just made or accepted, or holds it back if the laptop lags.
 fn Stage.pass_on(edit self, from: Size, message: Message, skip: Size?) {
   proved require @is_sound() and @is_copy_from(from, message) and @is_prompt(from, message, skip)
-  claim @follows(old self) and identical(@taken, old @taken)
+  claim @carries_on_from(old self) and identical(@taken, old @taken)
   claim every to in @network.neighbors[from] { @has_relayed(from, to, message.change.stamp) }
 
   lag = @hosts[from].lag
@@ -511,7 +511,7 @@ fn Stage.pass_on(edit self, from: Size, message: Message, skip: Size?) {
 
 fn Stage.release(edit self, from: Size, message: Message, skip: Size?) {
   proved require @is_sound() and @is_copy_from(from, message) and has_laptop_failed(@failures, from)
-  claim @follows(old self)
+  claim @carries_on_from(old self)
 
   if @hosts[from].state == :dead {
     @trace_unsent(from, message, skip)
@@ -527,7 +527,7 @@ fn Stage.receivers(self, from: Size, skip: Size?) -> List<Neighbor> {
 fn Stage.broadcast(edit self, from: Size, message: Message, skip: Size?) {
   proved require @is_sound() and @is_copy_from(from, message)
   proved require has_laptop_failed(@failures, from) or @is_prompt(from, message, skip)
-  claim @follows(old self) and identical(@taken, old @taken)
+  claim @carries_on_from(old self) and identical(@taken, old @taken)
   claim every to in @network.neighbors[from] { @has_relayed(from, to, message.change.stamp) }
 
   var receivers = @receivers(from, skip)
@@ -539,7 +539,7 @@ fn Stage.broadcast(edit self, from: Size, message: Message, skip: Size?) {
   }
 
   for at, to in receivers {
-    invariant @follows(old self) and identical(@taken, old @taken)
+    invariant @carries_on_from(old self) and identical(@taken, old @taken)
     invariant every done in receivers[..at] { @has_relayed(from, done, message.change.stamp) }
 
     link = @network.links[to.link]
@@ -553,7 +553,7 @@ fn Stage.broadcast(edit self, from: Size, message: Message, skip: Size?) {
 // Wakes the laptop when its own clock reaches its next bar line, or at once if it's past that.
 fn Stage.set_alarm(edit self, id: Size) {
   proved require is_heap(@agenda.items(), is_sooner)
-  claim if (old self).is_sound() { @follows(old self) }
+  claim if (old self).is_sound() { @carries_on_from(old self) }
 
   alarm = max(@now, @hosts[id].laptop.next_bar_line - @hosts[id].clock_offset)
   @hosts[id].alarm = alarm
@@ -562,7 +562,7 @@ fn Stage.set_alarm(edit self, id: Size) {
 
 fn Stage.ring_alarm(edit self, id: Size) {
   proved require @is_sound()
-  claim @follows(old self)
+  claim @carries_on_from(old self)
 
   if @hosts[id].state != :playing or @hosts[id].alarm != @now { return }
   if @hosts[id].laptop.played.size == @bars {
@@ -580,8 +580,8 @@ fn Stage.ring_alarm(edit self, id: Size) {
 }
 
 fn Stage.trouble_laptop(edit self, mishap: Size, id: Size, trouble: LaptopTrouble) {
-  proved require @is_sound() and @is_due(mishap, :laptop(id, trouble))
-  claim @follows(old self)
+  proved require @is_sound() and @is_cued_for_now(mishap, :laptop(id, trouble))
+  claim @carries_on_from(old self)
 
   if @hosts[id].state == :dead { return }
   match trouble {
@@ -608,8 +608,8 @@ fn Stage.trouble_laptop(edit self, mishap: Size, id: Size, trouble: LaptopTroubl
 }
 
 fn Stage.trouble_link(edit self, mishap: Size, id: Size, trouble: LinkTrouble) {
-  proved require @is_sound() and @is_due(mishap, :link(id, trouble))
-  claim @follows(old self)
+  proved require @is_sound() and @is_cued_for_now(mishap, :link(id, trouble))
+  claim @carries_on_from(old self)
 
   match trouble {
     :breaks => @wires[id].is_broken = true

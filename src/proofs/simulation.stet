@@ -6,7 +6,7 @@ spec fn Stage.spread(self) -> Spread {
   Spread { timing: @timing, network: @network, now: @now, taken: @taken }
 }
 
-// What's true between steps, and of each part of a step.
+// What's true between turns, and of each part of a turn.
 spec fn Stage.is_sound(self) -> Bool {
   @spread().follows_the_rules()
     and @has_sound_hosts()
@@ -129,12 +129,12 @@ spec fn Stage.has_sound_mishaps(self) -> Bool {
   }
 }
 
-spec fn Stage.is_due(self, number: Size, trouble: Trouble) -> Bool {
+spec fn Stage.is_cued_for_now(self, number: Size, trouble: Trouble) -> Bool {
   @mishaps.get(number) is some(mishap) and mishap.at == @now and identical(mishap.trouble, trouble)
 }
 
 spec fn Stage.is_genuine(self, item: Scheduled) -> Bool {
-  match item.step {
+  match item.turn {
     :perform(attempt) => @attempts.get(attempt)?.at == item.at
     :release(from, message, _) =>
       @is_copy_from(from, message) and has_laptop_failed(@failures, from)
@@ -168,12 +168,12 @@ spec fn Stage.is_excused(self, from: Size, to: Neighbor) -> Bool {
 spec fn Stage.has_relayed(self, from: Size, to: Neighbor, stamp: Stamp) -> Bool {
   sent = @taken.get((from, stamp)) else return true
   @is_excused(from, to) or @spread().has_crossed(stamp, sent, to) or any item in @agenda.items() {
-    item.at <= @spread().due(sent, to) and carries(item.step, from, to, stamp)
+    item.at <= @spread().due(sent, to) and carries(item.turn, from, to, stamp)
   }
 }
 
-spec fn carries(step: Step, from: Size, to: Neighbor, stamp: Stamp) -> Bool {
-  step is :deliver(sender, receiver, message)
+spec fn carries(turn: Turn, from: Size, to: Neighbor, stamp: Stamp) -> Bool {
+  turn is :deliver(sender, receiver, message)
     and sender == from
     and receiver == to
     and message.change.stamp == stamp
@@ -198,7 +198,7 @@ spec fn Stage.is_sent_or_due(self, number: Size) -> Bool {
   attempt = @attempts.get(number) else return true
   attempt.stamp is not none
     or has_laptop_failed(@failures, attempt.laptop)
-    or any item in @agenda.items() { item.step == :perform(number) }
+    or any item in @agenda.items() { item.turn == :perform(number) }
 }
 
 spec fn Stage.has_sent_all(self) -> Bool {
@@ -234,8 +234,8 @@ spec fn Stage.is_same_show(self, before: Stage) -> Bool {
     }
 }
 
-// What each part of a step claims: the stage is still sound, and nothing that was owed is dropped.
-spec fn Stage.follows(self, before: Stage) -> Bool {
+// What each part of a turn claims: the stage is still sound, and nothing that was owed is dropped.
+spec fn Stage.carries_on_from(self, before: Stage) -> Bool {
   @is_sound()
     and @is_same_show(before)
     and @now == before.now
@@ -280,10 +280,10 @@ proof fn schedules_a_copy(
     after.agenda.items().has(item)
       == (before.agenda.items().has(item)
         or item
-          == Scheduled { at, serial: before.scheduled_count, step: :deliver(from, to, message) })
+          == Scheduled { at, serial: before.scheduled_count, turn: :deliver(from, to, message) })
   }
 
-  claim after.follows(before)
+  claim after.carries_on_from(before)
 }
 
 proof fn explain_refusal(stage: Stage, from: Size, to: Neighbor, message: Message) {
