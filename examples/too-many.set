@@ -1,4 +1,4 @@
-# Two links break in a ring that only tolerates one, so the promise is off, and the band splits.
+# Two links break in a ring that only tolerates one, so the promise is off, and the laptops split.
 laptops ada bo cy dee
 link ada bo 5ms to 20ms
 link bo cy 5ms to 20ms

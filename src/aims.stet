@@ -1,7 +1,8 @@
 // Which bar a change is for. Bars are numbered from 1.
 
 pub type BarCount = Int where 1 <= it <= 1_000_000
-pub type Aim = unaimed | bar(BarCount) | phrase
+pub type BarNumber = Int where 1 <= it <= 1_000_000
+pub type Aim = unaimed | bar(BarNumber) | phrase
 
 // Whether a change with this aim may be played on that bar, so long as it's safe by then.
 pub spec fn Aim.allows(self, number: Int, phrase_length: BarCount) -> Bool {

@@ -35,7 +35,7 @@ pub proof fn same_bars(one: Laptop, other: Laptop, at: Int) {
       one.may_play(change, earlier) == other.may_play(change, earlier)
     }
 
-    prove one.is_called_off(change, at) == other.is_called_off(change, at)
+    prove one.has_cancel_against(change, at) == other.has_cancel_against(change, at)
   }
 
   same_bar(one, other, at)
@@ -47,7 +47,7 @@ pub proof fn same_bars(one: Laptop, other: Laptop, at: Int) {
 pub proof fn leaves_no_mark(one: Laptop, other: Laptop, extra: Change, at: Int) {
   require one.timing == other.timing and identical(one.opening, other.opening)
   require one.has_gained(other, extra)
-  require is_cancelled(one, extra) or is_idle_cancel(one, extra)
+  require was_called_off(one, extra) or is_idle_cancel(one, extra)
   require 0 <= at < min(one.played.size, other.played.size)
   decreases at
 
@@ -68,16 +68,17 @@ pub proof fn leaves_no_mark(one: Laptop, other: Laptop, extra: Change, at: Int) 
 
     prove one.is_bar_for(change, at) == other.is_bar_for(change, at)
     prove if one.holds(change) and one.is_bar_for(change, at) {
-      one.is_called_off(change, at) == other.is_called_off(change, at)
+      one.has_cancel_against(change, at) == other.has_cancel_against(change, at)
     }
   }
 
   same_bar(one, other, at)
 }
 
-pub spec fn is_cancelled(laptop: Laptop, launch: Change) -> Bool {
+// Whether a launch's own bar has begun, and a cancel against it was safe by then.
+pub spec fn was_called_off(laptop: Laptop, launch: Change) -> Bool {
   any at in 0..laptop.played.size {
-    laptop.is_bar_for(launch, at) and laptop.is_called_off(launch, at)
+    laptop.is_bar_for(launch, at) and laptop.has_cancel_against(launch, at)
   }
 }
 
@@ -116,7 +117,7 @@ pub proof fn played_on_first_safe_bar(laptop: Laptop, change: Change, at: Int) {
     == (laptop.holds(change)
       and is_first_safe_bar(laptop, at, change.stamp)
       and change.action is not :cancel(_)
-      and not laptop.is_called_off(change, at))
+      and not laptop.has_cancel_against(change, at))
 
   prove every earlier in 0..at { laptop.played[earlier].start <= laptop.played[at - 1].start }
 }

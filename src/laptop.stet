@@ -149,7 +149,7 @@ pub spec fn Laptop.is_bar_for(self, change: Change, at: Int) -> Bool {
 }
 
 // Whether it holds a cancel against this change that's safe by the bar at that index.
-pub spec fn Laptop.is_called_off(self, change: Change, at: Int) -> Bool {
+pub spec fn Laptop.has_cancel_against(self, change: Change, at: Int) -> Bool {
   any cancel: Change {
     @holds(cancel) and is_against(cancel, change) and @is_safe_by(cancel.stamp, at)
   }
@@ -157,7 +157,9 @@ pub spec fn Laptop.is_called_off(self, change: Change, at: Int) -> Bool {
 
 // Whether a change, if it's held, is to be played in the bar at that index.
 pub spec fn Laptop.should_play(self, change: Change, at: Int) -> Bool {
-  @is_bar_for(change, at) and change.action is not :cancel(_) and not @is_called_off(change, at)
+  @is_bar_for(change, at)
+    and change.action is not :cancel(_)
+    and not @has_cancel_against(change, at)
 }
 
 pub spec fn bookings(booked: Map<Int, List<Change>>, number: Int) -> [Change] {
@@ -329,12 +331,12 @@ pub fn Laptop.play_bar(edit self) {
   }
 
   prove every change: Change {
-    @is_called_off(change, number - 1) == @cancels.calls_off(change)
+    @has_cancel_against(change, number - 1) == @cancels.calls_off(change)
   }
 
   prove every change: Change {
     every at in 0..number - 1 {
-      @is_called_off(change, at) == before.is_called_off(change, at)
+      @has_cancel_against(change, at) == before.has_cancel_against(change, at)
     }
   }
 

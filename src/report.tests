@@ -58,7 +58,7 @@ test "the parts are right for any number of failed laptops" (
   expect parts.sum() == micros(lines[0][4])
 }
 
-// What the column "played" should say of a cancel. It goes only by what the band played.
+// What the column "played" should say of a cancel. It goes only by the working laptops' bars.
 fn plain_cancel(outcome: Outcome, scene_name: Str, cancel: Stamp) -> Text {
   bars = Verdict(outcome).working.flat_map(id => outcome.laptops[id].played)
   heard = bars.filter(bar => bar.start >= cancel.time).flat_map(bar => bar.changes)

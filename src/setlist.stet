@@ -1,6 +1,6 @@
 // Reads the file that describes a set: the laptops and links, the declared bounds, and what happens
 // when. README.md gives the format.
-import ./aims { Aim, BarCount }
+import ./aims { Aim, BarCount, BarNumber }
 import ./durations
 import ./music { Action, Beats, Bpm, Scene, Sound, Step, Tempo }
 import ./network { Link, Tolerance }
@@ -252,8 +252,8 @@ fn read_bar_count(word: Str) -> BarCount {
   BarCount.of(read_int(word)) else fail expected("1 to 1,000,000 bars", word)
 }
 
-fn read_bar_number(word: Str) -> BarCount {
-  BarCount.of(read_int(word)) else fail expected("a bar from 1 to 1,000,000", word)
+fn read_bar_number(word: Str) -> BarNumber {
+  BarNumber.of(read_int(word)) else fail expected("a bar from 1 to 1,000,000", word)
 }
 
 fn read_failure_count(word: Str) -> Size {

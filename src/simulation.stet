@@ -354,8 +354,8 @@ fn Stage.schedule(edit self, at: Micros, take turn: Turn) {
 // A failed laptop only keeps the set open if none is working.
 fn Stage.has_ended(self) -> Bool {
   proved require @knows_who_works()
-  claim if result { @has_band_finished() }
-  claim if @has_band() and @has_band_finished() { result }
+  claim if result { @have_working_laptops_finished() }
+  claim if @has_working_laptop() and @have_working_laptops_finished() { result }
 
   if @working.is_empty() { return @hosts.all(host => host.state != :playing) }
   @working.all(id => @hosts[id].state == :finished)
@@ -363,8 +363,8 @@ fn Stage.has_ended(self) -> Bool {
 
 // After the set's end, each living laptop that's behind plays the rest with what it holds.
 fn Stage.play_out(edit self) {
-  proved require @is_sound() and @has_band_finished()
-  claim @carries_on_from(old self) and @has_band_finished()
+  proved require @is_sound() and @have_working_laptops_finished()
+  claim @carries_on_from(old self) and @have_working_laptops_finished()
 
   // Rule 14: nothing more fails, or is sent.
   claim identical(self, Stage { ..old self, hosts: @hosts })
@@ -382,7 +382,7 @@ fn play_until(edit laptop: Laptop, bars: Size) {
 
 fn Stage.take_turn(edit self) {
   // Rule 14: no cue or copy has its turn once the working laptops have finished.
-  proved require not (@has_band() and @has_band_finished())
+  proved require not (@has_working_laptop() and @have_working_laptops_finished())
   proved require @is_sound() and @has_relayed_all() and @has_sent_all()
   claim @is_sound() and @has_relayed_all() and @has_sent_all() and @is_same_show(old self)
 

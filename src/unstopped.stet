@@ -23,19 +23,19 @@ pub spec fn did_not_stop(attempt: Attempt, launch: Stamp, played: [Bar]) -> Bool
 }
 
 // For each attempt that's a cancel and was sent, the earliest launch that it didn't stop on one of
-// the band's laptops.
-pub fn unstopped_launches(outcome: Outcome, band: [Size]) -> List<Stamp?> {
-  require every id in band { id < outcome.laptops.size }
+// these working laptops.
+pub fn unstopped_launches(outcome: Outcome, working: [Size]) -> List<Stamp?> {
+  require every id in working { id < outcome.laptops.size }
   claim result.size == outcome.attempts.size
   claim every at, attempt in outcome.attempts {
     if result[at] is some(named) {
-      any id in band { did_not_stop(attempt, named, outcome.laptops[id].played) }
+      any id in working { did_not_stop(attempt, named, outcome.laptops[id].played) }
     }
   }
 
   // Rule 13: no such launch is overlooked.
   claim every at, attempt in outcome.attempts {
-    every id in band {
+    every id in working {
       every launch: Stamp {
         if did_not_stop(attempt, launch, outcome.laptops[id].played) {
           result[at] is some(named) and named <= launch
@@ -48,37 +48,37 @@ pub fn unstopped_launches(outcome: Outcome, band: [Size]) -> List<Stamp?> {
     return List.filled(outcome.attempts.size, none)
   }
 
-  launches = launches_played(outcome.laptops, band)
+  launches = launches_played(outcome.laptops, working)
   by_scene = shortlist(launches)
   unstopped = outcome.attempts.map(attempt => first_unstopped(by_scene, attempt))
   prove every at, attempt in outcome.attempts {
-    is_first_to_escape(unstopped[at], attempt, launches)
+    is_first_unstopped(unstopped[at], attempt, launches)
   }
 
   prove every attempt in outcome.attempts {
-    every id in band {
+    every id in working {
       every stamp: Stamp {
         if did_not_stop(attempt, stamp, outcome.laptops[id].played) {
-          any launch in launches { launch.stamp == stamp and launch.escapes(attempt) }
+          any launch in launches { launch.stamp == stamp and launch.is_unstopped_by(attempt) }
         }
       }
     }
   } by {
-    some_launch_escapes(attempt, stamp, outcome.laptops[id].played)
+    some_launch_is_unstopped(attempt, stamp, outcome.laptops[id].played)
   }
 
   unstopped
 }
 
-fn launches_played(laptops: [Laptop], band: [Size]) -> List<Launch> {
-  proved require every id in band { id < laptops.size }
+fn launches_played(laptops: [Laptop], working: [Size]) -> List<Launch> {
+  proved require every id in working { id < laptops.size }
   claim every launch: Launch {
-    result.has(launch) == any id in band { launch.is_in(laptops[id].played) }
+    result.has(launch) == any id in working { launch.is_in(laptops[id].played) }
   }
 
   claim every at in 1..result.size { result[at - 1].stamp <= result[at].stamp }
 
-  var launches = band.flat_map(id => launches_in(laptops[id].played))
+  var launches = working.flat_map(id => launches_in(laptops[id].played))
   launches.sort_by(launch => launch.stamp)
   launches
 }
@@ -117,7 +117,7 @@ fn shortlist(launches: [Launch]) -> Map<Text, List<Launch>> {
 
 fn first_unstopped(by_scene: Map<Text, List<Launch>>, attempt: Attempt) -> Stamp? {
   claim every launches: List<Launch> {
-    if is_shortlist(by_scene, launches) { is_first_to_escape(result, attempt, launches) }
+    if is_shortlist(by_scene, launches) { is_first_unstopped(result, attempt, launches) }
   }
 
   :cancel(scene_name) = attempt.action else return none

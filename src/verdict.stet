@@ -60,16 +60,16 @@ pub proof fn no_split_within_tolerance(set: Setlist, seed: u64, is_traced: Bool)
   }
 }
 
-// Some two of the band differ on that bar, and no two differ on an earlier one. If it's none, they
-// all played just the same.
-pub spec fn is_first_split(number: Int?, laptops: [Laptop], band: [Size]) -> Bool {
-  (every one in band {
-    every other in band {
+// Some two working laptops differ on that bar, and no two differ on an earlier one. If it's none,
+// they all played just the same.
+pub spec fn is_first_split(number: Int?, laptops: [Laptop], working: [Size]) -> Bool {
+  (every one in working {
+    every other in working {
       agree_before(number, laptops[one].played, laptops[other].played)
     }
   })
-    and (number is none or any one in band {
-      any other in band {
+    and (number is none or any one in working {
+      any other in working {
         differ_on(number, laptops[one].played, laptops[other].played)
       }
     })

@@ -14,7 +14,7 @@ fn judge_star(cues: Str) -> Verdict {
   Verdict(simulation.play_set(set, 1))
 }
 
-test "a band that differs in any way has split, even on its last bar" {
+test "working laptops that differ in any way have split, even on the last bar" {
   (time, bar) = each(("1s", 2), ("5s", 4))
   action = each("plays drums bd", "hushes drums", "sets tempo 90")
   expect judge_star("at 0s link ada dee breaks\nat {time} ada {action}").first_split_bar == bar

@@ -149,7 +149,7 @@ test "a cancel that was lost didn't stop a launch, unlike one that was never sen
   expect play(set) == CommandResult { exit_code: 0, stdout }
 }
 
-test "a cancel that one laptop never gets only splits the band if it calls something off"
+test "a cancel that one laptop never gets only causes a split if it calls something off"
     with scenarios {
   (scene, exit_code, played) =
     each(("drop", 1, "cancelled by #2 for ada; on bar 5 for bo"), ("fill", 4, "on bar 5"))

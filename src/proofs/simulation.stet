@@ -48,12 +48,11 @@ spec fn Stage.knows_who_works(self) -> Bool {
   }
 }
 
-// The band is the laptops that have no failure on record.
-spec fn Stage.has_band(self) -> Bool {
+spec fn Stage.has_working_laptop(self) -> Bool {
   any id in 0..@hosts.size { not has_laptop_failed(@failures, id) }
 }
 
-spec fn Stage.has_band_finished(self) -> Bool {
+spec fn Stage.have_working_laptops_finished(self) -> Bool {
   every id, host in @hosts { has_laptop_failed(@failures, id) or host.state == :finished }
 }
 
@@ -315,7 +314,7 @@ proof fn explain_refusal(stage: Stage, from: Size, to: Neighbor, message: Messag
 // When the set ends, the run is one that promise.stet covers.
 proof fn ends_agreed(stage: Stage, laptops: [Laptop], cues: [Cue]) {
   require stage.has_sent_all(), every cue in cues { stage.has_cue(cue) }
-  require stage.is_sound(), stage.has_relayed_all(), stage.has_band_finished()
+  require stage.is_sound(), stage.has_relayed_all(), stage.have_working_laptops_finished()
   require identical(laptops, stage.hosts.map(host => host.laptop))
   require every link in stage.network.links { link.max_delay <= stage.timing.slowest_link }
   claim every damage: Damage {
@@ -346,7 +345,10 @@ proof fn ends_agreed(stage: Stage, laptops: [Laptop], cues: [Cue]) {
 }
 
 proof fn plays_cue(stage: Stage, laptops: [Laptop], damage: Damage, cue: Cue) {
-  require stage.is_sound(), stage.has_sent_all(), stage.has_cue(cue), stage.has_band_finished()
+  require stage.is_sound(),
+    stage.has_sent_all(),
+    stage.has_cue(cue),
+    stage.have_working_laptops_finished()
   require identical(laptops, stage.hosts.map(host => host.laptop))
   require is_damage_of(damage, stage.failures), is_fair_run(stage.spread(), damage, laptops)
   claim is_played(cue, laptops, damage)

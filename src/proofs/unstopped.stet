@@ -32,7 +32,7 @@ spec fn is_shortlist(by_scene: Map<Text, List<Launch>>, launches: [Launch]) -> B
     }
 }
 
-spec fn Launch.escapes(self, attempt: Attempt) -> Bool {
+spec fn Launch.is_unstopped_by(self, attempt: Attempt) -> Bool {
   attempt.action is :cancel(name)
     and name.value == @scene.name
     and attempt.stamp is some(cancel)
@@ -40,17 +40,18 @@ spec fn Launch.escapes(self, attempt: Attempt) -> Bool {
     and cancel.time <= @bar_line
 }
 
-spec fn is_first_to_escape(first: Stamp?, attempt: Attempt, launches: [Launch]) -> Bool {
-  (first is none or any launch in launches { launch.stamp == first and launch.escapes(attempt) })
+spec fn is_first_unstopped(first: Stamp?, attempt: Attempt, launches: [Launch]) -> Bool {
+  (first is none
+      or any launch in launches { launch.stamp == first and launch.is_unstopped_by(attempt) })
     and every launch in launches {
-      if launch.escapes(attempt) { first is some(stamp) and stamp <= launch.stamp }
+      if launch.is_unstopped_by(attempt) { first is some(stamp) and stamp <= launch.stamp }
     }
 }
 
-proof fn some_launch_escapes(attempt: Attempt, stamp: Stamp, played: [Bar]) {
+proof fn some_launch_is_unstopped(attempt: Attempt, stamp: Stamp, played: [Bar]) {
   require did_not_stop(attempt, stamp, played)
   claim any launch: Launch {
-    launch.is_in(played) and launch.stamp == stamp and launch.escapes(attempt)
+    launch.is_in(played) and launch.stamp == stamp and launch.is_unstopped_by(attempt)
   }
 
   prove every bar in played {
