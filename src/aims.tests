@@ -1,6 +1,6 @@
 // Where a change goes if its first safe bar is 1, 2 and so on up to 6.
 fn bars(aim: Aim, phrase_length: BarCount = 4) -> List<Int?> {
-  List.filled_by(6, at => aim.bar_from(at + 1, phrase_length))
+  List.filled_by(6, index => aim.bar_from(index + 1, phrase_length))
 }
 
 expect bars(:unaimed) == [1, 2, 3, 4, 5, 6]

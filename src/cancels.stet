@@ -19,7 +19,7 @@ pub type Cancels { by_scene: Map<Text, List<Stamp>> }
 pub spec fn Cancels.stamps(self, scene: Text) -> [Stamp] { @by_scene.get(scene) else [] }
 
 spec fn is_rising(stamps: [Stamp]) -> Bool {
-  every at in 1..stamps.size { stamps[at - 1] < stamps[at] }
+  every index in 1..stamps.size { stamps[index - 1] < stamps[index] }
 }
 
 pub spec fn Cancels.all_precede(self, changes: [Change]) -> Bool {
@@ -49,8 +49,8 @@ pub fn Cancels.gather(edit self, changes: [Change]) {
     }
   }
 
-  for at, change in changes {
-    invariant @all_precede(changes[at..])
+  for index, change in changes {
+    invariant @all_precede(changes[index..])
 
     :cancel(scene) = change.action else continue
     @by_scene.get_or_insert(scene.value, []).push(change.stamp)

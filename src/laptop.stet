@@ -60,24 +60,24 @@ pub type Laptop {
 
   // The first bar begins at 0, and each other as the one before it ends, at that one's own tempo.
   claim 0 == if @played.first() is some(bar) { bar.start } else { @next_bar_line }
-  claim every at, bar in @played {
+  claim every index, bar in @played {
     bar.start + bar.sound.bar_length()
-      == if at + 1 < @played.size { @played[at + 1].start } else { @next_bar_line }
+      == if index + 1 < @played.size { @played[index + 1].start } else { @next_bar_line }
   }
 
   // No bar begins after the latest, so a change that has become safe stays so.
   claim every bar in @played { bar.start <= @played[@played.size - 1].start }
 
   // A bar sounds like the one before it, but for all its changes' steps, of which the last wins.
-  claim every at, bar in @played {
-    bar.sound.results_from(@sound_before(at), steps_of(bar.changes))
+  claim every index, bar in @played {
+    bar.sound.results_from(@sound_before(index), steps_of(bar.changes))
   }
 
   // A change that it holds is played on its own bar, and on no other, unless it's a cancel or is
   // called off. Nothing else is played.
-  claim every at, bar in @played {
+  claim every index, bar in @played {
     every change: Change {
-      bar.changes.has(change) == (@holds(change) and @should_play(change, at))
+      bar.changes.has(change) == (@holds(change) and @should_play(change, index))
     }
   }
 
@@ -110,7 +110,7 @@ pub type Laptop {
   }
 
 pub spec fn is_in_order(changes: [Change]) -> Bool {
-  every at in 1..changes.size { changes[at - 1].stamp < changes[at].stamp }
+  every index in 1..changes.size { changes[index - 1].stamp < changes[index].stamp }
 }
 
 spec fn all_precede(earlier: [Change], later: [Change]) -> Bool {
@@ -123,8 +123,8 @@ pub spec fn steps_of(changes: [Change]) -> [Step] {
   changes.flat_map(change => change.action.steps())
 }
 
-pub spec fn Laptop.sound_before(self, at: Int) -> Frozen<Sound> {
-  if 0 < at <= @played.size { @played[at - 1].sound } else { @opening }
+pub spec fn Laptop.sound_before(self, index: Int) -> Frozen<Sound> {
+  if 0 < index <= @played.size { @played[index - 1].sound } else { @opening }
 }
 
 // Whether the first safe bar for a change with this stamp has begun.
@@ -133,33 +133,33 @@ pub spec fn Laptop.has_passed(self, stamp_time: Int) -> Bool {
 }
 
 // Whether a change's first safe bar has begun, and is the one at that index or an earlier one.
-pub spec fn Laptop.is_safe_by(self, stamp: Stamp, at: Int) -> Bool {
-  bar = @played.get(at) else return at >= 0 and @has_passed(stamp.time)
+pub spec fn Laptop.is_safe_by(self, stamp: Stamp, index: Int) -> Bool {
+  bar = @played.get(index) else return index >= 0 and @has_passed(stamp.time)
   stamp.time + @timing.exact_wait() < bar.start
 }
 
-pub spec fn Laptop.may_play(self, change: Change, at: Int) -> Bool {
-  @is_safe_by(change.stamp, at) and change.aim.allows(at + 1, @opening.phrase_length)
+pub spec fn Laptop.may_play(self, change: Change, index: Int) -> Bool {
+  @is_safe_by(change.stamp, index) and change.aim.allows(index + 1, @opening.phrase_length)
 }
 
 // A change's own bar is the first that's safe, and that its aim allows. One that has missed has
 // none.
-pub spec fn Laptop.is_bar_for(self, change: Change, at: Int) -> Bool {
-  @may_play(change, at) and every earlier in 0..at { not @may_play(change, earlier) }
+pub spec fn Laptop.is_bar_for(self, change: Change, index: Int) -> Bool {
+  @may_play(change, index) and every earlier in 0..index { not @may_play(change, earlier) }
 }
 
 // Whether it holds a cancel against this change that's safe by the bar at that index.
-pub spec fn Laptop.has_cancel_against(self, change: Change, at: Int) -> Bool {
+pub spec fn Laptop.has_cancel_against(self, change: Change, index: Int) -> Bool {
   any cancel: Change {
-    @holds(cancel) and is_against(cancel, change) and @is_safe_by(cancel.stamp, at)
+    @holds(cancel) and is_against(cancel, change) and @is_safe_by(cancel.stamp, index)
   }
 }
 
 // Whether a change, if it's held, is to be played in the bar at that index.
-pub spec fn Laptop.should_play(self, change: Change, at: Int) -> Bool {
-  @is_bar_for(change, at)
+pub spec fn Laptop.should_play(self, change: Change, index: Int) -> Bool {
+  @is_bar_for(change, index)
     and change.action is not :cancel(_)
-    and not @has_cancel_against(change, at)
+    and not @has_cancel_against(change, index)
 }
 
 pub spec fn bookings(booked: Map<Int, List<Change>>, number: Int) -> [Change] {
@@ -335,8 +335,8 @@ pub fn Laptop.play_bar(edit self) {
   }
 
   prove every change: Change {
-    every at in 0..number - 1 {
-      @has_cancel_against(change, at) == before.has_cancel_against(change, at)
+    every index in 0..number - 1 {
+      @has_cancel_against(change, index) == before.has_cancel_against(change, index)
     }
   }
 
@@ -348,29 +348,33 @@ pub fn Laptop.play_bar(edit self) {
   }
 
   prove every change: Change {
-    every at in 0..number - 1 { @is_bar_for(change, at) == before.is_bar_for(change, at) }
+    every index in 0..number - 1 {
+      @is_bar_for(change, index) == before.is_bar_for(change, index)
+    }
   }
 
   prove every change: Change {
-    every at: Int {
+    every index: Int {
       if before.has_passed(change.stamp.time) {
-        @is_bar_for(change, at) == before.is_bar_for(change, at)
+        @is_bar_for(change, index) == before.is_bar_for(change, index)
       }
     }
   }
 
   prove every change: Change {
-    every at: Int {
+    every index: Int {
       if not before.has_passed(change.stamp.time) {
-        @is_bar_for(change, at)
+        @is_bar_for(change, index)
           == (@has_passed(change.stamp.time)
-            and change.aim.bar_from(number, @opening.phrase_length) == at + 1)
+            and change.aim.bar_from(number, @opening.phrase_length) == index + 1)
       }
     }
   }
 
   prove every change: Change {
-    every at in 0..number - 1 { @should_play(change, at) == before.should_play(change, at) }
+    every index in 0..number - 1 {
+      @should_play(change, index) == before.should_play(change, index)
+    }
   }
 
   prove every change: Change {
@@ -476,15 +480,15 @@ fn book(
 fn sound_after(take sound: Frozen<Sound>, changes: [Change]) -> Frozen<Sound> {
   claim result.results_from(old sound, steps_of(changes))
 
-  for at, change in changes {
+  for index, change in changes {
     // It has had the steps of each change so far, and `results_from_both` adds the next one's.
-    invariant sound.results_from(old sound, steps_of(changes[..at]))
+    invariant sound.results_from(old sound, steps_of(changes[..index]))
 
     spec before = sound
     sound.edit_value(it => it.apply(change.action))
     proof music.results_from_both(
       old sound,
-      steps_of(changes[..at]),
+      steps_of(changes[..index]),
       before,
       change.action.steps(),
       sound,

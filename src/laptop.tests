@@ -28,8 +28,8 @@ fn drums(pattern: Str) -> Action { Action.single(:play("drums", pattern)) }
 fn bars_with_new_drums(edit laptop: Laptop) -> List<Int> {
   while laptop.played.size < 4 { laptop.play_bar() }
   var numbers = List<Int>()
-  for at, bar in laptop.played {
-    if bar.changes.any(change => change.action is :step(:play(_, _))) { numbers.push(at + 1) }
+  for index, bar in laptop.played {
+    if bar.changes.any(change => change.action is :step(:play(_, _))) { numbers.push(index + 1) }
   }
 
   numbers
@@ -77,8 +77,8 @@ test "a bar is never reopened, even if the clock is set back" {
 test "changes go by stamp and then by sender, in whatever order they arrive" {
   messages = [message(9, 3, drums("a")), message(10, 1, drums("b")), message(10, 2, drums("c"))]
   var laptop = laptop_in_bar_one()
-  for at in each([0, 1, 2], [0, 2, 1], [1, 0, 2], [1, 2, 0], [2, 0, 1], [2, 1, 0]) {
-    _ = laptop.receive(messages[at], 20)
+  for index in each([0, 1, 2], [0, 2, 1], [1, 0, 2], [1, 2, 0], [2, 0, 1], [2, 1, 0]) {
+    _ = laptop.receive(messages[index], 20)
   }
 
   laptop.play_bar()
@@ -126,12 +126,12 @@ test "a change that waits holds up no other, and keeps its place on its bar" {
   ]
 
   var laptop = laptop_in_bar_one()
-  for at in [2, 1, 0] { _ = laptop.receive(messages[at], 10) }
+  for index in [2, 1, 0] { _ = laptop.receive(messages[index], 10) }
   while laptop.played.size < 4 { laptop.play_bar() }
-  for at in [4, 3] { _ = laptop.receive(messages[at], 6_000_010) }
+  for index in [4, 3] { _ = laptop.receive(messages[index], 6_000_010) }
   laptop.play_bar()
   expect laptop.played[1].changes == [messages[2].change]
-  expect laptop.played[4].changes == [0, 1, 3, 4].map(at => messages[at].change)
+  expect laptop.played[4].changes == [0, 1, 3, 4].map(index => messages[index].change)
 }
 
 test "a change that's waiting for its bar can't be taken twice" {
@@ -193,8 +193,8 @@ test "a launch is called off by the first cancel after it, in whatever order the
   ]
 
   var laptop = laptop_in_bar_one()
-  for at in each([0, 1, 2, 3], [3, 2, 1, 0], [1, 0, 3, 2], [2, 3, 0, 1]) {
-    _ = laptop.receive(messages[at], 20)
+  for index in each([0, 1, 2, 3], [3, 2, 1, 0], [1, 0, 3, 2], [2, 3, 0, 1]) {
+    _ = laptop.receive(messages[index], 20)
   }
 
   expect stamps_played(edit laptop).is_empty()

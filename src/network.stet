@@ -21,11 +21,11 @@ pub type Network { pub readonly links: List<Link>, pub readonly neighbors: List<
 
 // Whether the two ends of each link are each other's neighbors.
 pub spec fn has_both_ends(neighbors: [List<Neighbor>], links: [Link]) -> Bool {
-  every at, link in links {
+  every index, link in links {
     link.a < neighbors.size
       and link.b < neighbors.size
-      and neighbors[link.a].has(Neighbor { laptop: link.b, link: at })
-      and neighbors[link.b].has(Neighbor { laptop: link.a, link: at })
+      and neighbors[link.a].has(Neighbor { laptop: link.b, link: index })
+      and neighbors[link.b].has(Neighbor { laptop: link.a, link: index })
   }
 }
 
@@ -34,23 +34,23 @@ pub fn Network.new(laptop_count: Size, take links: List<Link>) -> Network {
   claim result.neighbors.size == laptop_count and result.links == old links
 
   var neighbors = List.filled(laptop_count, List<Neighbor>())
-  for at, link in links {
-    neighbors[link.a].push(Neighbor { laptop: link.b, link: at })
-    neighbors[link.b].push(Neighbor { laptop: link.a, link: at })
+  for index, link in links {
+    neighbors[link.a].push(Neighbor { laptop: link.b, link: index })
+    neighbors[link.b].push(Neighbor { laptop: link.a, link: index })
   }
 
   Network { links, neighbors }
 }
 
-// `links[at]` leads from `laptops[at]` to the next laptop.
+// `links[index]` leads from `laptops[index]` to the next laptop.
 pub data Route { laptops: List<u32>, links: List<u32> }
 
 pub spec fn Network.leads(self, route: Route, from: Int, to: Int) -> Bool {
   route.laptops.size == route.links.size + 1
     and route.laptops[0] == from
     and route.laptops[route.links.size] == to
-    and every at, link in route.links {
-      link < @links.size and @links[link].joins(route.laptops[at], route.laptops[at + 1])
+    and every index, link in route.links {
+      link < @links.size and @links[link].joins(route.laptops[index], route.laptops[index + 1])
     }
 }
 
@@ -67,9 +67,9 @@ fn Network.measure(self, route: Route, from: Size, to: Size) -> Size? {
   if route.laptops.size != route.links.size + 1 { return none }
   if route.laptops[0] != from or route.laptops[route.links.size] != to { return none }
   var delay = 0
-  for at, id in route.links {
+  for index, id in route.links {
     link = try @links.get(id)
-    if not link.joins(route.laptops[at], route.laptops[at + 1]) { return none }
+    if not link.joins(route.laptops[index], route.laptops[index + 1]) { return none }
     delay += link.max_delay
   }
 
@@ -174,9 +174,9 @@ fn Network.slowest_route(self, tolerance: Tolerance) -> Size {
 
   // The pairs that are furthest apart go first, since a high record cuts the other searches short.
   pairs.sort_by(pair => -pair.delay)
-  for at, pair in pairs {
+  for index, pair in pairs {
     invariant saboteur.fates == untouched
-    invariant every done in pairs[..at] {
+    invariant every done in pairs[..index] {
       Branch {
         network: self,
         fates: untouched,
@@ -219,8 +219,8 @@ fn Saboteur.attack(edit self, network: Network, from: Size, to: Size, left: Tole
   spec record = @slowest
   proof harm_hits_a_target(branch, found.route, targets, record)
   if targets.is_empty() or @is_hopeless(network, from, to, targets, left) { return }
-  for at, target in targets {
-    invariant @slowest >= record and branch.withstands_hits(targets[..at], @slowest)
+  for index, target in targets {
+    invariant @slowest >= record and branch.withstands_hits(targets[..index], @slowest)
 
     rest = match target {
       :laptop(_) => Tolerance { ..left, laptops: left.laptops - 1 }
@@ -229,7 +229,7 @@ fn Saboteur.attack(edit self, network: Network, from: Size, to: Size, left: Tole
 
     spec spared = @fates
     @fates.decide([target], :failed)
-    proof covers_first_hit(branch, targets[..at], spared, target, Branch {
+    proof covers_first_hit(branch, targets[..index], spared, target, Branch {
       ..branch,
       fates: @fates,
       left: rest,
@@ -337,8 +337,8 @@ fn Saboteur.quickest_route(edit self, network: Network, from: Size, to: Size) ->
 
   // allow(slow-guard): it checks a list of one.
   @search.start([graph.Step { to: from, cost: 0 }])
-  while @search.next() is some((at, _)) and at != to {
-    for Neighbor { laptop, link } in network.neighbors[at] {
+  while @search.next() is some((nearest, _)) and nearest != to {
+    for Neighbor { laptop, link } in network.neighbors[nearest] {
       if @fates.laptops[laptop] == :failed or @fates.links[link] == :failed { continue }
       cost = u32(network.links[link].max_delay)
       _ = @search.relax(graph.Step { to: laptop, cost, edge: u32(link) })
@@ -354,8 +354,8 @@ fn Saboteur.quickest_route(edit self, network: Network, from: Size, to: Size) ->
 
 fn failed(fates: [Fate]) -> List<Size> {
   var numbers = List<Size>()
-  for at, fate in fates {
-    if fate == :failed { numbers.push(at) }
+  for index, fate in fates {
+    if fate == :failed { numbers.push(index) }
   }
 
   numbers

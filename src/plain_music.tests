@@ -23,7 +23,7 @@ fn steps_in(action: Action) -> List<Step> {
 pub fn plain_bars(set: Setlist, wait: Int, changes: [Change]) -> List<PlainBar> {
   var left = changes.sorted_by(it => (it.stamp.time, it.stamp.sender, it.stamp.serial))
   var bars = List<PlainBar>(), start = 0, tempo = set.opening.tempo, patterns = Map<Text, Text>()
-  for at in 0..set.bars {
+  for index in 0..set.bars {
     // Each cancel that's safe goes, with the launches of its scene that are left before it.
     while left.find_where(it => it.action is :cancel(_) and it.stamp.time + wait < start)
         is some(place) {
@@ -36,8 +36,8 @@ pub fn plain_bars(set: Setlist, wait: Int, changes: [Change]) -> List<PlainBar> 
     applied = left.filter(
       change => change.stamp.time + wait < start and match change.aim {
         :unaimed => true
-        :bar(number) => number == at + 1
-        :phrase => at % set.opening.phrase_length == 0
+        :bar(number) => number == index + 1
+        :phrase => index % set.opening.phrase_length == 0
       }
     )
 

@@ -7,8 +7,8 @@ import ./setlist { Setlist }
 pub fn diameter(count: Size, links: [Link], dead: [Size], broken: [Size]) -> Int? {
   far = 1 << 50
   var delays = List.filled_by(count, a => List.filled_by(count, b => if a == b { 0 } else { far }))
-  for at, link in links {
-    if broken.has(at) or dead.has(link.a) or dead.has(link.b) { continue }
+  for index, link in links {
+    if broken.has(index) or dead.has(link.a) or dead.has(link.b) { continue }
     delays[link.a][link.b] = link.max_delay
     delays[link.b][link.a] = link.max_delay
   }

@@ -48,8 +48,8 @@ pub proof fn every_bar_is_the_same(
   require is_fair_run(spread, damage, laptops),
     spread.is_working(damage, one),
     spread.is_working(damage, other)
-  claim every at in 0..min(laptops[one].played.size, laptops[other].played.size) {
-    laptops[one].played[at] == laptops[other].played[at]
+  claim every index in 0..min(laptops[one].played.size, laptops[other].played.size) {
+    laptops[one].played[index] == laptops[other].played[index]
   }
 
   prove every change: Change {
@@ -61,10 +61,10 @@ pub proof fn every_bar_is_the_same(
     reaches(spread, damage, laptops, change, other, one)
   }
 
-  prove every at in 0..min(laptops[one].played.size, laptops[other].played.size) {
-    laptops[one].played[at] == laptops[other].played[at]
+  prove every index in 0..min(laptops[one].played.size, laptops[other].played.size) {
+    laptops[one].played[index] == laptops[other].played[index]
   } by {
-    same_bars(laptops[one], laptops[other], at)
+    same_bars(laptops[one], laptops[other], index)
   }
 }
 
@@ -89,13 +89,13 @@ pub proof fn is_played_by_all(
 }
 
 pub spec fn plays_on_its_bar(laptop: Laptop, change: Change) -> Bool {
-  every at, bar in laptop.played { bar.changes.has(change) == laptop.should_play(change, at) }
+  every index, bar in laptop.played { bar.changes.has(change) == laptop.should_play(change, index) }
 }
 
 // From a cancel's first safe bar onward, no earlier launch of its scene is played.
 pub spec fn heeds(laptop: Laptop, cancel: Change) -> Bool {
-  every at, bar in laptop.played {
-    if laptop.is_safe_by(cancel.stamp, at) {
+  every index, bar in laptop.played {
+    if laptop.is_safe_by(cancel.stamp, index) {
       every change in bar.changes { not is_against(cancel, change) }
     }
   }

@@ -97,9 +97,9 @@ pub fn random_set(edit rng: Rng) -> Setlist {
   }
 
   if set.tolerance.links > 0 and not set.links.is_empty() {
-    at = rng.below(set.links.size)
-    add_trouble(edit set, edit rng, :link(at, :lags(rng.below(100))))
-    add_trouble(edit set, edit rng, :link(at, :breaks))
+    index = rng.below(set.links.size)
+    add_trouble(edit set, edit rng, :link(index, :lags(rng.below(100))))
+    add_trouble(edit set, edit rng, :link(index, :breaks))
   }
 
   set

@@ -19,8 +19,8 @@ pub type Report {
 
 pub fn Report.new(take set: Setlist, take outcome: Outcome) -> Report {
   var numbers = Map<Stamp, Int>()
-  for at, attempt in outcome.attempts {
-    if attempt.stamp is some(stamp) { numbers[stamp] = at + 1 }
+  for index, attempt in outcome.attempts {
+    if attempt.stamp is some(stamp) { numbers[stamp] = index + 1 }
   }
 
   Report { set, verdict: Verdict(outcome), outcome, numbers }
@@ -54,13 +54,13 @@ fn Report.changes(self) -> Text {
   bar_numbers = @outcome.laptops.map(laptop => bar_of_each_change(laptop.played))
   unstopped = unstopped_launches(@outcome, @witnesses())
   var rows: List<List<Text>> = [["#", "from", "stamp", "safe after", "played", "change"]]
-  for at, attempt in @outcome.attempts {
+  for index, attempt in @outcome.attempts {
     cells: List<Text> = match attempt.stamp {
       some(stamp) => [
         show(stamp.time),
         show(stamp.time + @outcome.timing.wait()),
         if attempt.action is :cancel(_) {
-          @cancel_result(unstopped[at])
+          @cancel_result(unstopped[index])
         } else {
           @landing(stamp, attempt.aim, bar_numbers)
         },
@@ -68,7 +68,7 @@ fn Report.changes(self) -> Text {
       none => ["-", "-", "never sent"]
     }
 
-    var row: List<Text> = ["{at + 1}", @set.names[attempt.laptop]]
+    var row: List<Text> = ["{index + 1}", @set.names[attempt.laptop]]
     row.append(cells)
     row.push(describe_action(attempt.action))
     rows.push(row)
@@ -77,7 +77,9 @@ fn Report.changes(self) -> Text {
   if @outcome.attempts.any(attempt => attempt.aim != :unaimed) {
     column = 4  // before "played"
     rows[0].insert(column, "aim")
-    for at, attempt in @outcome.attempts { rows[at + 1].insert(column, describe_aim(attempt.aim)) }
+    for index, attempt in @outcome.attempts {
+      rows[index + 1].insert(column, describe_aim(attempt.aim))
+    }
   }
 
   section("Changes", rows)
@@ -94,8 +96,8 @@ fn Report.cancel_result(self, unstopped: Stamp?) -> Text {
 
 fn bar_of_each_change(played: [Bar]) -> Map<Stamp, Int> {
   var numbers = Map<Stamp, Int>()
-  for at, bar in played {
-    for change in bar.changes { numbers[change.stamp] = at + 1 }
+  for index, bar in played {
+    for change in bar.changes { numbers[change.stamp] = index + 1 }
   }
 
   numbers
@@ -169,7 +171,7 @@ fn Report.groups(self) -> List<List<Size>> {
   for id in @verdict.working {
     played = @outcome.laptops[id].played
     match groups.find_where(group => @outcome.laptops[group[0]].played == played) {
-      some(at) => groups[at].push(id)
+      some(index) => groups[index].push(id)
       none => groups.push([id])
     }
   }
@@ -230,7 +232,7 @@ fn Report.number(self, stamp: Stamp) -> Int {
 pub fn explain_partition(set: Setlist, cut: Partition) -> Text {
   gap = "{set.names[cut.from]} has no route to {set.names[cut.to]}"
   failures = cut.laptops.map(id => copy set.names[id])
-    + cut.links.map(at => describe_link(set, set.links[at]))
+    + cut.links.map(index => describe_link(set, set.links[index]))
 
   if failures.is_empty() { return "no bar is safe, since {gap}" }
   "no bar is safe, since without {list(failures)}, {gap}"
@@ -271,8 +273,8 @@ fn describe_trouble(set: Setlist, trouble: Trouble) -> Text {
     :laptop(id, :sets_clock(offset)) => {
       "{set.names[id]}'s clock went {show(offset.abs())} {if offset > 0 { "ahead" } else { "behind" }}"
     }
-    :link(at, :breaks) => "{describe_link(set, set.links[at])} broke"
-    :link(at, :lags(lag)) => "{describe_link(set, set.links[at])} slowed by {show(lag)}"
+    :link(index, :breaks) => "{describe_link(set, set.links[index])} broke"
+    :link(index, :lags(lag)) => "{describe_link(set, set.links[index])} slowed by {show(lag)}"
   }
 }
 

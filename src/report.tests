@@ -31,14 +31,14 @@ test "the wait's three parts are the formula's, and add up to it wherever it's s
   expect lines[1][2] == "{set.tolerance.laptops}"
 
   // A table's rows come after its title and its headings.
-  for at, row in words_of(report, "Changes:") {
-    if at >= 2 and row is [_, _, stamp, safe_after, ..] and stamp != "-" {
+  for index, row in words_of(report, "Changes:") {
+    if index >= 2 and row is [_, _, stamp, safe_after, ..] and stamp != "-" {
       expect micros(safe_after) == micros(stamp) + wait
     }
   }
 
-  for at, row in words_of(report, "Messages:") {
-    if at >= 2 and row is [_, _, _, _, hops, _, deadline, ..] {
+  for index, row in words_of(report, "Messages:") {
+    if index >= 2 and row is [_, _, _, _, hops, _, deadline, ..] {
       expect hops.to_int() is some(count) and micros(deadline) == count * expected.hop
     }
   }
@@ -63,10 +63,10 @@ fn plain_cancel(outcome: Outcome, scene_name: Str, cancel: Stamp) -> Text {
   bars = Verdict(outcome).working.flat_map(id => outcome.laptops[id].played)
   heard = bars.filter(bar => bar.start >= cancel.time).flat_map(bar => bar.changes)
   var launches = List<(Stamp, Int)>()
-  for at, attempt in outcome.attempts {
+  for index, attempt in outcome.attempts {
     (:launch(scene), some(stamp)) = (attempt.action, attempt.stamp) else continue
     if scene.name == scene_name and stamp < cancel and heard.any(it => it.stamp == stamp) {
-      launches.push((stamp, at + 1))
+      launches.push((stamp, index + 1))
     }
   }
 
@@ -85,8 +85,8 @@ fn plain_landing(
   if change.action is :cancel(name) { return plain_cancel(outcome, name.value, change.stamp) }
   (stamp, aim) = (change.stamp, change.aim)
   played = outcome.laptops[id].played
-  if played.find_where(bar => bar.changes.any(it => it.stamp == stamp)) is some(at) {
-    return "on bar {at + 1}"
+  if played.find_where(bar => bar.changes.any(it => it.stamp == stamp)) is some(index) {
+    return "on bar {index + 1}"
   }
 
   var target = 0
@@ -100,10 +100,12 @@ fn plain_landing(
 
   :launch(scene) = change.action else panic("only a launch can be called off")
   var cancels = List<(Stamp, Int)>()
-  for at, attempt in outcome.attempts {
+  for index, attempt in outcome.attempts {
     (:cancel(name), some(later)) = (attempt.action, attempt.stamp) else continue
     is_in_time = has_taken(outcome, id, later) and later.time + wait < played[target].start
-    if name.value == scene.name and stamp < later and is_in_time { cancels.push((later, at + 1)) }
+    if name.value == scene.name and stamp < later and is_in_time {
+      cancels.push((later, index + 1))
+    }
   }
 
   (_, number) = cancels.min() else panic("nothing called it off")
@@ -118,8 +120,8 @@ test "a change's row has its aim, and what became of it on each working laptop" 
 
   // Broken links leave the working laptops with different bar lines.
   if each(false, true) {
-    for at in 0..set.links.size {
-      set.cues.push(trouble_cue(rng.below(900), :link(at, :breaks)))
+    for index in 0..set.links.size {
+      set.cues.push(trouble_cue(rng.below(900), :link(index, :breaks)))
     }
   }
 
@@ -127,7 +129,7 @@ test "a change's row has its aim, and what became of it on each working laptop" 
   report = Report(set, outcome)
   rows = words_of(report.text(), "Changes:")[2..]
   wait = wait_for(set).parts.sum()
-  for at, attempt in outcome.attempts {
+  for index, attempt in outcome.attempts {
     stamp = attempt.stamp else continue
     change = laptop.Change { stamp, action: attempt.action, aim: attempt.aim }
     landings = report.verdict.working.group_by(id => plain_landing(set, outcome, id, change, wait))
@@ -141,7 +143,8 @@ test "a change's row has its aim, and what became of it on each working laptop" 
       :unaimed => if outcome.attempts.all(it => it.aim == :unaimed) { "" } else { "- " }
     }
 
-    expect rows[at][4..].join(" ") == "{aim}{played.join("; ")} {describe_action(attempt.action)}"
+    expect rows[index][4..].join(" ")
+      == "{aim}{played.join("; ")} {describe_action(attempt.action)}"
   }
 }
 
@@ -156,8 +159,8 @@ test "each trouble cue is listed as never having happened just if it took no eff
 
   effective = effective_trouble(set, outcome)
   var expected = List<(Int, Text)>()
-  for at, words in written {
-    if not effective.has(first + at) { expected.push((set.cues[first + at].at, words)) }
+  for index, words in written {
+    if not effective.has(first + index) { expected.push((set.cues[first + index].at, words)) }
   }
 
   lines = words_of(Report(set, outcome).text(), "Never happened:")

@@ -42,10 +42,12 @@ pub data Mistake { message: Text }
 
 pub fn parse(text: Str) -> Setlist {
   var parser = Parser {}
-  for at, line in text.trim_prefix("\u{feff}").lines() {
+  for index, line in text.trim_prefix("\u{feff}").lines() {
     words = line.words().list()
     if words.is_empty() or words[0].starts_with("#") { continue }
-    parser.read_line(line, words) catch e { fail Mistake { message: "line {at + 1}: {e.message}" } }
+    parser.read_line(line, words) catch e {
+      fail Mistake { message: "line {index + 1}: {e.message}" }
+    }
   }
 
   set = take parser.set

@@ -230,8 +230,8 @@ pub fn play_set(set: Setlist, seed: u64, is_traced: Bool = false) -> Outcome {
   // Trouble comes first, so that a laptop can die in a send that's cued for the same time.
   cues = set.cues.sorted_by(cue => (cue.at, cue.event is :perform(_, _, _)))
   spec empty = stage
-  for at, cue in cues {
-    invariant stage.carries_on_from(empty) and every done in cues[..at] { stage.has_cue(done) }
+  for index, cue in cues {
+    invariant stage.carries_on_from(empty) and every done in cues[..index] { stage.has_cue(done) }
     invariant stage.attempts_only(set.cues)
 
     stage.cue(cue)
@@ -538,9 +538,9 @@ fn Stage.broadcast(edit self, from: Size, message: Message, skip: Size?) {
     @record_failure(:laptop(from, :dies_mid_send(receivers.map(neighbor => neighbor.laptop))))
   }
 
-  for at, to in receivers {
+  for index, to in receivers {
     invariant @carries_on_from(old self) and identical(@taken, old @taken)
-    invariant every done in receivers[..at] { @has_relayed(from, done, message.change.stamp) }
+    invariant every done in receivers[..index] { @has_relayed(from, done, message.change.stamp) }
 
     link = @network.links[to.link]
     delay = @rng.between(link.min_delay, link.max_delay) + @wires[to.link].lag

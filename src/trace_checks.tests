@@ -41,16 +41,17 @@ pub fn check_journeys(set: Setlist, outcome: Outcome) {
       }
     }
 
-    at = set.links.find_where(link => link.joins(sent.from, sent.to)) else panic("it's a neighbor")
+    index =
+      set.links.find_where(link => link.joins(sent.from, sent.to)) else panic("it's a neighbor")
     link_lag = lag_at(set, left, trouble => {
-      if trouble is :link(id, :lags(lag)) and id == at { lag } else { none }
+      if trouble is :link(id, :lags(lag)) and id == index { lag } else { none }
     })
 
     // A copy that hasn't arrived is traced last, at the set's end.
     is_cut_short =
       sent.reception is :on_its_way | :link_broken and sent.at == outcome.deliveries.last()?.at
-    expect sent.at - left - link_lag <= set.links[at].max_delay
-    expect sent.at - left - link_lag >= set.links[at].min_delay or is_cut_short
+    expect sent.at - left - link_lag <= set.links[index].max_delay
+    expect sent.at - left - link_lag >= set.links[index].min_delay or is_cut_short
   }
 }
 
@@ -67,8 +68,8 @@ pub fn check_losses(set: Setlist, outcome: Outcome) {
       }
       :receiver_dead => expect time_of_death(outcome, sent.to) is some(at) and at <= sent.at
       :link_broken => expect outcome.failures.any(failure => {
-        failure.trouble is :link(at, :breaks)
-          and set.links[at].joins(sent.from, sent.to)
+        failure.trouble is :link(index, :breaks)
+          and set.links[index].joins(sent.from, sent.to)
           and failure.at <= sent.at
       })
       :on_its_way => expect sent.at == end

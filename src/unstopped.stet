@@ -27,18 +27,18 @@ pub spec fn did_not_stop(attempt: Attempt, launch: Stamp, played: [Bar]) -> Bool
 pub fn unstopped_launches(outcome: Outcome, working: [Size]) -> List<Stamp?> {
   require every id in working { id < outcome.laptops.size }
   claim result.size == outcome.attempts.size
-  claim every at, attempt in outcome.attempts {
-    if result[at] is some(named) {
+  claim every index, attempt in outcome.attempts {
+    if result[index] is some(named) {
       any id in working { did_not_stop(attempt, named, outcome.laptops[id].played) }
     }
   }
 
   // Rule 13: no such launch is overlooked.
-  claim every at, attempt in outcome.attempts {
+  claim every index, attempt in outcome.attempts {
     every id in working {
       every launch: Stamp {
         if did_not_stop(attempt, launch, outcome.laptops[id].played) {
-          result[at] is some(named) and named <= launch
+          result[index] is some(named) and named <= launch
         }
       }
     }
@@ -51,8 +51,8 @@ pub fn unstopped_launches(outcome: Outcome, working: [Size]) -> List<Stamp?> {
   launches = launches_played(outcome.laptops, working)
   by_scene = shortlist(launches)
   unstopped = outcome.attempts.map(attempt => first_unstopped(by_scene, attempt))
-  prove every at, attempt in outcome.attempts {
-    is_first_unstopped(unstopped[at], attempt, launches)
+  prove every index, attempt in outcome.attempts {
+    is_first_unstopped(unstopped[index], attempt, launches)
   }
 
   prove every attempt in outcome.attempts {
@@ -76,7 +76,7 @@ fn launches_played(laptops: [Laptop], working: [Size]) -> List<Launch> {
     result.has(launch) == any id in working { launch.is_in(laptops[id].played) }
   }
 
-  claim every at in 1..result.size { result[at - 1].stamp <= result[at].stamp }
+  claim every index in 1..result.size { result[index - 1].stamp <= result[index].stamp }
 
   var launches = working.flat_map(id => launches_in(laptops[id].played))
   launches.sort_by(launch => launch.stamp)
@@ -100,12 +100,15 @@ fn launches_in(played: [Bar]) -> List<Launch> {
 // No cancel can name a launch if an earlier one of its scene was played just as late. Without
 // those, each scene's launches are in the order of their bar lines too, and so can be searched.
 fn shortlist(launches: [Launch]) -> Map<Text, List<Launch>> {
-  proved require every at in 1..launches.size { launches[at - 1].stamp <= launches[at].stamp }
+  proved require every index in 1..launches.size {
+    launches[index - 1].stamp <= launches[index].stamp
+  }
+
   claim is_shortlist(result, launches)
 
   var by_scene = Map<Text, List<Launch>>()
-  for at, launch in launches {
-    invariant is_shortlist(by_scene, launches[..at])
+  for index, launch in launches {
+    invariant is_shortlist(by_scene, launches[..index])
 
     edit kept = by_scene.get_or_insert(launch.scene.name, [])
     if kept.last() is some(last) and launch.bar_line <= last.bar_line { continue }

@@ -76,8 +76,8 @@ pub spec fn is_first_split(number: Int?, laptops: [Laptop], working: [Size]) -> 
 }
 
 pub spec fn agree_before(number: Int?, one: [Bar], other: [Bar]) -> Bool {
-  one.size == other.size and every at in 0..one.size {
-    (number is some(split) and split <= at + 1) or one[at] == other[at]
+  one.size == other.size and every index in 0..one.size {
+    (number is some(split) and split <= index + 1) or one[index] == other[index]
   }
 }
 
@@ -93,8 +93,8 @@ fn first_difference(one: [Bar], other: [Bar]) -> Int? {
   claim agree_before(result, one, other)
   claim result is none or differ_on(result, one, other)
 
-  for at, bar in one {
-    if bar != other[at] { return at + 1 }
+  for index, bar in one {
+    if bar != other[index] { return index + 1 }
   }
 
   none

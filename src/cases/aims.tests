@@ -183,10 +183,10 @@ test "whatever fails, each copy fares just as it would with no aim" (seed: u64) 
 
   // With no tempo changes, the aims can't move a bar line.
   var unaimed = copy set
-  for at, edit cue in set.cues {
+  for index, edit cue in set.cues {
     :perform(id, _, aim) = copy cue.event else continue
     cue.event = :perform(id, Action.single(:hush("part0")), aim)
-    unaimed.cues[at].event = :perform(id, Action.single(:hush("part0")), :unaimed)
+    unaimed.cues[index].event = :perform(id, Action.single(:hush("part0")), :unaimed)
   }
 
   outcome = simulation.play_set(set, seed, is_traced: true) catch _ { return }

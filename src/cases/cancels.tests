@@ -315,9 +315,9 @@ test "a set sounds the same without its cancels and what they called off" (seed:
   outcome = simulation.play_set(set, seed) catch _ { return }
 
   var without = Setlist { ..set, cues: [] }
-  for at, attempt in outcome.attempts {
+  for index, attempt in outcome.attempts {
     is_called_off = attempt.stamp is some(stamp) and outcome.laptops[0].cancelled_by.has(stamp)
-    if not is_called_off and attempt.action is not :cancel(_) { without.cues.push(set.cues[at]) }
+    if not is_called_off and attempt.action is not :cancel(_) { without.cues.push(set.cues[index]) }
   }
 
   for id, laptop in simulation.play_set(without, seed).laptops {

@@ -16,7 +16,7 @@ spec fn Fates.is_decided(self, before: Fates, parts: [Part], fate: Fate) -> Bool
 }
 
 spec fn Fates.avoids_failed(self, route: Route) -> Bool {
-  (every at in 1..route.laptops.size { @of(:laptop(route.laptops[at])) != :failed })
+  (every index in 1..route.laptops.size { @of(:laptop(route.laptops[index])) != :failed })
     and every id in route.links { @of(:link(id)) != :failed }
 }
 
@@ -26,8 +26,10 @@ spec fn Fates.can_fail(self, part: Part, left: Tolerance) -> Bool {
 
 spec fn Fates.are_targets(self, targets: [Part], route: Route, left: Tolerance) -> Bool {
   (every target in targets { @can_fail(target, left) })
-    and (every at in 1..route.laptops.size - 1 {
-      if @can_fail(:laptop(route.laptops[at]), left) { targets.has(:laptop(route.laptops[at])) }
+    and (every index in 1..route.laptops.size - 1 {
+      if @can_fail(:laptop(route.laptops[index]), left) {
+        targets.has(:laptop(route.laptops[index]))
+      }
     })
     and every id in route.links {
       if @can_fail(:link(id), left) { targets.has(:link(id)) }

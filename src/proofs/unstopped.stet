@@ -13,8 +13,8 @@ spec fn listed(by_scene: Map<Text, List<Launch>>, name: Text) -> [Launch] {
 }
 
 spec fn is_rising(launches: [Launch]) -> Bool {
-  every at, later in launches {
-    every earlier in launches[..at] {
+  every index, later in launches {
+    every earlier in launches[..index] {
       earlier.stamp <= later.stamp and earlier.bar_line < later.bar_line
     }
   }
