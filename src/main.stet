@@ -2,10 +2,11 @@
 import cli
 import io
 import system
+import ./guarantees { is_damage_of, played_alike }
 import ./network { Damage, Partition }
 import ./report { Report }
 import ./setlist { Mistake }
-import ./simulation { is_damage_of, played_alike }
+import ./simulation
 
 // Simulates a live-coded set, and prints what each laptop played.
 data Options {

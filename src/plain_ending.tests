@@ -1,7 +1,7 @@
 // A plain model of when a set ends. It asks the run only for its failures and its last bar lines.
+import ./outcome { Outcome }
 import ./run_facts { time_of_death, time_of_failure }
 import ./setlist { Setlist }
-import ./simulation { Outcome }
 
 // When all have finished or failed, if any is working then, or else when all have finished or died.
 pub fn time_of_end(set: Setlist, outcome: Outcome) -> Int {

@@ -1,8 +1,8 @@
 // A plain model of which trouble takes effect. It goes through the cues in order, and asks the run
 // only for each laptop's last bar line, and for when a send killed it.
+import ./outcome { Outcome }
 import ./run_facts { time_of_fatal_send }
 import ./setlist { Setlist }
-import ./simulation { Outcome }
 
 type Player {
   finish: Int,  // when its clock will reach the end of its last bar

@@ -4,8 +4,8 @@ import ./aims { Aim }
 import ./laptop { Bar, Laptop, Stamp }
 import ./music { Action, Sound, Step, Tempo }
 import ./network { Link, Partition }
+import ./outcome { Outcome, Reception }
 import ./setlist { Setlist, Trouble }
-import ./simulation { Outcome, Reception }
 import ./timing { Timing, show }
 import ./unstopped { unstopped_launches }
 import ./verdict { Verdict }

@@ -6,6 +6,7 @@ import ./random_sets {
   add_launches_and_cancels, add_written_trouble, random_set, trouble_cue, vary_bounds,
 }
 import ./run_facts { has_taken }
+import ./simulation
 
 // The words on each line of the section that has this title, or nothing if there's no such section.
 fn words_of(report: Str, title: Str) -> List<List<Text>> {

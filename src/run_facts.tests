@@ -1,7 +1,7 @@
 // What the tests and the plain models look up in a finished run.
 import ./laptop { Change, Stamp }
+import ./outcome { Outcome }
 import ./setlist { LaptopTrouble }
-import ./simulation { Outcome }
 
 // When a laptop made a change or accepted it, if it did. The run has to have been traced.
 pub fn time_taken(outcome: Outcome, id: Size, stamp: Stamp) -> Int? {

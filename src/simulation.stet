@@ -4,164 +4,20 @@ part proofs/simulation
 
 import random
 import ./agreement { Acceptance, Crossing, Spread, is_refused, may_refuse }
-import ./aims { Aim }
-import ./laptop { Change, Laptop, Message, Refusal, Stamp }
+import ./guarantees {
+  accounts_for, all_play, has_laptop_failed, has_link_failed, has_mishap, holds_only, is_cued,
+  is_damage_of, is_played, played_alike, plays_only,
+}
+import ./laptop { Change, Laptop, Message, Stamp }
 import ./music { Action }
 import ./network { Damage, Neighbor, Network, is_slowest_link }
+import ./outcome { Attempt, Delivery, Failure, Mishap, Outcome, Reception }
 import ./promise {
   every_bar_is_the_same, has_taken, heeds, is_fair_run, is_played_by_all, keeps_time,
   plays_on_its_bar,
 }
 import ./setlist { Cue, LaptopTrouble, LinkTrouble, Setlist, Span, Trouble }
 import ./timing { Micros, Timing }
-
-// A change that a performer meant to make. It has no stamp if it was never sent.
-pub data Attempt { at: Micros, laptop: Size, action: Action, aim: Aim, stamp: Stamp? = none }
-
-// Trouble that was cued. A mid-send death hasn't happened until a send sets it off.
-pub data Mishap { at: Micros, trouble: Trouble, wording: Text, has_happened: Bool = false }
-
-// Trouble that took a laptop or a link outside its declared bounds, and when it took effect.
-pub data Failure { at: Micros, trouble: Trouble }
-
-pub spec fn has_laptop_failed(failures: [Failure], id: Int) -> Bool {
-  any failure in failures { failure.trouble is :laptop(failed, _) and failed == id }
-}
-
-pub spec fn has_link_failed(failures: [Failure], id: Int) -> Bool {
-  any failure in failures { failure.trouble is :link(failed, _) and failed == id }
-}
-
-pub spec fn is_beyond_bounds(trouble: Trouble, clock_error: Int) -> Bool {
-  match trouble {
-    :laptop(_, :dies | :dies_mid_send(_)) | :link(_, :breaks) => true
-    :laptop(_, :lags(lag)) | :link(_, :lags(lag)) => lag > 0
-    :laptop(_, :sets_clock(offset)) => offset.abs() > clock_error
-  }
-}
-
-pub spec fn is_cue_for(mishap: Mishap, failure: Failure) -> Bool {
-  if mishap.trouble is :laptop(id, :dies_mid_send(_)) {
-    mishap.at <= failure.at and failure.trouble is :laptop(dead, :dies_mid_send(_)) and dead == id
-  } else {
-    mishap.at == failure.at and mishap.trouble == failure.trouble
-  }
-}
-
-// Trouble beyond the bounds that's said to have happened is on record as a failure, and each
-// failure comes from such trouble.
-pub spec fn accounts_for(mishaps: [Mishap], failures: [Failure], clock_error: Int) -> Bool {
-  (every mishap in mishaps {
-    if mishap.has_happened and is_beyond_bounds(mishap.trouble, clock_error) {
-      any failure in failures { is_cue_for(mishap, failure) }
-    }
-  })
-    and every failure in failures {
-      any mishap in mishaps {
-        mishap.has_happened
-          and is_beyond_bounds(mishap.trouble, clock_error)
-          and is_cue_for(mishap, failure)
-      }
-    }
-}
-
-pub spec fn has_mishap(mishaps: [Mishap], cue: Cue) -> Bool {
-  :trouble(trouble, wording) = cue.event else return true
-  any mishap in mishaps {
-    mishap.at == cue.at and mishap.trouble == trouble and mishap.wording == wording
-  }
-}
-
-pub type Reception =
-  | accepted
-  | refused(Refusal)
-  | link_broken
-  | receiver_dead
-  | sender_dead  // It died while it was holding the copy back.
-  | held_back    // when the set ended
-  | on_its_way   // when the set ended
-
-// What became of one copy. `at` is when it was due, or the set's end if that came first, and `age`
-// is how far its stamp was then behind the receiver's clock.
-pub data Delivery {
-  at: Micros,
-  from: Size,
-  to: Size,
-  stamp: Stamp,
-  hops: Size,
-  age: Micros,
-  reception: Reception,
-}
-
-pub data Outcome {
-  timing: Timing,
-  laptops: List<Laptop>,
-  attempts: List<Attempt>,
-  mishaps: List<Mishap>,  // by time, and then in the file's order
-  failures: List<Failure>,
-  deliveries: List<Delivery>,  // only if the run was traced
-}
-
-pub spec fn is_damage_of(damage: Damage, failures: [Failure]) -> Bool {
-  every id: Size {
-    damage.laptops.has(id) == has_laptop_failed(failures, id)
-      and damage.links.has(id) == has_link_failed(failures, id)
-  }
-}
-
-pub spec fn played_alike(laptops: [Laptop], damage: Damage, bars: Int) -> Bool {
-  every one, ours in laptops {
-    every other, theirs in laptops {
-      damage.laptops.has(one)
-        or damage.laptops.has(other)
-        or (ours.played.size == bars and ours.played == theirs.played)
-    }
-  }
-}
-
-// If the cue is a working laptop's change, and comes before the end of the set, then it's stamped
-// at about that time, and every working laptop plays it on its own bar, if it has one, and on no
-// other. That's unless it's called off, or is a cancel, which they all heed.
-pub spec fn is_played(cue: Cue, laptops: [Laptop], damage: Damage) -> Bool {
-  :perform(id, action, aim) = cue.event else return true
-  sender = laptops.get(id) else return true
-  if damage.laptops.has(id) or cue.at + sender.timing.clock_error >= sender.next_bar_line {
-    return true
-  }
-
-  any stamp: Stamp {
-    stamp.sender == id
-      and sender.timing.is_good_clock(stamp.time, cue.at)
-      and sender.holds(Change { stamp, action, aim })
-      and all_play(Change { stamp, action, aim }, laptops, damage)
-  }
-}
-
-pub spec fn all_play(change: Change, laptops: [Laptop], damage: Damage) -> Bool {
-  every id, laptop in laptops {
-    damage.laptops.has(id) or (plays_on_its_bar(laptop, change) and heeds(laptop, change))
-  }
-}
-
-pub spec fn is_cued(cues: [Cue], laptop: Size, action: Action, aim: Aim) -> Bool {
-  any cue in cues { cue.event == :perform(laptop, action, aim) }
-}
-
-pub spec fn plays_only(laptop: Laptop, cues: [Cue]) -> Bool {
-  every bar in laptop.played {
-    every change in bar.changes {
-      is_cued(cues, change.stamp.sender, change.action, change.aim)
-    }
-  }
-}
-
-pub spec fn holds_only(laptop: Laptop, cues: [Cue]) -> Bool {
-  every change: Change {
-    if laptop.holds(change) {
-      is_cued(cues, change.stamp.sender, change.action, change.aim)
-    }
-  }
-}
 
 // Fails with a Partition, before anything is played, if the set can't be made safe.
 pub fn play_set(set: Setlist, seed: u64, is_traced: Bool = false) -> Outcome {

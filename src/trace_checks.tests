@@ -1,10 +1,10 @@
 // Checks a run's trace against its set: which copies there are, when, and why any was lost.
 import ./laptop { Stamp }
 import ./network { Network }
+import ./outcome { Delivery, Outcome }
 import ./plain_ending { time_of_end }
 import ./run_facts { time_of_death, time_taken }
 import ./setlist { Setlist, Span, Trouble }
-import ./simulation { Delivery, Outcome }
 
 pub fn check_each_copy_is_traced(set: Setlist, outcome: Outcome) {
   for attempt in outcome.attempts {

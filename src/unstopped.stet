@@ -5,7 +5,7 @@ part proofs/unstopped
 import ./cancels { is_against }
 import ./laptop { Bar, Change, Laptop, Stamp }
 import ./music { Scene }
-import ./simulation { Attempt, Outcome }
+import ./outcome { Attempt, Outcome }
 import ./timing { Micros }
 
 // A launch that some laptop played, and when its bar began there.

@@ -1,8 +1,10 @@
 // Judges a finished run: what failed, and whether the laptops that kept working agreed.
+import ./guarantees { has_laptop_failed, has_link_failed }
 import ./laptop { Bar, Laptop }
 import ./network { Damage }
+import ./outcome { Outcome }
 import ./setlist { Setlist }
-import ./simulation { Outcome, has_laptop_failed, has_link_failed }
+import ./simulation
 
 pub data Verdict {
   working: List<Size>,  // the laptops that never failed

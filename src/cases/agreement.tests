@@ -1,11 +1,12 @@
 // Within the bounds, the working laptops all play what the plain model does (rule 1).
 import random
+import ../outcome { Outcome }
 import ../plain_music { bars_of, plain_bars }
 import ../plain_wait { wait_for }
 import ../random_sets { random_set }
 import ../run_facts { changes_taken }
 import ../setlist { Setlist }
-import ../simulation { Outcome }
+import ../simulation
 import ../verdict { Verdict }
 
 // The run has to have been traced.
