@@ -4,7 +4,7 @@ import ./aims { Aim }
 import ./laptop { Bar, Laptop, Stamp }
 import ./music { Action, Sound, Step, Tempo }
 import ./network { Link, Partition }
-import ./outcome { Outcome, Reception }
+import ./outcome { Attempt, Outcome, Reception }
 import ./setlist { Setlist, Trouble }
 import ./timing { Timing, show }
 import ./unstopped { unstopped_launches }
@@ -50,48 +50,93 @@ fn explain_wait(timing: Timing) -> Text {
   section("A change is safe {show(timing.wait())} after its stamp", rows)
 }
 
+type ChangeRow {
+  number: Text,
+  from: Text,
+  stamp: Text,
+  safe_after: Text,
+  aim: Text,
+  played: Text,
+  change: Text,
+}
+
+const change_headings = ChangeRow {
+  number: "#",
+  from: "from",
+  stamp: "stamp",
+  safe_after: "safe after",
+  aim: "aim",
+  played: "played",
+  change: "change",
+}
+
+// A set with no aims has no column for them.
+fn ChangeRow.cells(take self, has_aims: Bool) -> List<Text> {
+  if has_aims {
+    [@number, @from, @stamp, @safe_after, @aim, @played, @change]
+  } else {
+    [@number, @from, @stamp, @safe_after, @played, @change]
+  }
+}
+
 fn Report.changes(self) -> Text {
+  has_aims = @outcome.attempts.any(attempt => attempt.aim != :unaimed)
   bar_numbers = @outcome.laptops.map(laptop => bar_of_each_change(laptop.played))
   unstopped = unstopped_launches(@outcome, @witnesses())
-  var rows: List<List<Text>> = [["#", "from", "stamp", "safe after", "played", "change"]]
+  var rows: List<List<Text>> = [(copy change_headings).cells(has_aims)]
   for index, attempt in @outcome.attempts {
-    cells: List<Text> = match attempt.stamp {
-      some(stamp) => [
-        show(stamp.time),
-        show(stamp.time + @outcome.timing.wait()),
-        if attempt.action is :cancel(_) {
-          @cancel_result(unstopped[index])
-        } else {
-          @landing(stamp, attempt.aim, bar_numbers)
-        },
-      ]
-      none => ["-", "-", "never sent"]
+    row = ChangeRow {
+      number: "{index + 1}",
+      from: @set.names[attempt.laptop],
+      stamp: attempt.stamp.map(stamp => show(stamp.time)) else "-",
+      safe_after: attempt.stamp.map(stamp => show(stamp.time + @outcome.timing.wait())) else "-",
+      aim: describe_aim(attempt.aim),
+      played: @played_cell(attempt, unstopped[index], bar_numbers),
+      change: describe_action(attempt.action),
     }
 
-    var row: List<Text> = ["{index + 1}", @set.names[attempt.laptop]]
-    row.append(cells)
-    row.push(describe_action(attempt.action))
-    rows.push(row)
-  }
-
-  if @outcome.attempts.any(attempt => attempt.aim != :unaimed) {
-    column = 4  // before "played"
-    rows[0].insert(column, "aim")
-    for index, attempt in @outcome.attempts {
-      rows[index + 1].insert(column, describe_aim(attempt.aim))
-    }
+    rows.push(row.cells(has_aims))
   }
 
   section("Changes", rows)
 }
 
+// All that the column "played" can say. The first answer that applies wins.
+fn Report.played_cell(
+  self,
+  attempt: Attempt,
+  unstopped: Stamp?,
+  bar_numbers: [Map<Stamp, Int>],
+) -> Text {
+  stamp = attempt.stamp else return "never sent"
+  if unstopped is some(launch) { return "didn't stop #{@number(launch)}" }
+  if attempt.action is :cancel(_) or @verdict.working.is_empty() { return "-" }
+
+  @ask_working_laptops(id => {
+    laptop = @outcome.laptops[id]
+    if bar_numbers[id].get(stamp) is some(number) { return "on bar {number}" }
+    if laptop.cancelled_by.get(stamp) is some(cancel) { return "cancelled by #{@number(cancel)}" }
+
+    // The rest goes by this laptop's bar lines, whether or not it got a copy.
+    match attempt.aim.bar_from(laptop.first_safe_bar(stamp), laptop.opening.phrase_length) {
+      none => "missed"
+      some(number) if number > laptop.played.size => "no bar left"
+      some(_) => "nowhere"
+    }
+  })
+}
+
+// Their one answer if they agree, or else each answer with the laptops that gave it.
+fn Report.ask_working_laptops(self, answer_for: fn(Size) -> Text) -> Text {
+  var laptops_by_answer = Map<Text, List<Size>>()
+  for id in @verdict.working { laptops_by_answer.get_or_insert(answer_for(id), []).push(id) }
+  if laptops_by_answer.size == 1 { return laptops_by_answer.keys()[0] }
+  laptops_by_answer.map((answer, ids) => "{answer} for {list_laptops(@set, ids)}").join("; ")
+}
+
 // Enough of the working laptops to show all that they played. Unless they split, one will do.
 fn Report.witnesses(self) -> List<Size> {
   if @verdict.first_split_bar is none { @verdict.working.first_items(1) } else { @verdict.working }
-}
-
-fn Report.cancel_result(self, unstopped: Stamp?) -> Text {
-  if unstopped is some(launch) { "didn't stop #{@number(launch)}" } else { "-" }
 }
 
 fn bar_of_each_change(played: [Bar]) -> Map<Stamp, Int> {
@@ -101,31 +146,6 @@ fn bar_of_each_change(played: [Bar]) -> Map<Stamp, Int> {
   }
 
   numbers
-}
-
-// Where a change landed on the working laptops. It only names them if they differ.
-fn Report.landing(self, stamp: Stamp, aim: Aim, bar_numbers: [Map<Stamp, Int>]) -> Text {
-  if @verdict.working.is_empty() { return "-" }
-  var laptops_by_place = Map<Text, List<Size>>()
-  for id in @verdict.working {
-    place: Text = match bar_numbers[id].get(stamp) {
-      some(number) => "on bar {number}"
-      none => @explain_unplayed(@outcome.laptops[id], stamp, aim)
-    }
-
-    laptops_by_place.get_or_insert(place, []).push(id)
-  }
-
-  if laptops_by_place.size == 1 { return laptops_by_place.keys()[0] }
-  laptops_by_place.map((place, ids) => "{place} for {list_laptops(@set, ids)}").join("; ")
-}
-
-// This goes by the bar lines of a laptop that played the whole set, whether or not it got a copy.
-fn Report.explain_unplayed(self, laptop: Laptop, stamp: Stamp, aim: Aim) -> Text {
-  if laptop.cancelled_by.get(stamp) is some(cancel) { return "cancelled by #{@number(cancel)}" }
-  number =
-    aim.bar_from(laptop.first_safe_bar(stamp), laptop.opening.phrase_length) else return "missed"
-  if number > laptop.played.size { "no bar left" } else { "nowhere" }
 }
 
 fn Report.failures(self) -> Text {
