@@ -103,8 +103,8 @@ pub spec fn is_beyond_bounds(trouble: Trouble, clock_error: Int) -> Bool {
 }
 
 pub spec fn is_cue_for(mishap: Mishap, failure: Failure) -> Bool {
-  if mishap.trouble is :laptop(id, :dies_mid_send(_)) {
-    mishap.at <= failure.at and failure.trouble is :laptop(dead, :dies_mid_send(_)) and dead == id
+  if mishap.trouble is :laptop(_, :dies_mid_send(_)) {
+    mishap.at <= failure.at and mishap.trouble == failure.trouble
   } else {
     mishap.at == failure.at and mishap.trouble == failure.trouble
   }

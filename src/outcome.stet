@@ -21,7 +21,11 @@ pub data Attempt { at: Micros, laptop: Size, action: Action, aim: Aim, stamp: St
 pub data Mishap { at: Micros, trouble: Trouble, wording: Text, has_happened: Bool = false }
 
 // Trouble that took a laptop or a link outside its declared bounds, and when it took effect.
-pub data Failure { at: Micros, trouble: Trouble }
+pub data Failure {
+  at: Micros,
+  trouble: Trouble,          // as it was cued
+  sent_to: List<Size> = [],  // who was really sent a copy, if it's a mid-send death
+}
 
 // What became of one copy. `at` is when it was due, or the set's end if that came first, and `age`
 // is how far its stamp was then behind the receiver's clock.

@@ -4,8 +4,8 @@ import ./aims { Aim }
 import ./laptop { Bar, Laptop, Stamp }
 import ./music { Action, Sound, Step, Tempo }
 import ./network { Link, Partition }
-import ./outcome { Attempt, Outcome, Reception }
-import ./setlist { Setlist, Trouble }
+import ./outcome { Attempt, Failure, Outcome, Reception }
+import ./setlist { Setlist }
 import ./timing { Timing, show }
 import ./unstopped { unstopped_launches }
 import ./verdict { Verdict }
@@ -149,9 +149,8 @@ fn bar_of_each_change(played: [Bar]) -> Map<Stamp, Int> {
 }
 
 fn Report.failures(self) -> Text {
-  rows: List<List<Text>> = @outcome.failures.map(failure => {
-    [show(failure.at), describe_trouble(@set, failure.trouble)]
-  })
+  rows: List<List<Text>> =
+    @outcome.failures.map(failure => { [show(failure.at), describe_failure(@set, failure)] })
 
   section("Failures", rows)
 }
@@ -282,10 +281,11 @@ fn describe_aim(aim: Aim) -> Text {
   }
 }
 
-fn describe_trouble(set: Setlist, trouble: Trouble) -> Text {
-  match trouble {
+fn describe_failure(set: Setlist, failure: Failure) -> Text {
+  match failure.trouble {
     :laptop(id, :dies) => "{set.names[id]} died"
-    :laptop(id, :dies_mid_send(reached)) => {
+    :laptop(id, :dies_mid_send(_)) => {
+      reached = failure.sent_to
       receivers: Text = if reached.is_empty() { "nobody" } else { list_laptops(set, reached) }
       "{set.names[id]} died mid-send, with a copy on its way to {receivers}"
     }

@@ -17,7 +17,7 @@ import ./promise {
   every_bar_is_the_same, has_taken, heeds, is_fair_run, is_played_by_all, keeps_time,
   plays_on_its_bar,
 }
-import ./setlist { Cue, LaptopTrouble, LinkTrouble, Setlist, Span, Trouble }
+import ./setlist { Cue, Setlist, Span, Trouble }
 import ./timing { Micros, Timing }
 
 // Fails with a Partition, before anything is played, if the set can't be made safe.

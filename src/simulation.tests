@@ -67,6 +67,14 @@ test "if the sender dies mid-send, one copy is enough, and none leaves no trace"
   expect play(send).failures == [Failure { at: 1_000_000, trouble: :laptop(0, :dies_mid_send([])) }]
 }
 
+test "a mid-send death records who was really sent a copy, beside who was named" {
+  outcome = play(triangle + "at 1s ada plays drums a\nat 1s bo dies mid-send reaching ada cy")
+
+  // Bo dies in its relay, which doesn't go back to ada.
+  expect outcome.failures
+    == [Failure { at: 1_040_000, trouble: :laptop(1, :dies_mid_send([0, 2])), sent_to: [2] }]
+}
+
 test "a copy that's accepted at the last moment still reaches a laptop whose clock is ahead" {
   (lag, expected) = each((15_000, ". a a"), (15_001, ". . ."))
   outcome = play(

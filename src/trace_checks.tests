@@ -23,9 +23,9 @@ fn check_copies(set: Setlist, outcome: Outcome, stamp: Stamp, id: Size, source: 
   owed.retain(to => source != to)
   traced = outcome.deliveries.filter(it => it.stamp == stamp and it.from == id).map(it => it.to)
   is_dying_send = outcome.failures.any(failure => {
-    failure.trouble is :laptop(dead, :dies_mid_send(reached))
+    failure.trouble is :laptop(dead, :dies_mid_send(_))
       and dead == id
-      and reached.sorted() == traced.sorted()
+      and failure.sent_to.sorted() == traced.sorted()
   })
 
   expect is_dying_send or traced.sorted() == owed.sorted()

@@ -128,10 +128,6 @@ spec fn Stage.has_sound_mishaps(self) -> Bool {
   }
 }
 
-spec fn Stage.is_cued_for_now(self, number: Size, trouble: Trouble) -> Bool {
-  @mishaps.get(number) is some(mishap) and mishap.at == @now and identical(mishap.trouble, trouble)
-}
-
 spec fn Stage.is_genuine(self, item: Scheduled) -> Bool {
   match item.turn {
     :perform(attempt) => @attempts.get(attempt)?.at == item.at

@@ -23,10 +23,7 @@ fn Stage.take_turn(edit self) {
   @now = next.at
   match next.turn {
     :perform(attempt) => @perform(attempt)
-    :trouble(mishap) => match @mishaps[mishap].trouble {
-      :laptop(id, trouble) => @trouble_laptop(mishap, id, trouble)
-      :link(id, trouble) => @trouble_link(mishap, id, trouble)
-    }
+    :trouble(mishap) => @cause_trouble(mishap)
     :release(from, message, skip) => @release(from, message, skip)
     :deliver(from, to, message) => @deliver(from, to, message)
     :ring_alarm(id) => @ring_alarm(id)

@@ -59,9 +59,13 @@ fn Stage.broadcast(edit self, from: Size, message: Message, skip: Size?) {
   var receivers = @receivers(from, skip)
   if @hosts[from].mid_send_death is some(death) {
     receivers.retain(neighbor => death.reach.has(neighbor.laptop))
-    @mishaps[death.mishap].has_happened = true
     @hosts[from].state = :dead
-    @record_failure(:laptop(from, :dies_mid_send(receivers.map(neighbor => neighbor.laptop))))
+    @record_trouble(death.mishap, sent_to: receivers.map(neighbor => neighbor.laptop))
+
+    // The failure is this laptop's, which excuses the copies that it didn't send.
+    prove has_laptop_failed(@failures, from)
+    prove @knows_who_works() and @has_sound_hosts()
+    prove @has_sound_mishaps()
   }
 
   for index, to in receivers {

@@ -1,48 +1,42 @@
 // What a trouble cue does to a laptop or a link, and how it goes on record.
 part of simulation
 
-fn Stage.trouble_laptop(edit self, mishap: Size, id: Size, trouble: LaptopTrouble) {
-  proved require @is_sound() and @is_cued_for_now(mishap, :laptop(id, trouble))
+fn Stage.cause_trouble(edit self, mishap: Size) {
+  proved require @is_sound() and @mishaps.get(mishap)?.at == @now
   claim @carries_on_from(old self)
 
-  if @hosts[id].state == :dead { return }
-  match trouble {
-    :dies => {
-      @hosts[id].state = :dead
-      @record_failure(:laptop(id, trouble))
-    }
-    :dies_mid_send(reach) => {
+  match @mishaps[mishap].trouble {
+    :laptop(id, _) if @hosts[id].state == :dead => return
+    :laptop(id, :dies) => @hosts[id].state = :dead
+    :laptop(id, :dies_mid_send(reach)) => {
       @hosts[id].mid_send_death = MidSendDeath { mishap, reach }
-      return  // Nothing happens until it sends.
+      return  // Nothing happens until `broadcast` sets it off.
     }
-    :lags(lag) => {
-      @hosts[id].lag = lag
-      if lag > 0 { @record_failure(:laptop(id, trouble)) }
-    }
-    :sets_clock(offset) => {
+    :laptop(id, :lags(lag)) => @hosts[id].lag = lag
+    :laptop(id, :sets_clock(offset)) => {
       @hosts[id].clock_offset = offset
       @set_alarm(id)
-      if offset.abs() > @timing.clock_error { @record_failure(:laptop(id, trouble)) }
     }
+    :link(id, :breaks) => @wires[id].is_broken = true
+    :link(id, :lags(lag)) => @wires[id].lag = lag
   }
 
-  @mishaps[mishap].has_happened = true
+  @record_trouble(mishap)
 }
 
-fn Stage.trouble_link(edit self, mishap: Size, id: Size, trouble: LinkTrouble) {
-  proved require @is_sound() and @is_cued_for_now(mishap, :link(id, trouble))
-  claim @carries_on_from(old self)
-
-  match trouble {
-    :breaks => @wires[id].is_broken = true
-    :lags(lag) => @wires[id].lag = lag
-  }
-
-  if trouble != :lags(0) { @record_failure(:link(id, trouble)) }
+// All trouble that takes effect goes on record here. `sent_to` is for a mid-send death.
+fn Stage.record_trouble(edit self, mishap: Size, take sent_to: List<Size> = []) {
   @mishaps[mishap].has_happened = true
-}
-
-fn Stage.record_failure(edit self, take trouble: Trouble) {
+  trouble = @mishaps[mishap].trouble
+  if not is_failure(trouble, @timing.clock_error) { return }
   if trouble is :laptop(id, _) { @working.swap_remove(id) }
-  @failures.push(Failure { at: @now, trouble })
+  @failures.push(Failure { at: @now, trouble, sent_to })
+}
+
+fn is_failure(trouble: Trouble, clock_error: Micros) -> Bool {
+  match trouble {
+    :laptop(_, :lags(0)) | :link(_, :lags(0)) => false
+    :laptop(_, :sets_clock(offset)) => offset.abs() > clock_error
+    else => true
+  }
 }
