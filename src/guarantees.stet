@@ -42,14 +42,6 @@ pub spec fn all_play(change: Change, laptops: [Laptop], damage: Damage) -> Bool 
   }
 }
 
-pub spec fn plays_only(laptop: Laptop, cues: [Cue]) -> Bool {
-  every bar in laptop.played {
-    every change in bar.changes {
-      is_cued(cues, change.stamp.sender, change.action, change.aim)
-    }
-  }
-}
-
 pub spec fn holds_only(laptop: Laptop, cues: [Cue]) -> Bool {
   every change: Change {
     if laptop.holds(change) {

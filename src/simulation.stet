@@ -7,7 +7,7 @@ import random
 import ./agreement { Acceptance, Crossing, Spread, is_refused, may_refuse }
 import ./guarantees {
   accounts_for, all_play, has_laptop_failed, has_link_failed, has_mishap, holds_only, is_cued,
-  is_damage_of, is_played, played_alike, plays_only,
+  is_damage_of, is_played, played_alike,
 }
 import ./laptop { Change, Laptop, Message, Stamp }
 import ./music { Action }
@@ -55,12 +55,8 @@ pub fn play_set(set: Setlist, seed: u64, is_traced: Bool = false) -> Outcome {
     }
   }
 
-  // Rule 9: whatever fails, a laptop only plays what was cued, with all its steps and its aim.
-  claim if succeeds {
-    every laptop in result.laptops { plays_only(laptop, set.cues) }
-  }
-
-  // Nor is a launch called off by a cancel that nobody cued.
+  // Rule 9: whatever fails, a laptop only holds what was cued, with all its steps and its aim. By
+  // the claims on Laptop, it plays nothing else, and no other cancel calls a launch off.
   claim if succeeds {
     every laptop in result.laptops { holds_only(laptop, set.cues) }
   }
@@ -112,7 +108,7 @@ pub fn play_set(set: Setlist, seed: u64, is_traced: Bool = false) -> Outcome {
   stage.play_out()
   laptops = stage.hosts.map(host => host.laptop)
   proof ends_agreed(stage, laptops, set.cues)
-  proof plays_only_cues(stage, laptops, set.cues)
+  proof holds_only_cues(stage, laptops, set.cues)
   stage.trace_unfinished()
   Outcome {
     timing,

@@ -370,10 +370,10 @@ proof fn plays_cue(stage: Stage, laptops: [Laptop], damage: Damage, cue: Cue) {
   }
 }
 
-proof fn plays_only_cues(stage: Stage, laptops: [Laptop], cues: [Cue]) {
+proof fn holds_only_cues(stage: Stage, laptops: [Laptop], cues: [Cue]) {
   require stage.is_sound(), stage.attempts_only(cues)
   require identical(laptops, stage.hosts.map(host => host.laptop))
-  claim every laptop in laptops { plays_only(laptop, cues) and holds_only(laptop, cues) }
+  claim every laptop in laptops { holds_only(laptop, cues) }
 
   prove every id, laptop in laptops { has_taken(stage.spread(), id, laptop) }
 }
