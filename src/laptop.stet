@@ -8,6 +8,8 @@
 // far also agree on where the next bar line is.
 //
 // A cancel only counts once it's safe too, since until then another laptop may not have it.
+part proofs/laptop
+
 import ./aims { Aim, BarCount }
 import ./cancels { Cancels, is_against, is_cancel_of }
 import ./music { Action, Sound, Step }
@@ -296,22 +298,22 @@ pub fn Laptop.receive(edit self, message: Message, now: Micros) -> Message {
 pub fn Laptop.play_bar(edit self) {
   claim @played.size == (old @played).size + 1
 
-  // No change is lost: each is still held, and so is played if it's due.
+  // No change is lost: each is still held, and so is played if it should be.
   claim every change: Change { @holds(change) == (old self).holds(change) }
 
   (timing, start, number) = (@timing, @next_bar_line, @played.size + 1)
   last_sound = @sound()
   newly_safe = safe_changes(@pending, timing, start)
-  prove every later: Int {
-    later < number or all_precede(bookings(@booked, later), newly_safe)
-  }
+  prove @has_booked_nothing_after(newly_safe)
 
+  // Each change that has just become safe is booked for its own bar, or counts as a cancel.
   if not newly_safe.is_empty() {
     book(edit @booked, newly_safe, number, @opening.phrase_length)
     @cancels.gather(newly_safe)
     @pending.retain((stamp, _) => not is_safe(timing, stamp, start))
   }
 
+  // This bar plays what's booked for it, but for the cancels and the launches that they call off.
   var changes = @booked.swap_remove(number) else []
   spec waiting = changes
   if not @cancels.is_empty() {
@@ -323,105 +325,13 @@ pub fn Laptop.play_bar(edit self) {
   @next_bar_line = start + bar.sound.bar_length()
   @played.push(bar)
 
-  spec before = old self
-  prove every scene: Text {
-    every stamp: Stamp {
-      @cancels.stamps(scene).has(stamp) == (@holds_cancel(scene, stamp) and @has_passed(stamp.time))
-    }
-  }
-
-  prove every change: Change {
-    @has_cancel_against(change, number - 1) == @cancels.calls_off(change)
-  }
-
-  prove every change: Change {
-    every index in 0..number - 1 {
-      @has_cancel_against(change, index) == before.has_cancel_against(change, index)
-    }
-  }
-
-  prove every change: Change {
-    newly_safe.has(change)
-      == (@holds(change)
-        and @has_passed(change.stamp.time)
-        and not before.has_passed(change.stamp.time))
-  }
-
-  prove every change: Change {
-    every index in 0..number - 1 {
-      @is_bar_for(change, index) == before.is_bar_for(change, index)
-    }
-  }
-
-  prove every change: Change {
-    every index: Int {
-      if before.has_passed(change.stamp.time) {
-        @is_bar_for(change, index) == before.is_bar_for(change, index)
-      }
-    }
-  }
-
-  prove every change: Change {
-    every index: Int {
-      if not before.has_passed(change.stamp.time) {
-        @is_bar_for(change, index)
-          == (@has_passed(change.stamp.time)
-            and change.aim.bar_from(number, @opening.phrase_length) == index + 1)
-      }
-    }
-  }
-
-  prove every change: Change {
-    every index in 0..number - 1 {
-      @should_play(change, index) == before.should_play(change, index)
-    }
-  }
-
-  prove every change: Change {
-    waiting.has(change) == (@holds(change) and @is_bar_for(change, number - 1))
-  }
-
-  prove every change in waiting {
-    if change.action is :cancel(scene) { @cancels.stamps(scene.value).has(change.stamp) }
-  }
-
-  prove every change: Change {
-    @played[number - 1].changes.has(change) == (@holds(change) and @should_play(change, number - 1))
-  }
-}
-
-// The bar that would begin if nothing more arrived. It copies the laptop, and is meant for proofs.
-pub fn Laptop.next_bar(self) -> Bar {
-  var later = copy self
-  later.play_bar()
-  later.played[@played.size]
-}
-
-// Two laptops that are in step, and hold the same changes that are safe, play the same next bar. It
-// doesn't matter in what order those arrived, or what else either holds.
-pub proof fn same_next_bar(one: Laptop, other: Laptop) {
-  spec number = one.played.size + 1
-
-  require one.timing == other.timing and one.opening.phrase_length == other.opening.phrase_length
-  require one.played.size == other.played.size
-    and bookings(one.booked, number) == bookings(other.booked, number)
-  require identical(one.cancels, other.cancels)
-  require one.next_bar_line == other.next_bar_line and identical(one.sound(), other.sound())
-  require every stamp: Stamp {
-    if stamp.time + one.timing.exact_wait() < one.next_bar_line {
-      one.pending.get(stamp) == other.pending.get(stamp)
-    }
-  }
-
-  claim identical(one.next_bar(), other.next_bar())
-
-  spec ours = safe_changes(one.pending, one.timing, one.next_bar_line)
-  spec theirs = safe_changes(other.pending, other.timing, other.next_bar_line)
-  prove every change in ours { theirs.has(change) }
-  prove every change in theirs { ours.has(change) }
-  same_members_sorted(ours, theirs, (a, b) => a.stamp < b.stamp)
-  prove identical(ours, theirs)
-  prove identical(one.next_bar().changes, other.next_bar().changes)
+  // Why the claims on Laptop still hold. proofs/laptop.stet explains each step.
+  prove @counts_safe_cancels()
+  prove @knows_what_is_called_off(old self)
+  prove @has_placed_safe_changes(old self, newly_safe)
+  prove @has_right_earlier_bars(old self)
+  prove @has_found_all_for(number - 1, waiting)
+  prove @should_play_just(number - 1, @played[number - 1].changes)
 }
 
 fn safe_changes(pending: Map<Stamp, Change>, timing: Timing, bar_line: Micros) -> List<Change> {
