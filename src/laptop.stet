@@ -8,7 +8,9 @@
 // far also agree on where the next bar line is.
 //
 // A cancel only counts once it's safe too, since until then another laptop may not have it.
-part proofs/laptop
+//
+// The protocol is `send`, `receive` and `play_bar`.
+part laptop/terms, proofs/laptop
 
 import ./aims { Aim, BarCount }
 import ./cancels { Cancels, is_against, is_cancel_of }
@@ -111,110 +113,11 @@ pub type Laptop {
     number <= @played.size or is_in_order(bookings(@booked, number))
   }
 
-pub spec fn is_in_order(changes: [Change]) -> Bool {
-  every index in 1..changes.size { changes[index - 1].stamp < changes[index].stamp }
-}
-
-spec fn all_precede(earlier: [Change], later: [Change]) -> Bool {
-  every one in earlier {
-    every other in later { one.stamp < other.stamp }
-  }
-}
-
-pub spec fn steps_of(changes: [Change]) -> [Step] {
-  changes.flat_map(change => change.action.steps())
-}
-
-pub spec fn Laptop.sound_before(self, index: Int) -> Frozen<Sound> {
-  if 0 < index <= @played.size { @played[index - 1].sound } else { @opening }
-}
-
-// Whether the first safe bar for a change with this stamp has begun.
-pub spec fn Laptop.has_passed(self, stamp_time: Int) -> Bool {
-  @played.size > 0 and stamp_time + @timing.exact_wait() < @played[@played.size - 1].start
-}
-
-// Whether a change's first safe bar has begun, and is the one at that index or an earlier one.
-pub spec fn Laptop.is_safe_by(self, stamp: Stamp, index: Int) -> Bool {
-  bar = @played.get(index) else return index >= 0 and @has_passed(stamp.time)
-  stamp.time + @timing.exact_wait() < bar.start
-}
-
-pub spec fn Laptop.may_play(self, change: Change, index: Int) -> Bool {
-  @is_safe_by(change.stamp, index) and change.aim.allows(index + 1, @opening.phrase_length)
-}
-
-// A change's own bar is the first that's safe, and that its aim allows. One that has missed has
-// none.
-pub spec fn Laptop.is_bar_for(self, change: Change, index: Int) -> Bool {
-  @may_play(change, index) and every earlier in 0..index { not @may_play(change, earlier) }
-}
-
-// Whether it holds a cancel against this change that's safe by the bar at that index.
-pub spec fn Laptop.has_cancel_against(self, change: Change, index: Int) -> Bool {
-  any cancel: Change {
-    @holds(cancel) and is_against(cancel, change) and @is_safe_by(cancel.stamp, index)
-  }
-}
-
-// Whether a change, if it's held, is to be played in the bar at that index.
-pub spec fn Laptop.should_play(self, change: Change, index: Int) -> Bool {
-  @is_bar_for(change, index)
-    and change.action is not :cancel(_)
-    and not @has_cancel_against(change, index)
-}
-
-pub spec fn bookings(booked: Map<Int, List<Change>>, number: Int) -> [Change] {
-  booked.get(number) else []
-}
-
-// Whether it has sent or accepted this change.
-pub spec fn Laptop.holds(self, change: Change) -> Bool { @held.get(change.stamp) == change }
-
-spec fn Laptop.holds_cancel(self, scene: Text, stamp: Stamp) -> Bool {
-  @held.get(stamp) is some(change) and change.stamp == stamp and is_cancel_of(change, scene)
-}
-
-// Whether it holds what it did before and this one more, whose stamp is new to it.
-pub spec fn Laptop.has_gained(self, before: Laptop, change: Change) -> Bool {
-  every other: Change {
-    if other.stamp == change.stamp {
-      not before.holds(other) and @holds(other) == (other == change)
-    } else {
-      @holds(other) == before.holds(other)
-    }
-  }
-}
-
 pub fn Laptop.new(id: Size, timing: Timing, take opening: Sound) -> Laptop {
   claim result.id == id and result.timing == timing and identical(result.opening.value, old opening)
   claim result.played.is_empty() and result.pending.is_empty() and result.last_sent is none
 
   Laptop { id, timing, opening: Frozen.of(opening) }
-}
-
-// What it's playing now.
-pub fn Laptop.sound(self) -> Frozen<Sound> {
-  if @played.last() is some(bar) { bar.sound } else { @opening }
-}
-
-// Whether a change has had time to reach everyone before a bar line. One that might arrive on the
-// line itself hasn't.
-fn is_safe(timing: Timing, stamp: Stamp, bar_line: Micros) -> Bool {
-  stamp.time + timing.wait() < bar_line
-}
-
-// Whether a change's first safe bar has begun. That also rules out every change that this laptop
-// has applied, booked or missed, so it needn't remember them to know a duplicate.
-fn Laptop.is_past(self, stamp: Stamp) -> Bool {
-  claim result == @has_passed(stamp.time)
-
-  @played.last() is some(bar) and is_safe(@timing, stamp, bar.start)
-}
-
-// The number of a change's first safe bar, or of the next bar if that one hasn't begun.
-pub fn Laptop.first_safe_bar(self, stamp: Stamp) -> Int {
-  @played.partition_point(bar => not is_safe(@timing, stamp, bar.start)) + 1
 }
 
 // Stamps the performer's own change, and returns the message for every neighbor. It only fails if
@@ -332,6 +235,30 @@ pub fn Laptop.play_bar(edit self) {
   prove @has_right_earlier_bars(old self)
   prove @has_found_all_for(number - 1, waiting)
   prove @should_play_just(number - 1, @played[number - 1].changes)
+}
+
+// What it's playing now.
+pub fn Laptop.sound(self) -> Frozen<Sound> {
+  if @played.last() is some(bar) { bar.sound } else { @opening }
+}
+
+// The number of a change's first safe bar, or of the next bar if that one hasn't begun.
+pub fn Laptop.first_safe_bar(self, stamp: Stamp) -> Int {
+  @played.partition_point(bar => not is_safe(@timing, stamp, bar.start)) + 1
+}
+
+// Whether a change's first safe bar has begun. That also rules out every change that this laptop
+// has applied, booked or missed, so it needn't remember them to know a duplicate.
+fn Laptop.is_past(self, stamp: Stamp) -> Bool {
+  claim result == @has_passed(stamp.time)
+
+  @played.last() is some(bar) and is_safe(@timing, stamp, bar.start)
+}
+
+// Whether a change has had time to reach everyone before a bar line. One that might arrive on the
+// line itself hasn't.
+fn is_safe(timing: Timing, stamp: Stamp, bar_line: Micros) -> Bool {
+  stamp.time + timing.wait() < bar_line
 }
 
 fn safe_changes(pending: Map<Stamp, Change>, timing: Timing, bar_line: Micros) -> List<Change> {
