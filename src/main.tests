@@ -4,6 +4,7 @@ import server/scenarios { CommandResult, run_command }
 
 const examples = embed "../examples/"
 const expected_outputs = embed "../test/expected/"
+const readme: [u8] = embed "../README.md"
 
 // The lines that many sets share.
 pub const pair = """
@@ -60,6 +61,7 @@ pub fn refused(message: Str) -> CommandResult {
 
 test "each example plays as expected, from a file or standard input" with scenarios {
   (name, exit_code) = each(
+    ("trio", 0),
     ("tempo", 0),
     ("mid-send", 0),
     ("nowhere", 0),
@@ -71,6 +73,11 @@ test "each example plays as expected, from a file or standard input" with scenar
   expected = CommandResult { exit_code, stdout: file_text(expected_outputs, "{name}.txt") }
   expect play_file(set) == expected
   expect play(set, "--seed 7") == expected
+}
+
+test "README.md shows its example's set and report as they are" {
+  text = each(example("trio"), file_text(expected_outputs, "trio.txt"))
+  expect readme.utf8_lossy().replace("\n    ", "\n").contains("\n\n{text}\n")
 }
 
 test "a pattern keeps its spaces, and a tab in it is shown as one" with scenarios {
