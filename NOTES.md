@@ -32,6 +32,7 @@ None.
 - In a trace, "its bar has begun" means a change's first safe bar, whatever its aim, and "had it already" is only said until that bar begins.
 - A change that's aimed at a phrase never misses. If no phrase begins from its first safe bar to the set's last, it has "no bar left".
 - A scene may share its name with a laptop or a part, and needn't be launched. A step can't launch a scene, or have an aim.
+- A scene can gain steps after a line that cancels it, so long as no earlier line launches it.
 - A launch whose bar comes before a cancel's first safe bar is played, even by a laptop that has the cancel by then, since another may not have it (rule 1).
 - A pattern is the rest of its line, without the blanks around it, so a `#` in it isn't a comment. The report shows a tab in it as a space.
 - A time is judged by its exact total, so `0.5us500ns` is whole.

@@ -59,7 +59,7 @@ Add `--trace` to list every message and what became of it, or `--seed 7` to choo
 ## Reading the report
 The report begins with the *wait*, which is the longest that a change may need to reach every working laptop. A laptop is *working* if it has no failure anywhere in the report.
 
-`Changes` numbers the changes. A change's *stamp* is the time on its sender's clock, and its *first safe bar* is the first that begins after the stamp plus the wait. Ada's drums were only safe after 4.05s, so they couldn't have bar 3, which began at 4s. Bo passed them on to cy, and both played them on bar 4.
+`Changes` numbers the changes. A change's *stamp* is the time on its sender's clock, and its *first safe bar* is the first that begins after the stamp plus the wait. Ada's drums were only safe after 4.05s, so they were too late for bar 3, which began at 4s. Bo passed them on to cy, and both played them on bar 4.
 
 `Failures` lists the trouble that took a laptop or a link outside the bounds that the set declares. Then come the bars that were played. Working laptops that played alike share a table, and each failed laptop has its own. A new row begins at each bar that has a change. The last two lines say whether the failures stayed within what the set tolerates, and whether the working laptops agreed.
 

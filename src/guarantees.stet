@@ -1,5 +1,4 @@
-// The terms in which `simulation.play_set` says what it guarantees of an outcome. None of them
-// runs.
+// The terms in which `simulation.play_set` says what it guarantees. None of them runs.
 import ./aims { Aim }
 import ./laptop { Change, Laptop, Stamp }
 import ./music { Action }

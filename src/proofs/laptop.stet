@@ -18,7 +18,7 @@ spec fn Laptop.counts_safe_cancels(self) -> Bool {
   }
 }
 
-// So it knows what's called off in the new bar. Those that it has gained are too late for the rest.
+// `cancels` says what's called off in the new bar, and no earlier bar has gained a cancel.
 spec fn Laptop.knows_what_is_called_off(self, before: Laptop) -> Bool {
   (every change: Change {
     @has_cancel_against(change, before.played.size) == @cancels.calls_off(change)
@@ -62,7 +62,7 @@ spec fn Laptop.has_placed_safe_changes(self, before: Laptop, newly_safe: [Change
     }
 }
 
-// So the earlier bars should have just the changes that they had.
+// The earlier bars should still have just the changes that they had.
 spec fn Laptop.has_right_earlier_bars(self, before: Laptop) -> Bool {
   every change: Change {
     every index in 0..before.played.size {
@@ -81,7 +81,7 @@ spec fn Laptop.has_found_all_for(self, index: Int, waiting: [Change]) -> Bool {
     }
 }
 
-// So what's left of those, once the cancels have had their effect, is what the bar should play.
+// These are just the changes that the bar at that index should play.
 spec fn Laptop.should_play_just(self, index: Int, changes: [Change]) -> Bool {
   every change: Change {
     changes.has(change) == (@holds(change) and @should_play(change, index))
